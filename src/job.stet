@@ -1,0 +1,22 @@
+// What a sketch asks for.
+import ./geometry { Axis, Extent, Rect }
+
+// A length in millimeters. The limit keeps every area within an Int.
+pub type Length = Int where 1 <= it <= 1_000_000_000
+
+pub data Sheet { size: Extent, grain: Axis? = none }
+
+pub data Part {
+  name: Text,
+  size: Extent,         // as it's written on the label
+  grain: Axis? = none,  // `:across` is along the label's first number, and `:down` its second
+  box: Rect,            // where it's drawn in the sketch
+}
+
+pub data Job { sheet: Sheet, blade: Length, parts: List<Part> } where parts.size > 0
+
+// A part that has a grain mark is never turned, and any other may lie either way round.
+pub spec fn may_lie_as(part: Part, width: Int, height: Int) -> Bool {
+  (width == part.size.width and height == part.size.height)
+    or (part.grain is none and width == part.size.height and height == part.size.width)
+}
