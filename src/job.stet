@@ -6,6 +6,13 @@ pub type Length = Int where 1 <= it <= 1_000_000_000
 
 pub data Sheet { size: Extent, grain: Axis? = none }
 
+// Returns the axis on which the fence is set for a rip. That's a cut along the grain, or along the
+// longer side of a sheet that has none.
+pub fn Sheet.rip_axis(self) -> Axis {
+  longer: Axis = if @size.width >= @size.height { :across } else { :down }
+  (@grain else longer).other()
+}
+
 pub data Part {
   name: Text,
   size: Extent,         // as it's written on the label

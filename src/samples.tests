@@ -1,0 +1,32 @@
+// A short way for tests to draw parts: "a" fills the first part's box, "b" the second's, and so on.
+import ./drawing { Outline }
+import ./geometry { Extent, Rect }
+import ./job { Job, Part, Sheet }
+
+pub const pinwheel: [Str; 3] = ["aab", "d.b", "dcc"]
+
+pub fn outlines_of(rows: [Str]) -> List<Outline> {
+  var outlines = List<Outline>()
+  for letter in "abcdefghijklmnopqrstuvwxyz".bytes {
+    top = rows.find_where(row => row.bytes.has(letter)) else break
+    left = rows[top].bytes.find_or_end(letter)
+    width = rows[top].bytes.count(byte => byte == letter)
+    height = rows.count(row => row.bytes.has(letter))
+    outlines.push(Outline {
+      part: outlines.size,
+      rect: Rect.at(left, top, Extent { width, height }),
+    })
+  }
+
+  outlines
+}
+
+// The blade is 3 mm wide, and nothing has a grain mark.
+pub fn job_of(sheet: (Int, Int), rows: [Str], sizes: [(Int, Int)]) -> Job {
+  parts = outlines_of(rows).map(outline => {
+    (width, height) = sizes[outline.part]
+    Part { name: "Part {outline.part}", size: Extent { width, height }, box: outline.rect }
+  })
+
+  Job { sheet: Sheet { size: Extent { width: sheet.0, height: sheet.1 } }, blade: 3, parts }
+}
