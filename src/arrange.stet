@@ -3,15 +3,13 @@ import ./drawing { Outline, separates, strips }
 import ./geometry { Axis, Extent }
 import ./job { Job }
 import ./layout { Layout }
+import ./obstacle { Obstacle }
 
 // Parts that interlock.
 pub type Knot { pub readonly outlines: List<Outline> }
   claim every axis: Axis {
     every line: Int { not separates(@outlines, axis, line) }
   }
-
-// Why a sketch can't be sawn.
-pub type Obstacle = interlocked(List<Knot>) | too_large
 
 // Makes every cut that it can on one axis, then every cut in each strip on the other, and so on.
 // Returns none if it meets any knots.

@@ -10,6 +10,7 @@ fn outcome(sheet: (Int, Int), rows: [Str], sizes: [(Int, Int)]) -> Text {
     return match obstacle {
       :interlocked(knots) => "interlocked {parts_of(knots)}"
       :too_large => "too large"
+      else => panic("arrange doesn't look at the grain")
     }
   }
 

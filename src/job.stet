@@ -22,6 +22,18 @@ pub data Part {
 
 pub data Job { sheet: Sheet, blade: Length, parts: List<Part> } where parts.size > 0
 
+// Returns the positions of the parts that match.
+pub fn Job.find_parts(self, matches: pure fn(Part) -> Bool) -> List<Size> {
+  claim result.is_empty() == not @parts.any(matches)
+
+  var found = List<Size>()
+  for at, part in @parts {
+    if matches(part) { found.push(at) }
+  }
+
+  found
+}
+
 // A part that has a grain mark is never turned, and any other may lie either way round.
 pub spec fn may_lie_as(part: Part, width: Int, height: Int) -> Bool {
   (width == part.size.width and height == part.size.height)

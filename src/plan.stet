@@ -65,6 +65,12 @@ pub spec fn copies_planned(plan: Plan, part: Part) -> Int {
   })
 }
 
+pub proof fn finished_parts_are_planned(plan: Plan) {
+  claim every piece in plan.pieces {
+    if piece.part() is some(part) { copies_planned(plan, part) > 0 }
+  }
+}
+
 pub fn saw(sheet: Extent, layout: Frozen<Layout>) -> Plan {
   require layout.size.fits_in(sheet)
   claim measures(result.sheet, sheet.width, sheet.height) and result.blade == layout.blade

@@ -1,0 +1,71 @@
+// From a job to a plan of cuts. This is where the promises about the parts are stated.
+import ./arrange { arrange }
+import ./geometry { measures }
+import ./job { Job, Part, may_lie_as }
+import ./layout { Layout, copies_in }
+import ./obstacle { Obstacle }
+import ./plan { Plan, copies_planned, finished_parts_are_planned, saw }
+
+pub fn plan_cuts(job: Job) -> Plan {
+  claim if succeeds {
+    measures(result.sheet, job.sheet.size.width, job.sheet.size.height)
+      and result.blade == job.blade
+  }
+
+  // Each part is cut out once, and every other piece is a leftover.
+  claim if succeeds {
+    every part: Part { copies_planned(result, part) == job.parts.count_of(part) }
+  }
+
+  claim if succeeds {
+    every piece in result.pieces { piece.is_leftover() or piece.part() is not none }
+  }
+
+  // Each part has the size on its label.
+  claim if succeeds {
+    every piece in result.pieces {
+      if piece.part() is some(part) {
+        may_lie_as(part, piece.rect.right - piece.rect.left, piece.rect.bottom - piece.rect.top)
+      }
+    }
+  }
+
+  // The sheet's grain runs along the side of each part that its mark is on.
+  claim if succeeds {
+    every piece in result.pieces {
+      if piece.part() is some(part) and part.grain is some(mark) {
+        job.sheet.grain is some(grain)
+          and piece.rect.end(grain) - piece.rect.start(grain) == part.size.along(mark)
+      }
+    }
+  }
+
+  crossed = job.find_parts(part => part.grain is not none and part.grain != job.sheet.grain)
+  if not crossed.is_empty() { fail Obstacle.against_grain(crossed) }
+
+  layout = arrange(job, job.parts.map(part => Layout.single(part, part.size, job.blade)))
+  if not has_exactly(layout.value, job.parts) { panic("the search lost or repeated a part") }
+  if layout.blade != job.blade { panic("the search changed the blade") }
+
+  plan = saw(job.sheet.size, layout)
+  proof finished_parts_are_planned(plan)
+  prove every piece in plan.pieces {
+    if piece.part() is some(part) { job.parts.has(part) }
+  }
+
+  plan
+}
+
+fn has_exactly(layout: Layout, wanted: [Part]) -> Bool {
+  claim if result {
+    every part: Part { copies_in(layout, part) == wanted.count_of(part) }
+  }
+
+  var found = List<Part>()
+  layout.add_parts_to(edit found)
+  in_reading_order(found) == in_reading_order(wanted)
+}
+
+fn in_reading_order(parts: [Part]) -> List<Part> {
+  parts.sorted_by(part => (part.box.top, part.box.left))
+}
