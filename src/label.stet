@@ -1,0 +1,110 @@
+// Reads a label such as "Side 720 x 560 <->", which has a name, a size and a grain mark in any
+// order.
+import ./geometry { Axis, Extent }
+import ./job { Length }
+
+pub data Label { name: Text, size: Extent, grain: Axis? }
+
+pub table LabelError | message: Str {
+  no_size            | "there's no size, such as 600 x 400"
+  two_sizes          | "there should be just one size, of two numbers"
+  bad_length         | "lengths are whole millimeters, from 1 to 1000000000"
+  quantity           | "a box is one part, so draw a box for each copy"
+  two_grains         | "the grain is marked both ways"
+  unclear_grain      | "mark the grain with <-> or ^v, or leave it out"
+}
+
+pub fn read_label(text: Str) -> Label {
+  (size, rest) = take_size(text.replace("×", "x"))
+  var grain: Axis? = none, words = List<Str>()
+  for word in rest.words() {
+    if is_quantity(word) { fail LabelError.quantity }
+    if arrow(word) is some(axis) {
+      if grain == axis.other() { fail LabelError.two_grains }
+      grain = axis
+    } else if not (word.trim_chars(punctuation).lower_ascii() is "" | "grain" | "mm") {
+      words.push(word)
+    }
+  }
+
+  // If a mark that we don't know passed as a name, the part could be cut against its grain.
+  name = words.join(" ")
+  mentions_grain = rest.lower_ascii().contains("grain")
+  if name.chars.any(is_arrowhead) or (mentions_grain and grain is none) {
+    fail LabelError.unclear_grain
+  }
+
+  Label { name: name.trim_chars(separators), size, grain }
+}
+
+// Reads "18", "18mm" or "18 mm".
+pub fn read_length(text: Str) -> Length {
+  number =
+    text.lower_ascii().trim_suffix("mm").trim().parse_digits(10) else fail LabelError.bad_length
+  Length.of(number) else fail LabelError.bad_length
+}
+
+const separators = ascii_set(",;:")
+const punctuation = ascii_set(",;:()[]")
+const shaft_and_heads = ascii_set("<->=")
+const digits = ascii_set("0123456789")
+const fraction = ascii_set("0123456789/")
+const other_units: [Str; 7] = ["cm", "m", "in", "inch", "inches", "ft", "\""]
+
+// Returns the size, and the text without it.
+fn take_size(text: Str) -> (Extent, Text) {
+  var crosses = List<Size>()
+  for at, byte in text.bytes {
+    if byte is 'x' | 'X' and is_between_numbers(text[..at], text[at + 1..]) { crosses.push(at) }
+  }
+
+  if crosses.is_empty() { fail LabelError.no_size }
+  [at] = crosses else fail LabelError.two_sizes
+
+  (before, width) = match without_unit(text[..at]).cut_last(' ') {
+    (words, some(last)) => (words, last)
+    (only, none) => ("", only)
+  }
+
+  (height, remainder) = text[at + 1..].trim_start().cut(' ')
+  after = remainder else ""
+  if after.words().first() is some(next) and changes_a_length(next) { fail LabelError.bad_length }
+
+  size = Extent {
+    width: read_length(width.trim_chars(punctuation)),
+    height: read_length(height.trim_chars(punctuation)),
+  }
+
+  (size, "{before} {after}")
+}
+
+fn without_unit(text: Str) -> Str { text.trim_end().trim_suffix("mm").trim_end() }
+
+fn is_between_numbers(before: Str, after: Str) -> Bool {
+  without_unit(before).bytes.last() is some('0'..='9')
+    and after.trim_start().get(0) is some('0'..='9')
+}
+
+// Whether this word makes the number before it mean something else, as in "56 cm", "23 1/2" or "1
+// 220".
+fn changes_a_length(word: Str) -> Bool {
+  word.trim_chars(fraction).is_empty()
+    or other_units.has(word.trim_chars(punctuation).lower_ascii())
+}
+
+// Such as "x2" or "2x".
+fn is_quantity(word: Str) -> Bool {
+  bare = word.trim_chars(punctuation)
+  bare.size > 1 and bare.trim_chars(digits) == "x"
+}
+
+fn arrow(word: Str) -> Axis? {
+  match word.trim_chars(punctuation) {
+    "^v" | "^" | "v" | "↕" | "↑" | "↓" => :down
+    "↔" | "←" | "→" => :across
+    bare if bare.trim_chars(shaft_and_heads).is_empty() and bare.chars.any(is_arrowhead) => :across
+    else => none
+  }
+}
+
+fn is_arrowhead(char: Char) -> Bool { char is '<' | '>' | '^' | '←'..='⇿' | '⟵'..='⟿' | '⬀'..='⬍' }

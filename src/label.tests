@@ -1,0 +1,58 @@
+const size = Extent { width: 720, height: 560 }
+
+test "a size can be written in the usual ways" {
+  text = each("720x560", "720 X 560", "720 × 560", "720mm x 560mm", "720 mm x 560 mm", "(720x560)")
+  expect read_label("Box 2 {text}") == Label { name: "Box 2", size, grain: none }
+  expect read_label("{text} X") == Label { name: "X", size, grain: none }
+  expect read_label(text) == Label { name: "", size, grain: none }
+}
+
+test "an arrow marks the grain" {
+  across = each("<->", "<---->", "->", "↔", "grain: <->")
+  expect read_label("Side: 720x560, {across}") == Label { name: "Side", size, grain: :across }
+  down = each("^v", "^ v", "↕")
+  expect read_label("{down} Side - left 720x560")
+    == Label { name: "Side - left", size, grain: :down }
+}
+
+test "a length that isn't whole millimeters is never rounded or half read" {
+  text = each(
+    "720.5 x 560",
+    "720 x 560.5",
+    "1,200 x 560",
+    "720 x 1 200",
+    "72 x 56 cm",
+    "72 x 56cm",
+    "23 1/2 x 12",
+    "12 x 23 1/2",
+    "0 x 560",
+    "-720 x 560",
+    "1000000001 x 1",
+    "99999999999999999999 x 1",
+  )
+  expect read_label(text) fails :bad_length
+}
+
+expect read_label("Side") fails :no_size
+expect read_label("720 x 560 x 18") fails :two_sizes
+expect read_label("Side 720x560 Top 800x560") fails :two_sizes
+expect read_label("Shelf (x2) 720x560") fails :quantity
+expect read_label("720x560 <-> ^v") fails :two_grains
+expect read_label("720x560 grain up") fails :unclear_grain
+expect read_label("Side<-> 720x560") fails :unclear_grain
+expect read_label("720x560 ⇕") fails :unclear_grain
+
+test "what's written reads back" (width: Length, height: Length, grain: Axis?) {
+  mark = match grain {
+    some(:across) => "<->"
+    some(:down) => "^v"
+    none => ""
+  }
+
+  expect read_label("Shelf 1 {width} x {height} {mark}")
+    == Label { name: "Shelf 1", size: Extent { width, height }, grain }
+}
+
+test "no text causes a panic" (before: Text, after: Text) {
+  _ = read_label("{before}1x1{after}") catch _ { return }
+}
