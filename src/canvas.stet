@@ -1,0 +1,133 @@
+// A sketch as a grid of characters, and the regions that its lines divide it into.
+import unicode
+import ./geometry { Rect }
+
+// One column of one row. A wide character's second cell has no text.
+data Cell { text: Text, is_line: Bool = false }
+
+pub type Canvas { rows: List<List<Cell>> }
+
+// Both count from 0.
+pub data Position { row: Int, column: Int }
+
+pub type Border = box(Rect) | irregular | open
+
+// A region that has writing in it.
+pub data Region { text: Text, text_start: Position, border: Border }
+
+pub fn Canvas.new(lines: [Str]) -> Canvas {
+  var canvas = Canvas { rows: lines.map(cells_of) }
+  for row in 0..lines.size { canvas.mark_lines(row) }
+  canvas
+}
+
+fn cells_of(line: Str) -> List<Cell> {
+  var cells = List<Cell>()
+  for grapheme in unicode.graphemes(line) {
+    width = unicode.display_width(grapheme)
+    if width == 0 { continue }
+    cells.push(Cell { text: if unicode.trim(grapheme).is_empty() { " " } else { grapheme } })
+    cells.grow_by(width - 1, Cell { text: "" })
+  }
+
+  cells
+}
+
+// Dashes and pluses are also used in labels, so what they are depends on their neighbors.
+type Stroke = dash | plus | solid
+
+fn Canvas.cell_at(self, row: Int, column: Int) -> read Cell? { (try @rows.get(row)).get(column) }
+
+fn Canvas.stroke_at(self, row: Int, column: Int) -> Stroke? {
+  cell = try @cell_at(row, column)
+  match try cell.text.chars.first() {
+    '-' | '=' => :dash
+    '+' => :plus
+    '|' | '─'..='╿' => :solid
+    else => none
+  }
+}
+
+// Decides, for each run of strokes in a row, whether it's a line or writing.
+fn Canvas.mark_lines(edit self, row: Size) {
+  var start = 0
+  while start < @rows[row].size {
+    var run = List<Stroke>()
+    while @stroke_at(row, start + run.size) is some(stroke) { run.push(stroke) }
+
+    meets_upright = @stroke_at(row - 1, start) == :solid or @stroke_at(row + 1, start) == :solid
+    if run.has(:solid) or (run.has(:plus) and (run.has(:dash) or meets_upright)) {
+      for edit cell in @rows[row][start..start + run.size] { cell.is_line = true }
+    }
+
+    start += run.size + 1
+  }
+}
+
+// Returns the regions that have writing in them, in reading order.
+pub fn Canvas.regions(self) -> List<Region> {
+  var is_done = @rows.map(cells => cells.map(cell => cell.is_line))
+  var regions = List<Region>()
+  for row, cells in @rows {
+    for column in 0..cells.size {
+      if is_done[row][column] { continue }
+      filled = flood(Position { row, column }, edit is_done)
+      text_start =
+        filled.first_where(at => not @rows[at.row][at.column].text.is_blank()) else continue
+      regions.push(Region { text: @text_in(filled), text_start, border: @border_of(filled) })
+    }
+  }
+
+  regions
+}
+
+fn Position.neighbors(self) -> [Position; 4] {
+  [
+    Position { ..self, row: @row - 1 },
+    Position { ..self, row: @row + 1 },
+    Position { ..self, column: @column - 1 },
+    Position { ..self, column: @column + 1 },
+  ]
+}
+
+// Marks every cell that can be reached from `start`, and returns them in reading order.
+fn flood(start: Position, edit is_done: List<List<Bool>>) -> List<Position> {
+  var filled = List<Position>(), waiting: List<Position> = [start]
+  while waiting.pop() is some(at) {
+    if is_done.get(at.row)?.get(at.column) is not some(false) { continue }
+    is_done[at.row][at.column] = true
+    filled.push(at)
+    waiting.extend(at.neighbors())
+  }
+
+  filled.sorted_by(at => (at.row, at.column))
+}
+
+fn Canvas.text_in(self, filled: [Position]) -> Text {
+  var text = ""
+  for at in filled {
+    text.add(@rows[at.row][at.column].text)
+    if @cell_at(at.row, at.column + 1)?.is_line != false { text.add(" ") }
+  }
+
+  text.words().list().join(" ")
+}
+
+fn Canvas.border_of(self, filled: [Position]) -> Border {
+  if filled.any(at => at.neighbors().any(next => @cell_at(next.row, next.column) is none)) {
+    return :open
+  }
+
+  (first, last) = (filled[0], filled[filled.size - 1])
+  is_rectangle = filled.all(at => first.column <= at.column <= last.column)
+    and filled.size == (last.row - first.row + 1) * (last.column - first.column + 1)
+  if not is_rectangle { return :irregular }
+
+  // A box goes from line to line, so two boxes that share a line touch.
+  :box(Rect {
+    left: first.column - 1,
+    top: first.row - 1,
+    right: last.column + 1,
+    bottom: last.row + 1,
+  })
+}
