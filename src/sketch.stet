@@ -1,0 +1,99 @@
+// Reads a sketch. Every word outside a comment has to mean something, so that a slip in the drawing
+// can't quietly lose a part.
+import ./canvas { Canvas, Region }
+import ./job { Job, Length, Part, Sheet }
+import ./label { LabelError, read_label, read_length }
+
+pub data Sketch { job: Job, canvas: Canvas }
+
+pub data SketchError { message: Text }
+
+const waste_words: [Str; 5] = ["waste", "scrap", "spare", "offcut", "leftover"]
+
+pub fn read_sketch(text: Str) -> Sketch {
+  var settings = Settings {}, drawing = List<Str>()
+  for at, line in text.trim_prefix("\u{FEFF}").lines() {
+    drawing.push(settings.read_line(line.trim_end()) catch e {
+      message: Text = match e {
+        LabelError(error) => error.message
+        SketchError(error) => error.message
+      }
+
+      fail SketchError { message: "line {at + 1}: {message}" }
+    })
+  }
+
+  sheet = settings.sheet
+    else fail SketchError { message: "add a line for the sheet, such as: sheet 2440 x 1220 <->" }
+  blade = settings.blade
+    else fail SketchError { message: "add a line for the blade's width, such as: blade 3" }
+
+  canvas = Canvas(drawing)
+  var parts = List<Part>()
+  for region in canvas.regions() {
+    if not waste_words.has(region.text.lower_ascii()) {
+      parts.push(read_part(region, parts.size + 1, sheet))
+    }
+  }
+
+  if parts.is_empty() {
+    fail SketchError { message: "there's no box with a size in it" }
+  }
+
+  Sketch { job: Job { sheet, blade, parts }, canvas }
+}
+
+data Settings { sheet: Sheet? = none, blade: Length? = none }
+
+// Returns what the line adds to the drawing, which is nothing for a setting or a comment.
+fn Settings.read_line(edit self, line: Str) -> Str {
+  content = line.trim()
+  if content.starts_with("#") { return "" }
+  if line.chars.any(char => char.is_unsafe_to_print()) {
+    fail SketchError { message: "use spaces, and no tabs or control characters" }
+  }
+
+  (keyword, rest) = content.cut(' ')
+  match keyword.lower_ascii().trim_suffix(":") {
+    "sheet" => {
+      if @sheet is not none { fail SketchError { message: "a sketch has only one sheet" } }
+      label = read_label(rest else "")
+      if not label.name.is_empty() {
+        fail SketchError {
+          message: "the sheet has just a size and a grain mark, not \"{label.name}\"",
+        }
+      }
+
+      @sheet = Sheet { size: label.size, grain: label.grain }
+    }
+    "blade" | "kerf" => {
+      if @blade is not none { fail SketchError { message: "a sketch has only one blade" } }
+      @blade = read_length(rest else "")
+    }
+    else => return line
+  }
+
+  ""
+}
+
+fn read_part(region: Region, number: Int, sheet: Sheet) -> Part {
+  box = match region.border {
+    :box(rect) => rect
+    :open => fail error_in(region, "this isn't inside a closed box (a comment begins with #)")
+    :irregular =>
+      fail error_in(region, "its box isn't a rectangle, so look for a gap or a crooked line")
+  }
+
+  label = read_label(region.text) catch e { fail error_in(region, e.message) }
+  if label.grain is not none and sheet.grain is none {
+    fail error_in(region, "this has a grain mark, so the sheet's line needs one too")
+  }
+
+  name = if label.name.is_empty() { "Part {number}" } else { label.name }
+  Part { name, size: label.size, grain: label.grain, box }
+}
+
+fn error_in(region: Region, problem: Str) -> SketchError {
+  at = region.text_start
+  SketchError { message: "line {at.row + 1}, column {at.column + 1}: \"{region.text}\": {problem}" }
+}

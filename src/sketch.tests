@@ -1,0 +1,62 @@
+import ./geometry { Extent, Rect }
+
+const sample = """
+  # A stool
+  Sheet: 1000 x 500 mm, grain <->
+  blade 3
+  +---------+---------+-------+--+
+  | Seat    | 200x400 | waste |  |
+  | 400x400 |         |       |  |
+  | <->     +---------+-------+  |
+  +---------+--------------------+
+  """
+
+test "a sketch has a sheet, a blade and parts" {
+  expect read_sketch(each(sample, "\u{FEFF}" + sample.replace("\n", "\r\n"))).job == Job {
+    sheet: Sheet { size: Extent { width: 1000, height: 500 }, grain: :across },
+    blade: 3,
+    parts: [
+      Part {
+        name: "Seat",
+        size: Extent { width: 400, height: 400 },
+        grain: :across,
+        box: Rect { left: 0, top: 3, right: 10, bottom: 7 },
+      },
+      Part {
+        name: "Part 2",
+        size: Extent { width: 200, height: 400 },
+        box: Rect { left: 10, top: 3, right: 20, bottom: 6 },
+      },
+    ],
+  }
+}
+
+fn error_after_changing(from: Str, to: Str) -> Text {
+  _ = read_sketch(sample.replace(from, to)) catch e { return e.message }
+  "no error"
+}
+
+test "the sheet and the blade are each given once" {
+  expect error_after_changing("Sheet", "#").starts_with("add a line for the sheet")
+  expect error_after_changing("blade", "#").starts_with("add a line for the blade")
+  expect error_after_changing("# A stool", "kerf 2") == "line 3: a sketch has only one blade"
+  expect error_after_changing("# A stool", "sheet 1x1") == "line 2: a sketch has only one sheet"
+  expect error_after_changing("blade 3", each("blade 3.2", "blade 0", "blade"))
+    == "line 3: lengths are whole millimeters, from 1 to 1000000000"
+  expect error_after_changing("grain", "kerf 4")
+    == `line 2: the sheet has just a size and a grain mark, not "kerf 4"`
+}
+
+test "a mistake in the drawing is reported with its place" {
+  expect error_after_changing("waste", "Brace")
+    == `line 5, column 23: "Brace": there's no size, such as 600 x 400`
+  expect error_after_changing("| Seat", "  Seat")
+    == `line 5, column 3: "Seat 400x400 <->": this isn't inside a closed box (a comment begins with #)`
+  expect error_after_changing("400x400 |", "400x400  ").contains("its box isn't a rectangle")
+  expect error_after_changing("| Seat", "|\tSeat").starts_with("line 5: use spaces")
+  expect error_after_changing(", grain <->", "").ends_with("the sheet's line needs one too")
+}
+
+expect read_sketch("sheet 1x1\nblade 1") fails SketchError {
+  message: "there's no box with a size in it",
+}
