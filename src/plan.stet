@@ -147,6 +147,10 @@ fn Plan.cut_piece(edit self, index: Size) {
   @cuts.push(cut)
 }
 
+pub fn Plan.leftovers(self) -> List<Rect> {
+  @pieces.filter(piece => piece.is_leftover()).map(piece => piece.rect)
+}
+
 // In square millimeters.
 pub data Areas { parts: Int, leftovers: Int, sawdust: Int }
 

@@ -5,9 +5,7 @@ fn panel(width: Length, height: Length) -> Frozen<Layout> {
 
 fn settings(plan: Plan) -> List<Text> { plan.cuts.map(cut => "{cut.axis.name} {cut.fence}") }
 
-fn leftovers(plan: Plan) -> List<Text> {
-  plan.pieces.filter(piece => piece.is_leftover()).map(piece => "{piece.rect.size()}")
-}
+fn leftovers(plan: Plan) -> List<Text> { plan.leftovers().map(rect => "{rect.size()}") }
 
 test "a part that is the whole sheet needs no cut" {
   plan = saw(Extent { width: 600, height: 400 }, panel(600, 400))
