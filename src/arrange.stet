@@ -11,6 +11,8 @@ pub type Knot { pub readonly outlines: List<Outline> }
     every line: Int { not separates(@outlines, axis, line) }
   }
 
+pub fn Knot.parts(self) -> List<Size> { @outlines.map(outline => outline.part).sorted() }
+
 // Makes every cut that it can on one axis, then every cut in each strip on the other, and so on.
 // Returns none if it meets any knots.
 fn follow_lines(

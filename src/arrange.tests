@@ -17,9 +17,7 @@ fn outcome(sheet: (Int, Int), rows: [Str], sizes: [(Int, Int)]) -> Text {
   "{layout.size}"
 }
 
-fn parts_of(knots: [Knot]) -> List<List<Size>> {
-  knots.map(knot => knot.outlines.map(outline => outline.part).sorted())
-}
+fn parts_of(knots: [Knot]) -> List<List<Size>> { knots.map(knot => knot.parts()) }
 
 test "the blade needs room between two parts" {
   expect outcome((1003, 400), ["ab"], [(600, 400), (400, 300)]) == "1003 x 400"

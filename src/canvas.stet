@@ -5,6 +5,8 @@ import ./geometry { Rect }
 // One column of one row. A wide character's second cell has no text.
 data Cell { text: Text, is_line: Bool = false }
 
+fn Cell.is_writing(self) -> Bool { not @is_line and @text != " " }
+
 pub type Canvas { rows: List<List<Cell>> }
 
 // Both count from 0.
@@ -72,8 +74,7 @@ pub fn Canvas.regions(self) -> List<Region> {
     for column in 0..cells.size {
       if is_done[row][column] { continue }
       filled = flood(Position { row, column }, edit is_done)
-      text_start =
-        filled.first_where(at => not @rows[at.row][at.column].text.is_blank()) else continue
+      text_start = filled.first_where(at => @rows[at.row][at.column].is_writing()) else continue
       regions.push(Region { text: @text_in(filled), text_start, border: @border_of(filled) })
     }
   }
@@ -130,4 +131,20 @@ fn Canvas.border_of(self, filled: [Position]) -> Border {
     right: last.column + 1,
     bottom: last.row + 1,
   })
+}
+
+// Returns the drawing, with these boxes hatched around their labels.
+pub fn Canvas.highlighted(self, boxes: [Rect]) -> Text {
+  var rows = @rows.map(cells => cells.map(cell => cell.text))
+  for box in boxes {
+    for row in box.top + 1..box.bottom {
+      for column in box.left + 1..box.right {
+        if not @rows[row][column - 1..=column + 1].any(cell => cell.is_writing()) {
+          rows[row][column] = "#"
+        }
+      }
+    }
+  }
+
+  rows.map(texts => texts.join("")).join("\n").trim_chars("\n") + "\n"
 }

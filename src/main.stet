@@ -46,6 +46,9 @@ fn main() -> u8 {
 
   text = bytes.utf8() else return stop(:bad_input, "a sketch has to be UTF-8 text")
   sketch = read_sketch(text) catch e { return stop(:bad_input, e.message) }
-  plan = plan_cuts(sketch.job) catch _ { return finish(:cannot_be_sawn, "This can't be sawn.\n") }
+  plan = plan_cuts(sketch.job) catch obstacle {
+    return finish(:cannot_be_sawn, obstacle.explain(sketch))
+  }
+
   finish(:planned, describe_plan(plan, sketch.job.sheet))
 }

@@ -4,6 +4,8 @@ import server/scenarios { CommandResult, run_command, start_command, write_file 
 
 const cabinet: Str = embed "../examples/cabinet.txt"
 const cabinet_plan: Str = embed "../test/cabinet.out"
+const pinwheel: Str = embed "../examples/pinwheel.txt"
+const pinwheel_refusal: Str = embed "../test/pinwheel.out"
 
 fn with_tool(scene: fn()) {
   scenarios.run(main, autostart: false, files: [("cabinet.txt", cabinet)], scene)
@@ -24,6 +26,18 @@ test "a part that fills the sheet, or nearly" with scenarios {
     expect run_command("", input: "sheet 600x400\n{box}").stdout.contains("No cuts are needed.")
     shaved = run_command("", input: "sheet 602x400\n{box}").stdout
     expect shaved.contains("nothing: 2 mm shaved off") and shaved.contains("Nothing is left over.")
+  })
+}
+
+test "parts that interlock or cross the grain are highlighted" with scenarios {
+  with_tool(() => {
+    expect run_command("", input: pinwheel)
+      == CommandResult { exit_code: 1, stdout: pinwheel_refusal }
+
+    crossed = run_command("", input: cabinet.replace("180 <->", "180 ^v "))
+    expect crossed.exit_code == 1
+    expect crossed.stdout.contains("turn around.\n  Drawer front (760 x 180)\n\n")
+    expect crossed.stdout.contains("| Shelf            | Drawer front ###| Back       |")
   })
 }
 
