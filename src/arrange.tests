@@ -7,21 +7,22 @@ fn outcome(sheet: (Int, Int), rows: [Str], sizes: [(Int, Int)]) -> Text {
     job,
     job.parts.map(part => Layout.single(part, part.size, job.blade)),
   ) catch obstacle {
-    return match obstacle {
-      :interlocked(knots) => "interlocked {parts_of(knots)}"
-      :too_large => "too large"
-      else => panic("arrange doesn't look at the grain")
+    kind: Text = match obstacle {
+      :against_grain(_) => panic("arrange doesn't look at the grain")
+      :interlocked(_) => "interlocked"
+      :only_fits_interlocked(_) => "only fits interlocked"
+      :too_long(row) => "{row.length} {row.axis.name}"
     }
+
+    return "{kind} {obstacle.culprits()}"
   }
 
   "{layout.size}"
 }
 
-fn parts_of(knots: [Knot]) -> List<List<Size>> { knots.map(knot => knot.parts()) }
-
 test "the blade needs room between two parts" {
   expect outcome((1003, 400), ["ab"], [(600, 400), (400, 300)]) == "1003 x 400"
-  expect outcome((1002, 400), ["ab"], [(600, 400), (400, 300)]) == "too large"
+  expect outcome((1002, 400), ["ab"], [(600, 400), (400, 300)]) == "1003 across [[0, 1]]"
 }
 
 test "a grid is ripped first, unless only crosscutting first fits" {
@@ -39,4 +40,30 @@ test "every knot is reported, without the parts that can be cut free" {
   sizes = List.filled_by(9, part => if part % 2 == 0 { (200, 100) } else { (100, 200) })
   expect outcome((2440, 1220), ["aabieef", "d.bih.f", "dccihgg"], sizes)
     == "interlocked [[0, 1, 2, 3], [4, 5, 6, 7]]"
+}
+
+test "what only looks like a pinwheel is cut" {
+  expect outcome((1003, 1003), pinwheel, [(500, 400), (500, 600), (500, 400), (500, 600)])
+    == "1003 x 1003"
+}
+
+test "a line that's straight at the true sizes still needs room for the blade" {
+  expect outcome((2440, 1220), pinwheel, [(501, 400), (500, 600), (500, 400), (500, 600)])
+    == "interlocked [[0, 1, 2, 3]]"
+}
+
+test "a line that's only straight at the true sizes is used if the sketch's lines don't fit" {
+  sizes = [(600, 500), (600, 400), (600, 400), (600, 500)]
+  expect outcome((1203, 903), ["aab", "cdd"], sizes) == "1203 x 903"
+}
+
+test "what looks like a grid may only fit as a pinwheel" {
+  sizes = [(600, 400), (400, 600), (400, 600), (600, 400)]
+  expect outcome((1003, 1003), ["ab", "cd"], sizes) == "only fits interlocked [[0, 1, 2, 3]]"
+  expect outcome((1203, 1003), ["ab", "cd"], sizes) == "1203 x 1003"
+}
+
+test "parts that are drawn corner to corner can be too long together" {
+  sizes = [(500, 500), (100, 100), (100, 100), (500, 500)]
+  expect outcome((900, 900), ["ab", "cd"], sizes) == "1003 down [[0, 3]]"
 }

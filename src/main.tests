@@ -41,6 +41,19 @@ test "parts that interlock or cross the grain are highlighted" with scenarios {
   })
 }
 
+test "a row that's too long is named, with what it needs" with scenarios {
+  with_tool(() => {
+    refusal = run_command("", input: cabinet.replace("2440", "2245"))
+    expect refusal.exit_code == 1
+    expect refusal.stdout.starts_with("""
+      With 2 cuts of 3 mm, these parts need 2246 mm across, but the sheet has 2245.
+        Left side (720 x 560)
+        Right side (720 x 560)
+        Top (800 x 560)
+      """)
+  })
+}
+
 test "input that can't be read exits with 2" with scenarios {
   with_tool(() => {
     expect run_command("x")

@@ -1,28 +1,48 @@
 // Why a sketch can't be sawn. A part is named by its position in the job's list.
 import ./arrange { Knot }
+import ./job { Job }
+import ./scale { Row }
 import ./sketch { Sketch }
 
-pub type Obstacle = against_grain(parts: List<Size>) | interlocked(List<Knot>) | too_large
+pub type Obstacle =
+  | against_grain(parts: List<Size>)
+  | interlocked(List<Knot>)            // both in the sketch and at their true sizes
+  | only_fits_interlocked(List<Knot>)  // at their true sizes, with no room to move apart
+  | too_long(Row)
 
 // Says what's wrong, and shows the sketch with the parts at fault highlighted.
 pub fn Obstacle.explain(self, sketch: Sketch) -> Text {
-  match self {
-    :against_grain(parts) => point_out(
-      "These parts are drawn with their grain across the sheet's. Redraw them a quarter turn around.",
-      parts,
-      sketch,
-    )
-    :interlocked(knots) => knots
-      .map(
-        knot => point_out(
-          "These parts interlock, so no straight cut can separate them. Move one of them.",
-          knot.parts(),
-          sketch,
-        )
-      )
-      .join("\n")
-    :too_large => "The parts don't fit on the sheet.\n"
+  problem: Text = match self {
+    :against_grain(_) =>
+      "These parts are drawn against the sheet's grain. Redraw them a quarter turn around."
+    :interlocked(_) =>
+      "These parts interlock, so no straight cut can separate them. Move one of them."
+    :only_fits_interlocked(_) =>
+      "At their true sizes, these parts have to interlock to fit as drawn. Move one of them."
+    :too_long(row) => describe_overrun(row, sketch.job)
   }
+
+  @culprits().map(parts => point_out(problem, parts, sketch)).join("\n")
+}
+
+// Returns the parts at fault, in groups that each need mending.
+pub fn Obstacle.culprits(self) -> List<List<Size>> {
+  match self {
+    :against_grain(parts) => [parts]
+    :interlocked(knots) | :only_fits_interlocked(knots) => knots.map(knot => knot.parts())
+    :too_long(row) => [row.parts]
+  }
+}
+
+fn describe_overrun(row: Row, job: Job) -> Text {
+  cuts = (row.parts.size - 1).with_noun("cut", "cuts")
+  subject: Text = if row.parts.size == 1 {
+    "This part needs"
+  } else {
+    "With {cuts} of {job.blade} mm, these parts need"
+  }
+
+  "{subject} {row.length} mm {row.axis.name}, but the sheet has {job.sheet.size.along(row.axis)}."
 }
 
 fn point_out(problem: Str, positions: [Size], sketch: Sketch) -> Text {
