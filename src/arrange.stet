@@ -5,6 +5,7 @@ import ./job { Job }
 import ./layout { Layout }
 import ./obstacle { Obstacle }
 import ./scale { Row, ScaleDrawing, draw_to_scale }
+import ./search { search }
 
 // `blanks` has each of the job's parts as a layout of its own, lying the way that it's to be cut.
 pub fn arrange(job: Job, blanks: [Frozen<Layout>]) -> Frozen<Layout> {
@@ -22,10 +23,12 @@ pub fn arrange(job: Job, blanks: [Frozen<Layout>]) -> Frozen<Layout> {
     if layout.size.fits_in(job.sheet.size) { return layout }
   }
 
+  // The full search is slow for hundreds of parts, so it comes after the quick ways to an answer.
   drawings = Axis.all.map(axis => arranger.to_scale(sketched, axis))
   if too_long_in_all(drawings, job.sheet.size) is some(row) { fail Obstacle.too_long(row) }
 
-  fail why_nothing_fits(drawings, job.sheet.size)
+  search(sketched, job.sheet.size, group => arranger.layouts_to_scale(group))
+    else fail why_nothing_fits(drawings, job.sheet.size)
 }
 
 // Finds an axis on which every drawing overruns the sheet, and returns the row that does so least.

@@ -67,3 +67,18 @@ test "parts that are drawn corner to corner can be too long together" {
   sizes = [(500, 500), (100, 100), (100, 100), (500, 500)]
   expect outcome((900, 900), ["ab", "cd"], sizes) == "1003 down [[0, 3]]"
 }
+
+test "one grid may need its rip first while another needs its crosscut first" {
+  sizes = [
+    (400, 300),
+    (200, 300),
+    (200, 300),
+    (400, 300),
+    (100, 603),
+    (300, 400),
+    (300, 200),
+    (300, 200),
+    (300, 400),
+  ]
+  expect outcome((1312, 603), ["abefg", "cdehi"], sizes) == "1312 x 603"
+}

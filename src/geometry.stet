@@ -64,6 +64,16 @@ pub fn Rect.band(self, axis: Axis, start: Size, end: Size) -> Rect {
   }
 }
 
+// Returns the smallest rectangle that holds both.
+pub fn Rect.union(self, other: Rect) -> Rect {
+  Rect {
+    left: min(@left, other.left),
+    top: min(@top, other.top),
+    right: max(@right, other.right),
+    bottom: max(@bottom, other.bottom),
+  }
+}
+
 // The claims use these terms, and the code doesn't, so that a slip can't change both.
 
 pub spec fn area_of(rect: Rect) -> Int { (rect.right - rect.left) * (rect.bottom - rect.top) }
