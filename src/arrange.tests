@@ -8,7 +8,7 @@ fn outcome(sheet: (Int, Int), rows: [Str], sizes: [(Int, Int)]) -> Text {
     job.parts.map(part => Layout.single(part, part.size, job.blade)),
   ) catch obstacle {
     kind: Text = match obstacle {
-      :against_grain(_) => panic("arrange doesn't look at the grain")
+      :against_grain(_) | :grain_in_doubt(_) => panic("arrange doesn't look at the grain")
       :interlocked(_) => "interlocked"
       :only_fits_interlocked(_) => "only fits interlocked"
       :too_long(row) => "{row.length} {row.axis.name}"

@@ -1,6 +1,6 @@
 // A sketch as a grid of characters, and the regions that its lines divide it into.
 import unicode
-import ./geometry { Rect }
+import ./geometry { Extent, Rect }
 
 // One column of one row. A wide character's second cell has no text.
 data Cell { text: Text, is_line: Bool = false }
@@ -147,4 +147,17 @@ pub fn Canvas.highlighted(self, boxes: [Rect]) -> Text {
   }
 
   rows.map(texts => texts.join("")).join("\n").trim_chars("\n") + "\n"
+}
+
+// Returns the size of the smallest rectangle of characters that holds every line, if there are any.
+pub fn Canvas.size_of_lines(self) -> Extent? {
+  var bounds: Rect? = none
+  for row, cells in @rows {
+    left = cells.find_where(cell => cell.is_line) else continue
+    right = cells.find_last_where(cell => cell.is_line) else continue
+    span = Rect { left, top: row, right: right + 1, bottom: row + 1 }
+    bounds = span.union(bounds else span)
+  }
+
+  bounds?.size()
 }

@@ -20,7 +20,12 @@ pub data Part {
   box: Rect,            // where it's drawn in the sketch
 }
 
-pub data Job { sheet: Sheet, blade: Length, parts: List<Part> } where parts.size > 0
+pub data Job {
+  sheet: Sheet,
+  blade: Length,
+  parts: List<Part>,
+  drawing: Extent,  // the size of the whole drawing, in characters
+} where parts.size > 0
 
 // Returns the positions of the parts that match.
 pub fn Job.find_parts(self, matches: pure fn(Part) -> Bool) -> List<Size> {

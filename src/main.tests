@@ -54,6 +54,18 @@ test "a row that's too long is named, with what it needs" with scenarios {
   })
 }
 
+test "a size that's written the other way round" with scenarios {
+  with_tool(() => {
+    rail = run_command("", input: cabinet.replace("760 x 100", "100 x 760"))
+    expect rail.stdout
+      == cabinet_plan.replace("746  not marked", "746  not marked, turned to match its box")
+
+    front = run_command("", input: cabinet.replace("760 x 180", "180 x 760"))
+    expect front.exit_code == 1
+    expect front.stdout.contains("closer to scale.\n  Drawer front (180 x 760)\n\n")
+  })
+}
+
 test "input that can't be read exits with 2" with scenarios {
   with_tool(() => {
     expect run_command("x")

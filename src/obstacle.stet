@@ -6,6 +6,7 @@ import ./sketch { Sketch }
 
 pub type Obstacle =
   | against_grain(parts: List<Size>)
+  | grain_in_doubt(parts: List<Size>)  // the box lies one way and the label the other
   | interlocked(List<Knot>)            // both in the sketch and at their true sizes
   | only_fits_interlocked(List<Knot>)  // at their true sizes, with no room to move apart
   | too_long(Row)
@@ -15,6 +16,10 @@ pub fn Obstacle.explain(self, sketch: Sketch) -> Text {
   problem: Text = match self {
     :against_grain(_) =>
       "These parts are drawn against the sheet's grain. Redraw them a quarter turn around."
+    :grain_in_doubt(_) => """
+      These parts are drawn one way and labeled the other, so their grain could follow either side.
+      Write each size as across x down, or redraw the box closer to scale.
+      """
     :interlocked(_) =>
       "These parts interlock, so no straight cut can separate them. Move one of them."
     :only_fits_interlocked(_) =>
@@ -28,7 +33,7 @@ pub fn Obstacle.explain(self, sketch: Sketch) -> Text {
 // Returns the parts at fault, in groups that each need mending.
 pub fn Obstacle.culprits(self) -> List<List<Size>> {
   match self {
-    :against_grain(parts) => [parts]
+    :against_grain(parts) | :grain_in_doubt(parts) => [parts]
     :interlocked(knots) | :only_fits_interlocked(knots) => knots.map(knot => knot.parts())
     :too_long(row) => [row.parts]
   }

@@ -1,9 +1,10 @@
 // From a job to a plan of cuts. This is where the promises about the parts are stated.
 import ./arrange { arrange }
-import ./geometry { measures }
+import ./geometry { Extent, measures }
 import ./job { Job, Part, may_lie_as }
 import ./layout { Layout, copies_in }
 import ./obstacle { Obstacle }
+import ./orientation { Reading, is_clearly_drawn_turned }
 import ./plan { Plan, copies_planned, finished_parts_are_planned, saw }
 
 pub fn plan_cuts(job: Job) -> Plan {
@@ -43,7 +44,11 @@ pub fn plan_cuts(job: Job) -> Plan {
   crossed = job.find_parts(part => part.grain is not none and part.grain != job.sheet.grain)
   if not crossed.is_empty() { fail Obstacle.against_grain(crossed) }
 
-  layout = arrange(job, job.parts.map(part => Layout.single(part, part.size, job.blade)))
+  // A wrong guess at which way these lie would spoil them.
+  doubtful = job.find_parts(part => part.grain is not none and is_clearly_drawn_turned(part, job))
+  if not doubtful.is_empty() { fail Obstacle.grain_in_doubt(doubtful) }
+
+  layout = find_layout(job)
   if not has_exactly(layout.value, job.parts) { panic("the search lost or repeated a part") }
   if layout.blade != job.blade { panic("the search changed the blade") }
 
@@ -54,6 +59,25 @@ pub fn plan_cuts(job: Job) -> Plan {
   }
 
   plan
+}
+
+// Tries other readings of the sketch if the likeliest doesn't fit, but reports that one's obstacle.
+fn find_layout(job: Job) -> Frozen<Layout> {
+  var tried = List<List<Extent>>(), obstacles = List<Obstacle>()
+  for reading in Reading.all {
+    blanks = job.parts.map(part => Layout.single(part, reading.size_of(part, job), job.blade))
+    sizes = blanks.map(blank => blank.size)
+    if tried.has(sizes) { continue }
+
+    tried.push(sizes)
+    return arrange(job, blanks) catch obstacle {
+      obstacles.push(obstacle)
+      if obstacles[0] is :interlocked(_) { break }
+      continue
+    }
+  }
+
+  fail obstacles[0]
 }
 
 fn has_exactly(layout: Layout, wanted: [Part]) -> Bool {

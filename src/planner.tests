@@ -2,7 +2,7 @@ import ./geometry { Axis }
 import ./samples { job_of }
 
 fn marked_job(sheet_grain: Axis?, mark: Axis?) -> Job {
-  var job = job_of((2000, 1000), ["ab"], [(600, 400), (700, 300)])
+  var job = job_of((2000, 1000), ["aaabbbb"], [(600, 400), (700, 300)])
   job.sheet.grain = sheet_grain
   job.parts[1].grain = mark
   job
@@ -17,4 +17,31 @@ test "a part that follows the grain, or has no mark, is cut" {
 test "a part that's drawn against the grain is refused" {
   grain = each(Axis.all)
   expect plan_cuts(marked_job(grain, grain.other())) fails :against_grain([1])
+}
+
+fn size_cut(job: Job) -> Text {
+  plan_cuts(job).pieces
+    .filter(piece => not piece.is_leftover())
+    .map(piece => "{piece.rect.size()}")
+    .join(", ")
+}
+
+test "an unmarked part lies the way that it's clearly drawn, if that fits" {
+  expect size_cut(job_of((2000, 1000), ["aaaaaa"], [(300, 900)])) == "900 x 300"
+  expect size_cut(job_of((800, 1000), ["aaaaaa", "......", "......"], [(300, 900)])) == "300 x 900"
+}
+
+test "a slight difference in shape only turns a part that wouldn't fit" {
+  expect size_cut(job_of((2000, 1000), ["aaaaaa"], [(900, 1000)])) == "900 x 1000"
+  expect size_cut(job_of((2000, 999), ["aaaaaa"], [(900, 1000)])) == "1000 x 900"
+}
+
+test "a marked part is never turned, even if it would fit no other way" {
+  var job = job_of((2000, 999), ["aaaaaa"], [(900, 1000)])
+  job.sheet.grain = :across
+  job.parts[0].grain = :across
+  expect plan_cuts(job) fails :too_long(_)
+
+  job.parts[0].size = Extent { width: 300, height: 900 }
+  expect plan_cuts(job) fails :grain_in_doubt([0])
 }

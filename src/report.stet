@@ -78,14 +78,15 @@ fn part_table(plan: Plan) -> Text {
   placed = plan.pieces.filter_map(piece => piece.part().map(part => (part, piece.rect)))
   var rows: List<List<Text>> = [["Part", "Size", "Left", "Top", "Grain"]]
   for (part, rect) in placed.sorted_by(((part, _)) => (part.box.top, part.box.left)) {
-    rows.push([part.name, "{rect.size()}", "{rect.left}", "{rect.top}", describe_grain(part)])
+    rows.push([part.name, "{rect.size()}", "{rect.left}", "{rect.top}", describe_grain(part, rect)])
   }
 
   unicode.format_table(rows, [:left, :left, :right, :right])
 }
 
-fn describe_grain(part: Part) -> Text {
-  if part.grain is some(axis) { "along {part.size.along(axis)}" } else { "not marked" }
+fn describe_grain(part: Part, rect: Rect) -> Text {
+  if part.grain is some(axis) { return "along {part.size.along(axis)}" }
+  if rect.size() == part.size { "not marked" } else { "not marked, turned to match its box" }
 }
 
 fn leftover_table(plan: Plan, names: Map<Rect, Text>) -> Text {

@@ -28,5 +28,10 @@ pub fn job_of(sheet: (Int, Int), rows: [Str], sizes: [(Int, Int)]) -> Job {
     Part { name: "Part {outline.part}", size: Extent { width, height }, box: outline.rect }
   })
 
-  Job { sheet: Sheet { size: Extent { width: sheet.0, height: sheet.1 } }, blade: 3, parts }
+  Job {
+    sheet: Sheet { size: Extent { width: sheet.0, height: sheet.1 } },
+    blade: 3,
+    parts,
+    drawing: Extent { width: rows[0].size, height: rows.size },
+  }
 }

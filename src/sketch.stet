@@ -40,7 +40,8 @@ pub fn read_sketch(text: Str) -> Sketch {
     fail SketchError { message: "there's no box with a size in it" }
   }
 
-  Sketch { job: Job { sheet, blade, parts }, canvas }
+  size = canvas.size_of_lines() else panic("a box has lines around it")
+  Sketch { job: Job { sheet, blade, parts, drawing: size }, canvas }
 }
 
 data Settings { sheet: Sheet? = none, blade: Length? = none }
