@@ -45,3 +45,42 @@ test "a marked part is never turned, even if it would fit no other way" {
   job.parts[0].size = Extent { width: 300, height: 900 }
   expect plan_cuts(job) fails :grain_in_doubt([0])
 }
+
+type Side = Int where 1 <= it <= 30
+
+test "whatever the labels say, there's a plan or a true reason" (
+  sides: [(Side, Side); 9],
+  room: (Side, Side),
+) {
+  rows: [Str; 4] = each(["aabf", "debg", "dcch", "iiih"], ["abcc", "defg", "hhfg", "hhii"])
+  job = job_of(
+    (3 * room.0, 3 * room.1),
+    rows,
+    sides.map(((width, height)) => (Int(width), Int(height))),
+  )
+  _ = plan_cuts(job) catch obstacle {
+    if obstacle is :too_long(row) {
+      lengths =
+        row.parts.map(at => Reading.clear_shapes.size_of(job.parts[at], job).along(row.axis))
+      expect row.length == lengths.sum() + 3 * (lengths.size - 1)
+      expect row.length > job.sheet.size.along(row.axis)
+    } else {
+      // It takes four rectangles to interlock.
+      expect obstacle.culprits().size > 0 and obstacle.culprits().all(parts => parts.size >= 4)
+    }
+  }
+}
+
+test "with room to spare, parts stay beside and below their neighbors" (sides: [(Side, Side); 4]) {
+  job = job_of(
+    (500, 500),
+    ["aab", "cdb"],
+    sides.map(((width, height)) => (Int(width), Int(height))),
+  )
+  plan = plan_cuts(job)
+  [a, b, c, d] = job.parts.filter_map(
+    part => plan.pieces.first_where(piece => piece.part() == part)?.rect
+  ) else panic("a part is missing")
+  expect a.right < b.left and c.right < d.left and d.right < b.left
+  expect a.bottom < c.top and a.bottom < d.top
+}

@@ -1,0 +1,33 @@
+#!/bin/sh
+# Runs the built program, $PROGRAM, on far more parts than anyone would sketch by hand.
+set -eu
+
+# Prints a sketch of a square grid of parts, whose sizes vary. Takes their count per side and a sheet.
+grid() {
+  awk -v count="$1" -v sheet="$2" 'BEGIN {
+    print "sheet " sheet "\nblade 3"
+    rule = "+"
+    for (column = 0; column < count; column++) rule = rule "------+"
+    for (row = 0; row < count; row++) {
+      printf "%s\n|", rule
+      for (column = 0; column < count; column++) {
+        seed = (seed * 75 + 74) % 65537
+        printf "%dx%d|", 100 + seed % 21, 40 + seed % 11
+      }
+      print ""
+    }
+    print rule
+  }'
+}
+
+grid 70 10000x4000 | "$PROGRAM" > roomy
+[ "$(grep -c '^Part [0-9]' roomy)" = 4900 ]
+
+# Only the full search fits these.
+grid 14 1650x705 | "$PROGRAM" > tight
+[ "$(grep -c '^Part [0-9]' tight)" = 196 ]
+
+code=0
+grid 70 7000x4000 | "$PROGRAM" > refusal || code=$?
+[ "$code" = 1 ]
+grep -q 'mm across, but the sheet has 7000' refusal
