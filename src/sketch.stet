@@ -31,9 +31,7 @@ pub fn read_sketch(text: Str) -> Sketch {
   canvas = Canvas(drawing)
   var parts = List<Part>()
   for region in canvas.regions() {
-    if not waste_words.has(region.text.lower_ascii()) {
-      parts.push(read_part(region, parts.size + 1, sheet))
-    }
+    if not is_waste(region) { parts.push(read_part(region, parts.size + 1, sheet)) }
   }
 
   if parts.is_empty() {
@@ -77,12 +75,18 @@ fn Settings.read_line(edit self, line: Str) -> Str {
   ""
 }
 
+fn is_waste(region: Region) -> Bool {
+  region.text.words().all(word => waste_words.has(word.lower_ascii()))
+}
+
 fn read_part(region: Region, number: Int, sheet: Sheet) -> Part {
   box = match region.border {
     :box(rect) => rect
     :open => fail error_in(region, "this isn't inside a closed box (a comment begins with #)")
-    :irregular =>
-      fail error_in(region, "its box isn't a rectangle, so look for a gap or a crooked line")
+    :irregular => fail error_in(
+      region,
+      "its box isn't a rectangle, so look for a gap, a crooked line or a stray |",
+    )
   }
 
   label = read_label(region.text) catch e { fail error_in(region, e.message) }

@@ -48,6 +48,10 @@ test "the sheet and the blade are each given once" {
     == `line 2: the sheet has just a size and a grain mark, not "kerf 4"`
 }
 
+test "one stretch of waste may be marked in several places" {
+  expect error_after_changing("|       |", "| Scrap |") == "no error"
+}
+
 test "a mistake in the drawing is reported with its place" {
   expect error_after_changing("waste", "Brace")
     == `line 5, column 23: "Brace": there's no size, such as 600 x 400`
