@@ -8,6 +8,9 @@
   every day, so the cut is allowed, and only the wood that was there counts as sawdust.
 - **Should a part that's drawn across the grain be turned for the user?** That would change the
   arrangement, so the sketch is refused and the part is highlighted.
+- **How far may a plan stray from the sketch?** Parts slide, but the program doesn't look for a
+  different arrangement. So it can refuse parts that would fit if they were drawn another way, and
+  it refuses a pinwheel even on a sheet with room to take it apart.
 
 ## Rules that must always hold
 1. Every cut goes straight from edge to edge of one piece that I have at that moment.
@@ -17,3 +20,25 @@
 5. The areas of the parts, the leftovers and the sawdust add up to the sheet exactly.
 6. I get every part that I drew, once, at the size on its label.
 7. I'm only told that parts interlock if no straight cut separates them.
+
+## Other rules
+- Gaps in the sketch close up: parts go to the top left, and nothing is trimmed from those two edges.
+- The sketch's own lines are followed if they fit, with rips before crosscuts where they cross.
+  Otherwise parts may slide past each other, along a line that's only straight at their true sizes.
+- A rip runs along the grain, or along the longer side of a sheet with no grain mark.
+- Waste is trimmed in the order that leaves the larger piece, and cuts with the same fence setting
+  are made together where they can be. The plan needn't have the fewest cuts or the best leftovers.
+- A box is clearly drawn the other way round from its label if one is wide and the other tall, each
+  by more than 5 to 4. The box has to be so both on screen and as a share of the sheet. A marked part
+  like that is refused, and an unmarked one is turned.
+- If that doesn't fit, every size is tried as it's written, and then with every unmarked part lying
+  the way that its box does, however slightly. The list of parts says which were turned.
+- Any writing that isn't a setting, a comment or a label in a closed rectangle is an error. Waste may
+  be marked `waste`, `scrap`, `spare`, `offcut` or `leftover`.
+- A label with a quantity such as `x2`, a third dimension, a fraction or another unit is refused. So
+  is one with an unknown arrow, or with the word "grain" and no arrow.
+- If a part has a grain mark, the sheet needs one. There's no default for that, or for the blade.
+- `kerf` means `blade`. `->`, `↔`, `↕` and the like are grain marks too, as is a lone `^` or `v`.
+- A length is from 1 to 1,000,000,000 mm, which keeps areas within 64 bits.
+- Tabs are refused outside comments, since their width is unknown. Wide characters take two columns.
+- A part with no name is called `Part N`, by its place in reading order. Names may repeat.
