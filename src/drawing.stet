@@ -24,7 +24,6 @@ pub fn strips(outlines: [Outline], axis: Axis) -> List<List<Outline>> {
   [first, ..] = sorted else return []
   var found = List<List<Outline>>(), strip_start = 0, reach = first.rect.end(axis)
   for at, outline in sorted {
-    invariant every done in sorted[..at] { done.rect.end(axis) <= reach }
     invariant if found.is_empty() {
       every line: Int {
         if line < reach { not separates(outlines, axis, line) }

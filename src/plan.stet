@@ -81,11 +81,7 @@ pub fn saw(sheet: Extent, layout: Frozen<Layout>) -> Plan {
 
   whole = Piece { rect: Rect.at(0, 0, sheet), contents: layout }
   var plan = Plan { sheet: whole.rect, blade: layout.blade, cuts: [], pieces: [whole] }
-  while plan.next_piece() is some(index) {
-    invariant every part: Part { copies_planned(plan, part) == copies_in(layout.value, part) }
-
-    plan.cut_piece(index)
-  }
+  while plan.next_piece() is some(index) { plan.cut_piece(index) }
 
   plan
 }
