@@ -120,4 +120,4 @@ whenever some order of cuts along its lines fits, the other reasons for a refusa
 text. One test draws random sketches, and follows the printed cuts on a pretend saw.
 
 Thousands of parts take under a second if simple strips fit. A tight sheet needs a full search, which
-takes about 0.1 s for a grid of 100 parts, 5 s for 400, and minutes for 900.
+takes about 0.1 s for a grid of 100 parts, 5 s for 400, and over a minute for 900.
