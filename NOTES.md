@@ -11,6 +11,8 @@
 - **How far may a plan stray from the sketch?** Parts slide, but the program doesn't look for a
   different arrangement. So it can refuse parts that would fit if they were drawn another way, and
   it refuses a pinwheel even on a sheet with room to take it apart.
+- **Is a bare number a quantity?** `Shelf 2` and `2 Sides` are each read as the name of one part, since
+  people number their parts. For the same reason, `Side 1 200 x 560` is 200 mm wide, and not 1200.
 
 ## Rules that must always hold
 1. Every cut goes straight from edge to edge of one piece that I have at that moment.
@@ -35,8 +37,10 @@
   the way that its box does, however slightly. The list of parts says which were turned.
 - Any writing that isn't a setting, a comment or a label in a closed rectangle is an error. Waste may
   be marked `waste`, `scrap`, `spare`, `offcut` or `leftover`.
-- A label with a quantity such as `x2`, a third dimension, a fraction or another unit is refused. So
-  is one with an unknown arrow, or with the word "grain" and no arrow.
+- A label with a quantity is refused: a number beside `x`, `*` or `@`, alone in brackets, or before a
+  word such as `off` or `pieces`, and any use of `qty`, `pcs` or `pair`.
+- A label with a third dimension, a fraction or another unit is refused. So is one with an unknown
+  arrow, or with the word "grain" and no arrow.
 - If a part has a grain mark, the sheet needs one. There's no default for that, or for the blade.
 - `kerf` means `blade`. `->`, `↔`, `↕` and the like are grain marks too, as is a lone `^` or `v`.
 - A length is from 1 to 1,000,000,000 mm, which keeps areas within 64 bits.

@@ -1,5 +1,6 @@
 // Reads a label such as "Side 720 x 560 <->", which has a name, a size and a grain mark in any
 // order.
+import unicode
 import ./geometry { Axis, Extent }
 import ./job { Length }
 
@@ -16,9 +17,10 @@ pub table LabelError | message: Str {
 
 pub fn read_label(text: Str) -> Label {
   (size, rest) = take_size(text.replace("×", "x"))
+  if has_quantity(rest) { fail LabelError.quantity }
+
   var grain: Axis? = none, words = List<Str>()
   for word in rest.words() {
-    if is_quantity(word) { fail LabelError.quantity }
     if arrow(word) is some(axis) {
       if grain == axis.other() { fail LabelError.two_grains }
       grain = axis
@@ -50,6 +52,13 @@ const shaft_and_heads = ascii_set("<->=")
 const digits = ascii_set("0123456789")
 const fraction = ascii_set("0123456789/")
 const other_units: [Str; 7] = ["cm", "m", "in", "inch", "inches", "ft", "\""]
+const quantity_words: List<Text> = ["qty", "quantity", "pcs", "pair", "pairs", "twice"]
+
+const counted_things: List<Text> = [
+  "pc", "piece", "pieces", "off", "copies", "times", "ea", "each", "nos",
+]
+
+const times_signs: List<Text> = ["x", "*", "@", "✕", "✖", "⨯", "\u{445}"]  // The last is Cyrillic.
 
 // Returns the size, and the text without it.
 fn take_size(text: Str) -> (Extent, Text) {
@@ -92,10 +101,47 @@ fn changes_a_length(word: Str) -> Bool {
     or other_units.has(word.trim_chars(punctuation).lower_ascii())
 }
 
-// Such as "x2" or "2x".
-fn is_quantity(word: Str) -> Bool {
-  bare = word.trim_chars(punctuation)
-  bare.size > 1 and bare.trim_chars(digits) == "x"
+// Splits text into numbers, words and single signs, in their plain, lowercase forms. So "(×２)"
+// gives "(", "×", "2" and ")". Spaces and separators are left out.
+fn tokens_of(text: Str) -> List<Text> {
+  var tokens = List<Text>(), previous: Char = ' '
+  for char in unicode.lower(unicode.nfkc(text)).chars {
+    if (previous.is_digit() and char.is_digit())
+        or (unicode.is_letter(previous) and unicode.is_letter(char)) {
+      tokens[tokens.size - 1].push_char(char)
+    } else if char is not ' ' | ',' | ';' | ':' {
+      tokens.push("{char}")
+    }
+
+    previous = char
+  }
+
+  tokens
+}
+
+fn is_number(token: Str) -> Bool { token.trim_chars(digits).is_empty() }
+
+// A number that stands alone is part of the name, as in "Shelf 2".
+fn has_quantity(text: Str) -> Bool {
+  tokens = tokens_of(text)
+  for at, token in tokens {
+    if quantity_words.has(token) { return true }
+    if not is_number(token) { continue }
+
+    (before, after) = (tokens.get(at - 1) else "", tokens.get(at + 1) else "")
+    if times_signs.has(before) or times_signs.has(after) or counted_things.has(after) {
+      return true
+    }
+
+    if (before, after) is ("(", ")") | ("[", "]") { return true }
+  }
+
+  // In "2xSide", the x isn't a token of its own.
+  for at in 1..text.size {
+    if text[at - 1].is_digit() and text[at] is 'x' | 'X' { return true }
+  }
+
+  false
 }
 
 fn arrow(word: Str) -> Axis? {

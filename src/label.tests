@@ -33,6 +33,27 @@ test "a length that isn't whole millimeters is never rounded or half read" {
   expect read_label(text) fails :bad_length
 }
 
+test "a quantity is refused, however it's written" {
+  signs = "x#|X#|×#|x #|#x|#X|# x|# ×|(x#)|[X#]|(# x)|-x#|*#|# *|# @|✕#|ｘ#|(#)"
+  words = "qty #|Qty: #|QTY#|qty. #|quantity=#|# pcs|#pcs|# pieces|# off|# copies|a pair"
+  spellings = "{signs}|{words}".replace("#", each("2", "12", "２"))
+  quantity = each(spellings.split('|').list())
+  expect read_label("{quantity} Side 720 x 560") fails :quantity
+  expect read_label("Side {quantity}, 720 x 560") fails :quantity
+  expect read_label("720 x 560 Side {quantity}") fails :quantity
+}
+
+expect read_label("Side X2 720 x 560") fails :quantity
+expect read_label("2xSide 720 x 560") fails :quantity
+expect read_label("Side 720 x 560 (2)") fails :quantity
+expect read_label("Side 720 x 560 X2") fails :two_sizes
+
+test "a name may have a number or an x in it" {
+  names = "Box2|Shelf 2|Shelf 1 of 2|2 Xylophone|Piece 2|Side #2|X brace 2|Door (left)|1a|棚 2"
+  name = each(names.split('|').list())
+  expect read_label("{name} 720 x 560") == Label { name, size, grain: none }
+}
+
 expect read_label("Side") fails :no_size
 expect read_label("720 x 560 x 18") fails :two_sizes
 expect read_label("Side 720x560 Top 800x560") fails :two_sizes
