@@ -39,8 +39,9 @@
   be marked `waste`, `scrap`, `spare`, `offcut` or `leftover`.
 - A label with a quantity is refused: a number beside `x`, `*` or `@`, alone in brackets, or before a
   word such as `off` or `pieces`, and any use of `qty`, `pcs` or `pair`.
-- A label with a third dimension, a fraction or another unit is refused. So is one with an unknown
-  arrow, or with the word "grain" and no arrow.
+- A label with a third dimension, a fraction or another unit is refused.
+- So is one with an unknown arrow, or with the word "grain" and no arrow. Any symbol outside ASCII
+  counts as an arrow, apart from currency signs and `° № ± ⌀ ™ ® © ´`. A capital `V` is a name.
 - If a part has a grain mark, the sheet needs one. There's no default for that, or for the blade.
 - `kerf` means `blade`. `->`, `↔`, `↕` and the like are grain marks too, as is a lone `^` or `v`.
 - A length is from 1 to 1,000,000,000 mm, which keeps areas within 64 bits.

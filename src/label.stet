@@ -32,9 +32,7 @@ pub fn read_label(text: Str) -> Label {
   // If a mark that we don't know passed as a name, the part could be cut against its grain.
   name = words.join(" ")
   mentions_grain = rest.lower_ascii().contains("grain")
-  if name.chars.any(is_arrowhead) or (mentions_grain and grain is none) {
-    fail LabelError.unclear_grain
-  }
+  if may_have_arrow(name) or (mentions_grain and grain is none) { fail LabelError.unclear_grain }
 
   Label { name: name.trim_chars(separators), size, grain }
 }
@@ -148,9 +146,29 @@ fn arrow(word: Str) -> Axis? {
   match word.trim_chars(punctuation) {
     "^v" | "^" | "v" | "↕" | "↑" | "↓" => :down
     "↔" | "←" | "→" => :across
-    bare if bare.trim_chars(shaft_and_heads).is_empty() and bare.chars.any(is_arrowhead) => :across
+    bare if bare.trim_chars(shaft_and_heads).is_empty() and (bare.has('<') or bare.has('>')) =>
+      :across
     else => none
   }
 }
 
-fn is_arrowhead(char: Char) -> Bool { char is '<' | '>' | '^' | '←'..='⇿' | '⟵'..='⟿' | '⬀'..='⬍' }
+fn may_have_arrow(name: Str) -> Bool {
+  name.chars.any(may_point)
+    or name.contains(`\/`)
+    or name.contains(`/\`)
+    or name.words()
+      .any(word => word.size > 1 and word.trim_chars(punctuation).trim_chars("v").is_empty())
+}
+
+// Unicode has hundreds of arrows, triangles and pointing hands, scattered among its other symbols.
+// So a symbol counts as one unless it's known to be harmless.
+fn may_point(char: Char) -> Bool {
+  match char {
+    '<' | '>' | '^' => true
+    ' '..='~' | '°' | '№' | '±' | '⌀' | '™' | '®' | '©' | '´' => false
+    '«' | '»' | '‹' | '›' | '❬'..='❱' | '⟨'..='⟫' | '\u{2329}' | '\u{232A}' | '〈'..='》' => true
+    '\u{20D0}'..='\u{20EF}' => true  // These are drawn over another character.
+    else => unicode.category(char) is :math_symbol | :modifier_symbol | :other_symbol | :private_use
+      | :unassigned
+  }
+}

@@ -54,6 +54,36 @@ test "a name may have a number or an x in it" {
   expect read_label("{name} 720 x 560") == Label { name, size, grain: none }
 }
 
+test "an arrow that isn't known is refused" {
+  mark = each(`➔ ➡️ ↔️ ⇕ ⟷ ⬌ ⭥ ⤡ 🡒 👉 ▶ ▲▼ » ‹› ＜＞ ˄˅ ^V ^^ vv /\ \/ <~> >-<-x`.words().list())
+  expect read_label(each("Side 720 x 560 {mark}", "{mark} Side 720 x 560")) fails :unclear_grain
+}
+
+test "no arrow in Unicode's blocks of arrows passes as part of a name" {
+  blocks = [
+    ('←', '⇿'),
+    ('➘', '➯'),
+    ('➱', '➾'),
+    ('⟰', '⟿'),
+    ('⤀', '⥿'),
+    ('⬀', '⯯'),
+    ('🠀', '🣿'),
+    ('￩', '￬'),
+  ]
+  for (first, last) in blocks {
+    for char in first..=last {
+      expect read_label("Side{char} 720 x 560") fails :unclear_grain
+      label = read_label("Side 720 x 560 {char}") catch :unclear_grain { continue }
+      expect label.name == "Side" and label.grain is not none
+    }
+  }
+}
+
+test "a name may be in any language, and have ordinary signs in it" {
+  name = each("Côté – gauche", "Tür №2", "Mitre 45°", "L/R side & top", "Ann’s", "V groove", "पट्टा")
+  expect read_label("{name} 720 x 560") == Label { name, size, grain: none }
+}
+
 expect read_label("Side") fails :no_size
 expect read_label("720 x 560 x 18") fails :two_sizes
 expect read_label("Side 720x560 Top 800x560") fails :two_sizes
