@@ -39,7 +39,8 @@
   be marked `waste`, `scrap`, `spare`, `offcut` or `leftover`.
 - A label with a quantity is refused: a number beside `x`, `*` or `@`, alone in brackets, or before a
   word such as `off` or `pieces`, and any use of `qty`, `pcs` or `pair`.
-- A label with a third dimension, a fraction or another unit is refused.
+- A label with a third dimension, a fraction or another unit is refused. A measure in the name, as in
+  `60 cm drawer`, is allowed unless it comes straight after the size.
 - So is one with an unknown arrow, or with the word "grain" and no arrow. Any symbol outside ASCII
   counts as an arrow, apart from currency signs and `° № ± ⌀ ™ ® © ´`. A capital `V` is a name.
 - If a part has a grain mark, the sheet needs one. There's no default for that, or for the blade.

@@ -16,8 +16,11 @@ pub table LabelError | message: Str {
 }
 
 pub fn read_label(text: Str) -> Label {
-  (size, rest) = take_size(text.replace("×", "x"))
+  (size, before, after) = take_size(text.replace("×", "x"))
+  rest = "{before} {after}"
   if has_quantity(rest) { fail LabelError.quantity }
+  if has_stray_unit(before) or has_stray_unit(after) { fail LabelError.bad_length }
+  if after.words().first() is some(next) and changes_a_length(next) { fail LabelError.bad_length }
 
   var grain: Axis? = none, words = List<Str>()
   for word in rest.words() {
@@ -48,8 +51,30 @@ const separators = ascii_set(",;:")
 const punctuation = ascii_set(",;:()[]")
 const shaft_and_heads = ascii_set("<->=")
 const digits = ascii_set("0123456789")
-const fraction = ascii_set("0123456789/")
-const other_units: [Str; 7] = ["cm", "m", "in", "inch", "inches", "ft", "\""]
+
+const other_units: List<Text> = [
+  "cm", "cms", "centimeter", "centimeters", "centimetre", "centimetres", "inch", "inches", "ft",
+]
+
+// Anywhere but straight after the size, these are ordinary words and signs.
+const length_endings: List<Text> = [
+  "m",
+  "meter",
+  "meters",
+  "metre",
+  "metres",
+  "in",
+  "ins",
+  "feet",
+  "\"",
+  "'",
+  "′",
+  "”",
+  "’",
+  "/",
+  "\u{2044}",
+]
+
 const quantity_words: List<Text> = ["qty", "quantity", "pcs", "pair", "pairs", "twice"]
 
 const counted_things: List<Text> = [
@@ -58,8 +83,8 @@ const counted_things: List<Text> = [
 
 const times_signs: List<Text> = ["x", "*", "@", "✕", "✖", "⨯", "\u{445}"]  // The last is Cyrillic.
 
-// Returns the size, and the text without it.
-fn take_size(text: Str) -> (Extent, Text) {
+// Returns the size, and the text before and after it.
+fn take_size(text: Str) -> (Extent, Text, Text) {
   var crosses = List<Size>()
   for at, byte in text.bytes {
     if byte is 'x' | 'X' and is_between_numbers(text[..at], text[at + 1..]) { crosses.push(at) }
@@ -74,15 +99,12 @@ fn take_size(text: Str) -> (Extent, Text) {
   }
 
   (height, remainder) = text[at + 1..].trim_start().cut(' ')
-  after = remainder else ""
-  if after.words().first() is some(next) and changes_a_length(next) { fail LabelError.bad_length }
-
   size = Extent {
     width: read_length(width.trim_chars(punctuation)),
     height: read_length(height.trim_chars(punctuation)),
   }
 
-  (size, "{before} {after}")
+  (size, before, remainder else "")
 }
 
 fn without_unit(text: Str) -> Str { text.trim_end().trim_suffix("mm").trim_end() }
@@ -92,11 +114,29 @@ fn is_between_numbers(before: Str, after: Str) -> Bool {
     and after.trim_start().get(0) is some('0'..='9')
 }
 
-// Whether this word makes the number before it mean something else, as in "56 cm", "23 1/2" or "1
-// 220".
+// Whether this word makes the number before it mean something else, as in "56 cm", "23 1/2" or
+// "1 200mm".
 fn changes_a_length(word: Str) -> Bool {
-  word.trim_chars(fraction).is_empty()
-    or other_units.has(word.trim_chars(punctuation).lower_ascii())
+  tokens = tokens_of(word.trim_chars(punctuation)).filter(token => token != ".")
+  is_measure = tokens.all(
+    token => is_number(token)
+      or token == "mm"
+      or other_units.has(token)
+      or length_endings.has(token)
+  )
+  is_measure and tokens.any(token => token != "mm")
+}
+
+// A unit with no number of its own applies to the size, as in "Side (cm) 72 x 56". One that has a
+// number is part of the name, as in "60 cm drawer".
+fn has_stray_unit(text: Str) -> Bool {
+  var follows_number = false
+  for token in tokens_of(text) {
+    if other_units.has(token) and not follows_number { return true }
+    if token != "-" { follows_number = is_number(token) }
+  }
+
+  false
 }
 
 // Splits text into numbers, words and single signs, in their plain, lowercase forms. So "(×２)"

@@ -33,6 +33,21 @@ test "a length that isn't whole millimeters is never rounded or half read" {
   expect read_label(text) fails :bad_length
 }
 
+test "a fraction, a thickness or another unit after the size is refused" {
+  endings = "½ ¾\" 1/2\" 1/2in (1/2) .5 200mm 200, 18mm CM cms (cm) in. \u{2033} ” ' feet metres"
+  ending = each(endings.words().list())
+  expect read_label("Side 72 x 56 {ending}") fails :bad_length
+}
+
+test "another unit is refused anywhere in a label, unless it's part of the name" {
+  text = each("Side (cm) 72 x 56", "inches: 23 x 12", "72 x 56 <-> cm", "23 x 12 Side, in inches")
+  expect read_label(text) fails :bad_length
+
+  name = each("60 cm drawer", "12-inch shelf", "Fill in", "Meter box", "Feet")
+  expect read_label("{name} 720 x 560") == Label { name, size, grain: none }
+  expect read_label("720 x 560 (mm) 2nd foot") == Label { name: "2nd foot", size, grain: none }
+}
+
 test "a quantity is refused, however it's written" {
   signs = "x#|X#|×#|x #|#x|#X|# x|# ×|(x#)|[X#]|(# x)|-x#|*#|# *|# @|✕#|ｘ#|(#)"
   words = "qty #|Qty: #|QTY#|qty. #|quantity=#|# pcs|#pcs|# pieces|# off|# copies|a pair"
