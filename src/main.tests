@@ -105,3 +105,17 @@ test "a reader that goes away ends the tool with 141" with scenarios {
     expect process.wait_for_exit(1m) == 141
   })
 }
+
+test "the largest lengths give exact areas" with scenarios {
+  with_tool(() => {
+    box = "+-----------+\n|999999999x1|\n+-----------+\n"
+    plan = run_command("", input: "sheet 1000000000x1000000000\nblade 1000000000\n{box}")
+    expect plan.stdout.ends_with("""
+      parts                    999,999,999
+      leftovers                          0
+      sawdust      999,999,999,000,000,001
+      sheet      1,000,000,000,000,000,000
+
+      """)
+  })
+}

@@ -19,8 +19,12 @@ fn saw_at_random(piece: Panel, blade: Int, edit rng: random.Rng, edit panels: Li
   steps = (piece.to[axis] - piece.from[axis]) / smallest_box[axis]
   if steps < 2 or piece.size[axis] < 20 * steps {
     if panels.is_empty() or rng.chance(0.9) {
-      trim = rng.choice([0, 0, 0, 1, blade, blade + 1]) else panic("there are choices")
-      panels.push(Panel { ..piece, size: [piece.size[0] - trim, piece.size[1]] })
+      var panel = piece
+      for edit side in panel.size {
+        side -= rng.choice([0, 0, 0, 1, blade, blade + 1]) else panic("there are choices")
+      }
+
+      panels.push(panel)
     }
 
     return
@@ -36,12 +40,18 @@ fn saw_at_random(piece: Panel, blade: Int, edit rng: random.Rng, edit panels: Li
   saw_at_random(far, blade, edit rng, edit panels)
 }
 
-// A panel gets a grain mark if its box is the same way round as its label.
-fn Panel.is_marked(self) -> Bool {
-  (@size[0] > @size[1]) == (@to[0] - @from[0] > 2 * (@to[1] - @from[1]))
+table Grain     | mark: Str | heading: Str {
+  left_to_right | "<->"     | ", grain left to right"
+  top_to_bottom | "^v"      | ", grain top to bottom"
+  plain         | ""        | ""
 }
 
-fn draw(panels: [Panel], corner: Pair) -> Text {
+// A panel gets the sheet's grain mark if its box is the same way round as its label.
+fn Panel.is_marked(self, grain: Grain) -> Bool {
+  grain != :plain and (@size[0] > @size[1]) == (@to[0] - @from[0] > 2 * (@to[1] - @from[1]))
+}
+
+fn draw(panels: [Panel], corner: Pair, grain: Grain) -> Text {
   var rows = List.filled(corner[1] + 1, List.filled(corner[0] + 1, u8(' ')))
   for number, panel in panels {
     ([left, top], [right, bottom]) = (panel.from, panel.to)
@@ -58,7 +68,7 @@ fn draw(panels: [Panel], corner: Pair) -> Text {
     label: [Text; 3] = [
       "P{number}",
       "{panel.size[0]}x{panel.size[1]}",
-      if panel.is_marked() { "<->" } else { "" },
+      if panel.is_marked(grain) { grain.mark } else { "" },
     ]
     for line, text in label {
       for column, byte in text.bytes { rows[top + 1 + line][left + 1 + column] = byte }
@@ -77,58 +87,138 @@ fn table_rows(report: Str, heading: Str) -> List<List<Text>> {
 
 fn written(size: Pair) -> Text { "{size[0]} x {size[1]}" }
 
-data Workshop { pieces: Map<Text, Pair>, sawdust: Int = 0 }
+// `corner` is where its top left corner was on the sheet.
+data Board { corner: Pair, size: Pair, is_leftover: Bool = false }
 
-fn Workshop.pick_up(edit self, name: Str) -> Pair {
-  @pieces.swap_remove(name) else panic("there's no piece called {name}")
+fn Board.area(self) -> Int { @size[0] * @size[1] }
+
+// Returns the first four cells of its row in the table of parts or leftovers.
+fn Board.listed_as(self, name: Str) -> List<Text> {
+  [name, written(@size), "{@corner[0]}", "{@corner[1]}"]
 }
 
-fn Workshop.put_down(edit self, description: Str, size: Pair) {
-  name = description.cut(' ').0
-  expect description.starts_with("{name} ({written(size)})") and not @pieces.has(name)
-  @pieces[name] = size
+data Workshop { blade: Int, rip_edge: Text, boards: Map<Text, Board>, sawdust: Int = 0 }
+
+fn Workshop.new(sheet: Pair, grain: Grain, blade: Int) -> Workshop {
+  rips_left_to_right = grain == :left_to_right or (grain == :plain and sheet[0] >= sheet[1])
+  Workshop {
+    blade,
+    rip_edge: if rips_left_to_right { "top" } else { "left" },
+    boards: Map.of_pairs([("sheet", Board { corner: [0, 0], size: sheet })]),
+  }
 }
 
-fn Workshop.follow(edit self, instruction: [Text], blade: Int) {
+fn Workshop.pick_up(edit self, name: Str) -> Board {
+  @boards.swap_remove(name) else panic("there's no piece called {name}")
+}
+
+fn Workshop.put_down(edit self, description: Str, board: Board) {
+  (name, remark) = description.cut_text(" ({written(board.size)})")
+  expect remark is some("" | ", leftover") and not @boards.has(name)
+  @boards[name] = Board { ..board, is_leftover: remark != "" }
+}
+
+fn Workshop.follow(edit self, instruction: [Text]) {
   [_, name, kind, setting, edge, at_fence, beyond] =
     instruction else panic("a cut has seven columns")
-  expect (kind == "rip") == (edge == "top")  // The grain runs from left to right.
+  expect edge is "left" | "top"
+  expect kind == if edge == @rip_edge { "rip" } else { "crosscut" }
   axis = if edge == "left" { 0 } else { 1 }
   fence = setting.to_int() else panic("a fence setting is a number")
-  var near = @pick_up(name)
-  var far = copy near
-  expect 0 < fence < near[axis]
+  board = @pick_up(name)
+  expect 0 < fence < board.size[axis] and not board.is_leftover
 
-  @sawdust += min(blade, near[axis] - fence) * near[1 - axis]
-  near[axis] = fence
-  far[axis] -= fence + blade
+  kerf = min(@blade, board.size[axis] - fence)
+  @sawdust += kerf * board.size[1 - axis]
+  var near = copy board, far = copy board
+  near.size[axis] = fence
+  far.size[axis] -= fence + @blade
+  far.corner[axis] += fence + @blade
   @put_down(at_fence, near)
-  if far[axis] > 0 { @put_down(beyond, far) } else { expect beyond.starts_with("nothing") }
+  if far.size[axis] > 0 {
+    @put_down(beyond, far)
+  } else {
+    expect beyond == "nothing: {kerf} mm shaved off"
+  }
 }
 
-test "a sheet that was sawn up can be sawn again from a rough sketch" (seed: u32) {
-  var rng = random.new(seed), panels = List<Panel>()
-  blade = rng.between(1, 4)
-  sheet = Panel { size: [2440, 1220], from: [0, 0], to: [120, 30] }
-  saw_at_random(sheet, blade, edit rng, edit panels)
-
-  job = read_sketch("sheet 2440 x 1220 <->\nblade {blade}\n{draw(panels, sheet.to)}").job
-  report = describe_plan(plan_cuts(job), job.sheet)
-
-  var shop = Workshop { pieces: Map.of_pairs([("sheet", sheet.size)]) }
-  for instruction in table_rows(report, "Cut") { shop.follow(instruction, blade) }
+// Checks that the workshop has every panel as it was drawn, and as the table of parts lists it.
+fn Workshop.collect_parts(edit self, panels: [Panel], grain: Grain, report: Str) {
+  var listed = List<(Pair, List<Text>)>()
   for number, panel in panels {
-    [width, height] = shop.pick_up("P{number}")
-    expect [width, height] == panel.size
-      or (not panel.is_marked() and [height, width] == panel.size)
+    // A part that fills the sheet is never named by a cut.
+    board = @pick_up(if @boards.has("sheet") { "sheet" } else { "P{number}" })
+    expect not board.is_leftover
+
+    remark: Text = if panel.is_marked(grain) {
+      expect board.size == panel.size
+      "along {board.size[if grain == :left_to_right { 0 } else { 1 }]}"
+    } else if board.size == panel.size {
+      "not marked"
+    } else {
+      expect board.size == [panel.size[1], panel.size[0]]
+      "not marked, turned to match its box"
+    }
+
+    listed.push((panel.from, board.listed_as("P{number}") + [remark]))
   }
 
-  part_area = panels.sum(panel => panel.size[0] * panel.size[1])
-  leftover_area = shop.pieces.values().sum(size => size[0] * size[1])
-  expect part_area + leftover_area + shop.sawdust == 2440 * 1220
-  expect table_rows(report, "Area").map(row => row[1])
-    == [part_area, leftover_area, shop.sawdust, 2440 * 1220].map(area => area.with_commas())
+  in_reading_order = listed.sorted_by(((from, _)) => (from[1], from[0]))
+  expect table_rows(report, "Part") == in_reading_order.map(((_, row)) => row)
+}
 
-  for row in table_rows(report, "Leftover") { expect written(shop.pick_up(row[0])) == row[1] }
-  expect shop.pieces.is_empty()
+fn Workshop.collect_leftovers(edit self, report: Str) {
+  var areas = List<Int>()
+  for row in table_rows(report, "Leftover") {
+    board = @pick_up(row[0])
+    expect board.is_leftover and row == board.listed_as(row[0])
+    areas.push(board.area())
+  }
+
+  expect areas.reversed().is_sorted()
+}
+
+fn draw_and_saw(size: Pair, grain: Grain, edit rng: random.Rng) {
+  blade = rng.between(1, 6)
+  corner: Pair = [max(size[0] / 20, smallest_box[0]), max(size[1] / 40, smallest_box[1])]
+  var panels = List<Panel>()
+  saw_at_random(Panel { size, from: [0, 0], to: corner }, blade, edit rng, edit panels)
+
+  sketch = "sheet {written(size)} {grain.mark}\nblade {blade}\n{draw(panels, corner, grain)}"
+  job = read_sketch(sketch).job
+  report = describe_plan(plan_cuts(job), job.sheet)
+  expect report.starts_with("Sheet {written(size)}{grain.heading}, blade {blade}. ")
+
+  var shop = Workshop(size, grain, blade)
+  for at, instruction in table_rows(report, "Cut") {
+    expect instruction[0] == "{at + 1}"
+    shop.follow(instruction)
+  }
+
+  shop.collect_parts(panels, grain, report)
+
+  part_area = panels.sum(panel => panel.size[0] * panel.size[1])
+  leftover_area = shop.boards.values().sum(board => board.area())
+  expect part_area + leftover_area + shop.sawdust == size[0] * size[1]
+  expect table_rows(report, "Area") == [
+    ["parts", part_area.with_commas()],
+    ["leftovers", leftover_area.with_commas()],
+    ["sawdust", shop.sawdust.with_commas()],
+    ["sheet", (size[0] * size[1]).with_commas()],
+  ]
+
+  shop.collect_leftovers(report)
+  expect shop.boards.is_empty()
+}
+
+test "a sheet that was sawn up can be sawn again from a rough sketch" (seed: u32, grain: Grain) {
+  var rng = random.new(seed)
+  size: Pair = each([2440, 1220], [1220, 2440], [1525, 1525])
+  draw_and_saw(size, grain, edit rng)
+}
+
+test "so can a sheet of any other size" (seed: u32, grain: Grain) {
+  var rng = random.new(seed)
+  size: Pair = [rng.between(20, 3000), rng.between(20, 3000)]
+  draw_and_saw(size, grain, edit rng)
 }
