@@ -44,3 +44,5 @@ pub spec fn may_lie_as(part: Part, width: Int, height: Int) -> Bool {
   (width == part.size.width and height == part.size.height)
     or (part.grain is none and width == part.size.height and height == part.size.width)
 }
+
+pub spec fn labeled_area(part: Part) -> Int { part.size.width * part.size.height }

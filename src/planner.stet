@@ -1,11 +1,14 @@
 // From a job to a plan of cuts. This is where the promises about the parts are stated.
 import ./arrange { arrange }
 import ./geometry { Extent, measures }
-import ./job { Job, Part, may_lie_as }
+import ./job { Job, Part, labeled_area, may_lie_as }
 import ./layout { Layout, copies_in }
 import ./obstacle { Obstacle }
 import ./orientation { Reading, is_clearly_drawn_turned }
-import ./plan { Plan, copies_planned, finished_parts_are_planned, saw }
+import ./plan {
+  Plan, area_for_parts, copies_planned, finished_parts_are_planned, parts_have_their_labeled_area,
+  saw,
+}
 
 pub fn plan_cuts(job: Job) -> Plan {
   claim if succeeds {
@@ -31,6 +34,9 @@ pub fn plan_cuts(job: Job) -> Plan {
     }
   }
 
+  // The area that's counted for the parts is the sum of their labels' areas.
+  claim if succeeds { area_for_parts(result) == job.parts.sum(labeled_area) }
+
   // The sheet's grain runs along the side of each part that its mark is on.
   claim if succeeds {
     every piece in result.pieces {
@@ -54,6 +60,7 @@ pub fn plan_cuts(job: Job) -> Plan {
 
   plan = saw(job.sheet.size, layout)
   proof finished_parts_are_planned(plan)
+  proof parts_have_their_labeled_area(plan, job.parts)
   prove every piece in plan.pieces {
     if piece.part() is some(part) { job.parts.has(part) }
   }
