@@ -30,6 +30,8 @@ pub data Job {
 // Returns the positions of the parts that match.
 pub fn Job.find_parts(self, matches: pure fn(Part) -> Bool) -> List<Size> {
   claim result.is_empty() == not @parts.any(matches)
+  claim every at in result { at < @parts.size }
+  claim every at, part in @parts { result.has(at) == matches(part) }
 
   var found = List<Size>()
   for at, part in @parts {

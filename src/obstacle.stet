@@ -1,6 +1,7 @@
 // Why a sketch can't be sawn. A part is named by its position in the job's list.
 import ./arrange { Knot }
-import ./job { Job }
+import ./job { Job, Part }
+import ./orientation { box_contradicts_label }
 import ./scale { Row }
 import ./sketch { Sketch }
 
@@ -10,6 +11,26 @@ pub type Obstacle =
   | interlocked(List<Knot>)            // both in the sketch and at their true sizes
   | only_fits_interlocked(List<Knot>)  // at their true sizes, with no room to move apart
   | too_long(Row)
+
+pub spec fn crosses_the_grain(part: Part, job: Job) -> Bool {
+  part.grain is some(mark) and job.sheet.grain != mark
+}
+
+// Whether a refusal is true of this job.
+pub spec fn is_true_of(obstacle: Obstacle, job: Job) -> Bool {
+  match obstacle {
+    :against_grain(parts) => are_some_of(parts, job)
+      and every at, part in job.parts { parts.has(at) == crosses_the_grain(part, job) }
+    :grain_in_doubt(parts) => are_some_of(parts, job) and every at, part in job.parts {
+      parts.has(at) == (part.grain is not none and box_contradicts_label(part, job))
+    }
+    :interlocked(_) | :only_fits_interlocked(_) | :too_long(_) => true
+  }
+}
+
+pub spec fn are_some_of(parts: [Size], job: Job) -> Bool {
+  parts.size > 0 and every at in parts { at < job.parts.size }
+}
 
 // Says what's wrong, and shows the sketch with the parts at fault highlighted.
 pub fn Obstacle.explain(self, sketch: Sketch) -> Text {

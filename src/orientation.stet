@@ -13,26 +13,65 @@ pub fn Reading.size_of(self, part: Part, job: Job) -> Extent {
   is_turned = match self {
     :clear_shapes => is_clearly_drawn_turned(part, job)
     :as_written => false
-    :all_shapes => is_drawn_turned(part, job, 1.0)
+    :all_shapes => is_drawn_turned(part, job, slightly)
   }
 
   if is_turned and part.grain is none { part.size.turned() } else { part.size }
 }
 
-pub fn is_clearly_drawn_turned(part: Part, job: Job) -> Bool { is_drawn_turned(part, job, 1.25) }
+pub fn is_clearly_drawn_turned(part: Part, job: Job) -> Bool {
+  claim result == box_contradicts_label(part, job)
 
-// Whether the label is wide and the box tall, or the reverse, each by more than `ratio`. A rough
-// sketch has no one scale, so the box has to be that shape both to the eye and as a share of the
-// sheet.
-fn is_drawn_turned(part: Part, job: Job, ratio: F64) -> Bool {
-  labeled = aspect(part.size)
-  to_the_eye = aspect(part.box.size()) * character_aspect
-  on_the_sheet = aspect(part.box.size()) / aspect(job.drawing) * aspect(job.sheet.size)
-  (labeled > ratio and max(to_the_eye, on_the_sheet) < 1.0 / ratio)
-    or (labeled < 1.0 / ratio and min(to_the_eye, on_the_sheet) > ratio)
+  is_drawn_turned(part, job, clearly)
 }
 
-// A character is about half as wide as it's tall.
-const character_aspect = 0.5
+// The label is wide and the box tall, or the reverse, each by more than 5 to 4. A rough sketch has
+// no one scale, so the box has to be that shape both to the eye and as a share of the sheet.
+pub spec fn box_contradicts_label(part: Part, job: Job) -> Bool {
+  (columns, rows) = (part.box.right - part.box.left, part.box.bottom - part.box.top)
 
-fn aspect(size: Extent) -> F64 { F64(size.width) / F64(size.height) }
+  // Its width and height on the sheet, each multiplied by the drawing's area.
+  width = columns * job.sheet.size.width * job.drawing.height
+  height = rows * job.sheet.size.height * job.drawing.width
+
+  (is_clearly_more(part.size.width, part.size.height)
+      and is_clearly_more(2 * rows, columns)
+      and is_clearly_more(height, width))
+    or (is_clearly_more(part.size.height, part.size.width)
+      and is_clearly_more(columns, 2 * rows)
+      and is_clearly_more(width, height))
+}
+
+pub spec fn is_clearly_more(a: Int, b: Int) -> Bool { 4 * a > 5 * b }
+
+// These are compared as whole numbers, since floats would round an exact tie either way.
+data Aspect { width: i128, height: i128 }
+
+const clearly = Aspect { width: 5, height: 4 }
+const slightly = Aspect { width: 1, height: 1 }
+const character = Aspect { width: 1, height: 2 }
+
+fn aspect(size: Extent) -> Aspect { Aspect { width: size.width, height: size.height } }
+
+fn Aspect.turned(self) -> Aspect { Aspect { width: @height, height: @width } }
+
+fn Aspect.times(self, other: Aspect) -> Aspect {
+  Aspect { width: @width * other.width, height: @height * other.height }
+}
+
+fn Aspect.is_wider_than(self, other: Aspect) -> Bool {
+  @width * other.height > other.width * @height
+}
+
+fn is_drawn_turned(part: Part, job: Job, margin: Aspect) -> Bool {
+  labeled = aspect(part.size)
+  box = aspect(part.box.size())
+  to_the_eye = box.times(character)
+  on_the_sheet = box.times(aspect(job.sheet.size)).times(aspect(job.drawing).turned())
+  (labeled.is_wider_than(margin)
+      and to_the_eye.turned().is_wider_than(margin)
+      and on_the_sheet.turned().is_wider_than(margin))
+    or (labeled.turned().is_wider_than(margin)
+      and to_the_eye.is_wider_than(margin)
+      and on_the_sheet.is_wider_than(margin))
+}

@@ -3,7 +3,7 @@ import ./arrange { arrange }
 import ./geometry { Extent, measures }
 import ./job { Job, Part, labeled_area, may_lie_as }
 import ./layout { Layout, copies_in }
-import ./obstacle { Obstacle }
+import ./obstacle { Obstacle, crosses_the_grain, is_true_of }
 import ./orientation { Reading, is_clearly_drawn_turned }
 import ./plan {
   Plan, area_for_parts, copies_planned, finished_parts_are_planned, parts_have_their_labeled_area,
@@ -47,6 +47,10 @@ pub fn plan_cuts(job: Job) -> Plan {
     }
   }
 
+  // The reason for a refusal is true, and a part that crosses the grain is always the reason.
+  claim if fails obstacle { is_true_of(obstacle, job) }
+  claim if any part in job.parts { crosses_the_grain(part, job) } { fails :against_grain(_) }
+
   crossed = job.find_parts(part => part.grain is not none and part.grain != job.sheet.grain)
   if not crossed.is_empty() { fail Obstacle.against_grain(crossed) }
 
@@ -70,6 +74,8 @@ pub fn plan_cuts(job: Job) -> Plan {
 
 // Tries other readings of the sketch if the likeliest doesn't fit, but reports that one's obstacle.
 fn find_layout(job: Job) -> Frozen<Layout> {
+  claim if fails obstacle { is_true_of(obstacle, job) }
+
   var tried = List<List<Extent>>(), obstacles = List<Obstacle>()
   for reading in Reading.all {
     blanks = job.parts.map(part => Layout.single(part, reading.size_of(part, job), job.blade))

@@ -46,6 +46,18 @@ test "a marked part is never turned, even if it would fit no other way" {
   expect plan_cuts(job) fails :grain_in_doubt([0])
 }
 
+test "a box that's exactly 5 to 4 on the sheet isn't clearly the other way round" {
+  // The box is 10 by 3 characters, in a drawing of 32 by 6.
+  rows = List.filled_by(6, row => (if row < 3 { "aaaaaaaaaa" } else { "" }).pad_end(32, '.'))
+  var job = job_of((2440, 1220), rows.map(row => row[..]), [(300, 900)])
+  job.sheet.grain = :across
+  job.parts[0].grain = :across
+  expect size_cut(job) == "300 x 900"
+
+  job.sheet.size.width += 1
+  expect plan_cuts(job) fails :grain_in_doubt([0])
+}
+
 type Side = Int where 1 <= it <= 30
 
 test "whatever the labels say, there's a plan or a true reason" (
