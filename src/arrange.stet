@@ -1,14 +1,25 @@
 // Turns the sketch's rough arrangement into a layout that fits on the sheet.
-import ./drawing { Outline, separates, strips }
+import ./drawing {
+  Outline, copies_drawn, groups_have_all_copies, is_made_of, same_parts_have_same_copies, separates,
+  share_out, strips,
+}
 import ./geometry { Axis, Extent }
-import ./job { Job }
-import ./layout { Layout }
+import ./job { Job, Part }
+import ./layout { Layout, copies_in }
 import ./obstacle { Obstacle }
 import ./scale { Row, ScaleDrawing, draw_to_scale }
 import ./search { search }
 
-// `blanks` has each of the job's parts as a layout of its own, lying the way that it's to be cut.
+// Each of the job's parts is a layout of its own, lying the way that it's to be cut.
+pub spec fn are_blanks_for(blanks: [Frozen<Layout>], job: Job) -> Bool {
+  blanks.size == job.parts.size and every at, blank in blanks {
+    blank.shape is :single(part) and part == job.parts[at] and blank.blade == job.blade
+  }
+}
+
 pub fn arrange(job: Job, blanks: [Frozen<Layout>]) -> Frozen<Layout> {
+  proved require are_blanks_for(blanks, job)
+
   arranger = Arranger { job, blanks, sizes: blanks.map(blank => blank.size) }
   sketched = List.filled_by(job.parts.size, part => arranger.as_sketched(part))
   rip_axis = job.sheet.rip_axis()
@@ -62,6 +73,8 @@ pub fn Knot.parts(self) -> List<Size> { @outlines.map(outline => outline.part).s
 type Division = divided(axis: Axis, groups: List<List<Outline>>) | stuck(Knot)
 
 fn divide(outlines: [Outline], first_axis: Axis) -> Division {
+  claim if result is :divided(_, groups) { share_out(groups, outlines) }
+
   first_try = strips(outlines, first_axis)
   if first_try.size > 1 { return :divided(first_axis, first_try) }
 
@@ -80,6 +93,7 @@ fn knots_in(outlines: [Outline]) -> List<Knot> {
 }
 
 type Arranger { job: read Job, blanks: [Frozen<Layout>], sizes: List<Extent> }
+  claim are_blanks_for(@blanks, @job)
 
 fn Arranger.as_sketched(self, part: Size) -> Outline {
   Outline { part, rect: @job.parts[part].box }
@@ -91,6 +105,8 @@ fn Arranger.to_scale(self, sketched: [Outline], first_axis: Axis) -> ScaleDrawin
 
 // Returns the layouts that come from cutting these parts where they lie at their true sizes.
 fn Arranger.layouts_to_scale(self, sketched: [Outline]) -> List<Frozen<Layout>> {
+  claim every layout in result { is_made_of(layout.value, sketched, @job) }
+
   Axis.all.filter_map(axis => {
     var knots = List<Knot>()
     @follow_lines(@to_scale(sketched, axis).outlines, @job.sheet.rip_axis(), edit knots)
@@ -105,10 +121,31 @@ fn Arranger.follow_lines(
   first_axis: Axis,
   edit knots: List<Knot>,
 ) -> Frozen<Layout>? {
+  claim if result is some(layout) { is_made_of(layout.value, outlines, @job) }
+
   if outlines is [only] { return @blanks[only.part] }
   match @divide_any_drawing(outlines, first_axis) {
-    :divided(axis, groups) =>
-      in_a_row(axis, groups.map(group => @follow_lines(group, axis.other(), edit knots)))
+    :divided(axis, groups) => {
+      var layouts = List<Frozen<Layout>?>()
+      for at, group in groups {
+        invariant layouts.size == at
+        invariant every done, layout in layouts {
+          if layout is some(member) { is_made_of(member.value, groups[done], @job) }
+        }
+
+        layouts.push(@follow_lines(group, axis.other(), edit knots))
+      }
+
+      row = in_a_row(axis, layouts)
+      prove if row is not none { layouts[0] is some(first) and first.blade == @job.blade }
+      prove if row is not none {
+        every part: Part {
+          copies_among(layouts, part) == groups.sum(group => copies_drawn(group, @job, part))
+        }
+      }
+
+      row
+    }
     :stuck(knot) => {
       knots.push(knot)
       none
@@ -119,20 +156,46 @@ fn Arranger.follow_lines(
 // A line that's broken in the sketch may be straight at the true sizes, or the other way around. So
 // this is only stuck if the parts interlock in both.
 fn Arranger.divide_any_drawing(self, outlines: [Outline], first_axis: Axis) -> Division {
+  claim if result is :divided(_, groups) {
+    every part: Part {
+      groups.sum(group => copies_drawn(group, @job, part)) == copies_drawn(outlines, @job, part)
+    }
+  }
+
   as_given = divide(outlines, first_axis)
+  proof if as_given is :divided(_, groups) { groups_have_all_copies(groups, outlines, @job) }
   if as_given is not :stuck(_) { return as_given }
 
   sketched = outlines.map(outline => @as_sketched(outline.part))
   for axis in Axis.all {
-    to_scale = divide(@to_scale(sketched, axis).outlines, first_axis)
+    redrawn = @to_scale(sketched, axis).outlines
+    to_scale = divide(redrawn, first_axis)
+    proof same_parts_have_same_copies(redrawn, outlines, @job)
+    proof if to_scale is :divided(_, groups) { groups_have_all_copies(groups, redrawn, @job) }
     if to_scale is not :stuck(_) { return to_scale }
   }
 
-  divide(sketched, first_axis)
+  as_drawn = divide(sketched, first_axis)
+  proof same_parts_have_same_copies(sketched, outlines, @job)
+  proof if as_drawn is :divided(_, groups) { groups_have_all_copies(groups, sketched, @job) }
+  as_drawn
+}
+
+spec fn copies_among(layouts: [Frozen<Layout>?], part: Part) -> Int {
+  layouts.sum(layout => if layout is some(member) { copies_in(member.value, part) } else { 0 })
 }
 
 // The first layout is the first to be cut off. Returns none if any of them is missing.
-fn in_a_row(axis: Axis, take layouts: List<Frozen<Layout>?>) -> Frozen<Layout>? {
+fn in_a_row(axis: Axis, layouts: [Frozen<Layout>?]) -> Frozen<Layout>? {
+  claim if result is some(row) {
+    every layout in layouts { layout is some(member) and member.blade == row.blade }
+  }
+
+  claim if result is some(row) {
+    layouts.size > 0
+      and every part: Part { copies_in(row.value, part) == copies_among(layouts, part) }
+  }
+
   var row: Frozen<Layout>? = none
   for layout in reverse layouts {
     row = if row is some(rest) { Layout.pair(axis, try layout, rest) } else { try layout }

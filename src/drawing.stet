@@ -1,9 +1,51 @@
 // Finds the straight lines through a drawing, which is a list of outlines that don't overlap.
 import ./geometry { Axis, Rect }
+import ./job { Job, Part }
+import ./layout { Layout, copies_in }
 
 pub data Outline {
   part: Size,  // its position in the job's list of parts
   rect: Rect,
+}
+
+pub spec fn copies_drawn(outlines: [Outline], job: Job, part: Part) -> Int {
+  outlines.count(outline => job.parts.get(outline.part) == part)
+}
+
+// The layout has each of these outlines' parts once and no others, with the job's blade between
+// them.
+pub spec fn is_made_of(layout: Layout, outlines: [Outline], job: Job) -> Bool {
+  layout.blade == job.blade
+    and every part: Part { copies_in(layout, part) == copies_drawn(outlines, job, part) }
+}
+
+// Each outline is in just one of the groups.
+pub spec fn share_out(groups: [List<Outline>], outlines: [Outline]) -> Bool {
+  is_permutation(groups.flat_map(group => group), outlines)
+}
+
+pub proof fn groups_have_all_copies(groups: [List<Outline>], outlines: [Outline], job: Job) {
+  require share_out(groups, outlines)
+  claim every part: Part {
+    groups.sum(group => copies_drawn(group, job, part)) == copies_drawn(outlines, job, part)
+  } by {
+    copies_in_groups(groups, job, part)
+  }
+}
+
+proof fn copies_in_groups(groups: [List<Outline>], job: Job, part: Part) {
+  claim groups.sum(group => copies_drawn(group, job, part))
+    == copies_drawn(groups.flat_map(group => group), job, part)
+}
+
+// Moving outlines about doesn't change which parts they are.
+pub spec fn have_same_parts(a: [Outline], b: [Outline]) -> Bool {
+  a.size == b.size and every at, outline in a { outline.part == b[at].part }
+}
+
+pub proof fn same_parts_have_same_copies(a: [Outline], b: [Outline], job: Job) {
+  require have_same_parts(a, b)
+  claim every part: Part { copies_drawn(a, job, part) == copies_drawn(b, job, part) }
 }
 
 // Whether a straight line, at this position on the axis, has outlines on both sides and crosses
@@ -16,6 +58,7 @@ pub spec fn separates(outlines: [Outline], axis: Axis, line: Int) -> Bool {
 
 // Divides a drawing at every line that separates it on this axis, and returns the strips in order.
 pub fn strips(outlines: [Outline], axis: Axis) -> List<List<Outline>> {
+  claim share_out(result, outlines)
   claim if result.size < 2 {
     every line: Int { not separates(outlines, axis, line) }
   }
@@ -24,6 +67,7 @@ pub fn strips(outlines: [Outline], axis: Axis) -> List<List<Outline>> {
   [first, ..] = sorted else return []
   var found = List<List<Outline>>(), strip_start = 0, reach = first.rect.end(axis)
   for at, outline in sorted {
+    invariant strip_start <= at and found.flat_map(strip => strip) == sorted[..strip_start]
     invariant if found.is_empty() {
       every line: Int {
         if line < reach { not separates(outlines, axis, line) }

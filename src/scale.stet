@@ -1,7 +1,7 @@
 // Redraws a rough sketch to scale, by sliding the parts toward the top left corner. They slide
 // along one axis until they meet their neighbors in the sketch, and then along the other until they
 // meet whatever is really in the way. So a line that's drawn a little off doesn't hold a part back.
-import ./drawing { Outline }
+import ./drawing { Outline, have_same_parts }
 import ./geometry { Axis, Extent, Rect }
 import ./job { Length }
 
@@ -29,6 +29,8 @@ pub fn draw_to_scale(
   blade: Length,
   first_axis: Axis,
 ) -> ScaleDrawing {
+  claim have_same_parts(result.outlines, sketched)
+
   second_axis = first_axis.other()
   firsts = slide(
     sketched,
