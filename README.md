@@ -104,6 +104,7 @@ same way.
 For every plan, given the parts as they were read from the sketch:
 - Each cut goes from edge to edge of the sheet, or of a whole piece that an earlier cut left.
 - No cut passes through a part. No two pieces overlap, and all of them are on the sheet.
+- Each part is cut out exactly once, whichever way the search finds the plan.
 - Each part has the size on its label, and the sheet's grain runs the way that the part is marked.
 - The two pieces from a cut are exactly the blade's width apart. A cut leaves just one piece only if
   there's no more than the blade's width of wood beyond the fence setting.
@@ -111,9 +112,6 @@ For every plan, given the parts as they were read from the sketch:
 
 It's also proved that no straight line separates a group of parts that's said to interlock, in the
 drawing where the group was found. That's the sketch, or the program's own redrawing of it to scale.
-
-**Checked on every run:** the layout that was found fits the sheet, allows for the sketch's blade and
-has each part exactly once. It's proved that sawing it then loses none.
 
 **Only tested:** reading the sketch, redrawing it to scale, keeping its arrangement, finding a plan
 whenever some order of cuts along its lines fits, the other reasons for a refusal, and the printed

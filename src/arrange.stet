@@ -19,9 +19,20 @@ pub spec fn are_blanks_for(blanks: [Frozen<Layout>], job: Job) -> Bool {
 
 pub fn arrange(job: Job, blanks: [Frozen<Layout>]) -> Frozen<Layout> {
   proved require are_blanks_for(blanks, job)
+  claim if succeeds {
+    result.size.fits_in(job.sheet.size) and result.blade == job.blade
+  }
+
+  claim if succeeds {
+    every part: Part { copies_in(result.value, part) == job.parts.count_of(part) }
+  }
 
   arranger = Arranger { job, blanks, sizes: blanks.map(blank => blank.size) }
   sketched = List.filled_by(job.parts.size, part => arranger.as_sketched(part))
+  prove every part: Part {
+    copies_drawn(sketched, job, part) == job.parts.count_of(part)
+  }
+
   rip_axis = job.sheet.rip_axis()
   for first_axis in [rip_axis, rip_axis.other()] {
     var knots = List<Knot>()
@@ -38,7 +49,7 @@ pub fn arrange(job: Job, blanks: [Frozen<Layout>]) -> Frozen<Layout> {
   drawings = Axis.all.map(axis => arranger.to_scale(sketched, axis))
   if too_long_in_all(drawings, job.sheet.size) is some(row) { fail Obstacle.too_long(row) }
 
-  search(sketched, job.sheet.size, group => arranger.layouts_to_scale(group))
+  search(sketched, job, group => arranger.layouts_to_scale(group))
     else fail why_nothing_fits(drawings, job.sheet.size)
 }
 

@@ -56,9 +56,22 @@ pub spec fn separates(outlines: [Outline], axis: Axis, line: Int) -> Bool {
     and not (any outline in outlines { outline.rect.start(axis) < line < outline.rect.end(axis) })
 }
 
+// Each strip ends before any later one starts.
+pub spec fn are_in_order(groups: [List<Outline>], axis: Axis) -> Bool {
+  every later in 0..groups.size {
+    every earlier in 0..later {
+      every a in groups[earlier] {
+        every b in groups[later] { a.rect.end(axis) <= b.rect.start(axis) }
+      }
+    }
+  }
+}
+
 // Divides a drawing at every line that separates it on this axis, and returns the strips in order.
 pub fn strips(outlines: [Outline], axis: Axis) -> List<List<Outline>> {
   claim share_out(result, outlines)
+  claim every strip in result { strip.size > 0 }
+  claim are_in_order(result, axis)
   claim if result.size < 2 {
     every line: Int { not separates(outlines, axis, line) }
   }
@@ -68,6 +81,15 @@ pub fn strips(outlines: [Outline], axis: Axis) -> List<List<Outline>> {
   var found = List<List<Outline>>(), strip_start = 0, reach = first.rect.end(axis)
   for at, outline in sorted {
     invariant strip_start <= at and found.flat_map(strip => strip) == sorted[..strip_start]
+    invariant at == 0 or strip_start < at
+    invariant if at == 0 { found.is_empty() and reach == first.rect.end(axis) }
+    invariant every strip in found { strip.size > 0 }
+    invariant every i in 0..at { sorted[i].rect.end(axis) <= reach }
+    invariant every strip in found {
+      every done in strip { done.rect.end(axis) <= sorted[strip_start].rect.start(axis) }
+    }
+
+    invariant are_in_order(found, axis)
     invariant if found.is_empty() {
       every line: Int {
         if line < reach { not separates(outlines, axis, line) }

@@ -64,6 +64,10 @@ pub fn Rect.band(self, axis: Axis, start: Size, end: Size) -> Rect {
   }
 }
 
+pub fn Rect.holds(self, inner: Rect) -> Bool {
+  @left <= inner.left and inner.right <= @right and @top <= inner.top and inner.bottom <= @bottom
+}
+
 // Returns the smallest rectangle that holds both.
 pub fn Rect.union(self, other: Rect) -> Rect {
   Rect {

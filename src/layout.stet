@@ -56,17 +56,3 @@ pub spec fn copies_in(layout: Layout, wanted: Part) -> Int {
     :pair(_, first, second) => copies_in(first.value, wanted) + copies_in(second.value, wanted)
   }
 }
-
-pub fn Layout.add_parts_to(self, edit parts: List<Part>) {
-  claim every part: Part {
-    parts.count_of(part) == (old parts).count_of(part) + copies_in(self, part)
-  }
-
-  match @shape {
-    :single(part) => parts.push(part)
-    :pair(_, first, second) => {
-      first.add_parts_to(edit parts)
-      second.add_parts_to(edit parts)
-    }
-  }
-}

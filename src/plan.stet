@@ -72,7 +72,7 @@ pub proof fn finished_parts_are_planned(plan: Plan) {
 }
 
 pub fn saw(sheet: Extent, layout: Frozen<Layout>) -> Plan {
-  require layout.size.fits_in(sheet)
+  proved require layout.size.fits_in(sheet)
   claim measures(result.sheet, sheet.width, sheet.height) and result.blade == layout.blade
   claim every piece in result.pieces { piece.is_leftover() or piece.part() is not none }
   claim every part: Part {

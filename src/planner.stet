@@ -59,9 +59,6 @@ pub fn plan_cuts(job: Job) -> Plan {
   if not doubtful.is_empty() { fail Obstacle.grain_in_doubt(doubtful) }
 
   layout = find_layout(job)
-  if not has_exactly(layout.value, job.parts) { panic("the search lost or repeated a part") }
-  if layout.blade != job.blade { panic("the search changed the blade") }
-
   plan = saw(job.sheet.size, layout)
   proof finished_parts_are_planned(plan)
   proof parts_have_their_labeled_area(plan, job.parts)
@@ -74,6 +71,14 @@ pub fn plan_cuts(job: Job) -> Plan {
 
 // Tries other readings of the sketch if the likeliest doesn't fit, but reports that one's obstacle.
 fn find_layout(job: Job) -> Frozen<Layout> {
+  claim if succeeds {
+    result.size.fits_in(job.sheet.size) and result.blade == job.blade
+  }
+
+  claim if succeeds {
+    every part: Part { copies_in(result.value, part) == job.parts.count_of(part) }
+  }
+
   claim if fails obstacle { is_true_of(obstacle, job) }
 
   var tried = List<List<Extent>>(), obstacles = List<Obstacle>()
@@ -91,18 +96,4 @@ fn find_layout(job: Job) -> Frozen<Layout> {
   }
 
   fail obstacles[0]
-}
-
-fn has_exactly(layout: Layout, wanted: [Part]) -> Bool {
-  claim if result {
-    every part: Part { copies_in(layout, part) == wanted.count_of(part) }
-  }
-
-  var found = List<Part>()
-  layout.add_parts_to(edit found)
-  in_reading_order(found) == in_reading_order(wanted)
-}
-
-fn in_reading_order(parts: [Part]) -> List<Part> {
-  parts.sorted_by(part => (part.box.top, part.box.left))
 }

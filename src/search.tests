@@ -42,9 +42,9 @@ test "the search finds a layout exactly when some order of cuts fits" (sides: [(
     expect arrange(job, blanks).size.fits_in(job.sheet.size)
 
     for (narrower, shorter) in [(0, 0), (1, 0), (0, 1)] {
-      sheet = Extent { width: width - narrower, height: height - shorter }
+      smaller = job_of((width - narrower, height - shorter), rows, sizes)
       layout =
-        search(sketched, sheet, group => if group is [only] { [blanks[only.part]] } else { [] })
+        search(sketched, smaller, group => if group is [only] { [blanks[only.part]] } else { [] })
       expect (layout is not none) == (narrower + shorter == 0)
     }
   }
