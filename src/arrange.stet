@@ -1,13 +1,13 @@
 // Turns the sketch's rough arrangement into a layout that fits on the sheet.
 import ./drawing {
   Outline, copies_drawn, groups_have_all_copies, is_made_of, same_parts_have_same_copies, separates,
-  share_out, strips,
+  share_out, sketch_of, strips,
 }
 import ./geometry { Axis, Extent }
 import ./job { Job, Part }
 import ./layout { Layout, copies_in }
-import ./obstacle { Obstacle }
-import ./scale { Row, ScaleDrawing, draw_to_scale }
+import ./obstacle { Obstacle, is_true_of }
+import ./scale { Row, ScaleDrawing, draw_to_scale, is_row_in }
 import ./search { search }
 
 // Each of the job's parts is a layout of its own, lying the way that it's to be cut.
@@ -27,8 +27,11 @@ pub fn arrange(job: Job, blanks: [Frozen<Layout>]) -> Frozen<Layout> {
     every part: Part { copies_in(result.value, part) == job.parts.count_of(part) }
   }
 
+  claim if fails obstacle { is_true_of(obstacle, job, blanks.map(blank => blank.size)) }
+
   arranger = Arranger { job, blanks, sizes: blanks.map(blank => blank.size) }
   sketched = List.filled_by(job.parts.size, part => arranger.as_sketched(part))
+  prove sketched == sketch_of(job)
   prove every part: Part {
     copies_drawn(sketched, job, part) == job.parts.count_of(part)
   }
@@ -47,14 +50,26 @@ pub fn arrange(job: Job, blanks: [Frozen<Layout>]) -> Frozen<Layout> {
 
   // The full search is slow for hundreds of parts, so it comes after the quick ways to an answer.
   drawings = Axis.all.map(axis => arranger.to_scale(sketched, axis))
+  prove every drawing in drawings {
+    is_row_in(drawing.first_row, sketch_of(job), arranger.sizes, job.blade)
+      and is_row_in(drawing.second_row, sketch_of(job), arranger.sizes, job.blade)
+  }
+
   if too_long_in_all(drawings, job.sheet.size) is some(row) { fail Obstacle.too_long(row) }
 
   search(sketched, job, group => arranger.layouts_to_scale(group))
     else fail why_nothing_fits(drawings, job.sheet.size)
 }
 
+spec fn is_overrun_in(row: Row, drawings: [ScaleDrawing], sheet: Extent) -> Bool {
+  row.length > sheet.along(row.axis)
+    and any drawing in drawings { row == drawing.first_row or row == drawing.second_row }
+}
+
 // Finds an axis on which every drawing overruns the sheet, and returns the row that does so least.
 fn too_long_in_all(drawings: [ScaleDrawing], sheet: Extent) -> Row? {
+  claim if result is some(row) { is_overrun_in(row, drawings, sheet) }
+
   shortest = Axis.all.filter_map(
     axis => drawings.map(drawing => drawing.row_along(axis)).min_by(row => row.length)
   )
@@ -62,8 +77,16 @@ fn too_long_in_all(drawings: [ScaleDrawing], sheet: Extent) -> Row? {
 }
 
 fn why_nothing_fits(drawings: [ScaleDrawing], sheet: Extent) -> Obstacle {
+  claim match result {
+    :too_long(row) => is_overrun_in(row, drawings, sheet)
+    :only_fits_interlocked(_) => true
+    :against_grain(_) | :grain_in_doubt(_) | :interlocked(_) => false
+  }
+
   var overruns = List<Row>()
   for drawing in drawings {
+    invariant every row in overruns { is_overrun_in(row, drawings, sheet) }
+
     // If the parts fit on the sheet and still can't be cut from it, they must interlock there.
     row = [drawing.first_row, drawing.second_row].first_where(row => row.overruns(sheet))
       else return :only_fits_interlocked(knots_in(drawing.outlines))

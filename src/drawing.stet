@@ -8,6 +8,18 @@ pub data Outline {
   rect: Rect,
 }
 
+// Returns the parts' boxes, as they are in the sketch.
+pub spec fn sketch_of(job: Job) -> [Outline] {
+  claim result.size == job.parts.size and is_numbered_in_order(result)
+  claim every at, outline in result { outline.rect == job.parts[at].box }
+
+  range_list(0, job.parts.size).map(at => Outline { part: at, rect: job.parts[at].box })
+}
+
+pub spec fn is_numbered_in_order(outlines: [Outline]) -> Bool {
+  every at, outline in outlines { outline.part == at }
+}
+
 pub spec fn copies_drawn(outlines: [Outline], job: Job, part: Part) -> Int {
   outlines.count(outline => job.parts.get(outline.part) == part)
 }

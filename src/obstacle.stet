@@ -1,8 +1,10 @@
 // Why a sketch can't be sawn. A part is named by its position in the job's list.
 import ./arrange { Knot }
+import ./drawing { sketch_of }
+import ./geometry { Extent }
 import ./job { Job, Part }
 import ./orientation { box_contradicts_label }
-import ./scale { Row }
+import ./scale { Row, is_row_in }
 import ./sketch { Sketch }
 
 pub type Obstacle =
@@ -16,15 +18,17 @@ pub spec fn crosses_the_grain(part: Part, job: Job) -> Bool {
   part.grain is some(mark) and job.sheet.grain != mark
 }
 
-// Whether a refusal is true of this job.
-pub spec fn is_true_of(obstacle: Obstacle, job: Job) -> Bool {
+// Whether a refusal is true of this job, if its parts lie at these sizes.
+pub spec fn is_true_of(obstacle: Obstacle, job: Job, sizes: [Extent]) -> Bool {
   match obstacle {
     :against_grain(parts) => are_some_of(parts, job)
       and every at, part in job.parts { parts.has(at) == crosses_the_grain(part, job) }
     :grain_in_doubt(parts) => are_some_of(parts, job) and every at, part in job.parts {
       parts.has(at) == (part.grain is not none and box_contradicts_label(part, job))
     }
-    :interlocked(_) | :only_fits_interlocked(_) | :too_long(_) => true
+    :interlocked(_) | :only_fits_interlocked(_) => true
+    :too_long(row) => is_row_in(row, sketch_of(job), sizes, job.blade)
+      and row.length > job.sheet.size.along(row.axis)
   }
 }
 

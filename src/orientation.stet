@@ -9,6 +9,7 @@ pub type Reading = clear_shapes | as_written | all_shapes
 // Returns the part's size as it lies on the sheet.
 pub fn Reading.size_of(self, part: Part, job: Job) -> Extent {
   claim may_lie_as(part, result.width, result.height)
+  claim if self == :clear_shapes { result == likeliest_size(part, job) }
 
   is_turned = match self {
     :clear_shapes => is_clearly_drawn_turned(part, job)
@@ -23,6 +24,19 @@ pub fn is_clearly_drawn_turned(part: Part, job: Job) -> Bool {
   claim result == box_contradicts_label(part, job)
 
   is_drawn_turned(part, job, clearly)
+}
+
+// Only an unmarked part is turned, and only if it's clearly drawn the other way round.
+pub spec fn likeliest_size(part: Part, job: Job) -> Extent {
+  if part.grain is none and box_contradicts_label(part, job) {
+    part.size.turned()
+  } else {
+    part.size
+  }
+}
+
+pub spec fn likeliest_sizes(job: Job) -> [Extent] {
+  job.parts.map(part => likeliest_size(part, job))
 }
 
 // The label is wide and the box tall, or the reverse, each by more than 5 to 4. A rough sketch has

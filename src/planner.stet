@@ -4,7 +4,7 @@ import ./geometry { Extent, measures }
 import ./job { Job, Part, labeled_area, may_lie_as }
 import ./layout { Layout, copies_in }
 import ./obstacle { Obstacle, crosses_the_grain, is_true_of }
-import ./orientation { Reading, is_clearly_drawn_turned }
+import ./orientation { Reading, is_clearly_drawn_turned, likeliest_sizes }
 import ./plan {
   Plan, area_for_parts, copies_planned, finished_parts_are_planned, parts_have_their_labeled_area,
   saw,
@@ -48,7 +48,7 @@ pub fn plan_cuts(job: Job) -> Plan {
   }
 
   // The reason for a refusal is true, and a part that crosses the grain is always the reason.
-  claim if fails obstacle { is_true_of(obstacle, job) }
+  claim if fails obstacle { is_true_of(obstacle, job, likeliest_sizes(job)) }
   claim if any part in job.parts { crosses_the_grain(part, job) } { fails :against_grain(_) }
 
   crossed = job.find_parts(part => part.grain is not none and part.grain != job.sheet.grain)
@@ -79,12 +79,19 @@ fn find_layout(job: Job) -> Frozen<Layout> {
     every part: Part { copies_in(result.value, part) == job.parts.count_of(part) }
   }
 
-  claim if fails obstacle { is_true_of(obstacle, job) }
+  claim if fails obstacle { is_true_of(obstacle, job, likeliest_sizes(job)) }
 
   var tried = List<List<Extent>>(), obstacles = List<Obstacle>()
-  for reading in Reading.all {
+  for at, reading in Reading.all {
+    invariant if at == 0 {
+      tried.is_empty() and obstacles.is_empty()
+    } else {
+      obstacles.size > 0 and is_true_of(obstacles[0], job, likeliest_sizes(job))
+    }
+
     blanks = job.parts.map(part => Layout.single(part, reading.size_of(part, job), job.blade))
     sizes = blanks.map(blank => blank.size)
+    prove if at == 0 { sizes == likeliest_sizes(job) }
     if tried.has(sizes) { continue }
 
     tried.push(sizes)
