@@ -1,13 +1,14 @@
 // Turns the sketch's rough arrangement into a layout that fits on the sheet.
 import ./drawing {
-  Outline, copies_drawn, groups_have_all_copies, is_made_of, same_parts_have_same_copies, separates,
-  share_out, sketch_of, strips,
+  Outline, copies_drawn, groups_have_all_copies, is_made_of, same_parts_have_same_copies,
+  are_different_parts, different_parts_stay_so, interlock, is_among, it_takes_four_to_interlock,
+  none_overlap, share_out, sketch_of, strips,
 }
 import ./geometry { Axis, Extent }
 import ./job { Job, Part }
 import ./layout { Layout, copies_in }
-import ./obstacle { Obstacle, is_true_of }
-import ./scale { Row, ScaleDrawing, draw_to_scale, is_row_in }
+import ./obstacle { Obstacle, is_in_the_sketch, is_on_the_sheet, is_true_of }
+import ./scale { Row, ScaleDrawing, draw_to_scale, is_row_in, are_to_scale }
 import ./search { search }
 
 // Each of the job's parts is a layout of its own, lying the way that it's to be cut.
@@ -50,25 +51,35 @@ pub fn arrange(job: Job, blanks: [Frozen<Layout>]) -> Frozen<Layout> {
 
   // The full search is slow for hundreds of parts, so it comes after the quick ways to an answer.
   drawings = Axis.all.map(axis => arranger.to_scale(sketched, axis))
-  prove every drawing in drawings {
-    is_row_in(drawing.first_row, sketch_of(job), arranger.sizes, job.blade)
-      and is_row_in(drawing.second_row, sketch_of(job), arranger.sizes, job.blade)
-  }
-
+  prove every drawing in drawings { is_redrawing(drawing, job, arranger.sizes) }
   if too_long_in_all(drawings, job.sheet.size) is some(row) { fail Obstacle.too_long(row) }
 
   search(sketched, job, group => arranger.layouts_to_scale(group))
-    else fail why_nothing_fits(drawings, job.sheet.size)
+    else fail arranger.why_nothing_fits(drawings)
 }
 
-spec fn is_overrun_in(row: Row, drawings: [ScaleDrawing], sheet: Extent) -> Bool {
-  row.length > sheet.along(row.axis)
-    and any drawing in drawings { row == drawing.first_row or row == drawing.second_row }
+// The drawing has the job's parts at these sizes, and its rows are the longest in it.
+spec fn is_redrawing(drawing: ScaleDrawing, job: Job, sizes: [Extent]) -> Bool {
+  (first, second) = (drawing.first_row, drawing.second_row)
+  drawing.outlines.size > 0
+    and are_different_parts(drawing.outlines, job)
+    and are_to_scale(drawing.outlines, sizes, job.blade)
+    and none_overlap(drawing.outlines)
+    and is_row_in(first, sketch_of(job), sizes, job.blade)
+    and is_row_in(second, sketch_of(job), sizes, job.blade)
+    and first.axis != second.axis
+    and every outline in drawing.outlines {
+      outline.rect.end(first.axis) <= first.length + job.blade
+        and outline.rect.end(second.axis) <= second.length + job.blade
+    }
 }
 
 // Finds an axis on which every drawing overruns the sheet, and returns the row that does so least.
 fn too_long_in_all(drawings: [ScaleDrawing], sheet: Extent) -> Row? {
-  claim if result is some(row) { is_overrun_in(row, drawings, sheet) }
+  claim if result is some(row) {
+    row.length > sheet.along(row.axis)
+      and any drawing in drawings { row == drawing.first_row or row == drawing.second_row }
+  }
 
   shortest = Axis.all.filter_map(
     axis => drawings.map(drawing => drawing.row_along(axis)).min_by(row => row.length)
@@ -76,21 +87,37 @@ fn too_long_in_all(drawings: [ScaleDrawing], sheet: Extent) -> Row? {
   shortest.first_where(row => row.overruns(sheet))
 }
 
-fn why_nothing_fits(drawings: [ScaleDrawing], sheet: Extent) -> Obstacle {
-  claim match result {
-    :too_long(row) => is_overrun_in(row, drawings, sheet)
-    :only_fits_interlocked(_) => true
-    :against_grain(_) | :grain_in_doubt(_) | :interlocked(_) => false
-  }
+fn Arranger.why_nothing_fits(self, drawings: [ScaleDrawing]) -> Obstacle {
+  proved require every drawing in drawings { is_redrawing(drawing, @job, @sizes) }
+  claim is_true_of(result, @job, @sizes)
 
   var overruns = List<Row>()
   for drawing in drawings {
-    invariant every row in overruns { is_overrun_in(row, drawings, sheet) }
+    invariant every row in overruns {
+      is_row_in(row, sketch_of(@job), @sizes, @job.blade) and row.overruns(@job.sheet.size)
+    }
+
+    rows = [drawing.first_row, drawing.second_row]
+    if rows.first_where(row => row.overruns(@job.sheet.size)) is some(row) {
+      overruns.push(row)
+      continue
+    }
 
     // If the parts fit on the sheet and still can't be cut from it, they must interlock there.
-    row = [drawing.first_row, drawing.second_row].first_where(row => row.overruns(sheet))
-      else return :only_fits_interlocked(knots_in(drawing.outlines))
-    overruns.push(row)
+    prove is_on_the_sheet(drawing.outlines, @job, @sizes)
+    knots = knots_in(drawing.outlines)
+    if knots.is_empty() {
+      panic("a drawing that fits and has no knots was already tried")
+    }
+
+    prove every knot in knots {
+      is_on_the_sheet(knot.outlines, @job, @sizes) and knot.outlines.size >= 4
+    } by {
+      different_parts_stay_so(knot.outlines, drawing.outlines, @job)
+      it_takes_four_to_interlock(knot.outlines)
+    }
+
+    return :only_fits_interlocked(knots)
   }
 
   :too_long(overruns[0])
@@ -98,16 +125,20 @@ fn why_nothing_fits(drawings: [ScaleDrawing], sheet: Extent) -> Obstacle {
 
 // Parts that interlock, as they lie in one drawing.
 pub type Knot { pub readonly outlines: List<Outline> }
-  claim every axis: Axis {
-    every line: Int { not separates(@outlines, axis, line) }
-  }
+  claim interlock(@outlines)
 
 pub fn Knot.parts(self) -> List<Size> { @outlines.map(outline => outline.part).sorted() }
 
 type Division = divided(axis: Axis, groups: List<List<Outline>>) | stuck(Knot)
 
 fn divide(outlines: [Outline], first_axis: Axis) -> Division {
-  claim if result is :divided(_, groups) { share_out(groups, outlines) }
+  proved require outlines.size >= 2
+  claim match result {
+    :divided(_, groups) => groups.size >= 2
+      and share_out(groups, outlines)
+      and every group in groups { group.size > 0 and is_among(group, outlines) }
+    :stuck(knot) => knot.outlines == outlines
+  }
 
   first_try = strips(outlines, first_axis)
   if first_try.size > 1 { return :divided(first_axis, first_try) }
@@ -119,6 +150,9 @@ fn divide(outlines: [Outline], first_axis: Axis) -> Division {
 }
 
 fn knots_in(outlines: [Outline]) -> List<Knot> {
+  proved require outlines.size > 0
+  claim every knot in result { is_among(knot.outlines, outlines) }
+
   if outlines.size == 1 { return [] }
   match divide(outlines, :down) {
     :divided(_, groups) => groups.flat_map(group => knots_in(group))
@@ -155,7 +189,12 @@ fn Arranger.follow_lines(
   first_axis: Axis,
   edit knots: List<Knot>,
 ) -> Frozen<Layout>? {
+  proved require outlines.size > 0
   claim if result is some(layout) { is_made_of(layout.value, outlines, @job) }
+  claim knots.size >= (old knots).size + Int(result is none)
+  claim if are_different_parts(outlines, @job) {
+    every knot in knots { (old knots).has(knot) or is_in_the_sketch(knot, @job) }
+  }
 
   if outlines is [only] { return @blanks[only.part] }
   match @divide_any_drawing(outlines, first_axis) {
@@ -163,6 +202,11 @@ fn Arranger.follow_lines(
       var layouts = List<Frozen<Layout>?>()
       for at, group in groups {
         invariant layouts.size == at
+        invariant knots.size >= (old knots).size + Int(layouts.has(none))
+        invariant if are_different_parts(outlines, @job) {
+          every knot in knots { (old knots).has(knot) or is_in_the_sketch(knot, @job) }
+        }
+
         invariant every done, layout in layouts {
           if layout is some(member) { is_made_of(member.value, groups[done], @job) }
         }
@@ -190,6 +234,18 @@ fn Arranger.follow_lines(
 // A line that's broken in the sketch may be straight at the true sizes, or the other way around. So
 // this is only stuck if the parts interlock in both.
 fn Arranger.divide_any_drawing(self, outlines: [Outline], first_axis: Axis) -> Division {
+  proved require outlines.size >= 2
+  claim if result is :divided(_, groups) {
+    groups.size > 0 and every group in groups { group.size > 0 }
+  }
+
+  claim if are_different_parts(outlines, @job) {
+    match result {
+      :divided(_, groups) => every group in groups { are_different_parts(group, @job) }
+      :stuck(knot) => is_in_the_sketch(knot, @job)
+    }
+  }
+
   claim if result is :divided(_, groups) {
     every part: Part {
       groups.sum(group => copies_drawn(group, @job, part)) == copies_drawn(outlines, @job, part)
@@ -201,12 +257,15 @@ fn Arranger.divide_any_drawing(self, outlines: [Outline], first_axis: Axis) -> D
   if as_given is not :stuck(_) { return as_given }
 
   sketched = outlines.map(outline => @as_sketched(outline.part))
-  for axis in Axis.all {
+  for tried, axis in Axis.all {
+    invariant tried == 0 or outlines.size >= 4
+
     redrawn = @to_scale(sketched, axis).outlines
     to_scale = divide(redrawn, first_axis)
     proof same_parts_have_same_copies(redrawn, outlines, @job)
     proof if to_scale is :divided(_, groups) { groups_have_all_copies(groups, redrawn, @job) }
     if to_scale is not :stuck(_) { return to_scale }
+    proof it_takes_four_to_interlock(redrawn)
   }
 
   as_drawn = divide(sketched, first_axis)
@@ -229,6 +288,8 @@ fn in_a_row(axis: Axis, layouts: [Frozen<Layout>?]) -> Frozen<Layout>? {
     layouts.size > 0
       and every part: Part { copies_in(row.value, part) == copies_among(layouts, part) }
   }
+
+  claim (result is none) == (layouts.is_empty() or layouts.has(none))
 
   var row: Frozen<Layout>? = none
   for layout in reverse layouts {

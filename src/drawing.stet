@@ -1,5 +1,5 @@
 // Finds the straight lines through a drawing, which is a list of outlines that don't overlap.
-import ./geometry { Axis, Rect }
+import ./geometry { Axis, Rect, are_apart }
 import ./job { Job, Part }
 import ./layout { Layout, copies_in }
 
@@ -68,6 +68,62 @@ pub spec fn separates(outlines: [Outline], axis: Axis, line: Int) -> Bool {
     and not (any outline in outlines { outline.rect.start(axis) < line < outline.rect.end(axis) })
 }
 
+// Each outline is that of a different one of the job's parts.
+pub spec fn are_different_parts(outlines: [Outline], job: Job) -> Bool {
+  (every outline in outlines { outline.part < job.parts.size }) and every i, a in outlines {
+    every j, b in outlines { i == j or a.part != b.part }
+  }
+}
+
+pub spec fn are_as_sketched(outlines: [Outline], job: Job) -> Bool {
+  every outline in outlines { job.parts.get(outline.part)?.box == outline.rect }
+}
+
+pub spec fn none_overlap(outlines: [Outline]) -> Bool {
+  every i, a in outlines {
+    every j, b in outlines { i == j or are_apart(a.rect, b.rect) }
+  }
+}
+
+// The group has some of these outlines, and none more than once.
+pub spec fn is_among(group: [Outline], outlines: [Outline]) -> Bool {
+  (every outline in group { outlines.has(outline) })
+    and (has_repeats(outlines) or not has_repeats(group))
+}
+
+pub spec fn has_repeats(outlines: [Outline]) -> Bool {
+  any i, a in outlines {
+    any j, b in outlines { i != j and a == b }
+  }
+}
+
+pub proof fn different_parts_stay_so(group: [Outline], outlines: [Outline], job: Job) {
+  require is_among(group, outlines), are_different_parts(outlines, job)
+  claim are_different_parts(group, job)
+  claim if none_overlap(outlines) { none_overlap(group) }
+}
+
+pub spec fn interlock(outlines: [Outline]) -> Bool {
+  outlines.size >= 2 and every axis: Axis {
+    every line: Int { not separates(outlines, axis, line) }
+  }
+}
+
+pub proof fn it_takes_four_to_interlock(outlines: [Outline]) {
+  require interlock(outlines), none_overlap(outlines)
+  claim outlines.size >= 4
+
+  prove every outline in outlines {
+    not separates(outlines, :across, outline.rect.right)
+      and not separates(outlines, :down, outline.rect.bottom)
+  }
+
+  prove are_apart(outlines[0].rect, outlines[1].rect)
+  prove outlines.size != 2
+  prove are_apart(outlines[0].rect, outlines[2].rect)
+    and are_apart(outlines[1].rect, outlines[2].rect)
+}
+
 // Each strip ends before any later one starts.
 pub spec fn are_in_order(groups: [List<Outline>], axis: Axis) -> Bool {
   every later in 0..groups.size {
@@ -82,20 +138,21 @@ pub spec fn are_in_order(groups: [List<Outline>], axis: Axis) -> Bool {
 // Divides a drawing at every line that separates it on this axis, and returns the strips in order.
 pub fn strips(outlines: [Outline], axis: Axis) -> List<List<Outline>> {
   claim share_out(result, outlines)
-  claim every strip in result { strip.size > 0 }
+  claim every strip in result { strip.size > 0 and is_among(strip, outlines) }
   claim are_in_order(result, axis)
   claim if result.size < 2 {
     every line: Int { not separates(outlines, axis, line) }
   }
 
   sorted = outlines.sorted_by(outline => outline.rect.start(axis))
+  prove is_among(sorted, outlines)
   [first, ..] = sorted else return []
   var found = List<List<Outline>>(), strip_start = 0, reach = first.rect.end(axis)
   for at, outline in sorted {
     invariant strip_start <= at and found.flat_map(strip => strip) == sorted[..strip_start]
     invariant at == 0 or strip_start < at
     invariant if at == 0 { found.is_empty() and reach == first.rect.end(axis) }
-    invariant every strip in found { strip.size > 0 }
+    invariant every strip in found { strip.size > 0 and is_among(strip, outlines) }
     invariant every i in 0..at { sorted[i].rect.end(axis) <= reach }
     invariant every strip in found {
       every done in strip { done.rect.end(axis) <= sorted[strip_start].rect.start(axis) }

@@ -1,10 +1,10 @@
 // Why a sketch can't be sawn. A part is named by its position in the job's list.
 import ./arrange { Knot }
-import ./drawing { sketch_of }
+import ./drawing { Outline, are_as_sketched, are_different_parts, none_overlap, sketch_of }
 import ./geometry { Extent }
 import ./job { Job, Part }
 import ./orientation { box_contradicts_label }
-import ./scale { Row, is_row_in }
+import ./scale { Row, are_to_scale, is_row_in }
 import ./sketch { Sketch }
 
 pub type Obstacle =
@@ -26,10 +26,31 @@ pub spec fn is_true_of(obstacle: Obstacle, job: Job, sizes: [Extent]) -> Bool {
     :grain_in_doubt(parts) => are_some_of(parts, job) and every at, part in job.parts {
       parts.has(at) == (part.grain is not none and box_contradicts_label(part, job))
     }
-    :interlocked(_) | :only_fits_interlocked(_) => true
+    :interlocked(knots) => knots.size > 0 and every knot in knots { is_in_the_sketch(knot, job) }
+    :only_fits_interlocked(knots) => knots.size > 0 and every knot in knots {
+      is_on_the_sheet(knot.outlines, job, sizes) and knot.outlines.size >= 4
+    }
     :too_long(row) => is_row_in(row, sketch_of(job), sizes, job.blade)
       and row.length > job.sheet.size.along(row.axis)
   }
+}
+
+pub spec fn is_in_the_sketch(knot: Knot, job: Job) -> Bool {
+  knot.outlines.size >= 4
+    and are_different_parts(knot.outlines, job)
+    and are_as_sketched(knot.outlines, job)
+}
+
+// The outlines are the job's parts at their true sizes, and fit on the sheet with room for the
+// blade.
+pub spec fn is_on_the_sheet(outlines: [Outline], job: Job, sizes: [Extent]) -> Bool {
+  are_different_parts(outlines, job)
+    and are_to_scale(outlines, sizes, job.blade)
+    and none_overlap(outlines)
+    and every outline in outlines {
+      outline.rect.right <= job.sheet.size.width + job.blade
+        and outline.rect.bottom <= job.sheet.size.height + job.blade
+    }
 }
 
 pub spec fn are_some_of(parts: [Size], job: Job) -> Bool {

@@ -1,8 +1,8 @@
 // Redraws a rough sketch to scale, by sliding the parts toward the top left corner. They slide
 // along one axis until they meet their neighbors in the sketch, and then along the other until they
 // meet whatever is really in the way. So a line that's drawn a little off doesn't hold a part back.
-import ./drawing { Outline, have_same_parts, is_numbered_in_order }
-import ./geometry { Axis, Extent, Rect }
+import ./drawing { Outline, have_same_parts, is_numbered_in_order, none_overlap }
+import ./geometry { Axis, Extent, Rect, measures }
 import ./job { Length }
 
 // Parts that lie end to end. The length includes the cuts between them.
@@ -36,6 +36,13 @@ pub spec fn room_for(part: Size, sizes: [Extent], axis: Axis, blade: Int) -> Int
   (sizes.get(part)?.along(axis) else 0) + blade
 }
 
+pub spec fn are_to_scale(outlines: [Outline], sizes: [Extent], blade: Int) -> Bool {
+  every outline in outlines {
+    sizes.get(outline.part) is some(size)
+      and measures(outline.rect, size.width + blade, size.height + blade)
+  }
+}
+
 pub data ScaleDrawing {
   // Each has the blade's width added to its right and bottom, so a line between two has room for a
   // cut.
@@ -56,6 +63,12 @@ pub fn draw_to_scale(
   first_axis: Axis,
 ) -> ScaleDrawing {
   claim have_same_parts(result.outlines, sketched)
+  claim none_overlap(result.outlines) and are_to_scale(result.outlines, sizes, blade)
+  claim every outline in result.outlines {
+    outline.rect.end(first_axis) <= result.first_row.length + blade
+      and outline.rect.end(first_axis.other()) <= result.second_row.length + blade
+  }
+
   claim result.first_row.axis == first_axis and result.second_row.axis == first_axis.other()
   claim if is_numbered_in_order(sketched) {
     is_row_in(result.first_row, sketched, sizes, blade)
@@ -115,6 +128,7 @@ spec fn is_at_rest(
 ) -> Bool {
   0 <= at < slots.size
     and slots.size == sketched.size
+    and sketched[at].part < sizes.size
     and slots[at].start >= 0
     and slots[at].end - slots[at].start == room_for(sketched[at].part, sizes, axis, blade)
     and match slots[at].stopped_by {
