@@ -97,7 +97,7 @@ yours isn't a whole number, round it up, so that such a part comes out large and
     +----------+-----------------+--------------------------+
 
 Parts that are drawn against the grain, and a row that's too long for the sheet, are shown in the
-same way.
+same way. A box that has no room for hatching is outlined with `#`.
 
 ## What's proved
 

@@ -136,17 +136,36 @@ fn Canvas.border_of(self, filled: [Position]) -> Border {
 // Returns the drawing, with these boxes hatched around their labels.
 pub fn Canvas.highlighted(self, boxes: [Rect]) -> Text {
   var rows = @rows.map(cells => cells.map(cell => cell.text))
-  for box in boxes {
-    for row in box.top + 1..box.bottom {
-      for column in box.left + 1..box.right {
-        if not @rows[row][column - 1..=column + 1].any(cell => cell.is_writing()) {
-          rows[row][column] = "#"
-        }
+  for at in boxes.flat_map(box => @marks_for(box)) { rows[at.row][at.column] = "#" }
+  rows.map(texts => texts.join("")).join("\n").trim_chars("\n") + "\n"
+}
+
+// A label that fills its box leaves no room for hatching, so that box is outlined instead.
+fn Canvas.marks_for(self, box: Rect) -> List<Position> {
+  var marks = List<Position>()
+  for row in box.top + 1..box.bottom {
+    for column in box.left + 1..box.right {
+      if not @rows[row][column - 1..=column + 1].any(cell => cell.is_writing()) {
+        marks.push(Position { row, column })
       }
     }
   }
 
-  rows.map(texts => texts.join("")).join("\n").trim_chars("\n") + "\n"
+  if marks.is_empty() { sides_of(box) } else { marks }
+}
+
+// The corners are left out, since a sketch needn't have them.
+fn sides_of(box: Rect) -> List<Position> {
+  var sides = List<Position>()
+  for column in box.left + 1..box.right {
+    sides.extend([Position { row: box.top, column }, Position { row: box.bottom, column }])
+  }
+
+  for row in box.top + 1..box.bottom {
+    sides.extend([Position { row, column: box.left }, Position { row, column: box.right }])
+  }
+
+  sides
 }
 
 // Returns the size of the smallest rectangle of characters that holds every line, if there are any.

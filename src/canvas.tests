@@ -34,3 +34,22 @@ test "a gap in a line, or a kink, spoils a box" {
   expect found("+---+\n| a |\n|  |\n+---+") == ["a: irregular"]
   expect found("+-+-+\n|a|b|\n|   |\n+-+-+") == ["a b: irregular"]
 }
+
+fn with_highlight(drawing: Str, label: Str) -> Text {
+  canvas = Canvas(drawing.lines())
+  canvas.highlighted(
+    canvas.regions().filter_map(region => if region.text == label and region.border is :box(box) {
+      box
+    } else {
+      none
+    })
+  )
+}
+
+test "a box is hatched, or outlined if its label leaves no room" {
+  drawing = "+-----+---+-+\n| a   | b |c|\n+-----+---+-+"
+  expect with_highlight(drawing, "a") == "+-----+---+-+\n| a ##| b |c|\n+-----+---+-+\n"
+  expect with_highlight(drawing, "b") == "+-----+###+-+\n| a   # b #c|\n+-----+###+-+\n"
+  expect with_highlight(drawing, "c") == "+-----+---+#+\n| a   | b #c#\n+-----+---+#+\n"
+  expect with_highlight(" ──\n│棚│\n ──", "棚") == " ##\n#棚#\n ##\n"
+}
