@@ -135,13 +135,78 @@ fn Canvas.border_of(self, filled: [Position]) -> Border {
 
 // Returns the drawing, with these boxes hatched around their labels.
 pub fn Canvas.highlighted(self, boxes: [Rect]) -> Text {
+  @marked(boxes).map(texts => texts.join("")).join("\n").trim_chars("\n") + "\n"
+}
+
+// Returns the text of each cell.
+fn Canvas.marked(self, boxes: [Rect]) -> List<List<Text>> {
+  claim has_the_shape_of(result, self)
+
+  // Nothing changes but for marks on these boxes, and each box gets at least one.
+  claim every row, texts in result {
+    every column, text in texts {
+      text == @rows[row][column].text
+        or (text == "#" and any box in boxes { is_on(box, row, column) })
+    }
+  }
+
+  claim every box in boxes {
+    if has_an_inside(box) {
+      any row, texts in result {
+        any column, text in texts { text == "#" and is_on(box, row, column) }
+      }
+    }
+  }
+
   var rows = @rows.map(cells => cells.map(cell => cell.text))
-  for at in boxes.flat_map(box => @marks_for(box)) { rows[at.row][at.column] = "#" }
-  rows.map(texts => texts.join("")).join("\n").trim_chars("\n") + "\n"
+  marks = boxes.flat_map(box => @marks_for(box))
+  prove every at in marks {
+    any box in boxes { is_on(box, at.row, at.column) }
+  }
+
+  prove every box in boxes {
+    if has_an_inside(box) {
+      any at in marks { is_on(box, at.row, at.column) }
+    }
+  }
+
+  for done, at in marks {
+    invariant has_the_shape_of(rows, self)
+    invariant every row, texts in rows {
+      every column, text in texts {
+        text == @rows[row][column].text
+          or (text == "#" and any box in boxes { is_on(box, row, column) })
+      }
+    }
+
+    invariant every i in 0..done {
+      0 <= marks[i].row < rows.size
+        and 0 <= marks[i].column < rows[marks[i].row].size
+        and rows[marks[i].row][marks[i].column] == "#"
+    }
+
+    rows[at.row][at.column] = "#"
+  }
+
+  rows
+}
+
+spec fn has_the_shape_of(rows: [List<Text>], canvas: Canvas) -> Bool {
+  rows.size == canvas.rows.size and every at, row in rows { row.size == canvas.rows[at].size }
+}
+
+// A box that was read from a sketch has its label inside it.
+spec fn has_an_inside(box: Rect) -> Bool { box.right - box.left >= 2 and box.bottom - box.top >= 2 }
+
+spec fn is_on(box: Rect, row: Int, column: Int) -> Bool {
+  box.top <= row <= box.bottom and box.left <= column <= box.right
 }
 
 // A label that fills its box leaves no room for hatching, so that box is outlined instead.
 fn Canvas.marks_for(self, box: Rect) -> List<Position> {
+  claim every at in result { is_on(box, at.row, at.column) }
+  claim if has_an_inside(box) { result.size > 0 }
+
   var marks = List<Position>()
   for row in box.top + 1..box.bottom {
     for column in box.left + 1..box.right {

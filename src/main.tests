@@ -41,6 +41,37 @@ test "parts that interlock or cross the grain are highlighted" with scenarios {
   })
 }
 
+test "parts that only fit if they interlock are highlighted, and no others" with scenarios {
+  with_tool(() => {
+    refusal = run_command("", input: """
+      sheet 1206 x 1003
+      blade 3
+      +---------+---------+----------+
+      | 600x400 | 400x600 | Post     |
+      +---------+---------+ 200x1003 |
+      | 400x600 | 600x400 |          |
+      +---------+---------+----------+
+      """)
+    expect refusal == CommandResult {
+      exit_code: 1,
+      stdout: """
+        At their true sizes, these parts have to interlock to fit as drawn. Move one of them.
+          Part 1 (600 x 400)
+          Part 2 (400 x 600)
+          Part 4 (400 x 600)
+          Part 5 (600 x 400)
+
+        +#########+#########+----------+
+        # 600x400 # 400x600 # Post     |
+        +#########+#########+ 200x1003 |
+        # 400x600 # 600x400 #          |
+        +#########+#########+----------+
+
+        """,
+    }
+  })
+}
+
 test "a row that's too long is named, with what it needs" with scenarios {
   with_tool(() => {
     refusal = run_command("", input: cabinet.replace("2440", "2245"))

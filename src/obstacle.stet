@@ -1,9 +1,12 @@
 // Why a sketch can't be sawn. A part is named by its position in the job's list.
 import ./arrange { Knot }
-import ./drawing { Outline, are_as_sketched, are_different_parts, none_overlap, sketch_of }
-import ./geometry { Extent }
+import ./canvas { Canvas }
+import ./drawing {
+  Outline, are_as_sketched, are_different_parts, interlock, none_overlap, separates, sketch_of,
+}
+import ./geometry { Axis, Extent }
 import ./job { Job, Part }
-import ./orientation { box_contradicts_label }
+import ./orientation { box_contradicts_label, likeliest_sizes }
 import ./scale { Row, are_to_scale, is_row_in }
 import ./sketch { Sketch }
 
@@ -59,7 +62,15 @@ pub spec fn are_some_of(parts: [Size], job: Job) -> Bool {
 
 // Says what's wrong, and shows the sketch with the parts at fault highlighted.
 pub fn Obstacle.explain(self, sketch: Sketch) -> Text {
-  problem: Text = match self {
+  proved require is_true_of(self, sketch.job, likeliest_sizes(sketch.job))
+  claim before point_out(_, parts, shown) { @culprits().has(parts) and identical(shown, sketch) }
+  claim every parts in @culprits() { point_out(positions: parts) called }
+
+  @culprits().map(parts => point_out(@problem(sketch.job), parts, sketch)).join("\n")
+}
+
+fn Obstacle.problem(self, job: Job) -> Text {
+  match self {
     :against_grain(_) =>
       "These parts are drawn against the sheet's grain. Redraw them a quarter turn around."
     :grain_in_doubt(_) => """
@@ -70,14 +81,21 @@ pub fn Obstacle.explain(self, sketch: Sketch) -> Text {
       "These parts interlock, so no straight cut can separate them. Move one of them."
     :only_fits_interlocked(_) =>
       "At their true sizes, these parts have to interlock to fit as drawn. Move one of them."
-    :too_long(row) => describe_overrun(row, sketch.job)
+    :too_long(row) => describe_overrun(row, job)
   }
-
-  @culprits().map(parts => point_out(problem, parts, sketch)).join("\n")
 }
 
 // Returns the parts at fault, in groups that each need mending.
 pub fn Obstacle.culprits(self) -> List<List<Size>> {
+  claim match self {
+    :against_grain(parts) | :grain_in_doubt(parts) => result == [parts]
+    :interlocked(knots) | :only_fits_interlocked(knots) => result.size == knots.size
+      and every at, knot in knots {
+        is_permutation(result[at], knot.outlines.map(outline => outline.part))
+      }
+    :too_long(row) => result == [row.parts]
+  }
+
   match self {
     :against_grain(parts) | :grain_in_doubt(parts) => [parts]
     :interlocked(knots) | :only_fits_interlocked(knots) => knots.map(knot => knot.parts())
@@ -85,7 +103,51 @@ pub fn Obstacle.culprits(self) -> List<List<Size>> {
   }
 }
 
+// No straight line through the sketch separates the boxes that are highlighted as interlocking.
+pub proof fn culprits_interlock(obstacle: Obstacle, job: Job) {
+  require obstacle is :interlocked(_), is_true_of(obstacle, job, likeliest_sizes(job))
+  claim if obstacle.culprits() returns groups {
+    groups.size > 0 and every parts in groups {
+      parts.size >= 4 and are_some_of(parts, job) and interlock(parts.map(at => sketch_of(job)[at]))
+    }
+  }
+
+  if obstacle is :interlocked(knots) and obstacle.culprits() returns groups {
+    prove every i, parts in groups {
+      parts.size >= 4 and are_some_of(parts, job) and interlock(parts.map(at => sketch_of(job)[at]))
+    } by {
+      knot_interlocks_as_sketched(knots[i], parts, job)
+    }
+  }
+}
+
+proof fn knot_interlocks_as_sketched(knot: Knot, parts: [Size], job: Job) {
+  require is_in_the_sketch(knot, job),
+    is_permutation(parts, knot.outlines.map(outline => outline.part))
+  claim parts.size >= 4
+    and are_some_of(parts, job)
+    and interlock(parts.map(at => sketch_of(job)[at]))
+
+  prove every at in parts {
+    any outline in knot.outlines { outline.part == at }
+  }
+
+  boxes = parts.map(at => sketch_of(job)[at])
+  prove every outline in boxes { knot.outlines.has(outline) }
+  prove every outline in knot.outlines { parts.has(outline.part) }
+  prove every outline in knot.outlines { boxes.has(outline) }
+  prove every axis: Axis {
+    every line: Int {
+      separates(boxes, axis, line) == separates(knot.outlines, axis, line)
+    }
+  }
+}
+
 fn describe_overrun(row: Row, job: Job) -> Text {
+  claim result.ends_with(
+    " {row.length} mm {row.axis.name}, but the sheet has {job.sheet.size.along(row.axis)}."
+  )
+
   cuts = (row.parts.size - 1).with_noun("cut", "cuts")
   subject: Text = if row.parts.size == 1 {
     "This part needs"
@@ -97,6 +159,13 @@ fn describe_overrun(row: Row, job: Job) -> Text {
 }
 
 fn point_out(problem: Str, positions: [Size], sketch: Sketch) -> Text {
+  claim result.starts_with(problem)
+  claim any Canvas.highlighted(canvas, boxes) returned picture {
+    identical(canvas, sketch.canvas)
+      and boxes == positions.map(at => sketch.job.parts[at].box)
+      and result.ends_with(picture)
+  }
+
   parts = positions.map(at => sketch.job.parts[at])
   list = parts.map(part => "  {part.name} ({part.size})\n").join("")
   "{problem}\n{list}\n{sketch.canvas.highlighted(parts.map(part => part.box))}"
