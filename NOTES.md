@@ -48,3 +48,4 @@
 - A length is from 1 to 1,000,000,000 mm, which keeps areas within 64 bits.
 - Tabs are refused outside comments, since their width is unknown. Wide characters take two columns.
 - A part with no name is called `Part N`, by its place in reading order. Names may repeat.
+- A part whose name could be a piece's, such as `2a` or `sheet`, is called `Part 2a` in the plan.

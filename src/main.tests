@@ -85,6 +85,15 @@ test "a row that's too long is named, with what it needs" with scenarios {
   })
 }
 
+test "a part is never printed under the name of a piece that's to be cut" with scenarios {
+  with_tool(() => {
+    name = each("3a", "3B", "10b", "sheet", "Sheet")
+    plan = run_command("", input: cabinet.replace("Shelf", name.pad_end(5))).stdout
+    expect plan.contains("764  left  Part {name} (764 x 540)")
+    expect plan.contains("\n" + "Part {name}".pad_end(14) + "764 x 540")
+  })
+}
+
 test "a size that's written the other way round" with scenarios {
   with_tool(() => {
     rail = run_command("", input: cabinet.replace("760 x 100", "100 x 760"))

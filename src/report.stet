@@ -32,10 +32,22 @@ fn name_pieces(plan: Plan) -> Map<Rect, Text> {
   }
 
   for piece in plan.pieces {
-    if piece.part() is some(part) { names[piece.rect] = part.name }
+    if piece.part() is some(part) { names[piece.rect] = printed_name(part) }
   }
 
   names
+}
+
+// If a part were called "2a" in the plan, it could be taken for the piece that's to be cut next.
+fn printed_name(part: Part) -> Text {
+  if looks_like_a_piece(part.name) { "Part {part.name}" } else { part.name }
+}
+
+fn looks_like_a_piece(name: Str) -> Bool {
+  if name.lower_ascii() == "sheet" { return true }
+  name.size > 1
+    and name[name.size - 1] is 'a' | 'b' | 'A' | 'B'
+    and name.bytes[..name.size - 1].all(byte => byte.is_digit())
 }
 
 fn name_of(rect: Rect, names: Map<Rect, Text>) -> Text {
@@ -78,7 +90,13 @@ fn part_table(plan: Plan) -> Text {
   placed = plan.pieces.filter_map(piece => piece.part().map(part => (part, piece.rect)))
   var rows: List<List<Text>> = [["Part", "Size", "Left", "Top", "Grain"]]
   for (part, rect) in placed.sorted_by(((part, _)) => (part.box.top, part.box.left)) {
-    rows.push([part.name, "{rect.size()}", "{rect.left}", "{rect.top}", describe_grain(part, rect)])
+    rows.push([
+      printed_name(part),
+      "{rect.size()}",
+      "{rect.left}",
+      "{rect.top}",
+      describe_grain(part, rect),
+    ])
   }
 
   unicode.format_table(rows, [:left, :left, :right, :right])
