@@ -1,8 +1,13 @@
 // Writes a plan out for the person at the saw.
 import unicode
-import ./geometry { Rect }
+import ./cut { Cut, divides_the_piece }
+import ./geometry { Rect, are_apart, is_inside }
 import ./job { Part, Sheet }
 import ./plan { Plan }
+import ./printout {
+  are_cut_rows, are_names_for, describes, is_a_finished_part, is_a_piece_name, is_cut_row,
+  is_left_over, is_name_for_part, is_name_from_cut, size_text,
+}
 
 pub fn describe_plan(plan: Plan, sheet: Sheet) -> Text {
   grain = match sheet.grain {
@@ -24,14 +29,28 @@ pub fn describe_plan(plan: Plan, sheet: Sheet) -> Text {
 
 // Cut 3 makes the pieces 3a and 3b, unless they're finished parts, which have their own names.
 fn name_pieces(plan: Plan) -> Map<Rect, Text> {
+  claim are_names_for(result, plan)
+
   var names = Map<Rect, Text>()
   names[plan.sheet] = "sheet"
   for at, cut in plan.cuts {
+    invariant every rect, name in names { is_name_from_cut(name.bytes, rect, plan, plan.cuts.size) }
+
     names[cut.near()] = "{at + 1}a"
     if cut.far() is some(far) { names[far] = "{at + 1}b" }
   }
 
-  for piece in plan.pieces {
+  for at, piece in plan.pieces {
+    invariant every rect, name in names {
+      is_a_finished_part(rect, plan) or is_name_from_cut(name.bytes, rect, plan, plan.cuts.size)
+    }
+
+    invariant every done in 0..at {
+      if plan.pieces[done].part() is some(part) {
+        names.get(plan.pieces[done].rect) is some(name) and is_name_for_part(name.bytes, part)
+      }
+    }
+
     if piece.part() is some(part) { names[piece.rect] = printed_name(part) }
   }
 
@@ -40,10 +59,14 @@ fn name_pieces(plan: Plan) -> Map<Rect, Text> {
 
 // If a part were called "2a" in the plan, it could be taken for the piece that's to be cut next.
 fn printed_name(part: Part) -> Text {
+  claim is_name_for_part(result.bytes, part)
+
   if looks_like_a_piece(part.name) { "Part {part.name}" } else { part.name }
 }
 
 fn looks_like_a_piece(name: Str) -> Bool {
+  claim if is_a_piece_name(name.bytes) { result }
+
   if name.lower_ascii() == "sheet" { return true }
   name.size > 1
     and name[name.size - 1] is 'a' | 'b' | 'A' | 'B'
@@ -55,34 +78,80 @@ fn name_of(rect: Rect, names: Map<Rect, Text>) -> Text {
 }
 
 fn cut_table(plan: Plan, sheet: Sheet, names: Map<Rect, Text>) -> Text {
+  proved require are_names_for(names, plan)
+  claim plan.cuts.is_empty() or any unicode.format_table(rows, _) returned text {
+    result == text and are_cut_rows(rows, plan, sheet, names)
+  }
+
   if plan.cuts.is_empty() { return "No cuts are needed.\n" }
 
   leftovers = Set.of(plan.leftovers())
   var rows: List<List<Text>> = [
     ["Cut", "Take", "Saw", "Fence", "From", "At the fence", "Beyond the blade"],
   ]
-  for at, cut in plan.cuts {
-    beyond = match cut.far() {
-      some(far) if leftovers.has(far) => "{describe_piece(far, names)}, leftover"
-      some(far) => describe_piece(far, names)
-      none => "nothing: {cut.kerf().size().along(cut.axis)} mm shaved off"
-    }
+  for at in 0..plan.cuts.size {
+    invariant rows.size == at + 1
+      and rows[0] == ["Cut", "Take", "Saw", "Fence", "From", "At the fence", "Beyond the blade"]
+    invariant every done in 0..at { is_cut_row(rows[done + 1], done, plan, sheet, names) }
 
-    rows.push([
-      "{at + 1}",
-      name_of(cut.piece, names),
-      if cut.axis == sheet.rip_axis() { "rip" } else { "crosscut" },
-      "{cut.fence}",
-      if cut.axis == :across { "left" } else { "top" },
-      describe_piece(cut.near(), names),
-      beyond,
-    ])
+    rows.push(cut_row(at, plan, sheet, names, leftovers))
   }
 
   unicode.format_table(rows, [:right, :left, :left, :right])
 }
 
+fn cut_row(
+  at: Size,
+  plan: Plan,
+  sheet: Sheet,
+  names: Map<Rect, Text>,
+  leftovers: Set<Rect>,
+) -> List<Text> {
+  proved require are_names_for(names, plan)
+  proved require every rect: Rect { leftovers.has(rect) == is_left_over(rect, plan) }
+  claim is_cut_row(result, at, plan, sheet, names)
+
+  cut = plan.cuts[at]
+  piece = name_of(cut.piece, names)
+  proof piece_to_cut_has_been_named(at, plan, names)
+
+  beyond = match cut.far() {
+    some(far) if leftovers.has(far) => "{describe_piece(far, names)}, leftover"
+    some(far) => describe_piece(far, names)
+    none => "nothing: {cut.kerf().size().along(cut.axis)} mm shaved off"
+  }
+
+  [
+    "{at + 1}",
+    piece,
+    if cut.axis == sheet.rip_axis() { "rip" } else { "crosscut" },
+    "{cut.fence}",
+    if cut.axis == :across { "left" } else { "top" },
+    describe_piece(cut.near(), names),
+    beyond,
+  ]
+}
+
+// The piece that a cut takes is never a finished part, or one that only a later cut leaves.
+proof fn piece_to_cut_has_been_named(at: Size, plan: Plan, names: Map<Rect, Text>) {
+  require at < plan.cuts.size, are_names_for(names, plan)
+  claim if names.get(plan.cuts[at].piece) is some(name) {
+    is_name_from_cut(name.bytes, plan.cuts[at].piece, plan, at)
+  }
+
+  cut = plan.cuts[at]
+  divides_the_piece(cut)
+  prove not is_a_finished_part(cut.piece, plan)
+  prove every later, other in plan.cuts {
+    if later >= at { other.near() != cut.piece and other.far() != cut.piece }
+  } by {
+    divides_the_piece(other)
+  }
+}
+
 fn describe_piece(rect: Rect, names: Map<Rect, Text>) -> Text {
+  claim describes(result.bytes, rect, names, [])
+
   "{name_of(rect, names)} ({rect.size()})"
 }
 

@@ -1,0 +1,120 @@
+// What the printed plan has to say, cell by cell. Only claims use these terms, and they work each
+// number out from where the wood lies on the sheet.
+import ./cut { Cut }
+import ./geometry { Axis, Rect }
+import ./job { Part, Sheet }
+import ./plan { Plan }
+
+pub spec fn size_text(rect: Rect) -> [u8] {
+  "{rect.right - rect.left} x {rect.bottom - rect.top}".bytes
+}
+
+// Such as "sheet" or "12b".
+pub spec fn is_a_piece_name(name: [u8]) -> Bool {
+  name == "sheet".bytes
+    or (name.size > 1
+      and name[name.size - 1] is 'a' | 'b'
+      and every at in 0..name.size - 1 { '0' <= name[at] <= '9' })
+}
+
+pub spec fn is_name_for_part(name: [u8], part: Part) -> Bool {
+  (name == part.name.bytes or name == "Part {part.name}".bytes) and not is_a_piece_name(name)
+}
+
+// The name says that this piece is the sheet, or which of the first `count` cuts left it.
+pub spec fn is_name_from_cut(name: [u8], rect: Rect, plan: Plan, count: Int) -> Bool {
+  (rect == plan.sheet and name == "sheet".bytes) or any at, cut in plan.cuts {
+    at < count
+      and ((cut.near() == rect and name == "{at + 1}a".bytes)
+        or (cut.far() == rect and name == "{at + 1}b".bytes))
+  }
+}
+
+pub spec fn is_a_finished_part(rect: Rect, plan: Plan) -> Bool {
+  any piece in plan.pieces { piece.rect == rect and piece.part() is not none }
+}
+
+pub spec fn is_left_over(rect: Rect, plan: Plan) -> Bool {
+  any piece in plan.pieces { piece.rect == rect and piece.contents is none }
+}
+
+// A finished part goes by its own name, and any other piece by the cut that left it.
+pub spec fn are_names_for(names: Map<Rect, Text>, plan: Plan) -> Bool {
+  (every piece in plan.pieces {
+    if piece.part() is some(part) {
+      names.get(piece.rect) is some(name) and is_name_for_part(name.bytes, part)
+    }
+  })
+    and every rect, name in names {
+      is_a_finished_part(rect, plan) or is_name_from_cut(name.bytes, rect, plan, plan.cuts.size)
+    }
+}
+
+// Such as "3a (2246 x 560)", and then the remark.
+pub spec fn describes(cell: [u8], rect: Rect, names: Map<Rect, Text>, remark: [u8]) -> Bool {
+  names.get(rect) is some(name)
+    and cell == name.bytes + " (".bytes + size_text(rect) + ")".bytes + remark
+}
+
+pub spec fn are_cut_rows(
+  rows: [List<Text>],
+  plan: Plan,
+  sheet: Sheet,
+  names: Map<Rect, Text>,
+) -> Bool {
+  rows.size == plan.cuts.size + 1
+    and rows[0] == ["Cut", "Take", "Saw", "Fence", "From", "At the fence", "Beyond the blade"]
+    and every at in 0..plan.cuts.size { is_cut_row(rows[at + 1], at, plan, sheet, names) }
+}
+
+pub spec fn is_cut_row(
+  row: [Text],
+  at: Int,
+  plan: Plan,
+  sheet: Sheet,
+  names: Map<Rect, Text>,
+) -> Bool {
+  cut = plan.cuts.get(at) else return false
+  [number, piece, kind, fence, edge, at_fence, beyond] = row else return false
+  number == "{at + 1}"
+    and names.get(cut.piece) == piece
+    and is_name_from_cut(piece.bytes, cut.piece, plan, at)
+    and kind == (if is_a_rip(cut, sheet) { "rip" } else { "crosscut" })
+    and sets_the_fence(fence.bytes, edge.bytes, cut.piece, cut.kerf())
+    and describes(at_fence.bytes, cut.near(), names, [])
+    and match cut.far() {
+      some(far) => describes(
+        beyond.bytes,
+        far,
+        names,
+        if is_left_over(far, plan) { ", leftover".bytes } else { [] },
+      )
+      none =>
+        beyond == "nothing: {cut.piece.end(cut.axis) - cut.near().end(cut.axis)} mm shaved off"
+    }
+}
+
+// With that edge against the fence, and that setting, the blade goes through just where the kerf
+// is.
+pub spec fn sets_the_fence(fence: [u8], edge: [u8], piece: Rect, kerf: Rect) -> Bool {
+  if edge == "left".bytes {
+    kerf.left > piece.left
+      and fence == signed_decimal(kerf.left - piece.left)
+      and kerf.top == piece.top
+      and kerf.bottom == piece.bottom
+  } else {
+    edge == "top".bytes
+      and kerf.top > piece.top
+      and fence == signed_decimal(kerf.top - piece.top)
+      and kerf.left == piece.left
+      and kerf.right == piece.right
+  }
+}
+
+pub spec fn is_a_rip(cut: Cut, sheet: Sheet) -> Bool {
+  runs_left_to_right = cut.axis == :down
+  match sheet.grain {
+    some(grain) => runs_left_to_right == (grain == :across)
+    none => runs_left_to_right == (sheet.size.width >= sheet.size.height)
+  }
+}
