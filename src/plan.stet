@@ -144,12 +144,20 @@ fn Plan.cut_piece(edit self, index: Size) {
 }
 
 pub fn Plan.leftovers(self) -> List<Rect> {
+  claim result.size == @pieces.count(piece => piece.contents is none)
+
   @pieces.filter(piece => piece.is_leftover()).map(piece => piece.rect)
 }
 
 pub spec fn area_for_parts(plan: Plan) -> Int {
   plan.pieces.sum(piece => if piece.contents is none { 0 } else { area_of(piece.rect) })
 }
+
+pub spec fn area_left_over(plan: Plan) -> Int {
+  plan.pieces.sum(piece => if piece.contents is none { area_of(piece.rect) } else { 0 })
+}
+
+pub spec fn area_of_sawdust(plan: Plan) -> Int { plan.cuts.sum(cut => area_of(cut.kerf())) }
 
 // Once the sawing is done, the wood that isn't left over has just the area of the labels.
 pub proof fn parts_have_their_labeled_area(plan: Plan, wanted: [Part]) {
@@ -196,9 +204,8 @@ pub data Areas { parts: Int, leftovers: Int, sawdust: Int }
 pub fn Plan.areas(self) -> Areas {
   claim result.parts + result.leftovers + result.sawdust == area_of(@sheet)
   claim result.parts == area_for_parts(self)
-  claim result.leftovers
-    == @pieces.sum(piece => if piece.contents is none { area_of(piece.rect) } else { 0 })
-  claim result.sawdust == @cuts.sum(cut => area_of(cut.kerf()))
+  claim result.leftovers == area_left_over(self)
+  claim result.sawdust == area_of_sawdust(self)
 
   Areas {
     parts: @pieces.sum(piece => if piece.is_leftover() { 0 } else { piece.rect.size().area() }),

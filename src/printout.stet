@@ -1,9 +1,9 @@
 // What the printed plan has to say, cell by cell. Only claims use these terms, and they work each
 // number out from where the wood lies on the sheet.
 import ./cut { Cut }
-import ./geometry { Axis, Rect }
+import ./geometry { Rect, area_of }
 import ./job { Part, Sheet }
-import ./plan { Plan }
+import ./plan { Plan, area_for_parts, area_left_over, area_of_sawdust }
 
 pub spec fn size_text(rect: Rect) -> [u8] {
   "{rect.right - rect.left} x {rect.bottom - rect.top}".bytes
@@ -117,4 +117,63 @@ pub spec fn is_a_rip(cut: Cut, sheet: Sheet) -> Bool {
     some(grain) => runs_left_to_right == (grain == :across)
     none => runs_left_to_right == (sheet.size.width >= sheet.size.height)
   }
+}
+
+// The table has as many rows as there are finished parts, and a true one for each. No two parts
+// have the same position, so no row can stand for two.
+pub spec fn are_part_rows(rows: [List<Text>], plan: Plan) -> Bool {
+  rows.size == 1 + plan.pieces.count(piece => piece.part() is not none)
+    and rows[0] == ["Part", "Size", "Left", "Top", "Grain"]
+    and every piece in plan.pieces {
+      if piece.part() is some(part) {
+        any row in rows { is_part_row(row, part, piece.rect) }
+      }
+    }
+}
+
+pub spec fn is_part_row(row: [Text], part: Part, rect: Rect) -> Bool {
+  [name, size, left, top, grain] = row else return false
+  is_name_for_part(name.bytes, part)
+    and size.bytes == size_text(rect)
+    and left == "{rect.left}"
+    and top == "{rect.top}"
+    and match part.grain {
+      some(:across) => grain == "along {part.size.width}"
+      some(:down) => grain == "along {part.size.height}"
+      none
+        if rect.right - rect.left == part.size.width
+          and rect.bottom - rect.top == part.size.height => grain == "not marked"
+      none => grain == "not marked, turned to match its box"
+    }
+}
+
+pub spec fn are_leftover_rows(rows: [List<Text>], plan: Plan, names: Map<Rect, Text>) -> Bool {
+  rows.size == 1 + plan.pieces.count(piece => piece.contents is none)
+    and rows[0] == ["Leftover", "Size", "Left", "Top"]
+    and every piece in plan.pieces {
+      if piece.contents is none {
+        any row in rows { is_leftover_row(row, piece.rect, names) }
+      }
+    }
+}
+
+pub spec fn is_leftover_row(row: [Text], rect: Rect, names: Map<Rect, Text>) -> Bool {
+  [name, size, left, top] = row else return false
+  names.get(rect) == name
+    and size.bytes == size_text(rect)
+    and left == "{rect.left}"
+    and top == "{rect.top}"
+}
+
+pub spec fn are_area_rows(rows: [List<Text>], plan: Plan) -> Bool {
+  [heading, parts, leftovers, sawdust, sheet] = rows else return false
+  heading == ["Area", "sq mm"]
+    and is_area_row(parts, "parts", area_for_parts(plan))
+    and is_area_row(leftovers, "leftovers", area_left_over(plan))
+    and is_area_row(sawdust, "sawdust", area_of_sawdust(plan))
+    and is_area_row(sheet, "sheet", area_of(plan.sheet))
+}
+
+pub spec fn is_area_row(row: [Text], heading: Str, area: Int) -> Bool {
+  row is [name, number] and name == heading and number.bytes == decimal_with_commas(area)
 }

@@ -5,8 +5,9 @@ import ./geometry { Rect, are_apart, is_inside }
 import ./job { Part, Sheet }
 import ./plan { Plan }
 import ./printout {
-  are_cut_rows, are_names_for, describes, is_a_finished_part, is_a_piece_name, is_cut_row,
-  is_left_over, is_name_for_part, is_name_from_cut, size_text,
+  are_area_rows, are_cut_rows, are_leftover_rows, are_names_for, are_part_rows, is_leftover_row,
+  is_part_row, describes, is_a_finished_part, is_a_piece_name, is_cut_row, is_left_over,
+  is_name_for_part, is_name_from_cut, size_text,
 }
 
 pub fn describe_plan(plan: Plan, sheet: Sheet) -> Text {
@@ -156,9 +157,20 @@ fn describe_piece(rect: Rect, names: Map<Rect, Text>) -> Text {
 }
 
 fn part_table(plan: Plan) -> Text {
+  claim any unicode.format_table(rows, _) returned text {
+    result == text and are_part_rows(rows, plan)
+  }
+
   placed = plan.pieces.filter_map(piece => piece.part().map(part => (part, piece.rect)))
+  prove placed.size == plan.pieces.count(piece => piece.part() is not none)
+  in_reading_order = placed.sorted_by(((part, _)) => (part.box.top, part.box.left))
   var rows: List<List<Text>> = [["Part", "Size", "Left", "Top", "Grain"]]
-  for (part, rect) in placed.sorted_by(((part, _)) => (part.box.top, part.box.left)) {
+  for at, (part, rect) in in_reading_order {
+    invariant rows.size == at + 1 and rows[0] == ["Part", "Size", "Left", "Top", "Grain"]
+    invariant every done in 0..at {
+      is_part_row(rows[done + 1], in_reading_order[done].0, in_reading_order[done].1)
+    }
+
     rows.push([
       printed_name(part),
       "{rect.size()}",
@@ -166,6 +178,10 @@ fn part_table(plan: Plan) -> Text {
       "{rect.top}",
       describe_grain(part, rect),
     ])
+  }
+
+  prove every piece in plan.pieces {
+    if piece.part() is some(part) { in_reading_order.has((part, piece.rect)) }
   }
 
   unicode.format_table(rows, [:left, :left, :right, :right])
@@ -177,18 +193,37 @@ fn describe_grain(part: Part, rect: Rect) -> Text {
 }
 
 fn leftover_table(plan: Plan, names: Map<Rect, Text>) -> Text {
+  claim plan.pieces.all(piece => piece.contents is not none)
+    or any unicode.format_table(rows, _) returned text {
+      result == text and are_leftover_rows(rows, plan, names)
+    }
+
   leftovers = plan.leftovers().sorted_by(rect => -rect.size().area())
   if leftovers.is_empty() { return "Nothing is left over.\n" }
 
   var rows: List<List<Text>> = [["Leftover", "Size", "Left", "Top"]]
-  for rect in leftovers {
+  prove every piece in plan.pieces {
+    if piece.contents is none { leftovers.has(piece.rect) }
+  }
+
+  for at, rect in leftovers {
+    invariant rows.size == at + 1 and rows[0] == ["Leftover", "Size", "Left", "Top"]
+    invariant every done in 0..at { is_leftover_row(rows[done + 1], leftovers[done], names) }
+
     rows.push([name_of(rect, names), "{rect.size()}", "{rect.left}", "{rect.top}"])
   }
 
+  prove rows.size == 1 + plan.pieces.count(piece => piece.contents is none)
+  prove every at, rect in leftovers { is_leftover_row(rows[at + 1], rect, names) }
+  prove are_leftover_rows(rows, plan, names)
   unicode.format_table(rows, [:left, :left, :right, :right])
 }
 
 fn area_table(plan: Plan) -> Text {
+  claim any unicode.format_table(rows, _) returned text {
+    result == text and are_area_rows(rows, plan)
+  }
+
   areas = plan.areas()
   rows: List<List<Text>> = [
     ["Area", "sq mm"],
