@@ -1,6 +1,7 @@
 import cli
 import io
 import system
+import ./obstacle { Obstacle }
 import ./planner { plan_cuts }
 import ./report { describe_plan }
 import ./sketch { read_sketch }
@@ -27,10 +28,14 @@ table Outcome    | exit_code: u8 {
 }
 
 fn stop(outcome: Outcome, message: Str) -> u8 {
+  claim result == outcome.exit_code
+
   io.report(outcome.exit_code, "sawcuts: {system.unquoted_line(message)}")
 }
 
 fn finish(outcome: Outcome, output: Str) -> u8 {
+  claim result == 3 or (result == outcome.exit_code and io.printed() == output.bytes)
+
   io.with_stdout(add => add(output)) catch e {
     return stop(:lost_output, "the output is incomplete: {e}")
   }
@@ -39,6 +44,27 @@ fn finish(outcome: Outcome, output: Str) -> u8 {
 }
 
 fn main() -> u8 {
+  // What's planned is the sketch that was read, and what's described is that plan.
+  claim before plan_cuts(job) {
+    any read_sketch(_) returned sketch { job == sketch.job }
+  }
+
+  claim before describe_plan(plan, sheet) {
+    any plan_cuts(job) returned planned { identical(plan, planned) and sheet == job.sheet }
+  }
+
+  // Unless the output is lost, it's the whole plan or the whole refusal, and the exit code says
+  // which.
+  claim every describe_plan(_, _) returned text {
+    result == 3 or (result == 0 and io.printed() == text.bytes)
+  }
+
+  claim every Obstacle.explain(_, _) returned text {
+    result == 3 or (result == 1 and io.printed() == text.bytes)
+  }
+
+  claim after plan_cuts(_) returned _ { describe_plan returned _ }
+
   options = cli.read<Options>("sawcuts") catch e { return cli.report(e) }
   bytes = io.reader_or_stdin(options.sketch?.path()).read_all() catch e {
     return stop(:bad_input, "{e}")

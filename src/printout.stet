@@ -9,6 +9,18 @@ pub spec fn size_text(rect: Rect) -> [u8] {
   "{rect.right - rect.left} x {rect.bottom - rect.top}".bytes
 }
 
+pub spec fn heading_for(plan: Plan, sheet: Sheet) -> [u8] {
+  grain = match sheet.grain {
+    some(:across) => ", grain left to right"
+    some(:down) => ", grain top to bottom"
+    none => ""
+  }
+
+  "Sheet ".bytes
+    + size_text(plan.sheet)
+    + "{grain}, blade {plan.blade}. Sizes are in mm, across x down.\n".bytes
+}
+
 // Such as "sheet" or "12b".
 pub spec fn is_a_piece_name(name: [u8]) -> Bool {
   name == "sheet".bytes

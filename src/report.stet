@@ -1,16 +1,24 @@
 // Writes a plan out for the person at the saw.
 import unicode
 import ./cut { Cut, divides_the_piece }
-import ./geometry { Rect, are_apart, is_inside }
+import ./geometry { Rect, measures }
 import ./job { Part, Sheet }
 import ./plan { Plan }
 import ./printout {
-  are_area_rows, are_cut_rows, are_leftover_rows, are_names_for, are_part_rows, is_leftover_row,
-  is_part_row, describes, is_a_finished_part, is_a_piece_name, is_cut_row, is_left_over,
-  is_name_for_part, is_name_from_cut, size_text,
+  are_area_rows, are_cut_rows, are_leftover_rows, are_names_for, are_part_rows, heading_for,
+  is_leftover_row, is_part_row, describes, is_a_finished_part, is_a_piece_name, is_cut_row,
+  is_left_over, is_name_for_part, is_name_from_cut, size_text,
 }
 
 pub fn describe_plan(plan: Plan, sheet: Sheet) -> Text {
+  proved require measures(plan.sheet, sheet.size.width, sheet.size.height)
+  claim result.bytes
+    == heading_for(plan, sheet)
+      + "\n{cut_table(plan, sheet, name_pieces(plan))}".bytes
+      + "\n{part_table(plan)}".bytes
+      + "\n{leftover_table(plan, name_pieces(plan))}".bytes
+      + "\n{area_table(plan)}".bytes
+
   grain = match sheet.grain {
     some(:across) => ", grain left to right"
     some(:down) => ", grain top to bottom"
