@@ -1,14 +1,14 @@
 // Turns the sketch's rough arrangement into a layout that fits on the sheet.
 import ./drawing {
-  Outline, copies_drawn, groups_have_all_copies, is_made_of, same_parts_have_same_copies,
-  are_different_parts, different_parts_stay_so, interlock, is_among, it_takes_four_to_interlock,
-  none_overlap, share_out, sketch_of, strips,
+  Outline, are_different_parts, copies_drawn, groups_have_all_copies, interlock, is_among,
+  is_made_of, it_takes_four_to_interlock, none_overlap, same_parts_have_same_copies, share_out,
+  sketch_of, strips,
 }
 import ./geometry { Axis, Extent }
 import ./job { Job, Part }
 import ./layout { Layout, copies_in }
 import ./obstacle { Obstacle, is_in_the_sketch, is_on_the_sheet, is_true_of }
-import ./scale { Row, ScaleDrawing, draw_to_scale, is_row_in, are_to_scale }
+import ./scale { Row, ScaleDrawing, are_to_scale, draw_to_scale, is_row_in }
 import ./search { search }
 
 // Each of the job's parts is a layout of its own, lying the way that it's to be cut.
@@ -113,7 +113,6 @@ fn Arranger.why_nothing_fits(self, drawings: [ScaleDrawing]) -> Obstacle {
     prove every knot in knots {
       is_on_the_sheet(knot.outlines, @job, @sizes) and knot.outlines.size >= 4
     } by {
-      different_parts_stay_so(knot.outlines, drawing.outlines, @job)
       it_takes_four_to_interlock(knot.outlines)
     }
 
@@ -200,22 +199,13 @@ fn Arranger.follow_lines(
   match @divide_any_drawing(outlines, first_axis) {
     :divided(axis, groups) => {
       var layouts = List<Frozen<Layout>?>()
-      for at, group in groups {
-        invariant layouts.size == at
+      for group in groups {
         invariant knots.size >= (old knots).size + Int(layouts.has(none))
-        invariant if are_different_parts(outlines, @job) {
-          every knot in knots { (old knots).has(knot) or is_in_the_sketch(knot, @job) }
-        }
-
-        invariant every done, layout in layouts {
-          if layout is some(member) { is_made_of(member.value, groups[done], @job) }
-        }
 
         layouts.push(@follow_lines(group, axis.other(), edit knots))
       }
 
       row = in_a_row(axis, layouts)
-      prove if row is not none { layouts[0] is some(first) and first.blade == @job.blade }
       prove if row is not none {
         every part: Part {
           copies_among(layouts, part) == groups.sum(group => copies_drawn(group, @job, part))

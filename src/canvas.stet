@@ -160,9 +160,6 @@ fn Canvas.marked(self, boxes: [Rect]) -> List<List<Text>> {
 
   var rows = @rows.map(cells => cells.map(cell => cell.text))
   marks = boxes.flat_map(box => @marks_for(box))
-  prove every at in marks {
-    any box in boxes { is_on(box, at.row, at.column) }
-  }
 
   prove every box in boxes {
     if has_an_inside(box) {
@@ -171,14 +168,6 @@ fn Canvas.marked(self, boxes: [Rect]) -> List<List<Text>> {
   }
 
   for done, at in marks {
-    invariant has_the_shape_of(rows, self)
-    invariant every row, texts in rows {
-      every column, text in texts {
-        text == @rows[row][column].text
-          or (text == "#" and any box in boxes { is_on(box, row, column) })
-      }
-    }
-
     invariant every i in 0..done {
       0 <= marks[i].row < rows.size
         and 0 <= marks[i].column < rows[marks[i].row].size

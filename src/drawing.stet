@@ -97,12 +97,6 @@ pub spec fn has_repeats(outlines: [Outline]) -> Bool {
   }
 }
 
-pub proof fn different_parts_stay_so(group: [Outline], outlines: [Outline], job: Job) {
-  require is_among(group, outlines), are_different_parts(outlines, job)
-  claim are_different_parts(group, job)
-  claim if none_overlap(outlines) { none_overlap(group) }
-}
-
 pub spec fn interlock(outlines: [Outline]) -> Bool {
   outlines.size >= 2 and every axis: Axis {
     every line: Int { not separates(outlines, axis, line) }
@@ -117,11 +111,6 @@ pub proof fn it_takes_four_to_interlock(outlines: [Outline]) {
     not separates(outlines, :across, outline.rect.right)
       and not separates(outlines, :down, outline.rect.bottom)
   }
-
-  prove are_apart(outlines[0].rect, outlines[1].rect)
-  prove outlines.size != 2
-  prove are_apart(outlines[0].rect, outlines[2].rect)
-    and are_apart(outlines[1].rect, outlines[2].rect)
 }
 
 // Each strip ends before any later one starts.
@@ -152,13 +141,8 @@ pub fn strips(outlines: [Outline], axis: Axis) -> List<List<Outline>> {
     invariant strip_start <= at and found.flat_map(strip => strip) == sorted[..strip_start]
     invariant at == 0 or strip_start < at
     invariant if at == 0 { found.is_empty() and reach == first.rect.end(axis) }
-    invariant every strip in found { strip.size > 0 and is_among(strip, outlines) }
     invariant every i in 0..at { sorted[i].rect.end(axis) <= reach }
-    invariant every strip in found {
-      every done in strip { done.rect.end(axis) <= sorted[strip_start].rect.start(axis) }
-    }
 
-    invariant are_in_order(found, axis)
     invariant if found.is_empty() {
       every line: Int {
         if line < reach { not separates(outlines, axis, line) }

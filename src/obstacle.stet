@@ -128,14 +128,7 @@ proof fn knot_interlocks_as_sketched(knot: Knot, parts: [Size], job: Job) {
     and are_some_of(parts, job)
     and interlock(parts.map(at => sketch_of(job)[at]))
 
-  prove every at in parts {
-    any outline in knot.outlines { outline.part == at }
-  }
-
   boxes = parts.map(at => sketch_of(job)[at])
-  prove every outline in boxes { knot.outlines.has(outline) }
-  prove every outline in knot.outlines { parts.has(outline.part) }
-  prove every outline in knot.outlines { boxes.has(outline) }
   prove every axis: Axis {
     every line: Int {
       separates(boxes, axis, line) == separates(knot.outlines, axis, line)

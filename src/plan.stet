@@ -172,7 +172,6 @@ pub proof fn parts_have_their_labeled_area(plan: Plan, wanted: [Part]) {
 
   prove is_permutation(finished, wanted)
   area_of_finished(plan.pieces)
-  prove area_for_parts(plan) == finished.sum(labeled_area)
 }
 
 proof fn copies_of_finished(pieces: [Piece], part: Part) {
@@ -192,10 +191,7 @@ proof fn area_of_finished(pieces: [Piece]) {
   claim pieces.filter_map(piece => piece.part()).sum(labeled_area)
     == pieces.sum(piece => if piece.contents is none { 0 } else { area_of(piece.rect) })
 
-  if pieces.last() is some(last) {
-    area_of_finished(pieces[..pieces.size - 1])
-    prove if last.part() is some(part) { labeled_area(part) == area_of(last.rect) }
-  }
+  if pieces.last() is some(last) { area_of_finished(pieces[..pieces.size - 1]) }
 }
 
 // In square millimeters.

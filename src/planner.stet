@@ -62,9 +62,6 @@ pub fn plan_cuts(job: Job) -> Plan {
   plan = saw(job.sheet.size, layout)
   proof finished_parts_are_planned(plan)
   proof parts_have_their_labeled_area(plan, job.parts)
-  prove every piece in plan.pieces {
-    if piece.part() is some(part) { job.parts.has(part) }
-  }
 
   plan
 }

@@ -1,13 +1,13 @@
 // Writes a plan out for the person at the saw.
 import unicode
-import ./cut { Cut, divides_the_piece }
+import ./cut { Cut }
 import ./geometry { Rect, measures }
 import ./job { Part, Sheet }
 import ./plan { Plan }
 import ./printout {
-  are_area_rows, are_cut_rows, are_leftover_rows, are_names_for, are_part_rows, heading_for,
-  is_leftover_row, is_part_row, describes, is_a_finished_part, is_a_piece_name, is_cut_row,
-  is_left_over, is_name_for_part, is_name_from_cut, size_text,
+  are_area_rows, are_cut_rows, are_leftover_rows, are_names_for, are_part_rows, describes,
+  heading_for, is_a_finished_part, is_a_piece_name, is_cut_row, is_left_over, is_leftover_row,
+  is_name_for_part, is_name_from_cut, is_part_row,
 }
 
 pub fn describe_plan(plan: Plan, sheet: Sheet) -> Text {
@@ -148,13 +148,11 @@ proof fn piece_to_cut_has_been_named(at: Size, plan: Plan, names: Map<Rect, Text
     is_name_from_cut(name.bytes, plan.cuts[at].piece, plan, at)
   }
 
+  // A finished part, and whatever a later cut leaves, can't have this cut's kerf inside it.
   cut = plan.cuts[at]
-  divides_the_piece(cut)
   prove not is_a_finished_part(cut.piece, plan)
   prove every later, other in plan.cuts {
     if later >= at { other.near() != cut.piece and other.far() != cut.piece }
-  } by {
-    divides_the_piece(other)
   }
 }
 
@@ -222,7 +220,6 @@ fn leftover_table(plan: Plan, names: Map<Rect, Text>) -> Text {
   }
 
   prove rows.size == 1 + plan.pieces.count(piece => piece.contents is none)
-  prove every at, rect in leftovers { is_leftover_row(rows[at + 1], rect, names) }
   prove are_leftover_rows(rows, plan, names)
   unicode.format_table(rows, [:left, :left, :right, :right])
 }

@@ -91,9 +91,6 @@ pub fn draw_to_scale(
     (a, b) => firsts[a].start < firsts[b].end and firsts[b].start < firsts[a].end,
   )
 
-  prove are_stacked(firsts, sketched, sizes, first_axis, blade)
-  prove are_stacked(seconds, sketched, sizes, second_axis, blade)
-
   outlines = List.filled_by(sketched.size, at => {
     (x, y) = if first_axis == :across {
       (firsts[at], seconds[at])

@@ -1,7 +1,7 @@
 // Tries every order of cuts along the sketch's lines. Where two lines cross, the one that's cut
 // first decides how much room the parts need, and a tight sheet may need a different choice at each
 // crossing.
-import ./drawing { Outline, are_in_order, copies_drawn, is_made_of, strips }
+import ./drawing { Outline, copies_drawn, is_made_of, strips }
 import ./geometry { Axis, Extent, Rect, are_apart, is_inside }
 import ./job { Job, Part }
 import ./layout { Layout, copies_in, pair_size }
@@ -26,10 +26,6 @@ pub fn search(
   var state = Search { sketched, job }
   bounds = bounds_of(sketched)
   state.solve(bounds, ready_made)
-  prove every part: Part {
-    copies_within(sketched, bounds, job, part) == copies_drawn(sketched, job, part)
-  }
-
   state.best_within(bounds).first()
 }
 
@@ -77,15 +73,10 @@ fn Search.solve(edit self, bounds: Rect, ready_made: pure fn([Outline]) -> List<
   group = @sketched.filter(outline => bounds.holds(outline.rect))
   var frontier = Frontier { sheet: @job.sheet.size }
   for axis in Axis.all {
-    invariant identical(@sketched, old @sketched) and identical(@job, old @job)
     invariant frontier.sheet == @job.sheet.size
       and are_solutions(frontier.layouts, @sketched, bounds, @job)
 
     for (before, after) in halves(group, axis, proof_only(bounds)) {
-      invariant identical(@sketched, old @sketched) and identical(@job, old @job)
-      invariant frontier.sheet == @job.sheet.size
-        and are_solutions(frontier.layouts, @sketched, bounds, @job)
-
       if not @solved.has(before) { @solve(before, ready_made) }
       if not @solved.has(after) { @solve(after, ready_made) }
 
@@ -136,14 +127,6 @@ fn halves(group: [Outline], axis: Axis, bounds: ProofOnly<Rect>) -> List<(Rect, 
 
   all = strips(group, axis)
   bands = all.map(strip => bounds_of(strip))
-  prove every strip in all {
-    every outline in strip { group.has(outline) }
-  }
-
-  prove every band in bands { is_inside(band, bounds) }
-  prove every j in 0..bands.size {
-    every i in 0..j { bands[i].end(axis) <= bands[j].start(axis) }
-  }
 
   prove every outline in group {
     any band in bands { is_inside(outline.rect, band) }
@@ -152,6 +135,7 @@ fn halves(group: [Outline], axis: Axis, bounds: ProofOnly<Rect>) -> List<(Rect, 
   bounds_beside_lines(bands, proof_only(axis), bounds)
 }
 
+// The bands are in order on the axis, and all within `bounds`. Only the proof needs those two.
 fn bounds_beside_lines(
   bands: [Rect],
   axis: ProofOnly<Axis>,
@@ -171,7 +155,6 @@ fn bounds_beside_lines(
 
   var before = copy bands, after = copy bands
   for at in 1..bands.size {
-    invariant before.size == bands.size
     invariant every i, rect in before {
       is_inside(rect, bounds) and rect.end(axis) == bands[i].end(axis) and is_inside(bands[i], rect)
     }
@@ -184,7 +167,6 @@ fn bounds_beside_lines(
   }
 
   for at in reverse 1..bands.size {
-    invariant after.size == bands.size
     invariant every i, rect in after {
       is_inside(rect, bounds)
         and rect.start(axis) == bands[i].start(axis)
@@ -206,12 +188,7 @@ fn bounds_of(outlines: [Outline]) -> Rect {
   claim touches_each_side(outlines, result)
 
   var bounds = outlines[0].rect
-  for outline in outlines {
-    invariant touches_each_side(outlines, bounds)
-
-    bounds = bounds.union(outline.rect)
-  }
-
+  for outline in outlines { bounds = bounds.union(outline.rect) }
   bounds
 }
 
@@ -247,11 +224,6 @@ fn Frontier.add_pairs(edit self, axis: Axis, firsts: [Frozen<Layout>], seconds: 
 
   var i = 0, j = 0
   while i < firsts.size and j < seconds.size {
-    invariant @sheet == old @sheet
-    invariant every kept in @layouts {
-      (old @layouts).has(kept) or is_a_pair_from(kept.value, firsts, seconds, @sheet)
-    }
-
     first = firsts[if axis == :across { i } else { firsts.size - 1 - i }]
     second = seconds[if axis == :across { j } else { seconds.size - 1 - j }]
     if @wants(pair_size(axis, first.value, second.value)) { @add(Layout.pair(axis, first, second)) }
