@@ -106,6 +106,42 @@ test "a size that's written the other way round" with scenarios {
   })
 }
 
+test "a label with a quantity or an unknown arrow is never cut as one unmarked part"
+    with scenarios {
+  with_tool(() => {
+    (label, reason) = each(
+      ("Side X2 720 x 560", "a box is one part, so draw a box for each copy"),
+      ("2 x Side 720 x 560", "a box is one part, so draw a box for each copy"),
+      ("Side 720 x 560 ➔", "mark the grain with <-> or ^v, or leave it out"),
+    )
+    line = "+{"-".repeat(label.char_count())}+"
+    expect run_command("", input: "sheet 2440 x 1220 ^v\nblade 3\n{line}\n|{label}|\n{line}\n")
+      == CommandResult {
+        exit_code: 2,
+        stderr: "sawcuts: line 4, column 2: \"{label}\": {reason}\n",
+      }
+  })
+}
+
+test "boxes whose corners overlap in the sketch are each cut once, or are too long" with scenarios {
+  with_tool(() => {
+    boxes = """
+      blade 3
+      +-------+
+      |600x100+------+
+      +------+500x100|
+             +-------+
+      """
+    plan = run_command("", input: "sheet 1103 x 100\n{boxes}").stdout
+    expect plan.contains(
+      "1  sheet  crosscut    600  left  Part 1 (600 x 100)  Part 2 (500 x 100)\n\n"
+    )
+
+    refusal = run_command("", input: "sheet 1103 x 99\n{boxes}").stdout
+    expect refusal.starts_with("This part needs 100 mm down, but the sheet has 99.\n")
+  })
+}
+
 test "input that can't be read exits with 2" with scenarios {
   with_tool(() => {
     expect run_command("x")
