@@ -28,6 +28,12 @@ END
 expect_exit 0 "$PROGRAM" sketch
 expect_text out 'crosscut    600  left  Top (600 x 400)  Side (400 x 400)'
 
+# A plan that's cut short mustn't look like a whole one.
+if [ -w /dev/full ]; then
+  expect_exit 3 sh -c '"$PROGRAM" sketch > /dev/full'
+  expect_text err 'the output is incomplete'
+fi
+
 expect_exit 2 "$PROGRAM" missing
 expect_text err 'no such file or folder'
 
