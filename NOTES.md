@@ -22,6 +22,8 @@
 5. The areas of the parts, the leftovers and the sawdust add up to the sheet exactly.
 6. I get every part that I drew, once, at the size on its label.
 7. I'm only told that parts interlock if no straight cut separates them.
+8. Any other reason for a refusal is true too, and the parts that are highlighted are those at fault.
+9. If I follow the printed cuts, I get the parts and the leftovers that are listed.
 
 ## Other rules
 - Gaps in the sketch close up: parts go to the top left, and nothing is trimmed from those two edges.
@@ -35,6 +37,8 @@
   like that is refused, and an unmarked one is turned.
 - If that doesn't fit, every size is tried as it's written, and then with every unmarked part lying
   the way that its box does, however slightly. The list of parts says which were turned.
+- If nothing fits, the refusal is for the first of those tries. So a row's length counts a part that
+  was turned by its other side, though the part is listed as it's labeled.
 - Any writing that isn't a setting, a comment or a label in a closed rectangle is an error. Waste may
   be marked `waste`, `scrap`, `spare`, `offcut` or `leftover`.
 - A label with a quantity is refused: a number beside `x`, `*` or `@`, alone in brackets, or before a

@@ -101,21 +101,53 @@ same way. A box that has no room for hatching is outlined with `#`.
 
 ## What's proved
 
-For every plan, given the parts as they were read from the sketch:
+The proofs begin with the sheet, the blade and the parts as they were read from the sketch. They
+cover the runs that finish, and don't rule out a panic.
+
+**Every plan**
 - Each cut goes from edge to edge of the sheet, or of a whole piece that an earlier cut left.
 - No cut passes through a part. No two pieces overlap, and all of them are on the sheet.
 - Each part is cut out exactly once, whichever way the search finds the plan.
 - Each part has the size on its label, and the sheet's grain runs the way that the part is marked.
 - The two pieces from a cut are exactly the blade's width apart. A cut leaves just one piece only if
   there's no more than the blade's width of wood beyond the fence setting.
-- The areas of the parts, the leftovers and the sawdust add up to the sheet exactly.
+- The areas of the parts, the leftovers and the sawdust add up to the sheet exactly. Each is the area
+  of just that wood, and the parts' is the sum of their labels' areas.
 
-It's also proved that no straight line separates a group of parts that's said to interlock, in the
-drawing where the group was found. That's the sketch, or the program's own redrawing of it to scale.
+**The printed plan**
+- The command prints that plan's heading and tables and nothing else, or else exits with 3.
+- There's a row for each cut, in order. It takes the sheet or a piece that an earlier row named, and
+  never a finished part. Its edge and fence setting put the blade where the plan has it. It says
+  truly whether it's a rip, what size each piece is, and whether the far one is a leftover.
+- Each part and each leftover is listed once, with its size and position, and a part with its grain.
+  Each area is under its own heading.
 
-**Only tested:** reading the sketch, redrawing it to scale, keeping its arrangement, finding a plan
-whenever some order of cuts along its lines fits, the other reasons for a refusal, and the printed
-text. One test draws random sketches, and follows the printed cuts on a pretend saw.
+That proof stops at the tables' cells. A library lines them up, which is only tested, as is the
+order of the parts and the leftovers, and the sentence that stands in for an empty table.
+
+**Every refusal**
+- If any parts are marked across the sheet's grain, the sketch is refused for exactly those.
+- A marked part whose box clearly contradicts its label is always refused. Those are exactly the
+  parts whose grain is said to be in doubt.
+- A group that interlocks has four or more of your parts, and no straight line through the sketch
+  separates their boxes. If they only interlock "at their true sizes", the same holds of a drawing of
+  them at those sizes, in which they fit on the sheet and don't overlap.
+- A row that's too long is of different parts, each drawn after the one before. The length that's
+  given is theirs and that of the cuts between them, and is more than the sheet has.
+- The boxes that are highlighted are those parts'. Each gets at least one `#`, and nothing outside
+  them changes.
+
+Those proofs don't show that the parts would fit in no other way. In particular, whether parts that
+are drawn corner to corner are in each other's way depends on the program's redrawing to scale. The
+last one stops at the grid of characters. Putting that into a refusal's text, with the wording and
+the list of names, is only tested.
+
+**Checked on every run:** a refusal "at their true sizes" has at least one group to show.
+
+**Only tested:** reading the sketch and its labels, keeping the sketch's arrangement, and finding a
+plan whenever some order of cuts along its lines fits. Two tests draw random sketches, on sheets of
+many sizes with either grain or none. They follow the printed cuts on a pretend saw, and check every
+cell of the printed tables against the wood that it leaves.
 
 Thousands of parts take under a second if simple strips fit. A tight sheet needs a full search, which
 takes about 0.1 s for a grid of 100 parts, 5 s for 400, and over a minute for 900.
