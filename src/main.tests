@@ -72,6 +72,27 @@ test "parts that only fit if they interlock are highlighted, and no others" with
   })
 }
 
+test "a line that's drawn a little off is cut, if nothing else fits" with scenarios {
+  with_tool(() => {
+    plan = run_command("", input: """
+      sheet 2440 x 1220
+      blade 3
+      +-----------------+-----------------+
+      | Top 1233 x 614  | Back 1204 x 674 |
+      +----------------++-----------------+
+      | Lid 1016 x 603 | Shelf 1204 x 514 |
+      +----------------+------------------+
+      """)
+    expect plan.exit_code == 0
+    expect plan.stdout.contains("""
+      Top    1233 x 614     0    0  not marked
+      Back   1204 x 674  1236    0  not marked
+      Lid    1016 x 603     0  617  not marked
+      Shelf  1204 x 514  1236  677  not marked
+      """)
+  })
+}
+
 test "a row that's too long is named, with what it needs" with scenarios {
   with_tool(() => {
     refusal = run_command("", input: cabinet.replace("2440", "2245"))
