@@ -29,6 +29,8 @@
 - Gaps in the sketch close up: parts go to the top left, and nothing is trimmed from those two edges.
 - The sketch's own lines are followed if they fit, with rips before crosscuts where they cross.
   Otherwise parts may slide past each other, along a line that's only straight at their true sizes.
+- Failing that, a line may be drawn a little off: it may cross two columns or one row at the edge of
+  a box, up to a quarter of the box. Boxes that interlock in the sketch are still refused.
 - A rip runs along the grain, or along the longer side of a sheet with no grain mark.
 - Waste is trimmed in the order that leaves the larger piece, and cuts with the same fence setting
   are made together where they can be. The plan needn't have the fewest cuts or the best leftovers.

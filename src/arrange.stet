@@ -1,8 +1,8 @@
 // Turns the sketch's rough arrangement into a layout that fits on the sheet.
 import ./drawing {
   Outline, are_different_parts, copies_drawn, groups_have_all_copies, interlock, is_among,
-  is_made_of, it_takes_four_to_interlock, none_overlap, same_parts_have_same_copies, share_out,
-  sketch_of, strips,
+  is_made_of, it_takes_four_to_interlock, without_margins, none_overlap,
+  same_parts_have_same_copies, share_out, sketch_of, strips,
 }
 import ./geometry { Axis, Extent }
 import ./job { Job, Part }
@@ -52,10 +52,15 @@ pub fn arrange(job: Job, blanks: [Frozen<Layout>]) -> Frozen<Layout> {
   // The full search is slow for hundreds of parts, so it comes after the quick ways to an answer.
   drawings = Axis.all.map(axis => arranger.to_scale(sketched, axis))
   prove every drawing in drawings { is_redrawing(drawing, job, arranger.sizes) }
-  if too_long_in_all(drawings, job.sheet.size) is some(row) { fail Obstacle.too_long(row) }
+  overrun = too_long_in_all(drawings, job.sheet.size)
+  if overrun is none
+      and search(sketched, job, group => arranger.layouts_to_scale(group)) is some(layout) {
+    return layout
+  }
 
-  search(sketched, job, group => arranger.layouts_to_scale(group))
-    else fail arranger.why_nothing_fits(drawings)
+  if arranger.search_near_lines(sketched) is some(layout) { return layout }
+  if overrun is some(row) { fail Obstacle.too_long(row) }
+  fail arranger.why_nothing_fits(drawings)
 }
 
 // The drawing has the job's parts at these sizes, and its rows are the longest in it.
@@ -178,6 +183,23 @@ fn Arranger.layouts_to_scale(self, sketched: [Outline]) -> List<Frozen<Layout>> 
     var knots = List<Knot>()
     @follow_lines(@to_scale(sketched, axis).outlines, @job.sheet.rip_axis(), edit knots)
   })
+}
+
+// Tries the lines that would be straight if no box were drawn a little too large.
+fn Arranger.search_near_lines(self, sketched: [Outline]) -> Frozen<Layout>? {
+  claim if result is some(layout) {
+    is_made_of(layout.value, sketched, @job) and layout.size.fits_in(@job.sheet.size)
+  }
+
+  shrunk = without_margins(sketched)
+  proof same_parts_have_same_copies(shrunk, sketched, @job)
+
+  // No order of cuts can shorten a row that's still in line, so that saves a search.
+  if Axis.all.any(axis => @to_scale(shrunk, axis).first_row.overruns(@job.sheet.size)) {
+    return none
+  }
+
+  search(shrunk, @job, group => if group is [only] { [@blanks[only.part]] } else { [] })
 }
 
 // Makes every cut that it can on one axis, then every cut in each strip on the other, and so on.

@@ -82,3 +82,15 @@ test "one grid may need its rip first while another needs its crosscut first" {
   ]
   expect outcome((1312, 603), ["abefg", "cdehi"], sizes) == "1312 x 603"
 }
+
+test "a box that's drawn a little under its neighbor isn't counted in that one's column" {
+  rows: [Str; 2] = ["aaaaaaaabbbbbbbb", "cccccccccddddddd"]
+  sizes = [(600, 600), (577, 625), (630, 593), (577, 500)]
+  expect outcome((1210, 1220), rows, sizes) == "1210 x 1196"
+}
+
+test "a small box that's plainly beside a large one is never moved above it" {
+  rows = List.filled_by(20, row => if row < 2 { "aaaabbbb" } else { "aaaa...." })
+  expect outcome((900, 2000), rows.map(row => row[..]), [(600, 900), (400, 90)])
+    == "1003 across [[0, 1]]"
+}

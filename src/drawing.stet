@@ -1,5 +1,5 @@
 // Finds the straight lines through a drawing, which is a list of outlines that don't overlap.
-import ./geometry { Axis, Rect, are_apart }
+import ./geometry { Axis, Extent, Rect, are_apart }
 import ./job { Job, Part }
 import ./layout { Layout, copies_in }
 
@@ -159,4 +159,27 @@ pub fn strips(outlines: [Outline], axis: Axis) -> List<List<Outline>> {
 
   found.push(sorted[strip_start..])
   found
+}
+
+// How far a box's edge may be drawn from its place. A row is as tall as two columns are wide.
+const margin = Extent { width: 2, height: 1 }
+
+// Shrinks each outline by that margin, or by a quarter from each side if that's less. The result is
+// measured in quarters of a character.
+pub fn without_margins(outlines: [Outline]) -> List<Outline> {
+  claim have_same_parts(result, outlines)
+
+  outlines.map(outline => {
+    box = outline.rect
+    across = min(4 * margin.width, box.size().width)
+    down = min(4 * margin.height, box.size().height)
+    rect = Rect {
+      left: 4 * box.left + across,
+      top: 4 * box.top + down,
+      right: 4 * box.right - across,
+      bottom: 4 * box.bottom - down,
+    }
+
+    Outline { ..outline, rect }
+  })
 }
