@@ -55,7 +55,7 @@ test "parts that only fit if they interlock are highlighted, and no others" with
     expect refusal == CommandResult {
       exit_code: 1,
       stdout: """
-        At their true sizes, these parts have to interlock to fit as drawn. Move one of them.
+        At their true sizes, these parts interlock, and no other fit was found. Move one of them.
           Part 1 (600 x 400)
           Part 2 (400 x 600)
           Part 4 (400 x 600)

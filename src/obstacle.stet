@@ -14,7 +14,7 @@ pub type Obstacle =
   | against_grain(parts: List<Size>)
   | grain_in_doubt(parts: List<Size>)  // the box lies one way and the label the other
   | interlocked(List<Knot>)            // both in the sketch and at their true sizes
-  | only_fits_interlocked(List<Knot>)  // at their true sizes, with no room to move apart
+  | only_fits_interlocked(List<Knot>)  // at their true sizes, and no other fit was found
   | too_long(Row)
 
 pub spec fn crosses_the_grain(part: Part, job: Job) -> Bool {
@@ -80,7 +80,7 @@ fn Obstacle.problem(self, job: Job) -> Text {
     :interlocked(_) =>
       "These parts interlock, so no straight cut can separate them. Move one of them."
     :only_fits_interlocked(_) =>
-      "At their true sizes, these parts have to interlock to fit as drawn. Move one of them."
+      "At their true sizes, these parts interlock, and no other fit was found. Move one of them."
     :too_long(row) => describe_overrun(row, job)
   }
 }
