@@ -127,6 +127,25 @@ test "a size that's written the other way round" with scenarios {
   })
 }
 
+test "a marked part that's drawn 4 to 3 the other way round is refused in a small sketch too"
+    with scenarios {
+  with_tool(() => {
+    refusal = run_command("", input: """
+      sheet 2440 x 1220 <->
+      blade 3
+      +--------+--------------+
+      |Door    |              |
+      |900x600 |              |
+      |<->     |              |
+      |        |              |
+      |        |              |
+      +--------+--------------+
+      """)
+    expect refusal.exit_code == 1
+    expect refusal.stdout.contains("closer to scale.\n  Door (900 x 600)\n\n")
+  })
+}
+
 test "a label with a quantity or an unknown arrow is never cut as one unmarked part"
     with scenarios {
   with_tool(() => {
