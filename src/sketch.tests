@@ -65,3 +65,21 @@ test "a mistake in the drawing is reported with its place" {
 expect read_sketch("sheet 1x1\nblade 1") fails SketchError {
   message: "there's no box with a size in it",
 }
+
+type Count = Int where 1 <= it <= 6
+
+test "boxes that fill the drawing have the whole of it between them" (
+  columns: Count,
+  rows: Count,
+  padding: Count,
+  lines: Count,
+  indent: Count,
+) {
+  margin = " ".repeat(indent - 1)
+  rule = "{margin}{"+---{"-".repeat(padding)}".repeat(columns)}+\n"
+  labels = "{margin}{"|1x1{" ".repeat(padding)}".repeat(columns)}|\n"
+  strip = rule + labels + labels.replace("1x1", "   ").repeat(lines - 1)
+  job = read_sketch("sheet 9x9\nblade 1\n{strip.repeat(rows)}{rule}").job
+  expect job.parts.all(part => columns * part.box.size().width == job.drawing.width)
+  expect job.parts.all(part => rows * part.box.size().height == job.drawing.height)
+}
