@@ -222,7 +222,8 @@ fn sides_of(box: Rect) -> List<Position> {
   sides
 }
 
-// Returns the size of the smallest rectangle of characters that holds every line, if there are any.
+// Measures the drawing as a box is measured, from its first line to its last. Returns none if the
+// lines have no width or no height.
 pub fn Canvas.size_of_lines(self) -> Extent? {
   var bounds: Rect? = none
   for row, cells in @rows {
@@ -232,5 +233,7 @@ pub fn Canvas.size_of_lines(self) -> Extent? {
     bounds = span.union(bounds else span)
   }
 
-  bounds?.size()
+  characters = (try bounds).size()
+  if characters.width == 1 or characters.height == 1 { return none }
+  Extent { width: characters.width - 1, height: characters.height - 1 }
 }

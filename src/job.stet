@@ -24,7 +24,7 @@ pub data Job {
   sheet: Sheet,
   blade: Length,
   parts: List<Part>,
-  drawing: Extent,  // the size of the whole drawing, in characters
+  drawing: Extent,  // the size of the whole drawing, from line to line like a box
 } where parts.size > 0
 
 // Returns the positions of the parts that match.

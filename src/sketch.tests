@@ -15,7 +15,7 @@ test "a sketch has a sheet, a blade and parts" {
   expect read_sketch(each(sample, "\u{FEFF}" + sample.replace("\n", "\r\n"))).job == Job {
     sheet: Sheet { size: Extent { width: 1000, height: 500 }, grain: :across },
     blade: 3,
-    drawing: Extent { width: 32, height: 5 },
+    drawing: Extent { width: 31, height: 4 },
     parts: [
       Part {
         name: "Seat",
