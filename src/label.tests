@@ -33,6 +33,18 @@ test "a length that isn't whole millimeters is never rounded or half read" {
   expect read_label(text) fails :bad_length
 }
 
+test "a sum, or a number with a gap in it, is never half read" {
+  text = each(
+    "Shelf 800 - 36 x 560",
+    "Shelf 700 + 20 x 560",
+    "Shelf 720 x 560 - 18",
+    "Shelf 720 x 560 +20",
+    "Shelf 23 x 12 and 1/2",
+    "Shelf 1 050 x 560",
+  )
+  expect read_label(text) fails :bad_length
+}
+
 test "a fraction, a thickness or another unit after the size is refused" {
   endings = "½ ¾\" 1/2\" 1/2in (1/2) .5 200mm 200, 18mm CM cms (cm) in. \u{2033} ” ' feet metres"
   ending = each(endings.words().list())

@@ -48,6 +48,12 @@ test "the sheet and the blade are each given once" {
     == `line 2: the sheet has just a size and a grain mark, not "kerf 4"`
 }
 
+test "a space that's made for grouping digits doesn't split a number" {
+  space = each("\u{A0}", "\u{2007}", "\u{2009}", "\u{202F}")
+  expect error_after_changing(" 200x400 ", "1{space}200x400")
+    == "line 5: write each number with no space in it"
+}
+
 test "one stretch of waste may be marked in several places" {
   expect error_after_changing("|       |", "| Scrap |") == "no error"
 }
