@@ -45,6 +45,21 @@ test "a sum, or a number with a gap in it, is never half read" {
   expect read_label(text) fails :bad_length
 }
 
+test "a length that's written as a sum is that sum, or is refused" (a: Length, b: Length) {
+  (large, small) = (Int(max(a, b)) + 1, min(a, b))
+  (sign, total) =
+    each(("+", large + small), ("-", large - small), ("–", large - small), ("/", large / small))
+  sum = "{large}{each("", " ", "mm ", " mm ")}{sign}{each("", " ")}{small}"
+  (text, width, height) = each(("{sum} x 560", total, 560), ("720 x {sum}", 720, total))
+  label = read_label("Shelf {text} <->") catch _ { return }
+  expect label.size == Extent { width, height }
+}
+
+test "a part's number may come before its size" {
+  name = each("Shelf 2", "Shelf 2 -", "Shelf 101 –", "Shelf 2 /", "2.", "Top +")
+  expect read_label("{name} 720 x 560") == Label { name, size, grain: none }
+}
+
 test "a fraction, a thickness or another unit after the size is refused" {
   endings = "½ ¾\" 1/2\" 1/2in (1/2) .5 200mm 200, 18mm CM cms (cm) in. \u{2033} ” ' feet metres"
   ending = each(endings.words().list())
