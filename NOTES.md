@@ -47,7 +47,10 @@
   word such as `off` or `pieces`, and any use of `qty`, `pcs` or `pair`.
 - A label with a third dimension, a fraction or another unit is refused. A measure in the name, as in
   `60 cm drawer`, is allowed unless it comes straight after the size.
-- So is one with an unknown arrow, or with the word "grain" and no arrow. Any symbol outside ASCII
+- So is a sum, such as `700 + 20` or `800 - 36`, and a number that's plainly in two pieces: `1 050`, or
+  any with a thin or no-break space in it. A dash after a smaller number, as in `Shelf 2 - 720 x 560`,
+  is part of the name.
+- So is a label with an unknown arrow, or with the word "grain" and no arrow. Any symbol outside ASCII
   counts as an arrow, apart from currency signs and `° № ± ⌀ ™ ® © ´`. A capital `V` is a name.
 - If a part has a grain mark, the sheet needs one. There's no default for that, or for the blade.
 - `kerf` means `blade`. `->`, `↔`, `↕` and the like are grain marks too, as is a lone `^` or `v`.

@@ -20,7 +20,10 @@ pub fn read_label(text: Str) -> Label {
   rest = "{before} {after}"
   if has_quantity(rest) { fail LabelError.quantity }
   if has_stray_unit(before) or has_stray_unit(after) { fail LabelError.bad_length }
-  if after.words().first() is some(next) and changes_a_length(next) { fail LabelError.bad_length }
+  if after.words().first_where(word => not only_joins(word)) is some(next)
+      and changes_a_length(next) {
+    fail LabelError.bad_length
+  }
 
   var grain: Axis? = none, words = List<Str>()
   for word in rest.words() {
@@ -75,6 +78,9 @@ const length_endings: List<Text> = [
   "\u{2044}",
 ]
 
+// These can join two numbers into one length.
+const joining_signs: List<Text> = ["+", "-", "–", "—", "&", "and"]
+
 const quantity_words: List<Text> = ["qty", "quantity", "pcs", "pair", "pairs", "twice"]
 
 const counted_things: List<Text> = [
@@ -98,6 +104,8 @@ fn take_size(text: Str) -> (Extent, Text, Text) {
     (only, none) => ("", only)
   }
 
+  if continues_a_length(before, width.trim_chars(punctuation)) { fail LabelError.bad_length }
+
   (height, remainder) = text[at + 1..].trim_start().cut(' ')
   size = Extent {
     width: read_length(width.trim_chars(punctuation)),
@@ -114,10 +122,27 @@ fn is_between_numbers(before: Str, after: Str) -> Bool {
     and after.trim_start().get(0) is some('0'..='9')
 }
 
-// Whether this word makes the number before it mean something else, as in "56 cm", "23 1/2" or
-// "1 200mm".
+// Whether these digits are only the end of a length, as in "1 050", "700 + 20" or "800 - 36". In
+// "Shelf 2 - 720" the dash can't be a minus, since nothing would be left.
+fn continues_a_length(before: Str, number: Str) -> Bool {
+  match tokens_of(before).filter(token => token != "mm") {
+    [.., first] if is_number(first) => number.starts_with("0")
+    [.., first, "+"] => is_number(first)
+    [.., first, sign] if is_number(first) and (joining_signs.has(sign) or sign == "/") =>
+      (first.size, first[..]) > (number.size, number)
+    else => false
+  }
+}
+
+fn only_joins(word: Str) -> Bool {
+  tokens_of(word.trim_chars(punctuation)).all(token => token == "mm" or joining_signs.has(token))
+}
+
+// Whether this word makes the number before it mean something else, as in "56 cm", "23 1/2",
+// "560 +20" or "1 200mm".
 fn changes_a_length(word: Str) -> Bool {
-  tokens = tokens_of(word.trim_chars(punctuation)).filter(token => token != ".")
+  tokens = tokens_of(word.trim_chars(punctuation))
+    .filter(token => token != "." and not joining_signs.has(token))
   is_measure = tokens.all(
     token => is_number(token)
       or token == "mm"

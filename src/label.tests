@@ -45,14 +45,10 @@ test "a sum, or a number with a gap in it, is never half read" {
   expect read_label(text) fails :bad_length
 }
 
-test "a length that's written as a sum is that sum, or is refused" (a: Length, b: Length) {
+test "a length that's written as any sum is refused" (a: Length, b: Length) {
   (large, small) = (Int(max(a, b)) + 1, min(a, b))
-  (sign, total) =
-    each(("+", large + small), ("-", large - small), ("–", large - small), ("/", large / small))
-  sum = "{large}{each("", " ", "mm ", " mm ")}{sign}{each("", " ")}{small}"
-  (text, width, height) = each(("{sum} x 560", total, 560), ("720 x {sum}", 720, total))
-  label = read_label("Shelf {text} <->") catch _ { return }
-  expect label.size == Extent { width, height }
+  sum = "{large}{each("", " ", "mm ", " mm ")}{each("+", "-", "–", "/")}{each("", " ")}{small}"
+  expect read_label(each("Shelf {sum} x 560 <->", "Shelf 720 x {sum} <->")) fails :bad_length
 }
 
 test "a part's number may come before its size" {

@@ -52,6 +52,10 @@ fn Settings.read_line(edit self, line: Str) -> Str {
     fail SketchError { message: "use spaces, and no tabs or control characters" }
   }
 
+  if has_spaced_digits(line) {
+    fail SketchError { message: "write each number with no space in it" }
+  }
+
   (keyword, rest) = content.cut(' ')
   match keyword.lower_ascii().trim_suffix(":") {
     "sheet" => {
@@ -73,6 +77,21 @@ fn Settings.read_line(edit self, line: Str) -> Str {
   }
 
   ""
+}
+
+// These spaces group a number's digits. On the canvas they'd pass for the end of a name like "Side
+// 1".
+fn has_spaced_digits(line: Str) -> Bool {
+  chars = line.char_list()
+  for at in 2..chars.size {
+    if chars[at - 1] is '\u{A0}' | '\u{2007}'..='\u{200A}' | '\u{202F}'
+        and chars[at - 2].is_digit()
+        and chars[at].is_digit() {
+      return true
+    }
+  }
+
+  false
 }
 
 fn is_waste(region: Region) -> Bool {
