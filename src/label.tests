@@ -71,6 +71,12 @@ test "another unit is refused anywhere in a label, unless it's part of the name"
   expect read_label("720 x 560 (mm) 2nd foot") == Label { name: "2nd foot", size, grain: none }
 }
 
+test "a size that's marked as inches, meters or centimeters isn't cut in millimeters" {
+  text =
+    each("Side (in) 23 x 12", "Side 23 x 12 <-> in", "Shelf 2, cm: 72 x 56", "Side 1m 200 x 560")
+  expect read_label(text) fails :bad_length
+}
+
 test "a quantity is refused, however it's written" {
   signs = "x#|X#|×#|x #|#x|#X|# x|# ×|(x#)|[X#]|(# x)|-x#|*#|# *|# @|✕#|ｘ#|(#)"
   words = "qty #|Qty: #|QTY#|qty. #|quantity=#|# pcs|#pcs|# pieces|# off|# copies|a pair"
