@@ -77,6 +77,25 @@ test "a size that's marked as inches, meters or centimeters isn't cut in millime
   expect read_label(text) fails :bad_length
 }
 
+test "every other unit is refused in every place where it could apply to the size" {
+  unit = each("cm CM dm m metres in IN ins inch inches ft feet \" ” ′".words().list())
+  label = each(
+    "({unit}) NAME 72 x 56",
+    "NAME [{unit}] 72 x 56",
+    "72 x 56 NAME ({unit})",
+    "NAME 72 x 56 {unit}",
+    "NAME 72 x 56 <-> {unit}",
+    "NAME 72 x 56, grain ^v, {unit}",
+    "NAME 1{unit} 20 x 56",
+    "NAME 1 {unit} 20 x 56",
+  )
+  expect read_label(
+    label.replace("NAME", each("", "Side", "Shelf 2", "Shelf 2,"))
+  ) fails :bad_length
+}
+
+expect read_label("72 x 56 Shelf 2, cm") fails :bad_length
+
 test "a quantity is refused, however it's written" {
   signs = "x#|X#|×#|x #|#x|#X|# x|# ×|(x#)|[X#]|(# x)|-x#|*#|# *|# @|✕#|ｘ#|(#)"
   words = "qty #|Qty: #|QTY#|qty. #|quantity=#|# pcs|#pcs|# pieces|# off|# copies|a pair"
