@@ -46,7 +46,8 @@
 - A label with a quantity is refused: a number beside `x`, `*` or `@`, alone in brackets, or before a
   word such as `off` or `pieces`, and any use of `qty`, `pcs` or `pair`.
 - A label with a third dimension, a fraction or another unit is refused. A measure in the name, as in
-  `60 cm drawer`, is allowed unless it comes straight after the size.
+  `60 cm drawer`, is allowed unless it's next to the size. `in`, `m` and the like count as units if
+  they're alone in brackets, straight after the size, or all that follows it but for the grain mark.
 - So is a sum, such as `700 + 20` or `800 - 36`, and a number that's plainly in two pieces: `1 050`, or
   any with a thin or no-break space in it. A dash after a smaller number, as in `Shelf 2 - 720 x 560`,
   is part of the name.

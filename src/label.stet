@@ -19,28 +19,34 @@ pub fn read_label(text: Str) -> Label {
   (size, before, after) = take_size(text.replace("×", "x"))
   rest = "{before} {after}"
   if has_quantity(rest) { fail LabelError.quantity }
-  if has_stray_unit(before) or has_stray_unit(after) { fail LabelError.bad_length }
+  if has_another_unit(before, after) { fail LabelError.bad_length }
   if after.words().first_where(word => not only_joins(word)) is some(next)
       and changes_a_length(next) {
     fail LabelError.bad_length
   }
 
-  var grain: Axis? = none, words = List<Str>()
-  for word in rest.words() {
-    if arrow(word) is some(axis) {
-      if grain == axis.other() { fail LabelError.two_grains }
-      grain = axis
-    } else if not (word.trim_chars(punctuation).lower_ascii() is "" | "grain" | "mm") {
-      words.push(word)
-    }
+  var grain: Axis? = none
+  for axis in rest.words().filter_map(arrow) {
+    if grain == axis.other() { fail LabelError.two_grains }
+    grain = axis
   }
 
   // If a mark that we don't know passed as a name, the part could be cut against its grain.
-  name = words.join(" ")
+  name = name_in(rest)
   mentions_grain = rest.lower_ascii().contains("grain")
   if may_have_arrow(name) or (mentions_grain and grain is none) { fail LabelError.unclear_grain }
 
   Label { name: name.trim_chars(separators), size, grain }
+}
+
+// Leaves out the words that go with the size and the grain.
+fn name_in(text: Str) -> Text {
+  text.words()
+    .filter(
+      word => arrow(word) is none
+        and word.trim_chars(punctuation).lower_ascii() is not "" | "grain" | "mm"
+    )
+    .join(" ")
 }
 
 // Reads "18", "18mm" or "18 mm".
@@ -59,23 +65,9 @@ const other_units: List<Text> = [
   "cm", "cms", "centimeter", "centimeters", "centimetre", "centimetres", "inch", "inches", "ft",
 ]
 
-// Anywhere but straight after the size, these are ordinary words and signs.
-const length_endings: List<Text> = [
-  "m",
-  "meter",
-  "meters",
-  "metre",
-  "metres",
-  "in",
-  "ins",
-  "feet",
-  "\"",
-  "'",
-  "′",
-  "”",
-  "’",
-  "/",
-  "\u{2044}",
+// In the middle of a name, these are ordinary words and signs.
+const possible_units: List<Text> = [
+  "dm", "m", "meter", "meters", "metre", "metres", "in", "ins", "feet", "\"", "'", "′", "”", "’",
 ]
 
 // These can join two numbers into one length.
@@ -144,12 +136,37 @@ fn changes_a_length(word: Str) -> Bool {
   tokens = tokens_of(word.trim_chars(punctuation))
     .filter(token => token != "." and not joining_signs.has(token))
   is_measure = tokens.all(
-    token => is_number(token)
-      or token == "mm"
-      or other_units.has(token)
-      or length_endings.has(token)
+    token => is_number(token) or may_be_a_unit(token) or token is "mm" | "/" | "\u{2044}"
   )
   is_measure and tokens.any(token => token != "mm")
+}
+
+fn may_be_a_unit(token: Str) -> Bool { other_units.has(token) or possible_units.has(token) }
+
+// Takes the text on each side of the size.
+fn has_another_unit(before: Str, after: Str) -> Bool {
+  rest = "{before}, {after}"
+  if rest.split_in(separators).any(has_stray_unit) { return true }
+
+  // As in "1 m 200 x 560" and "23 x 12 <-> in".
+  if tokens_of(name_in(before)) is [.., number, unit]
+      and is_number(number)
+      and may_be_a_unit(unit) {
+    return true
+  }
+
+  if tokens_of(name_in(after)) is [unit] and may_be_a_unit(unit) { return true }
+
+  tokens = tokens_of(rest)
+  for at, token in tokens {
+    if may_be_a_unit(token) and is_in_brackets(at, tokens) { return true }
+  }
+
+  false
+}
+
+fn is_in_brackets(at: Int, tokens: [Text]) -> Bool {
+  (tokens.get(at - 1) else "", tokens.get(at + 1) else "") is ("(", ")") | ("[", "]")
 }
 
 // A unit with no number of its own applies to the size, as in "Side (cm) 72 x 56". One that has a
@@ -196,7 +213,7 @@ fn has_quantity(text: Str) -> Bool {
       return true
     }
 
-    if (before, after) is ("(", ")") | ("[", "]") { return true }
+    if is_in_brackets(at, tokens) { return true }
   }
 
   // In "2xSide", the x isn't a token of its own.
