@@ -122,6 +122,11 @@ test "an arrow that isn't known is refused" {
   expect read_label(each("Side 720 x 560 {mark}", "{mark} Side 720 x 560")) fails :unclear_grain
 }
 
+test "grain that's drawn as lines, or with an accent for a caret, isn't taken for a name" {
+  mark = each("~~~~", "~ ~ ~", "====", "----", "———", "~-~-~", "::::", "ˆv", "︿﹀", "‖")
+  expect read_label("Side {mark} 720 x 560") fails :unclear_grain
+}
+
 test "no arrow in Unicode's blocks of arrows passes as part of a name" {
   blocks = [
     ('←', '⇿'),
