@@ -147,6 +147,26 @@ test "no arrow in Unicode's blocks of arrows passes as part of a name" {
   }
 }
 
+test "no line of signs leaves a part unmarked, apart from ordinary punctuation" {
+  for char in '!'..='\u{D7FF}' {
+    if not unicode.is_punctuation_or_symbol(char) or "#*+!?.,;'\"()[]".contains("{char}") {
+      continue
+    }
+
+    for line in ["{char}{char}", "{char} {char} {char}"] {
+      label = read_label("Side {line} 720 x 560") catch _ { continue }
+      expect label.grain is not none
+    }
+  }
+}
+
+test "signs that aren't a line, or are beside a grain mark, are part of the name" {
+  name = each("Side - left - back", "Top +/-", "Shelf...", "Side (L)?!", "North ####", "A-B-C")
+  expect read_label("{name} 720 x 560") == Label { name, size, grain: none }
+  expect read_label("Side - 720 x 560 - left") == Label { name: "Side - - left", size, grain: none }
+  expect read_label("~~~ 720 x 560 <->") == Label { name: "~~~", size, grain: :across }
+}
+
 test "a name may be in any language, and have ordinary signs in it" {
   name = each("Côté – gauche", "Tür №2", "Mitre 45°", "L/R side & top", "Ann’s", "V groove", "पट्टा")
   expect read_label("{name} 720 x 560") == Label { name, size, grain: none }
