@@ -53,6 +53,8 @@
   is part of the name.
 - So is a label with an unknown arrow, or with the word "grain" and no arrow. Any symbol outside ASCII
   counts as an arrow, apart from currency signs and `° № ± ⌀ ™ ® © ´`. A capital `V` is a name.
+- So is a label with a line of signs and no arrow, since `~~~` or `- - -` may be meant as grain. A line
+  is one sign twice or any three in a row, apart from `# * + ! ? . , ; ' "` and brackets.
 - If a part has a grain mark, the sheet needs one. There's no default for that, or for the blade.
 - `kerf` means `blade`. `->`, `↔`, `↕` and the like are grain marks too, as is a lone `^` or `v`.
 - A length is from 1 to 1,000,000,000 mm, which keeps areas within 64 bits.

@@ -33,8 +33,8 @@ pub fn read_label(text: Str) -> Label {
 
   // If a mark that we don't know passed as a name, the part could be cut against its grain.
   name = name_in(rest)
-  mentions_grain = rest.lower_ascii().contains("grain")
-  if may_have_arrow(name) or (mentions_grain and grain is none) { fail LabelError.unclear_grain }
+  hints_at_grain = rest.lower_ascii().contains("grain") or has_a_line(text)
+  if may_have_arrow(name) or (hints_at_grain and grain is none) { fail LabelError.unclear_grain }
 
   Label { name: name.trim_chars(separators), size, grain }
 }
@@ -234,6 +234,28 @@ fn arrow(word: Str) -> Axis? {
   }
 }
 
+// Grain is often drawn as a line, such as "~~~" or "- - -". That's a sign twice, or any three in a
+// row.
+fn has_a_line(text: Str) -> Bool {
+  var run = List<Char>()
+  for char in text.replace(" ", "").chars {
+    if not may_be_a_stroke(char) {
+      run.clear()
+    } else if run.has(char) or run.size == 2 {
+      return true
+    } else {
+      run.push(char)
+    }
+  }
+
+  false
+}
+
+// A highlighted sketch can be read back in, so its hatching doesn't count.
+fn may_be_a_stroke(char: Char) -> Bool {
+  unicode.is_punctuation_or_symbol(char) and not "#*+!?.,;'\"()[]".contains("{char}")
+}
+
 fn may_have_arrow(name: Str) -> Bool {
   name.chars.any(may_point)
     or name.contains(`\/`)
@@ -249,6 +271,7 @@ fn may_point(char: Char) -> Bool {
     '<' | '>' | '^' => true
     ' '..='~' | '°' | '№' | '±' | '⌀' | '™' | '®' | '©' | '´' => false
     '«' | '»' | '‹' | '›' | '❬'..='❱' | '⟨'..='⟫' | '\u{2329}' | '\u{232A}' | '〈'..='》' => true
+    'ˆ' | 'ˇ' | '‸' | '‖' | '︽'..='﹀' => true
     '\u{20D0}'..='\u{20EF}' => true  // These are drawn over another character.
     else => unicode.category(char) is :math_symbol | :modifier_symbol | :other_symbol | :private_use
       | :unassigned
