@@ -107,6 +107,10 @@ test "a quantity is refused, however it's written" {
 }
 
 expect read_label("Side X2 720 x 560") fails :quantity
+expect read_label("Side 720 x 560 2-off") fails :quantity
+expect read_label("Side 720 x 560 two off") fails :quantity
+expect read_label("2no Sides 720 x 560") fails :quantity
+expect read_label("Side 720 x 560 cut 2") fails :quantity
 expect read_label("2xSide 720 x 560") fails :quantity
 expect read_label("Side 720 x 560 (2)") fails :quantity
 expect read_label("Side 720 x 560 X2") fails :two_sizes
