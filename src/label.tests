@@ -106,6 +106,17 @@ test "a quantity is refused, however it's written" {
   expect read_label("720 x 560 Side {quantity}") fails :quantity
 }
 
+test "a count is refused in digits or words, however it's joined to the word that says so" {
+  count = each("2", "12", "two", "Four", "TWELVE")
+  gap = each(" ", "-", " - ", " – ")
+  quantity = each(
+    "{count}{gap}{each("off", "pieces", "copies", "no.", "nr", "req'd", "required", "needed", "x")}",
+    "{each("cut", "Make", "need", "x")}{gap}{count}",
+    "({count})",
+  )
+  expect read_label(each("{quantity} Side 720 x 560", "720 x 560 Side, {quantity}")) fails :quantity
+}
+
 expect read_label("Side X2 720 x 560") fails :quantity
 expect read_label("Side 720 x 560 2-off") fails :quantity
 expect read_label("Side 720 x 560 two off") fails :quantity
@@ -116,7 +127,7 @@ expect read_label("Side 720 x 560 (2)") fails :quantity
 expect read_label("Side 720 x 560 X2") fails :two_sizes
 
 test "a name may have a number or an x in it" {
-  names = "Box2|Shelf 2|Shelf 1 of 2|2 Xylophone|Piece 2|Side #2|X brace 2|Door (left)|1a|棚 2"
+  names = "Box2|Shelf 2|Shelf 1 of 2|2 Xylophone|Piece 2|Side #2|X brace 2|Door (left)|1a|棚 2|Side two|No. 2|Cut out"
   name = each(names.split('|').list())
   expect read_label("{name} 720 x 560") == Label { name, size, grain: none }
 }
