@@ -43,8 +43,9 @@
   was turned by its other side, though the part is listed as it's labeled.
 - Any writing that isn't a setting, a comment or a label in a closed rectangle is an error. Waste may
   be marked `waste`, `scrap`, `spare`, `offcut` or `leftover`.
-- A label with a quantity is refused: a number beside `x`, `*` or `@`, alone in brackets, or before a
-  word such as `off` or `pieces`, and any use of `qty`, `pcs` or `pair`.
+- A label with a quantity is refused: a number beside `x`, `*` or `@`, alone in brackets, before a word
+  such as `off`, `no.` or `pieces`, or after `cut`, `make` or `need`, and any use of `qty`, `pcs` or
+  `pair`. The number may be a word, up to `twelve`, and a dash in between makes no difference.
 - A label with a third dimension, a fraction or another unit is refused. A measure in the name, as in
   `60 cm drawer`, is allowed unless it's next to the size. `in`, `m` and the like count as units if
   they're alone in brackets, straight after the size, or all that follows it but for the grain mark.

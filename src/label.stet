@@ -76,7 +76,14 @@ const joining_signs: List<Text> = ["+", "-", "–", "—", "&", "and"]
 const quantity_words: List<Text> = ["qty", "quantity", "pcs", "pair", "pairs", "twice"]
 
 const counted_things: List<Text> = [
-  "pc", "piece", "pieces", "off", "copies", "times", "ea", "each", "nos",
+  "pc", "piece", "pieces", "off", "copies", "times", "ea", "each", "nos", "nr", "req", "reqd",
+  "required", "needed",
+]
+
+const counting_verbs: List<Text> = ["cut", "make", "need"]
+
+const number_words: List<Text> = [
+  "two", "three", "four", "five", "six", "seven", "eight", "nine", "ten", "eleven", "twelve",
 ]
 
 const times_signs: List<Text> = ["x", "*", "@", "✕", "✖", "⨯", "\u{445}"]  // The last is Cyrillic.
@@ -203,22 +210,24 @@ fn is_number(token: Str) -> Bool { token.trim_chars(digits).is_empty() }
 
 // A number that stands alone is part of the name, as in "Shelf 2".
 fn has_quantity(text: Str) -> Bool {
-  tokens = tokens_of(text)
+  tokens = tokens_of(text).filter(token => token is not "-" | "–" | "—")
   for at, token in tokens {
     if quantity_words.has(token) { return true }
-    if not is_number(token) { continue }
+    if not is_number(token) and not number_words.has(token) { continue }
 
     (before, after) = (tokens.get(at - 1) else "", tokens.get(at + 1) else "")
-    if times_signs.has(before) or times_signs.has(after) or counted_things.has(after) {
-      return true
-    }
-
+    if times_signs.has(before) or times_signs.has(after) { return true }
+    if counting_verbs.has(before) or counted_things.has(after) { return true }
     if is_in_brackets(at, tokens) { return true }
+
+    // "2 no." is a count, and "Shelf 2, no edging" isn't.
+    if after == "no" and (tokens.get(at + 2) else ".") == "." { return true }
   }
 
-  // In "2xSide", the x isn't a token of its own.
-  for at in 1..text.size {
-    if text[at - 1].is_digit() and text[at] is 'x' | 'X' { return true }
+  // The tokens don't show what's joined to a number, as in "2xSide" and "2no Sides".
+  lower = text.lower_ascii()
+  for at in 1..lower.size {
+    if lower[at - 1].is_digit() and lower.bytes[at..] is ['x', ..] | ['n', 'o', ..] { return true }
   }
 
   false

@@ -127,7 +127,7 @@ expect read_label("Side 720 x 560 (2)") fails :quantity
 expect read_label("Side 720 x 560 X2") fails :two_sizes
 
 test "a name may have a number or an x in it" {
-  names = "Box2|Shelf 2|Shelf 1 of 2|2 Xylophone|Piece 2|Side #2|X brace 2|Door (left)|1a|棚 2|Side two|No. 2|Cut out"
+  names = "Box2|Shelf 2|Shelf 1 of 2|2 Xylophone|Piece 2|Side #2|X brace 2|Door (left)|1a|棚 2|Side two|No. 2|Cut out|Shelf 2, no edging"
   name = each(names.split('|').list())
   expect read_label("{name} 720 x 560") == Label { name, size, grain: none }
 }
