@@ -7,6 +7,9 @@ test "a size can be written in the usual ways" {
   expect read_label(text) == Label { name: "", size, grain: none }
 }
 
+expect read_label("6 mm back 720 x 560") == Label { name: "6 mm back", size, grain: none }
+expect read_label("Side 720MM x 560MM") == Label { name: "Side", size, grain: none }
+
 test "an arrow marks the grain" {
   across = each("<->", "<---->", "->", "↔", "grain: <->")
   expect read_label("Side: 720x560, {across}") == Label { name: "Side", size, grain: :across }
