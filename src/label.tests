@@ -10,6 +10,14 @@ test "a size can be written in the usual ways" {
 expect read_label("6 mm back 720 x 560") == Label { name: "6 mm back", size, grain: none }
 expect read_label("Side 720MM x 560MM") == Label { name: "Side", size, grain: none }
 
+test "each mm goes with its own number, wherever it is and in either case" {
+  unit = each("", "mm", " mm", "MM", " MM", " Mm")
+  written = "720{unit} x 560{each("", "mm", " mm", " MM", " (mm)")}"
+  name = each("Shelf 2", "Back 6{unit} ply", "Back 6{unit}")
+  expect read_label(each("{name} {written}", "{written} {name}"))
+    == Label { name, size, grain: none }
+}
+
 test "an arrow marks the grain" {
   across = each("<->", "<---->", "->", "↔", "grain: <->")
   expect read_label("Side: 720x560, {across}") == Label { name: "Side", size, grain: :across }
