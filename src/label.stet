@@ -32,21 +32,29 @@ pub fn read_label(text: Str) -> Label {
   }
 
   // If a mark that we don't know passed as a name, the part could be cut against its grain.
-  name = name_in(rest)
+  name = "{name_in(before)} {name_in(after)}"
   hints_at_grain = rest.lower_ascii().contains("grain") or has_a_line(text)
   if may_have_arrow(name) or (hints_at_grain and grain is none) { fail LabelError.unclear_grain }
 
-  Label { name: name.trim_chars(separators), size, grain }
+  Label { name: name.trim().trim_chars(separators), size, grain }
 }
 
-// Leaves out the words that go with the size and the grain.
+// Takes the text on one side of the size, and leaves out the words that go with the size and the
+// grain. The unit in "6 mm back" stays.
 fn name_in(text: Str) -> Text {
-  text.words()
-    .filter(
-      word => arrow(word) is none
-        and word.trim_chars(punctuation).lower_ascii() is not "" | "grain" | "mm"
-    )
-    .join(" ")
+  var words = List<Str>(), previous: Str = ""
+  for word in text.words() {
+    is_in_name = match word.trim_chars(punctuation).lower_ascii() {
+      "" | "grain" => false
+      "mm" => word[0].is_letter() and previous.bytes.last() is some('0'..='9')
+      else => arrow(word) is none
+    }
+
+    if is_in_name { words.push(word) }
+    previous = word
+  }
+
+  words.join(" ")
 }
 
 // Reads "18", "18mm" or "18 mm".
@@ -114,7 +122,11 @@ fn take_size(text: Str) -> (Extent, Text, Text) {
   (size, before, remainder else "")
 }
 
-fn without_unit(text: Str) -> Str { text.trim_end().trim_suffix("mm").trim_end() }
+fn without_unit(text: Str) -> Str {
+  trimmed = text.trim_end()
+  if not trimmed.last_bytes(2).equals_no_case_ascii("mm") { return trimmed }
+  trimmed[..trimmed.size - 2].trim_end()
+}
 
 fn is_between_numbers(before: Str, after: Str) -> Bool {
   without_unit(before).bytes.last() is some('0'..='9')
