@@ -63,7 +63,10 @@ fn main() -> u8 {
     result == 3 or (result == 1 and io.printed() == text.bytes)
   }
 
+  // Once a sketch has been read, it gets a plan or else the planner's own refusal.
+  claim after read_sketch(_) returned _ { plan_cuts called }
   claim after plan_cuts(_) returned _ { describe_plan returned _ }
+  claim after plan_cuts(_) failed obstacle { Obstacle.explain(obstacle, _) returned _ }
 
   options = cli.read<Options>("sawcuts") catch e { return cli.report(e) }
   bytes = io.reader_or_stdin(options.sketch?.path()).read_all() catch e {
