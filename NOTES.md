@@ -1,6 +1,13 @@
 # Notes
 
 ## Open questions
+- **Should the sheet's size be checked against the drawing's shape?** It's taken as written, across x
+  down. So `sheet 1220 x 2440 <->` over a wide drawing has its grain along 1220, though the maker
+  probably means 2440. Refusing that would also refuse a row of parts on a tall sheet with no outline.
+- **Should a box's shape on screen be enough to doubt its grain?** Today it has to contradict its
+  label as a share of the sheet too, and the drawing is taken to be the whole sheet. So with no
+  outline, one tall box labeled `900 x 300 <->` is cut with the grain along 900. Going by the screen
+  alone would catch that, and would refuse tall parts that are drawn in squat boxes to save lines.
 - **What is a sketch?** The spec names no format. Here it's a text file with boxes drawn in
   characters, as README.md shows. Photos and drawing programs' files aren't read.
 - **May the blade hang over an edge?** The spec says that every cut uses up the blade's width. To
@@ -10,9 +17,14 @@
   arrangement, so the sketch is refused and the part is highlighted.
 - **How far may a plan stray from the sketch?** Parts slide, but the program doesn't look for a
   different arrangement. So it can refuse parts that would fit if they were drawn another way, and
-  it refuses a pinwheel even on a sheet with room to take it apart.
-- **Is a bare number a quantity?** `Shelf 2` and `2 Sides` are each read as the name of one part, since
-  people number their parts. For the same reason, `Side 1 200 x 560` is 200 mm wide, and not 1200.
+  it refuses a pinwheel even on a sheet with room to take it apart, or if it's only drawn as one by a
+  character or two. The alternative is to cut any pinwheel that has room, and say that parts moved.
+- **Is a bare number a quantity?** `Shelf 2` and `2 Sides` are each read as the name of one part,
+  since people number their parts. For the same reason, `Side 1 200 x 560` is 200 mm wide, and not
+  1200.
+- **Should a name be set apart from the rest of its label,** as by quotes? Today any word that isn't
+  known is part of the name. So `V`, `horizontal` and `2 Stk` aren't a grain mark or a quantity, and
+  `waste 300 x 200` is cut as a part. No list of refused words can close that gap.
 
 ## Rules that must always hold
 1. Every cut goes straight from edge to edge of one piece that I have at that moment.
@@ -38,24 +50,27 @@
   by more than 5 to 4. The box has to be so both on screen and as a share of the sheet. A marked part
   like that is refused, and an unmarked one is turned.
 - If that doesn't fit, every size is tried as it's written, and then with every unmarked part lying
-  the way that its box does, however slightly. The list of parts says which were turned.
+  the way that its box does, however slightly. The list of parts says which were turned. Boxes that
+  interlock get no such tries, which could hide a pinwheel by turning its parts.
 - If nothing fits, the refusal is for the first of those tries. So a row's length counts a part that
   was turned by its other side, though the part is listed as it's labeled.
 - Any writing that isn't a setting, a comment or a label in a closed rectangle is an error. Waste may
   be marked `waste`, `scrap`, `spare`, `offcut` or `leftover`.
-- A label with a quantity is refused: a number beside `x`, `*` or `@`, alone in brackets, before a word
-  such as `off`, `no.` or `pieces`, or after `cut`, `make` or `need`, and any use of `qty`, `pcs` or
-  `pair`. The number may be a word, up to `twelve`, and a dash in between makes no difference.
+- A label with a quantity is refused: a number beside `x`, `*` or `@`, alone in brackets, before a
+  word such as `off`, `no.` or `pieces`, or after `cut`, `make` or `need`, and any use of `qty`,
+  `pcs` or `pair`. The number may be a word, up to `twelve`, and a dash in between makes no
+  difference.
 - A label with a third dimension, a fraction or another unit is refused. A measure in the name, as in
-  `60 cm drawer`, is allowed unless it's next to the size. `in`, `m` and the like count as units if
-  they're alone in brackets, straight after the size, or all that follows it but for the grain mark.
-- So is a sum, such as `700 + 20` or `800 - 36`, and a number that's plainly in two pieces: `1 050`, or
-  any with a thin or no-break space in it. A dash after a smaller number, as in `Shelf 2 - 720 x 560`,
-  is part of the name.
+  `60 cm drawer`, is allowed, but not straight after the size, or straight before it unless it's in
+  mm. `in`, `m` and the like count as units if they're alone in brackets, straight after the size, or
+  all that follows it but for the grain mark.
+- So is a sum, such as `700 + 20` or `800 - 36`, and a number that's plainly in two pieces: `1 050`,
+  or any with a thin or no-break space in it. A dash after a smaller number, as in
+  `Shelf 2 - 720 x 560`, is part of the name.
 - So is a label with an unknown arrow, or with the word "grain" and no arrow. Any symbol outside ASCII
   counts as an arrow, apart from currency signs and `° № ± ⌀ ™ ® © ´`. A capital `V` is a name.
-- So is a label with a line of signs and no arrow, since `~~~` or `- - -` may be meant as grain. A line
-  is one sign twice or any three in a row, apart from `# * + ! ? . , ; ' "` and brackets.
+- So is a label with a line of signs and no arrow, since `~~~` or `- - -` may be meant as grain. A
+  line is one sign twice or any three in a row, apart from `# * + ! ? . , ; ' "` and brackets.
 - If a part has a grain mark, the sheet needs one. There's no default for that, or for the blade.
 - `kerf` means `blade`. `->`, `↔`, `↕` and the like are grain marks too, as is a lone `^` or `v`.
 - A length is from 1 to 1,000,000,000 mm, which keeps areas within 64 bits.

@@ -28,7 +28,8 @@ With no file, it reads standard input. It exits with 0 for a plan, 1 if the sket
 - `sheet` gives the sheet's size and grain, and `blade` the width of a cut. All lengths are whole
   millimeters. A line that begins with `#` is a comment.
 - Each box is one part. Draw it with `+ - |` or with box-drawing characters, roughly to scale. Boxes
-  may share lines or stand apart. Empty space is waste.
+  may share lines or stand apart. Empty space is waste. Draw the sheet's outline too, so that the
+  boxes' shapes can be checked against their labels.
 - A label has a size, across x down, and may have a name and a grain mark, on any lines of its box.
 - `<->` marks grain that runs from left to right, and `^v` from top to bottom. A marked part is never
   turned. An unmarked one may be, if its box is drawn the other way round from its size.
@@ -126,9 +127,12 @@ That proof stops at the tables' cells. A library lines them up, which is only te
 order of the parts and the leftovers, and the sentence that stands in for an empty table.
 
 **Every refusal**
+- A sketch that was read gets a plan, or else the planner's refusal and exit code 1, unless output
+  is lost.
 - If any parts are marked across the sheet's grain, the sketch is refused for exactly those.
-- A marked part whose box clearly contradicts its label is always refused. Those are exactly the
-  parts whose grain is said to be in doubt.
+- A marked part is always refused if its box clearly contradicts its label, both on screen and as a
+  share of the drawing, which stands for the sheet. Those are exactly the parts whose grain is said
+  to be in doubt. Measuring the boxes and the drawing is only tested.
 - A group that interlocks has four or more of your parts, and no straight line through the sketch
   separates their boxes. If they only interlock "at their true sizes", the same holds of a drawing of
   them at those sizes, in which they fit on the sheet and don't overlap.
@@ -147,7 +151,9 @@ the list of names, is only tested.
 **Only tested:** reading the sketch and its labels, keeping the sketch's arrangement, and finding a
 plan whenever some order of cuts along its lines fits. Two tests draw random sketches, on sheets of
 many sizes with either grain or none. They follow the printed cuts on a pretend saw, and check every
-cell of the printed tables against the wood that it leaves.
+cell of the printed tables against the wood that it leaves. Another draws good layouts with every
+edge up to two columns or a row off, and checks that they're only refused if their boxes interlock.
 
 Thousands of parts take under a second if simple strips fit. A tight sheet needs a full search, which
-takes about 0.1 s for a grid of 100 parts, 5 s for 400, and over a minute for 900.
+takes about 0.1 s for a grid of 100 parts, 5 s for 400, and over a minute for 900. Boxes that are
+scattered so that none are in line are slower: 2 s for 40, and 45 s for 60.

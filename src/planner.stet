@@ -97,6 +97,8 @@ fn find_layout(job: Job) -> Frozen<Layout> {
     tried.push(sizes)
     return arrange(job, blanks) catch obstacle {
       obstacles.push(obstacle)
+
+      // Turning its parts could hide a pinwheel that was really meant.
       if obstacles[0] is :interlocked(_) { break }
       continue
     }
