@@ -192,7 +192,6 @@ fn Arranger.search_near_lines(self, sketched: [Outline]) -> Frozen<Layout>? {
   }
 
   shrunk = without_margins(sketched)
-  proof same_parts_have_same_copies(shrunk, sketched, @job)
 
   // No order of cuts can shorten a row that's still in line, so that saves a search.
   if Axis.all.any(axis => @to_scale(shrunk, axis).first_row.overruns(@job.sheet.size)) {

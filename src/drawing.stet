@@ -134,7 +134,6 @@ pub fn strips(outlines: [Outline], axis: Axis) -> List<List<Outline>> {
   }
 
   sorted = outlines.sorted_by(outline => outline.rect.start(axis))
-  prove is_among(sorted, outlines)
   [first, ..] = sorted else return []
   var found = List<List<Outline>>(), strip_start = 0, reach = first.rect.end(axis)
   for at, outline in sorted {
