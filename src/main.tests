@@ -146,6 +146,109 @@ test "a marked part that's drawn 4 to 3 the other way round is refused in a smal
   })
 }
 
+const wide_outline = """
+  blade 3
+  +---------------+-------------------------------+
+  | Side          |                               |
+  | 720 x 560     |                               |
+  | <->           |                               |
+  |               |                               |
+  +---------------+                               |
+  |                                               |
+  |                                               |
+  |                                               |
+  |                                               |
+  |                                               |
+  |                                               |
+  +-----------------------------------------------+
+  """
+
+// Returns the rest of a tall outline, below its parts.
+fn tall_outline_end(blank_rows: Int) -> Text {
+  "\n|                       |".repeat(blank_rows) + "\n+-----------------------+\n"
+}
+
+fn sheet_refusal(line: Int, swapped: Str) -> CommandResult {
+  CommandResult {
+    exit_code: 2,
+    stderr: "sawcuts: line {line}: the sheet's size is across x down, so the drawing suggests "
+      + "{swapped}. If the size is right as written, draw the sheet's outline to that shape\n",
+  }
+}
+
+test "a sheet whose size would put its grain along the wrong side is refused" with scenarios {
+  with_tool(() => {
+    expect run_command("", input: "sheet 1220 x 2440 <->\n{wide_outline}")
+      == sheet_refusal(1, "2440 x 1220")
+    expect run_command("", input: "# A side\n{wide_outline}\n\nsheet 1220 x 2440 <->")
+      == sheet_refusal(17, "2440 x 1220")
+
+    tall = """
+      sheet 2440 x 1220 ^v
+      blade 3
+      +-----------+-----------+
+      | Side      |           |
+      | 560 x 720 |           |
+      | ^v        |           |
+      |           |           |
+      |           |           |
+      |           |           |
+      |           |           |
+      +-----------+           |
+      """
+    expect run_command("", input: tall + tall_outline_end(15)) == sheet_refusal(1, "1220 x 2440")
+  })
+}
+
+test "that refusal comes before any of the planner's" with scenarios {
+  with_tool(() => {
+    (from, to) = each(("<->", "^v "), ("720 x 560 ", "2000 x 560"), ("720 x 560", "300 x 900"))
+    expect run_command("", input: "sheet 1220 x 2440 <->\n{wide_outline.replace(from, to)}")
+      == sheet_refusal(1, "2440 x 1220")
+  })
+}
+
+test "a sheet is taken as written if no part is marked, or if it's drawn to that shape"
+    with scenarios {
+  with_tool(() => {
+    plan = """
+      Sheet 1220 x 2440, grain left to right, blade 3. Sizes are in mm, across x down.
+
+      Cut  Take   Saw       Fence  From  At the fence      Beyond the blade
+        1  sheet  rip         560  top   1a (1220 x 560)   1b (1220 x 1877), leftover
+        2  1a     crosscut    720  left  Side (720 x 560)  2b (497 x 560), leftover
+
+      Part  Size       Left  Top  Grain
+      Side  720 x 560     0    0  along 720
+
+      Leftover  Size         Left  Top
+      1b        1220 x 1877     0  563
+      2b        497 x 560     723    0
+
+      Area           sq mm
+      parts        403,200
+      leftovers  2,568,260
+      sawdust        5,340
+      sheet      2,976,800
+
+      """
+    expect run_command("", input: "sheet 1220 x 2440 <->\n{wide_outline.replace("<->", "   ")}")
+      == CommandResult { stdout: plan.replace("along 720", "not marked") }
+
+    tall = """
+      sheet 1220 x 2440 <->
+      blade 3
+      +--------------+--------+
+      | Side         |        |
+      | 720 x 560    |        |
+      | <->          |        |
+      |              |        |
+      +--------------+        |
+      """
+    expect run_command("", input: tall + tall_outline_end(18)) == CommandResult { stdout: plan }
+  })
+}
+
 test "a label with a quantity or an unknown arrow is never cut as one unmarked part"
     with scenarios {
   with_tool(() => {
