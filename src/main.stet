@@ -2,6 +2,7 @@ import cli
 import io
 import system
 import ./obstacle { Obstacle }
+import ./orientation { drawing_contradicts_sheet }
 import ./planner { plan_cuts }
 import ./report { describe_plan }
 import ./sketch { read_sketch }
@@ -52,6 +53,9 @@ fn main() -> u8 {
   claim before describe_plan(plan, sheet) {
     any plan_cuts(job) returned planned { identical(plan, planned) and sheet == job.sheet }
   }
+
+  // Nothing is planned for a sheet whose grain could follow either side.
+  claim before plan_cuts(job) { not drawing_contradicts_sheet(job) }
 
   // Unless the output is lost, it's the whole plan or the whole refusal, and the exit code says
   // which.

@@ -56,6 +56,19 @@ pub spec fn box_contradicts_label(part: Part, job: Job) -> Bool {
       and is_clearly_more(width, height))
 }
 
+// A part is marked, and the sheet's grain is along its shorter side as it's written but along its
+// longer side as it's drawn, each by more than 5 to 4.
+pub spec fn drawing_contradicts_sheet(job: Job) -> Bool {
+  (width, height) = (job.sheet.size.width, job.sheet.size.height)
+  (columns, rows) = (job.drawing.width, job.drawing.height)
+
+  (any part in job.parts { part.grain is not none }) and match job.sheet.grain {
+    some(:across) => is_clearly_more(height, width) and is_clearly_more(columns, 2 * rows)
+    some(:down) => is_clearly_more(width, height) and is_clearly_more(2 * rows, columns)
+    none => false
+  }
+}
+
 pub spec fn is_clearly_more(a: Int, b: Int) -> Bool { 4 * a > 5 * b }
 
 // These are compared as whole numbers, since floats would round an exact tie either way.

@@ -1,0 +1,50 @@
+// Checks the grain from the maker's side. Each test starts from real wood, draws it to scale, and
+// then writes a size in either order, as people do.
+import ./geometry { Axis, Extent }
+import ./planner { plan_cuts }
+import ./report { describe_plan }
+import ./sketch { read_sketch }
+
+const mm_per_column = 20
+const mm_per_row = 40
+
+// A box's size in characters, from line to line. The smallest has room for a label.
+type Columns = Int where 12 <= it <= 60
+type Rows = Int where 3 <= it <= 30
+data Shape { columns: Columns, rows: Rows }
+
+fn Shape.true_size(self) -> Extent {
+  Extent { width: @columns * mm_per_column, height: @rows * mm_per_row }
+}
+
+fn arrow_along(axis: Axis) -> Str {
+  if axis == :across { "<->" } else { "^v" }
+}
+
+// Draws a box with these lines at its top left.
+fn Shape.drawn(self, contents: [Text]) -> List<Text> {
+  rule = "+{"-".repeat(@columns - 1)}+"
+  inside = List.filled_by(@rows - 1, row => "|{(contents.get(row) else "").pad_end(@columns - 1)}|")
+  [rule] + inside + [rule]
+}
+
+// Returns none if the sketch is refused.
+fn plan_for(sheet: Extent, grain: Axis, drawing: [Text]) -> Text? {
+  text = "sheet {sheet} {arrow_along(grain)}\nblade 3\n{drawing.join("\n")}"
+  job = read_sketch(text).job catch _ { return none }
+  describe_plan(plan_cuts(job), job.sheet) catch _ { none }
+}
+
+test "a plan is for the sheet that's drawn, in whichever order its size is written" (
+  outline: Shape,
+) {
+  sheet = outline.true_size()
+  grain: Axis = if sheet.width >= sheet.height { :across } else { :down }
+  label = "40x40 {arrow_along(grain)}"
+  drawing = outline.drawn(["{label}|", "{"-".repeat(label.size)}+"])
+  expect plan_for(sheet, grain, drawing) is some(plan) and plan.starts_with("Sheet {sheet},")
+
+  // A sketch is too rough to show which way round a nearly square sheet is.
+  is_nearly_square = 4 * sheet.along(grain) <= 5 * sheet.along(grain.other())
+  expect (plan_for(sheet.turned(), grain, drawing) is not none) == is_nearly_square
+}
