@@ -1,9 +1,6 @@
 # Notes
 
 ## Open questions
-- **Should the sheet's size be checked against the drawing's shape?** It's taken as written, across x
-  down. So `sheet 1220 x 2440 <->` over a wide drawing has its grain along 1220, though the maker
-  probably means 2440. Refusing that would also refuse a row of parts on a tall sheet with no outline.
 - **Should a box's shape on screen be enough to doubt its grain?** Today it has to contradict its
   label as a share of the sheet too, and the drawing is taken to be the whole sheet. So with no
   outline, one tall box labeled `900 x 300 <->` is cut with the grain along 900. Going by the screen
@@ -36,6 +33,8 @@
 7. I'm only told that parts interlock if no straight cut separates them.
 8. Any other reason for a refusal is true too, and the parts that are highlighted are those at fault.
 9. If I follow the printed cuts, I get the parts and the leftovers that are listed.
+10. I never get a plan if a part is marked, and the sheet's grain is along its shorter side as it's
+    written but along the longer side of the drawing on screen, each by more than 5 to 4.
 
 ## Other rules
 - Gaps in the sketch close up: parts go to the top left, and nothing is trimmed from those two edges.
@@ -71,6 +70,8 @@
   counts as an arrow, apart from currency signs and `° № ± ⌀ ™ ® © ´`. A capital `V` is a name.
 - So is a label with a line of signs and no arrow, since `~~~` or `- - -` may be meant as grain. A
   line is one sign twice or any three in a row, apart from `# * + ! ? . , ; ' "` and brackets.
+- A sheet whose drawing contradicts its size is reported after any other mistake that stops the sketch
+  from being read, and before any reason that it can't be sawn. Its numbers are never swapped.
 - If a part has a grain mark, the sheet needs one. There's no default for that, or for the blade.
 - `kerf` means `blade`. `->`, `↔`, `↕` and the like are grain marks too, as is a lone `^` or `v`.
 - A length is from 1 to 1,000,000,000 mm, which keeps areas within 64 bits.

@@ -3,7 +3,7 @@
 import random
 import ./planner { plan_cuts }
 import ./report { describe_plan }
-import ./sketch { read_sketch }
+import ./sketch { SketchError, read_sketch }
 
 // Index 0 is across, and 1 is down.
 type Pair = [Int; 2]
@@ -51,20 +51,38 @@ fn Panel.is_marked(self, grain: Grain) -> Bool {
   grain != :plain and (@size[0] > @size[1]) == (@to[0] - @from[0] > 2 * (@to[1] - @from[1]))
 }
 
-fn draw(panels: [Panel], corner: Pair, grain: Grain) -> Text {
+// If enough panels are left out, the rest can make a cross-grained sheet look the other way round.
+fn needs_an_outline(sheet: Pair, grain: Grain, panels: [Panel]) -> Bool {
+  if not panels.any(panel => panel.is_marked(grain)) { return false }
+  on_screen: Pair = [span(panels, 0), 2 * span(panels, 1)]
+  (along, across) = if grain == :left_to_right { (0, 1) } else { (1, 0) }
+  4 * sheet[across] > 5 * sheet[along] and 4 * on_screen[along] > 5 * on_screen[across]
+}
+
+fn span(panels: [Panel], axis: Int) -> Int {
+  edges = panels.flat_map(panel => [panel.from[axis], panel.to[axis]]).sorted()
+  edges[edges.size - 1] - edges[0]
+}
+
+fn draw_box(edit rows: List<List<u8>>, from: Pair, to: Pair) {
+  ([left, top], [right, bottom]) = (from, to)
+  for x in left..=right {
+    for y in [top, bottom] { rows[y][x] = '-' }
+  }
+
+  for y in top..=bottom {
+    for x in [left, right] {
+      rows[y][x] = if y == top or y == bottom { '+' } else { '|' }
+    }
+  }
+}
+
+fn draw(panels: [Panel], corner: Pair, grain: Grain, has_outline: Bool) -> Text {
   var rows = List.filled(corner[1] + 1, List.filled(corner[0] + 1, u8(' ')))
+  if has_outline { draw_box(edit rows, [0, 0], corner) }
   for number, panel in panels {
-    ([left, top], [right, bottom]) = (panel.from, panel.to)
-    for x in left..=right {
-      for y in [top, bottom] { rows[y][x] = '-' }
-    }
-
-    for y in top..=bottom {
-      for x in [left, right] {
-        rows[y][x] = if y == top or y == bottom { '+' } else { '|' }
-      }
-    }
-
+    draw_box(edit rows, panel.from, panel.to)
+    [left, top] = panel.from
     label: [Text; 3] = [
       "P{number}",
       "{panel.size[0]}x{panel.size[1]}",
@@ -184,8 +202,13 @@ fn draw_and_saw(size: Pair, grain: Grain, edit rng: random.Rng) {
   var panels = List<Panel>()
   saw_at_random(Panel { size, from: [0, 0], to: corner }, blade, edit rng, edit panels)
 
-  sketch = "sheet {written(size)} {grain.mark}\nblade {blade}\n{draw(panels, corner, grain)}"
-  job = read_sketch(sketch).job
+  settings = "sheet {written(size)} {grain.mark}\nblade {blade}\n"
+  has_outline = needs_an_outline(size, grain, panels)
+  if has_outline {
+    expect read_sketch(settings + draw(panels, corner, grain, false)) fails SketchError { .. }
+  }
+
+  job = read_sketch(settings + draw(panels, corner, grain, has_outline)).job
   report = describe_plan(plan_cuts(job), job.sheet)
   expect report.starts_with("Sheet {written(size)}{grain.heading}, blade {blade}. ")
 
@@ -217,8 +240,17 @@ test "a sheet that was sawn up can be sawn again from a rough sketch" (seed: u32
   draw_and_saw(size, grain, edit rng)
 }
 
-test "so can a sheet of any other size" (seed: u32, grain: Grain) {
+fn draw_and_saw_any_size(seed: u32, grain: Grain) {
   var rng = random.new(seed)
   size: Pair = [rng.between(20, 3000), rng.between(20, 3000)]
   draw_and_saw(size, grain, edit rng)
+}
+
+test "so can a sheet of any other size" (seed: u32, grain: Grain) {
+  draw_and_saw_any_size(seed, grain)
+}
+
+test "so can one that needs an outline, which few seeds draw" {
+  draw_and_saw_any_size(1662, :left_to_right)
+  draw_and_saw_any_size(2825, :top_to_bottom)
 }

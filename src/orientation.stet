@@ -1,6 +1,7 @@
-// Decides which way each part lies. A label should read across x down, but people often write the
-// length first however a part is drawn, so the shape of its box is evidence too.
-import ./geometry { Extent }
+// Decides which way each part lies, and whether the sheet's size can be trusted. A size should read
+// across x down, but people often write it in another order, so the shape that's drawn is evidence
+// too.
+import ./geometry { Axis, Extent }
 import ./job { Job, Part, may_lie_as }
 
 // Ways to read a sketch, likeliest first.
@@ -24,6 +25,15 @@ pub fn is_clearly_drawn_turned(part: Part, job: Job) -> Bool {
   claim result == box_contradicts_label(part, job)
 
   is_drawn_turned(part, job, clearly)
+}
+
+pub fn is_sheet_grain_in_doubt(job: Job) -> Bool {
+  claim result == drawing_contradicts_sheet(job)
+
+  grain = job.sheet.grain else return false
+  job.parts.any(part => part.grain is not none)
+    and aspect(job.sheet.size).is_clearly_longest(grain.other())
+    and on_screen(job.drawing).is_clearly_longest(grain)
 }
 
 // Only an unmarked part is turned, and only if it's clearly drawn the other way round.
@@ -80,6 +90,8 @@ const character = Aspect { width: 1, height: 2 }
 
 fn aspect(size: Extent) -> Aspect { Aspect { width: size.width, height: size.height } }
 
+fn on_screen(characters: Extent) -> Aspect { aspect(characters).times(character) }
+
 fn Aspect.turned(self) -> Aspect { Aspect { width: @height, height: @width } }
 
 fn Aspect.times(self, other: Aspect) -> Aspect {
@@ -90,10 +102,17 @@ fn Aspect.is_wider_than(self, other: Aspect) -> Bool {
   @width * other.height > other.width * @height
 }
 
+fn Aspect.is_clearly_longest(self, axis: Axis) -> Bool {
+  match axis {
+    :across => @is_wider_than(clearly)
+    :down => @turned().is_wider_than(clearly)
+  }
+}
+
 fn is_drawn_turned(part: Part, job: Job, margin: Aspect) -> Bool {
   labeled = aspect(part.size)
   box = aspect(part.box.size())
-  to_the_eye = box.times(character)
+  to_the_eye = on_screen(part.box.size())
   on_the_sheet = box.times(aspect(job.sheet.size)).times(aspect(job.drawing).turned())
   (labeled.is_wider_than(margin)
       and to_the_eye.turned().is_wider_than(margin)

@@ -3,6 +3,7 @@
 import ./canvas { Canvas, Region }
 import ./job { Job, Length, Part, Sheet }
 import ./label { LabelError, read_label, read_length }
+import ./orientation { drawing_contradicts_sheet, is_sheet_grain_in_doubt }
 
 pub data Sketch { job: Job, canvas: Canvas }
 
@@ -11,9 +12,11 @@ pub data SketchError { message: Text }
 const waste_words: [Str; 5] = ["waste", "scrap", "spare", "offcut", "leftover"]
 
 pub fn read_sketch(text: Str) -> Sketch {
+  claim if succeeds { not drawing_contradicts_sheet(result.job) }
+
   var settings = Settings {}, drawing = List<Str>()
   for at, line in text.trim_prefix("\u{FEFF}").lines() {
-    drawing.push(settings.read_line(line.trim_end()) catch e {
+    drawing.push(settings.read_line(line.trim_end(), at + 1) catch e {
       message: Text = match e {
         LabelError(error) => error.message
         SketchError(error) => error.message
@@ -23,7 +26,7 @@ pub fn read_sketch(text: Str) -> Sketch {
     })
   }
 
-  sheet = settings.sheet
+  (sheet, sheet_line) = settings.sheet
     else fail SketchError { message: "add a line for the sheet, such as: sheet 2440 x 1220 <->" }
   blade = settings.blade
     else fail SketchError { message: "add a line for the blade's width, such as: blade 3" }
@@ -39,13 +42,33 @@ pub fn read_sketch(text: Str) -> Sketch {
   }
 
   size = canvas.size_of_lines() else panic("a box has lines around it")
-  Sketch { job: Job { sheet, blade, parts, drawing: size }, canvas }
+  job = Job { sheet, blade, parts, drawing: size }
+  check_sheet(job, sheet_line)
+
+  Sketch { job, canvas }
 }
 
-data Settings { sheet: Sheet? = none, blade: Length? = none }
+// Sheets are often sold with the short side first. Only the maker knows whether it's the size or
+// the drawing that's wrong, so the numbers are never swapped.
+fn check_sheet(job: Job, line_number: Int) {
+  claim fails == drawing_contradicts_sheet(job)
+
+  if is_sheet_grain_in_doubt(job) {
+    fail SketchError {
+      message: "line {line_number}: the sheet's size is across x down, so the drawing suggests "
+        + "{job.sheet.size.turned()}. If the size is right as written, draw the sheet's outline to "
+        + "that shape",
+    }
+  }
+}
+
+data Settings {
+  sheet: (Sheet, Int)? = none,  // with the number of its line
+  blade: Length? = none,
+}
 
 // Returns what the line adds to the drawing, which is nothing for a setting or a comment.
-fn Settings.read_line(edit self, line: Str) -> Str {
+fn Settings.read_line(edit self, line: Str, line_number: Int) -> Str {
   content = line.trim()
   if content.starts_with("#") { return "" }
   if line.chars.any(char => char.is_unsafe_to_print()) {
@@ -67,7 +90,7 @@ fn Settings.read_line(edit self, line: Str) -> Str {
         }
       }
 
-      @sheet = Sheet { size: label.size, grain: label.grain }
+      @sheet = (Sheet { size: label.size, grain: label.grain }, line_number)
     }
     "blade" | "kerf" => {
       if @blade is not none { fail SketchError { message: "a sketch has only one blade" } }

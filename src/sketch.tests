@@ -72,6 +72,30 @@ expect read_sketch("sheet 1x1\nblade 1") fails SketchError {
   message: "there's no box with a size in it",
 }
 
+// The drawing is one box, which is measured from line to line.
+fn is_read(sheet: Str, columns: Int, rows: Int) -> Bool {
+  rule = "+{"-".repeat(columns - 1)}+\n"
+  label = "|{"1x1 <->".pad_end(columns - 1)}|\n"
+  blank = "|{" ".repeat(columns - 1)}|\n"
+  _ = read_sketch("sheet {sheet}\nblade 3\n{rule}{label}{blank.repeat(rows - 2)}{rule}") catch _ {
+    return false
+  }
+
+  true
+}
+
+test "a sheet or a drawing that's exactly 5 to 4 isn't doubted" {
+  expect is_read("1000 x 1250 <->", 40, 4) and not is_read("1000 x 1251 <->", 40, 4)
+  expect is_read("1220 x 2440 <->", 20, 8) and not is_read("1220 x 2440 <->", 21, 8)
+  expect is_read("1250 x 1000 ^v", 10, 20) and not is_read("1251 x 1000 ^v", 10, 20)
+  expect is_read("2440 x 1220 ^v", 16, 10) and not is_read("2440 x 1220 ^v", 15, 10)
+}
+
+test "a sheet whose grain is along its longer side may be drawn to any shape" {
+  (columns, rows) = each((40, 4), (10, 20))
+  expect is_read(each("2440 x 1220 <->", "1220 x 2440 ^v"), columns, rows)
+}
+
 type Count = Int where 1 <= it <= 6
 
 test "boxes that fill the drawing have the whole of it between them" (
