@@ -146,6 +146,91 @@ test "a marked part that's drawn 4 to 3 the other way round is refused in a smal
   })
 }
 
+test "a tall box with a wide, marked label is refused with no outline too" with scenarios {
+  with_tool(() => {
+    sketch = """
+      sheet 2440 x 1220 <->
+      blade 3
+      +-----------+
+      | Door      |
+      | 900 x 300 |
+      | <->       |
+      """
+    bottom = "\n+-----------+\n"
+    refusal = """
+      These parts are drawn one way and labeled the other, so their grain could follow either side.
+      Write each size as across x down, or redraw the box closer to scale.
+        Door (900 x 300)
+
+      +-----------+
+      | Door #####|
+      | 900 x 300 |
+      | <-> ######|
+      """
+    expect run_command("", input: sketch + "\n|           |".repeat(8) + bottom)
+      == CommandResult { exit_code: 1, stdout: refusal + "\n|###########|".repeat(8) + bottom }
+  })
+}
+
+test "it's listed with the other marked parts that are drawn the other way round" with scenarios {
+  with_tool(() => {
+    refusal = run_command("", input: """
+      sheet 2440 x 1220 <->
+      blade 3
+      +-------+-------+
+      |Door   |Back   |
+      |900x300|900x300|
+      |<->    |       |
+      |       |       |
+      |       |       |
+      |       |       |
+      +-------+-------+
+      |Rail 90x700 <->|
+      +---------------+
+      """)
+    expect refusal.exit_code == 1
+    expect refusal.stdout.contains("closer to scale.\n  Door (900 x 300)\n  Rail (90 x 700)\n\n")
+  })
+}
+
+test "a box that's exactly 5 to 4 on screen isn't clearly tall" with scenarios {
+  with_tool(() => {
+    sketch = """
+      sheet 2440 x 1220 <->
+      blade 3
+      +---------------+
+      | Door          |
+      | 900 x 300     |
+      | <->           |
+      """
+    plan = """
+      Sheet 2440 x 1220, grain left to right, blade 3. Sizes are in mm, across x down.
+
+      Cut  Take   Saw       Fence  From  At the fence      Beyond the blade
+        1  sheet  rip         300  top   1a (2440 x 300)   1b (2440 x 917), leftover
+        2  1a     crosscut    900  left  Door (900 x 300)  2b (1537 x 300), leftover
+
+      Part  Size       Left  Top  Grain
+      Door  900 x 300     0    0  along 900
+
+      Leftover  Size        Left  Top
+      1b        2440 x 917     0  303
+      2b        1537 x 300   903    0
+
+      Area           sq mm
+      parts        270,000
+      leftovers  2,698,580
+      sawdust        8,220
+      sheet      2,976,800
+
+      """
+    (blank, bottom) = ("\n|               |", "\n+---------------+\n")
+    expect run_command("", input: sketch + blank.repeat(6) + bottom)
+      == CommandResult { stdout: plan }
+    expect run_command("", input: sketch + blank.repeat(7) + bottom).exit_code == 1
+  })
+}
+
 const wide_outline = """
   blade 3
   +---------------+-------------------------------+
