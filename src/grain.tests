@@ -48,3 +48,38 @@ test "a plan is for the sheet that's drawn, in whichever order its size is writt
   is_nearly_square = 4 * sheet.along(grain) <= 5 * sheet.along(grain.other())
   expect (plan_for(sheet.turned(), grain, drawing) is not none) == is_nearly_square
 }
+
+// Another box may be drawn beside the part, or below it, which changes its share of the drawing.
+type Neighbor = alone | beside(Shape) | below(Shape)
+
+fn Neighbor.added_to(self, box: List<Text>) -> List<Text> {
+  match self {
+    :alone => box
+    :below(shape) => box + shape.drawn([])
+    :beside(shape) => {
+      other = shape.drawn([])
+      List.filled_by(
+        max(box.size, other.size),
+        row => (box.get(row) else "").pad_end(box[0].size + 1) + (other.get(row) else ""),
+      )
+    }
+  }
+}
+
+test "a tall part is cut as it's drawn or not at all, whatever else is in the sketch" (
+  box: Shape,
+  neighbor: Neighbor,
+  grain: Axis,
+) {
+  part = box.true_size()
+  if 4 * part.height <= 5 * part.width { return }
+
+  long_sheet = Extent { width: 2440, height: 1220 }
+  sheet = if grain == :across { long_sheet } else { long_sheet.turned() }
+  drawing = neighbor.added_to(box.drawn(["{part}", arrow_along(grain)]))
+  expect plan_for(sheet, grain, drawing) is some(plan)
+    and plan.contains("along {part.along(grain)}\n")
+
+  length_first = neighbor.added_to(box.drawn(["{part.turned()}", arrow_along(grain)]))
+  expect plan_for(sheet, grain, length_first) is none
+}

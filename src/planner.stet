@@ -4,7 +4,9 @@ import ./geometry { Extent, measures }
 import ./job { Job, Part, labeled_area, may_lie_as }
 import ./layout { Layout, copies_in }
 import ./obstacle { Obstacle, crosses_the_grain, is_true_of }
-import ./orientation { Reading, box_contradicts_label, is_clearly_drawn_turned, likeliest_sizes }
+import ./orientation {
+  Reading, box_contradicts_label, is_clearly_drawn_turned, is_clearly_more, likeliest_sizes,
+}
 import ./plan {
   Plan, area_for_parts, copies_planned, finished_parts_are_planned, parts_have_their_labeled_area,
   saw,
@@ -43,6 +45,19 @@ pub fn plan_cuts(job: Job) -> Plan {
       if piece.part() is some(part) and part.grain is some(mark) {
         job.sheet.grain is some(grain)
           and piece.rect.end(grain) - piece.rect.start(grain) == part.size.along(mark)
+      }
+    }
+  }
+
+  // A marked part that looks tall on screen never comes off the saw wide.
+  claim if succeeds {
+    every piece in result.pieces {
+      if piece.part() is some(part) and part.grain is not none {
+        not (is_clearly_more(2 * (part.box.bottom - part.box.top), part.box.right - part.box.left)
+          and is_clearly_more(
+            piece.rect.right - piece.rect.left,
+            piece.rect.bottom - piece.rect.top,
+          ))
       }
     }
   }
