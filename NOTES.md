@@ -1,10 +1,6 @@
 # Notes
 
 ## Open questions
-- **Should a box's shape on screen be enough to doubt its grain?** Today it has to contradict its
-  label as a share of the sheet too, and the drawing is taken to be the whole sheet. So with no
-  outline, one tall box labeled `900 x 300 <->` is cut with the grain along 900. Going by the screen
-  alone would catch that, and would refuse tall parts that are drawn in squat boxes to save lines.
 - **What is a sketch?** The spec names no format. Here it's a text file with boxes drawn in
   characters, as README.md shows. Photos and drawing programs' files aren't read.
 - **May the blade hang over an edge?** The spec says that every cut uses up the blade's width. To
@@ -35,6 +31,8 @@
 9. If I follow the printed cuts, I get the parts and the leftovers that are listed.
 10. I never get a plan if a part is marked, and the sheet's grain is along its shorter side as it's
     written but along the longer side of the drawing on screen, each by more than 5 to 4.
+11. I never get a plan if a marked part's label is wide and its box is tall on screen, each by more
+    than 5 to 4.
 
 ## Other rules
 - Gaps in the sketch close up: parts go to the top left, and nothing is trimmed from those two edges.
@@ -46,8 +44,8 @@
 - Waste is trimmed in the order that leaves the larger piece, and cuts with the same fence setting
   are made together where they can be. The plan needn't have the fewest cuts or the best leftovers.
 - A box is clearly drawn the other way round from its label if one is wide and the other tall, each
-  by more than 5 to 4. The box has to be so both on screen and as a share of the sheet. A marked part
-  like that is refused, and an unmarked one is turned.
+  by more than 5 to 4. The box has to be so both on screen and as a share of the sheet, unless it's
+  a tall box with a grain mark. A marked part like that is refused, and an unmarked one is turned.
 - If that doesn't fit, every size is tried as it's written, and then with every unmarked part lying
   the way that its box does, however slightly. The list of parts says which were turned. Boxes that
   interlock get no such tries, which could hide a pinwheel by turning its parts.

@@ -6,7 +6,7 @@ import ./drawing {
 }
 import ./geometry { Axis, Extent }
 import ./job { Job, Part }
-import ./orientation { box_contradicts_label, likeliest_sizes }
+import ./orientation { box_contradicts_grain, likeliest_sizes }
 import ./scale { Row, are_to_scale, is_row_in }
 import ./sketch { Sketch }
 
@@ -26,9 +26,8 @@ pub spec fn is_true_of(obstacle: Obstacle, job: Job, sizes: [Extent]) -> Bool {
   match obstacle {
     :against_grain(parts) => are_some_of(parts, job)
       and every at, part in job.parts { parts.has(at) == crosses_the_grain(part, job) }
-    :grain_in_doubt(parts) => are_some_of(parts, job) and every at, part in job.parts {
-      parts.has(at) == (part.grain is not none and box_contradicts_label(part, job))
-    }
+    :grain_in_doubt(parts) => are_some_of(parts, job)
+      and every at, part in job.parts { parts.has(at) == box_contradicts_grain(part, job) }
     :interlocked(knots) => knots.size > 0 and every knot in knots { is_in_the_sketch(knot, job) }
     :only_fits_interlocked(knots) => knots.size > 0 and every knot in knots {
       is_on_the_sheet(knot.outlines, job, sizes) and knot.outlines.size >= 4

@@ -21,10 +21,20 @@ pub fn Reading.size_of(self, part: Part, job: Job) -> Extent {
   if is_turned and part.grain is none { part.size.turned() } else { part.size }
 }
 
-pub fn is_clearly_drawn_turned(part: Part, job: Job) -> Bool {
+fn is_clearly_drawn_turned(part: Part, job: Job) -> Bool {
   claim result == box_contradicts_label(part, job)
 
   is_drawn_turned(part, job, clearly)
+}
+
+// People draw a tall part in a squat box to save lines, but nothing is saved by drawing a wide part
+// tall. So a tall box is evidence whatever its share of the sheet.
+pub fn is_grain_in_doubt(part: Part, job: Job) -> Bool {
+  claim result == box_contradicts_grain(part, job)
+
+  is_wide_in_a_tall_box = aspect(part.size).is_clearly_longest(:across)
+    and on_screen(part.box.size()).is_clearly_longest(:down)
+  part.grain is not none and (is_wide_in_a_tall_box or is_clearly_drawn_turned(part, job))
 }
 
 pub fn is_sheet_grain_in_doubt(job: Job) -> Bool {
@@ -51,7 +61,7 @@ pub spec fn likeliest_sizes(job: Job) -> [Extent] {
 
 // The label is wide and the box tall, or the reverse, each by more than 5 to 4. A rough sketch has
 // no one scale, so the box has to be that shape both to the eye and as a share of the sheet.
-pub spec fn box_contradicts_label(part: Part, job: Job) -> Bool {
+spec fn box_contradicts_label(part: Part, job: Job) -> Bool {
   (columns, rows) = (part.box.right - part.box.left, part.box.bottom - part.box.top)
 
   // Its width and height on the sheet, each multiplied by the drawing's area.
@@ -64,6 +74,17 @@ pub spec fn box_contradicts_label(part: Part, job: Job) -> Bool {
     or (is_clearly_more(part.size.height, part.size.width)
       and is_clearly_more(columns, 2 * rows)
       and is_clearly_more(width, height))
+}
+
+// The part is marked, and its box contradicts its label. If the label is wide, it's enough that the
+// box is tall to the eye.
+pub spec fn box_contradicts_grain(part: Part, job: Job) -> Bool {
+  (columns, rows) = (part.box.right - part.box.left, part.box.bottom - part.box.top)
+
+  part.grain is not none
+    and (box_contradicts_label(part, job)
+      or (is_clearly_more(part.size.width, part.size.height)
+        and is_clearly_more(2 * rows, columns)))
 }
 
 // A part is marked, and the sheet's grain is along its shorter side as it's written but along its

@@ -5,7 +5,7 @@ import ./job { Job, Part, labeled_area, may_lie_as }
 import ./layout { Layout, copies_in }
 import ./obstacle { Obstacle, crosses_the_grain, is_true_of }
 import ./orientation {
-  Reading, box_contradicts_label, is_clearly_drawn_turned, is_clearly_more, likeliest_sizes,
+  Reading, box_contradicts_grain, is_clearly_more, is_grain_in_doubt, likeliest_sizes,
 }
 import ./plan {
   Plan, area_for_parts, copies_planned, finished_parts_are_planned, parts_have_their_labeled_area,
@@ -65,15 +65,13 @@ pub fn plan_cuts(job: Job) -> Plan {
   // The reason for a refusal is true, and a part that crosses the grain is always the reason.
   claim if fails obstacle { is_true_of(obstacle, job, likeliest_sizes(job)) }
   claim if any part in job.parts { crosses_the_grain(part, job) } { fails :against_grain(_) }
-  claim if any part in job.parts { part.grain is not none and box_contradicts_label(part, job) } {
-    fails
-  }
+  claim if any part in job.parts { box_contradicts_grain(part, job) } { fails }
 
   crossed = job.find_parts(part => part.grain is not none and part.grain != job.sheet.grain)
   if not crossed.is_empty() { fail Obstacle.against_grain(crossed) }
 
   // A wrong guess at which way these lie would spoil them.
-  doubtful = job.find_parts(part => part.grain is not none and is_clearly_drawn_turned(part, job))
+  doubtful = job.find_parts(part => is_grain_in_doubt(part, job))
   if not doubtful.is_empty() { fail Obstacle.grain_in_doubt(doubtful) }
 
   layout = find_layout(job)

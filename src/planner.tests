@@ -58,6 +58,18 @@ test "a box that's exactly 5 to 4 on the sheet isn't clearly the other way round
   expect plan_cuts(job) fails :grain_in_doubt([0])
 }
 
+test "only a marked label that's wide by more than 5 to 4 is doubted for a tall box alone" {
+  var job = job_of((2440, 1220), ["a"], [(501, 400)])
+  job.sheet.grain = :across
+  expect size_cut(job) == "501 x 400"
+
+  job.parts[0].grain = :across
+  expect plan_cuts(job) fails :grain_in_doubt([0])
+
+  job.parts[0].size.width = 500
+  expect size_cut(job) == "500 x 400"
+}
+
 type Side = Int where 1 <= it <= 30
 
 test "whatever the labels say, there's a plan or a true reason" (
