@@ -83,3 +83,18 @@ test "a tall part is cut as it's drawn or not at all, whatever else is in the sk
   length_first = neighbor.added_to(box.drawn(["{part.turned()}", arrow_along(grain)]))
   expect plan_for(sheet, grain, length_first) is none
 }
+
+test "no line of signs in a box leaves its part unmarked, apart from ordinary punctuation" {
+  signs = `$%&-/:<=>@\^_|~`
+  line = "{each(signs.char_list())}".repeat(each(3, 4, 7))
+  label = each("{line} Door 720 x 560", "Door {line} 720 x 560", "Door 720 x 560 {line}")
+  rule = "+{"-".repeat(label.size + 2)}+\n"
+  blanks = "| {" ".repeat(label.size)} |\n".repeat(each(0, 1))
+  sketch = read_sketch(
+    "sheet 2440 x 1220 <->\nblade 3\n{rule}| {label} |\n{blanks}{rule}"
+  ) catch _ {
+    return
+  }
+
+  expect sketch.job.parts.all(part => part.grain is not none)
+}

@@ -14,6 +14,13 @@ const waste_words: [Str; 5] = ["waste", "scrap", "spare", "offcut", "leftover"]
 pub fn read_sketch(text: Str) -> Sketch {
   claim if succeeds { not drawing_contradicts_sheet(result.job) }
 
+  // Bars that could be grain are never read as walls, wherever they are.
+  claim if succeeds {
+    every line in text.trim_prefix("\u{FEFF}").lines() {
+      line.trim().starts_with("#") or not line.contains("|||")
+    }
+  }
+
   var settings = Settings {}, drawing = List<Str>()
   for at, line in text.trim_prefix("\u{FEFF}").lines() {
     drawing.push(settings.read_line(line.trim_end(), at + 1) catch e {
