@@ -33,6 +33,7 @@
     written but along the longer side of the drawing on screen, each by more than 5 to 4.
 11. I never get a plan if a marked part's label is wide and its box is tall on screen, each by more
     than 5 to 4.
+12. I never get a plan if three or more `|` are side by side outside a comment.
 
 ## Other rules
 - Gaps in the sketch close up: parts go to the top left, and nothing is trimmed from those two edges.

@@ -16,14 +16,12 @@ pub fn read_sketch(text: Str) -> Sketch {
 
   // Bars that could be grain are never read as walls, wherever they are.
   claim if succeeds {
-    every line in text.trim_prefix("\u{FEFF}").lines() {
-      line.trim().starts_with("#") or not line.contains("|||")
-    }
+    every line in text.trim_prefix("\u{FEFF}").lines() { is_clear_of_bars(line) }
   }
 
   var settings = Settings {}, drawing = List<Str>()
   for at, line in text.trim_prefix("\u{FEFF}").lines() {
-    drawing.push(settings.read_line(line.trim_end(), at + 1) catch e {
+    drawing.push(settings.read_line(line, at + 1) catch e {
       message: Text = match e {
         LabelError(error) => error.message
         SketchError(error) => error.message
@@ -55,6 +53,11 @@ pub fn read_sketch(text: Str) -> Sketch {
   Sketch { job, canvas }
 }
 
+// A comment may have anything in it.
+spec fn is_clear_of_bars(line: Str) -> Bool {
+  line.trim().starts_with("#") or not line.contains("|||")
+}
+
 // Sheets are often sold with the short side first. Only the maker knows whether it's the size or
 // the drawing that's wrong, so the numbers are never swapped.
 fn check_sheet(job: Job, line_number: Int) {
@@ -76,14 +79,20 @@ data Settings {
 
 // Returns what the line adds to the drawing, which is nothing for a setting or a comment.
 fn Settings.read_line(edit self, line: Str, line_number: Int) -> Str {
+  claim if succeeds { is_clear_of_bars(line) }
+
   content = line.trim()
   if content.starts_with("#") { return "" }
-  if line.chars.any(char => char.is_unsafe_to_print()) {
+  if line.trim_end().chars.any(char => char.is_unsafe_to_print()) {
     fail SketchError { message: "use spaces, and no tabs or control characters" }
   }
 
   if has_spaced_digits(line) {
     fail SketchError { message: "write each number with no space in it" }
+  }
+
+  if line.contains("|||") {
+    fail SketchError { message: "||| could be walls or grain. Grain is marked with ^v or <->" }
   }
 
   (keyword, rest) = content.cut(' ')
@@ -103,7 +112,7 @@ fn Settings.read_line(edit self, line: Str, line_number: Int) -> Str {
       if @blade is not none { fail SketchError { message: "a sketch has only one blade" } }
       @blade = read_length(rest else "")
     }
-    else => return line
+    else => return line.trim_end()
   }
 
   ""

@@ -54,6 +54,24 @@ test "a space that's made for grouping digits doesn't split a number" {
     == "line 5: write each number with no space in it"
 }
 
+test "three or more | are refused anywhere but in a comment" {
+  bars = "|".repeat(each(3, 4))
+  lines = sample.lines()
+  for number, line in lines {
+    for at in 0..=line.size {
+      var changed = lines.map(other => "{other}")
+      changed[number].insert(at, bars)
+      if line.starts_with("#") and at > 0 {
+        expect read_sketch(changed.join("\n")).job == read_sketch(sample).job
+      } else {
+        expect read_sketch(changed.join("\n")) fails SketchError {
+          message: "line {number + 1}: ||| could be walls or grain. Grain is marked with ^v or <->",
+        }
+      }
+    }
+  }
+}
+
 test "one stretch of waste may be marked in several places" {
   expect error_after_changing("|       |", "| Scrap |") == "no error"
 }
