@@ -1,23 +1,7 @@
 # Notes
 
 ## Open questions
-- **What is a sketch?** The spec names no format. Here it's a text file with boxes drawn in
-  characters, as README.md shows. Photos and drawing programs' files aren't read.
-- **May the blade hang over an edge?** The spec says that every cut uses up the blade's width. To
-  get 598 mm from a piece of 600 mm with a 3 mm blade, there are only 2 mm to use up. Saws do that
-  every day, so the cut is allowed, and only the wood that was there counts as sawdust.
-- **Should a part that's drawn across the grain be turned for the user?** That would change the
-  arrangement, so the sketch is refused and the part is highlighted.
-- **How far may a plan stray from the sketch?** Parts slide, but the program doesn't look for a
-  different arrangement. So it can refuse parts that would fit if they were drawn another way, and
-  it refuses a pinwheel even on a sheet with room to take it apart, or if it's only drawn as one by a
-  character or two. The alternative is to cut any pinwheel that has room, and say that parts moved.
-- **Is a bare number a quantity?** `Shelf 2` and `2 Sides` are each read as the name of one part,
-  since people number their parts. For the same reason, `Side 1 200 x 560` is 200 mm wide, and not
-  1200.
-- **Should a name be set apart from the rest of its label,** as by quotes? Today any word that isn't
-  known is part of the name. So `V`, `horizontal` and `2 Stk` aren't a grain mark or a quantity, and
-  `waste 300 x 200` is cut as a part. No list of refused words can close that gap.
+None.
 
 ## Rules that must always hold
 1. Every cut goes straight from edge to edge of one piece that I have at that moment.
@@ -37,10 +21,14 @@
 
 ## Other rules
 - Gaps in the sketch close up: parts go to the top left, and nothing is trimmed from those two edges.
+- Parts slide but aren't rearranged, so parts that would fit if they were drawn another way can be
+  refused. A pinwheel is refused however slightly it's drawn as one, even if the sheet has room.
 - The sketch's own lines are followed if they fit, with rips before crosscuts where they cross.
   Otherwise parts may slide past each other, along a line that's only straight at their true sizes.
 - Failing that, a line may be drawn a little off: it may cross two columns or one row at the edge of
   a box, up to a quarter of the box. Boxes that interlock in the sketch are still refused.
+- The blade may hang over an edge, as it does to get 598 mm from 600 with a 3 mm blade. Only the wood
+  that was there counts as sawdust.
 - A rip runs along the grain, or along the longer side of a sheet with no grain mark.
 - Waste is trimmed in the order that leaves the larger piece, and cuts with the same fence setting
   are made together where they can be. The plan needn't have the fewest cuts or the best leftovers.

@@ -11,6 +11,8 @@ With no file, it reads standard input. It exits with 0 for a plan, 1 if the sket
 
 ## The sketch
 
+A sketch is a text file, like this one:
+
     sheet 2440 x 1220 <->
     blade 3
 
@@ -33,6 +35,10 @@ With no file, it reads standard input. It exits with 0 for a plan, 1 if the sket
 - A label has a size, across x down, and may have a name and a grain mark, on any lines of its box.
 - `<->` marks grain that runs from left to right, and `^v` from top to bottom. A marked part is never
   turned. An unmarked one may be, if its box is drawn the other way round from its size.
+- A bare number is part of the name. So `2 Sides` is one part, and `Side 1 200 x 560` is 200 wide.
+- Names aren't quoted, so any word that isn't known is part of the name. `V` and `vertical` are names
+  and not grain marks, and leave the part unmarked.
+- A box with a size is a part, even if it's named `offcut`.
 
 ## The plan
 

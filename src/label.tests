@@ -193,6 +193,13 @@ test "signs that aren't a line, or are beside a grain mark, are part of the name
   expect read_label("~~~ 720 x 560 <->") == Label { name: "~~~", size, grain: :across }
 }
 
+test "a bare number, or a word that isn't known, is part of the name" {
+  name = each("2 Sides", "V", "Side vertical")
+  expect read_label("{name} 720 x 560") == Label { name, size, grain: none }
+  expect read_label("Side 1 200 x 560")
+    == Label { name: "Side 1", size: Extent { width: 200, height: 560 }, grain: none }
+}
+
 test "a name may be in any language, and have ordinary signs in it" {
   name = each("Côté – gauche", "Tür №2", "Mitre 45°", "L/R side & top", "Ann’s", "V groove", "पट्टा")
   expect read_label("{name} 720 x 560") == Label { name, size, grain: none }
