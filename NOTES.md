@@ -1,7 +1,10 @@
 # Notes
 
 ## Open questions
-None.
+- **Should other lines that pass for walls be refused, as `|||` is?** In a box of one line,
+  `| | |`, `│││`, bars with a zero-width character between them, and a `---` that touches a wall are
+  all read as part of the box. If one was meant as grain, the part is unmarked and may be turned.
+  They're accepted, since the owner asked that no other sketch's answer change.
 
 ## Rules that must always hold
 1. Every cut goes straight from edge to edge of one piece that I have at that moment.
@@ -58,7 +61,8 @@ None.
 - So is a label with a line of signs and no arrow, since `~~~` or `- - -` may be meant as grain. A
   line is one sign twice or any three in a row, apart from `# * + ! ? . , ; ' "` and brackets.
 - A sheet whose drawing contradicts its size is reported after any other mistake that stops the sketch
-  from being read, and before any reason that it can't be sawn. Its numbers are never swapped.
+  from being read, and before any reason that it can't be sawn.
+- If any part is marked across the sheet's grain, only that is reported, and not parts in doubt.
 - If a part has a grain mark, the sheet needs one. There's no default for that, or for the blade.
 - `kerf` means `blade`. `->`, `↔`, `↕` and the like are grain marks too, as is a lone `^` or `v`.
 - A length is from 1 to 1,000,000,000 mm, which keeps areas within 64 bits.

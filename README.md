@@ -40,6 +40,30 @@ A sketch is a text file, like this one:
   and not grain marks, and leave the part unmarked.
 - A box with a size is a part, even if it's named `offcut`.
 
+## Checks on the grain
+
+A size that's written the wrong way round can put the grain along the wrong side, so sizes are
+checked against the drawing. Shapes are measured from line to line, and on screen a row is as tall as
+two columns. A shape only counts as wide or tall if its sides differ by more than 5 to 4.
+
+**The sheet.** `sheet 1220 x 2440 <->` has its grain along 1220. A sheet like that, with its grain
+along its shorter side, is refused with exit code 2 if a part is marked and the whole drawing is
+longer along the sheet's arrow than across it. Write the size as across x down, or if it's right, draw
+the sheet's outline to that shape. The numbers are never swapped for you.
+
+The sheet is taken as written if no part is marked, if it or the drawing is nearly square, or if its
+grain is along its longer side as written, whatever the drawing's shape. With no outline, the drawing
+is just your boxes, so a column of them under `sheet 1220 x 2440 <->` gets no warning.
+
+**A marked part** is refused, with exit code 1, if its label is wide and its box is tall on screen.
+People draw tall parts in squat boxes to save lines, so a tall label in a wide box is only refused if
+the box is also wide as a share of the drawing, which stands for the sheet. Otherwise it's cut as
+labeled, as is a part whose label or box is nearly square.
+
+**Bars.** Three or more `|` side by side, outside a comment, are refused with exit code 2. Two are the
+walls of two boxes. In a box of one line, `| | |` and the box-drawing `│││` are walls too, and leave
+the part unmarked.
+
 ## The plan
 
 For each cut, take the piece, put the edge that's named under From against the fence, and set the
@@ -108,14 +132,17 @@ same way. A box that has no room for hatching is outlined with `#`.
 
 ## What's proved
 
-The proofs begin with the sheet, the blade and the parts as they were read from the sketch. They
-cover the runs that finish, and don't rule out a panic.
+Apart from the one on bars, the proofs begin with the sheet, the blade and the parts as they were read
+from the sketch. They cover the runs that finish, and don't rule out a panic.
 
 **Every plan**
 - Each cut goes from edge to edge of the sheet, or of a whole piece that an earlier cut left.
 - No cut passes through a part. No two pieces overlap, and all of them are on the sheet.
 - Each part is cut out exactly once, whichever way the search finds the plan.
 - Each part has the size on its label, and the sheet's grain runs the way that the part is marked.
+- No marked part whose box is tall on screen is cut wide.
+- Its sketch has no `|||` outside a comment, and passes the check on the sheet that's described above.
+  The exit code and the message for a sketch that doesn't are only tested.
 - The two pieces from a cut are exactly the blade's width apart. A cut leaves just one piece only if
   there's no more than the blade's width of wood beyond the fence setting.
 - The areas of the parts, the leftovers and the sawdust add up to the sheet exactly. Each is the area
@@ -136,9 +163,10 @@ order of the parts and the leftovers, and the sentence that stands in for an emp
 - A sketch that was read gets a plan, or else the planner's refusal and exit code 1, unless output
   is lost.
 - If any parts are marked across the sheet's grain, the sketch is refused for exactly those.
-- A marked part is always refused if its box clearly contradicts its label, both on screen and as a
-  share of the drawing, which stands for the sheet. Those are exactly the parts whose grain is said
-  to be in doubt. Measuring the boxes and the drawing is only tested.
+- A marked part is always refused if its label is wide and its box is tall on screen, or if its label
+  is tall and its box is wide both on screen and as a share of the drawing. Those are exactly the
+  parts whose grain is said to be in doubt. Measuring the boxes and the drawing, for this check and
+  for the sheet's, is only tested.
 - A group that interlocks has four or more of your parts, and no straight line through the sketch
   separates their boxes. If they only interlock "at their true sizes", the same holds of a drawing of
   them at those sizes, in which they fit on the sheet and don't overlap.
