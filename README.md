@@ -53,7 +53,7 @@ the sheet's outline to that shape. The numbers are never swapped for you.
 
 The sheet is taken as written if no part is marked, if it or the drawing is nearly square, or if its
 grain is along its longer side as written, whatever the drawing's shape. With no outline, the drawing
-is just your boxes, so a column of them under `sheet 1220 x 2440 <->` gets no warning.
+is just your boxes, so a tall stack of them under `sheet 1220 x 2440 <->` gets no warning.
 
 **A marked part** is refused, with exit code 1, if its label is wide and its box is tall on screen.
 People draw tall parts in squat boxes to save lines, so a tall label in a wide box is only refused if
