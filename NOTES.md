@@ -1,10 +1,9 @@
 # Notes
 
 ## Open questions
-- **Should other lines that pass for walls be refused, as `|||` is?** In a box of one line,
-  `| | |`, `│││`, bars with a zero-width character between them, and a `---` that touches a wall are
-  all read as part of the box. If one was meant as grain, the part is unmarked and may be turned.
-  They're accepted, since the owner asked that no other sketch's answer change.
+- **Should a part that only an offcut can hold get that offcut first?** Parts are placed largest area
+  first, so a panel that a new sheet would hold can use up the one offcut that's long enough for a
+  plinth. The job is then refused for the plinth, as the owner's order of placing requires.
 
 ## Rules that must always hold
 1. Every cut goes straight from edge to edge of one piece that I have at that moment.
@@ -16,11 +15,17 @@
 7. I'm only told that parts interlock if no straight cut separates them.
 8. Any other reason for a refusal is true too, and the parts that are highlighted are those at fault.
 9. If I follow the printed cuts, I get the parts and the leftovers that are listed.
-10. I never get a plan if a part is marked, and the sheet's grain is along its shorter side as it's
-    written but along the longer side of the drawing on screen, each by more than 5 to 4.
+10. I never get a plan if a part is marked, whether it's drawn or listed, and the sheet's grain is
+    along its shorter side as it's written but along the longer side of the drawing on screen, each
+    by more than 5 to 4.
 11. I never get a plan if a marked part's label is wide and its box is tall on screen, each by more
     than 5 to 4.
 12. I never get a plan if three or more `|` are side by side outside a comment.
+13. Rules 1 to 5 and 9 hold on every board, whether it's a sheet or an offcut.
+14. I get exactly as many of each listed part as I asked for, at the size on its label.
+15. Listing parts never changes where the drawn parts lie, or the cuts that free them.
+16. No listed part could have come, with its grain right, from a leftover of an earlier board, or from
+    an earlier offcut that's left unused.
 
 ## Other rules
 - Gaps in the sketch close up: parts go to the top left, and nothing is trimmed from those two edges.
@@ -43,8 +48,8 @@
   interlock get no such tries, which could hide a pinwheel by turning its parts.
 - If nothing fits, the refusal is for the first of those tries. So a row's length counts a part that
   was turned by its other side, though the part is listed as it's labeled.
-- Any writing that isn't a setting, a comment or a label in a closed rectangle is an error. Waste may
-  be marked `waste`, `scrap`, `spare`, `offcut` or `leftover`.
+- Any writing that isn't a setting, a `need` or `have` line, a comment or a label in a closed rectangle
+  is an error. Waste may be marked `waste`, `scrap`, `spare`, `offcut` or `leftover`.
 - A label with a quantity is refused: a number beside `x`, `*` or `@`, alone in brackets, before a
   word such as `off`, `no.` or `pieces`, or after `cut`, `make` or `need`, and any use of `qty`,
   `pcs` or `pair`. The number may be a word, up to `twelve`, and a dash in between makes no
@@ -63,9 +68,18 @@
 - A sheet whose drawing contradicts its size is reported after any other mistake that stops the sketch
   from being read, and before any reason that it can't be sawn.
 - If any part is marked across the sheet's grain, only that is reported, and not parts in doubt.
-- If a part has a grain mark, the sheet needs one. There's no default for that, or for the blade.
+- If a part has a grain mark, the sheet needs one, even if the part is listed and a marked offcut would
+  hold it. There's no default for that, or for the blade.
 - `kerf` means `blade`. `->`, `↔`, `↕` and the like are grain marks too, as is a lone `^` or `v`.
 - A length is from 1 to 1,000,000,000 mm, which keeps areas within 64 bits.
 - Tabs are refused outside comments, since their width is unknown. Wide characters take two columns.
-- A part with no name is called `Part N`, by its place in reading order. Names may repeat.
+- A drawn part with no name is called `Part N`, by its place in reading order. Names may repeat.
 - A part whose name could be a piece's, such as `2a` or `sheet`, is called `Part 2a` in the plan.
+- `need` and `have` lines may stand anywhere. They take up no row of the drawing, so they can't change
+  its shape. A listed label with a piece of a box's wall in it, such as `|`, is refused.
+- An empty outline is a drawing, and the sheet is checked against it. A lone straight line isn't one.
+  With no drawn part, the offcuts come before any sheet, outline or not.
+- If the drawn parts are refused, only that is reported, and not listed parts that have no room.
+- When a copy fits nowhere, the copies before it keep their wood while the other lines are tried.
+- A fence setting is its number, from either edge. The drawn parts' last one carries over to the listed
+  parts' cuts, and none carries over to another board.
