@@ -1,5 +1,6 @@
 // What a sketch asks for.
 import ./geometry { Axis, Extent, Rect }
+import ./label { Label }
 
 // A length in millimeters. The limit keeps every area within an Int.
 pub type Length = Int where 1 <= it <= 1_000_000_000
@@ -19,6 +20,11 @@ pub data Part {
   grain: Axis? = none,  // `:across` is along the label's first number, and `:down` its second
   box: Rect,            // where it's drawn in the sketch
 }
+
+pub type Quantity = Int where 1 <= it <= 999
+
+// A part that's listed on a `need` line.
+pub data Need { count: Quantity, label: Label, line: Int }
 
 pub data Job {
   sheet: Sheet,

@@ -1,17 +1,40 @@
-// Saws a layout out of a sheet, one cut at a time. Plan's claims hold after every cut.
+// Saws parts out of a sheet or an offcut, one cut at a time. Plan's claims hold after every cut.
 import ./cut { Cut, divides_the_piece }
 import ./geometry { Axis, Extent, Rect, are_apart, area_of, is_inside, measures }
-import ./job { Length, Part, labeled_area }
+import ./job { Length, Need, Part, labeled_area }
+import ./label { Label }
 import ./layout { Layout, copies_in }
 
-// A piece of plywood, and the parts that are to come out of it. A leftover has none.
-pub data Piece { rect: Rect, contents: Frozen<Layout>? }
+pub type Contents =
+  | drawn(Frozen<Layout>)
+  | listed(Frozen<Need>)  // one copy, which is the whole piece
 
-// Returns the part that this piece is, if it needs no more cuts.
+// A piece of plywood, and the parts that are to come out of it. A leftover has none.
+pub data Piece { rect: Rect, contents: Contents? }
+
+// Returns the drawn part that this piece is, if it needs no more cuts.
 pub fn Piece.part(self) -> Part? {
-  layout = try @contents
+  some(:drawn(layout)) = @contents else return none
   if layout.shape is :single(part) and layout.size == @rect.size() { part } else { none }
 }
+
+// Returns the label of a finished part, whether it was drawn or listed.
+pub fn Piece.label(self) -> Label? {
+  claim match @contents {
+    some(:listed(need)) => result == need.label
+    _ if @part() is some(part) => result is some(label)
+      and label.name == part.name
+      and label.size == part.size
+      and label.grain == part.grain
+    else => result is none
+  }
+
+  if @contents is some(:listed(need)) { return need.label }
+  part = try @part()
+  Label { name: part.name, size: part.size, grain: part.grain }
+}
+
+pub fn Piece.is_listed(self) -> Bool { @contents is some(:listed(_)) }
 
 pub fn Piece.is_leftover(self) -> Bool { @contents is none }
 
@@ -50,7 +73,7 @@ pub type Plan {
 pub spec fn leaves(cut: Cut, rect: Rect) -> Bool { cut.near() == rect or cut.far() == rect }
 
 pub spec fn has_room(piece: Piece, blade: Int) -> Bool {
-  layout = piece.contents else return true
+  some(:drawn(layout)) = piece.contents else return true
   layout.blade == blade
     and layout.size.width <= piece.rect.right - piece.rect.left
     and layout.size.height <= piece.rect.bottom - piece.rect.top
@@ -58,7 +81,7 @@ pub spec fn has_room(piece: Piece, blade: Int) -> Bool {
 
 // Counts the times that a part is in the plan, whether or not it has been cut free yet.
 pub spec fn copies_planned(plan: Plan, part: Part) -> Int {
-  plan.pieces.sum(piece => if piece.contents is some(layout) {
+  plan.pieces.sum(piece => if piece.contents is some(:drawn(layout)) {
     copies_in(layout.value, part)
   } else {
     0
@@ -71,6 +94,11 @@ pub proof fn finished_parts_are_planned(plan: Plan) {
   }
 }
 
+pub fn Plan.uncut(sheet: Extent, blade: Length) -> Plan {
+  rect = Rect.at(0, 0, sheet)
+  Plan { sheet: rect, blade, cuts: [], pieces: [Piece { rect, contents: none }] }
+}
+
 pub fn saw(sheet: Extent, layout: Frozen<Layout>) -> Plan {
   proved require layout.size.fits_in(sheet)
   claim measures(result.sheet, sheet.width, sheet.height) and result.blade == layout.blade
@@ -79,7 +107,7 @@ pub fn saw(sheet: Extent, layout: Frozen<Layout>) -> Plan {
     copies_planned(result, part) == copies_in(layout.value, part)
   }
 
-  whole = Piece { rect: Rect.at(0, 0, sheet), contents: layout }
+  whole = Piece { rect: Rect.at(0, 0, sheet), contents: :drawn(layout) }
   var plan = Plan { sheet: whole.rect, blade: layout.blade, cuts: [], pieces: [whole] }
   while plan.next_piece() is some(index) { plan.cut_piece(index) }
 
@@ -93,7 +121,7 @@ fn Step.fence(self) -> Int { @near.size.along(@axis) }
 
 // Returns none for a finished part or a leftover.
 fn Piece.next_step(self) -> Step? {
-  layout = try @contents
+  some(:drawn(layout)) = @contents else return none
   room = @rect.size()
 
   // Waste beside a row of parts comes off first, in one piece. Waste at its end can wait.
@@ -126,21 +154,55 @@ fn Plan.next_piece(self) -> Size? {
 fn Plan.cut_piece(edit self, index: Size) {
   claim every part: Part { copies_planned(self, part) == copies_planned(old self, part) }
 
-  piece = @pieces[index]
-  step = piece.next_step() else panic("only an unfinished piece is cut")
-  cut = Cut { piece: piece.rect, axis: step.axis, fence: step.fence(), blade: @blade }
+  step = @pieces[index].next_step() else panic("only an unfinished piece is cut")
+  _ = @divide(
+    index,
+    step.axis,
+    step.fence(),
+    :drawn(step.near),
+    step.far.map(far => Contents.drawn(far)),
+  )
+}
+
+// Makes one cut, and returns the position of the piece at the fence.
+fn Plan.divide(
+  edit self,
+  index: Size,
+  axis: Axis,
+  fence: Size,
+  take near: Contents? = none,
+  take far: Contents? = none,
+) -> Size {
+  cut = Cut { piece: @pieces[index].rect, axis, fence, blade: @blade }
   proof divides_the_piece(cut)
+  @cuts.push(cut)
 
   // The far piece keeps its place in line, so a sheet is all in strips before any strip is cut up.
-  near = Piece { rect: cut.near(), contents: step.near }
+  at_fence = Piece { rect: cut.near(), contents: near }
   if cut.far() is some(rect) {
-    @pieces[index] = Piece { rect, contents: step.far }
-    @pieces.push(near)
+    @pieces[index] = Piece { rect, contents: far }
+    @pieces.push(at_fence)
+    @pieces.size - 1
   } else {
-    @pieces[index] = near
+    @pieces[index] = at_fence
+    index
+  }
+}
+
+// Cuts a copy of a listed part from the top left corner of a leftover. `size` is its size as it
+// lies.
+pub fn Plan.cut_out(edit self, leftover: Size, size: Extent, take need: Frozen<Need>) {
+  proved require leftover < @pieces.size and @pieces[leftover].is_leftover()
+  proved require size.fits_in(@pieces[leftover].rect.size())
+
+  var index = leftover
+  while trim_axis(@pieces[index].rect.size(), size, @blade) is some(axis) {
+    index = @divide(index, axis, size.along(axis))
   }
 
-  @cuts.push(cut)
+  // It goes last, which keeps the listed parts in the order that they were placed.
+  trimmed = @pieces.remove(index)
+  @pieces.push(Piece { rect: trimmed.rect, contents: :listed(need) })
 }
 
 pub fn Plan.leftovers(self) -> List<Rect> {
@@ -177,7 +239,7 @@ pub proof fn parts_have_their_labeled_area(plan: Plan, wanted: [Part]) {
 proof fn copies_of_finished(pieces: [Piece], part: Part) {
   require every piece in pieces { piece.is_leftover() or piece.part() is not none }
   claim pieces.filter_map(piece => piece.part()).count_of(part)
-    == pieces.sum(piece => if piece.contents is some(layout) {
+    == pieces.sum(piece => if piece.contents is some(:drawn(layout)) {
       copies_in(layout.value, part)
     } else {
       0

@@ -1,3 +1,5 @@
+import ./samples { need_of }
+
 fn panel(width: Length, height: Length) -> Frozen<Layout> {
   size = Extent { width, height }
   Layout.single(Part { name: "Panel", size, box: Rect.at(0, 0, size) }, size, 3)
@@ -36,4 +38,29 @@ test "cuts with the same fence setting are made together" {
   row = Layout.pair(:across, panel(500, 300), panel(200, 300))
   plan = saw(Extent { width: 750, height: 603 }, Layout.pair(:down, row, row))
   expect settings(plan) == ["across 703", "down 300", "across 500", "across 500"]
+}
+
+// Cuts a listed part from the leftover whose top left corner is here.
+fn Plan.cut_at(edit self, corner: (Int, Int), width: Int, height: Int) {
+  index = @pieces.find_where(piece => piece.rect.left == corner.0 and piece.rect.top == corner.1)
+    else panic("there's no piece there")
+  @cut_out(index, Extent { width, height }, Frozen.of(need_of(1, width, height)))
+}
+
+type Side = Int where 1 <= it <= 20
+
+test "a listed part is trimmed as a drawn one is" (width: Side, height: Side) {
+  sheet = Extent { width: 20, height: 20 }
+  drawn = saw(sheet, panel(width, height))
+  var listed = Plan.uncut(sheet, 3)
+  listed.cut_at((0, 0), width, height)
+  expect listed.cuts == drawn.cuts and listed.leftovers() == drawn.leftovers()
+  expect listed.areas() == drawn.areas()
+}
+
+test "a listed part that is a whole leftover needs no cut" {
+  var plan = saw(Extent { width: 1003, height: 400 }, panel(600, 400))
+  plan.cut_at((603, 0), 400, 400)
+  expect settings(plan) == ["across 600"]
+  expect plan.areas() == Areas { parts: 400_000, leftovers: 0, sawdust: 1200 }
 }

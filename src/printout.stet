@@ -2,8 +2,9 @@
 // number out from where the wood lies on the sheet.
 import ./cut { Cut }
 import ./geometry { Rect, area_of }
-import ./job { Part, Sheet }
-import ./plan { Plan, area_for_parts, area_left_over, area_of_sawdust }
+import ./job { Sheet }
+import ./label { Label }
+import ./plan { Piece, Plan, area_for_parts, area_left_over, area_of_sawdust }
 
 pub spec fn size_text(rect: Rect) -> [u8] {
   "{rect.right - rect.left} x {rect.bottom - rect.top}".bytes
@@ -29,7 +30,7 @@ pub spec fn is_a_piece_name(name: [u8]) -> Bool {
       and every at in 0..name.size - 1 { '0' <= name[at] <= '9' })
 }
 
-pub spec fn is_name_for_part(name: [u8], part: Part) -> Bool {
+pub spec fn is_name_for_part(name: [u8], part: Label) -> Bool {
   (name == part.name.bytes or name == "Part {part.name}".bytes) and not is_a_piece_name(name)
 }
 
@@ -43,7 +44,7 @@ pub spec fn is_name_from_cut(name: [u8], rect: Rect, plan: Plan, count: Int) -> 
 }
 
 pub spec fn is_a_finished_part(rect: Rect, plan: Plan) -> Bool {
-  any piece in plan.pieces { piece.rect == rect and piece.part() is not none }
+  any piece in plan.pieces { piece.rect == rect and piece.label() is not none }
 }
 
 pub spec fn is_left_over(rect: Rect, plan: Plan) -> Bool {
@@ -53,7 +54,7 @@ pub spec fn is_left_over(rect: Rect, plan: Plan) -> Bool {
 // A finished part goes by its own name, and any other piece by the cut that left it.
 pub spec fn are_names_for(names: Map<Rect, Text>, plan: Plan) -> Bool {
   (every piece in plan.pieces {
-    if piece.part() is some(part) {
+    if piece.label() is some(part) {
       names.get(piece.rect) is some(name) and is_name_for_part(name.bytes, part)
     }
   })
@@ -134,16 +135,18 @@ pub spec fn is_a_rip(cut: Cut, sheet: Sheet) -> Bool {
 // The table has as many rows as there are finished parts, and a true one for each. No two parts
 // have the same position, so no row can stand for two.
 pub spec fn are_part_rows(rows: [List<Text>], plan: Plan) -> Bool {
-  rows.size == 1 + plan.pieces.count(piece => piece.part() is not none)
+  rows.size == 1 + plan.pieces.count(piece => piece.label() is not none)
     and rows[0] == ["Part", "Size", "Left", "Top", "Grain"]
     and every piece in plan.pieces {
-      if piece.part() is some(part) {
-        any row in rows { is_part_row(row, part, piece.rect) }
+      if piece.label() is not none {
+        any row in rows { is_part_row(row, piece) }
       }
     }
 }
 
-pub spec fn is_part_row(row: [Text], part: Part, rect: Rect) -> Bool {
+pub spec fn is_part_row(row: [Text], piece: Piece) -> Bool {
+  part = piece.label() else return false
+  rect = piece.rect
   [name, size, left, top, grain] = row else return false
   is_name_for_part(name.bytes, part)
     and size.bytes == size_text(rect)
@@ -155,6 +158,7 @@ pub spec fn is_part_row(row: [Text], part: Part, rect: Rect) -> Bool {
       none
         if rect.right - rect.left == part.size.width
           and rect.bottom - rect.top == part.size.height => grain == "not marked"
+      none if piece.contents is some(:listed(_)) => grain == "not marked, turned to fit"
       none => grain == "not marked, turned to match its box"
     }
 }

@@ -2,8 +2,9 @@
 import unicode
 import ./cut { Cut }
 import ./geometry { Rect, measures }
-import ./job { Part, Sheet }
-import ./plan { Plan }
+import ./job { Sheet }
+import ./label { Label }
+import ./plan { Piece, Plan }
 import ./printout {
   are_area_rows, are_cut_rows, are_leftover_rows, are_names_for, are_part_rows, describes,
   heading_for, is_a_finished_part, is_a_piece_name, is_cut_row, is_left_over, is_leftover_row,
@@ -55,19 +56,19 @@ fn name_pieces(plan: Plan) -> Map<Rect, Text> {
     }
 
     invariant every done in 0..at {
-      if plan.pieces[done].part() is some(part) {
+      if plan.pieces[done].label() is some(part) {
         names.get(plan.pieces[done].rect) is some(name) and is_name_for_part(name.bytes, part)
       }
     }
 
-    if piece.part() is some(part) { names[piece.rect] = printed_name(part) }
+    if piece.label() is some(part) { names[piece.rect] = printed_name(part) }
   }
 
   names
 }
 
 // If a part were called "2a" in the plan, it could be taken for the piece that's to be cut next.
-fn printed_name(part: Part) -> Text {
+fn printed_name(part: Label) -> Text {
   claim is_name_for_part(result.bytes, part)
 
   if looks_like_a_piece(part.name) { "Part {part.name}" } else { part.name }
@@ -167,35 +168,48 @@ fn part_table(plan: Plan) -> Text {
     result == text and are_part_rows(rows, plan)
   }
 
-  placed = plan.pieces.filter_map(piece => piece.part().map(part => (part, piece.rect)))
-  prove placed.size == plan.pieces.count(piece => piece.part() is not none)
-  in_reading_order = placed.sorted_by(((part, _)) => (part.box.top, part.box.left))
+  parts = plan.pieces.filter(piece => piece.label() is not none).sorted_by(place_in_table)
+  prove parts.size == plan.pieces.count(piece => piece.label() is not none)
   var rows: List<List<Text>> = [["Part", "Size", "Left", "Top", "Grain"]]
-  for at, (part, rect) in in_reading_order {
+  for at, piece in parts {
     invariant rows.size == at + 1 and rows[0] == ["Part", "Size", "Left", "Top", "Grain"]
-    invariant every done in 0..at {
-      is_part_row(rows[done + 1], in_reading_order[done].0, in_reading_order[done].1)
-    }
+    invariant every done in 0..at { is_part_row(rows[done + 1], parts[done]) }
 
-    rows.push([
-      printed_name(part),
-      "{rect.size()}",
-      "{rect.left}",
-      "{rect.top}",
-      describe_grain(part, rect),
-    ])
+    rows.push(part_row(piece))
   }
 
   prove every piece in plan.pieces {
-    if piece.part() is some(part) { in_reading_order.has((part, piece.rect)) }
+    if piece.label() is not none { parts.has(piece) }
   }
 
   unicode.format_table(rows, [:left, :left, :right, :right])
 }
 
-fn describe_grain(part: Part, rect: Rect) -> Text {
+// Drawn parts come first, in reading order. Listed ones all tie, so they stay in the order placed.
+fn place_in_table(piece: Piece) -> (Int, Int, Int) {
+  if piece.contents is some(:drawn(layout)) and layout.shape is :single(part) {
+    (0, part.box.top, part.box.left)
+  } else {
+    (1, 0, 0)
+  }
+}
+
+fn part_row(piece: Piece) -> List<Text> {
+  claim is_part_row(result, piece)
+
+  part = piece.label() else panic("only a finished part has a row")
+  rect = piece.rect
+  [printed_name(part), "{rect.size()}", "{rect.left}", "{rect.top}", describe_grain(part, piece)]
+}
+
+fn describe_grain(part: Label, piece: Piece) -> Text {
   if part.grain is some(axis) { return "along {part.size.along(axis)}" }
-  if rect.size() == part.size { "not marked" } else { "not marked, turned to match its box" }
+  if piece.rect.size() == part.size { return "not marked" }
+  if piece.is_listed() {
+    "not marked, turned to fit"
+  } else {
+    "not marked, turned to match its box"
+  }
 }
 
 fn leftover_table(plan: Plan, names: Map<Rect, Text>) -> Text {

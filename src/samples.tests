@@ -1,7 +1,8 @@
 // A short way for tests to draw parts: "a" fills the first part's box, "b" the second's, and so on.
 import ./drawing { Outline }
-import ./geometry { Extent, Rect }
-import ./job { Job, Part, Sheet }
+import ./geometry { Axis, Extent, Rect }
+import ./job { Job, Need, Part, Quantity, Sheet }
+import ./label { Label }
 
 pub const pinwheel: [Str; 3] = ["aab", "d.b", "dcc"]
 
@@ -34,4 +35,14 @@ pub fn job_of(sheet: (Int, Int), rows: [Str], sizes: [(Int, Int)]) -> Job {
     parts,
     drawing: Extent { width: rows[0].size, height: rows.size },
   }
+}
+
+pub fn need_of(
+  count: Quantity,
+  width: Int,
+  height: Int,
+  grain: Axis? = none,
+  line: Int = 1,
+) -> Need {
+  Need { count, label: Label { name: "Shelf", size: Extent { width, height }, grain }, line }
 }
