@@ -205,6 +205,25 @@ pub fn Plan.cut_out(edit self, leftover: Size, size: Extent, take need: Frozen<N
   @pieces.push(Piece { rect: trimmed.rect, contents: :listed(need) })
 }
 
+// Reorders the cuts from `first` on, to move the fence less. Of those whose piece is at hand, the
+// next is the earliest that keeps the last setting, or else the earliest.
+pub fn Plan.group_cuts(edit self, first: Size) {
+  var made = Set.of([@sheet])
+  for at in 0..@cuts.size {
+    if at >= first
+        and @cuts.get(at - 1)?.fence is some(fence)
+        and @cuts[at..].find_where(cut => cut.fence == fence and made.has(cut.piece))
+          is some(skipped) {
+      @bring_forward(at + skipped, at)
+    }
+
+    made.add(@cuts[at].near())
+    if @cuts[at].far() is some(far) { made.add(far) }
+  }
+}
+
+fn Plan.bring_forward(edit self, from: Size, to: Size) { @cuts[to..=from].rotate_right(1) }
+
 pub fn Plan.leftovers(self) -> List<Rect> {
   claim result.size == @pieces.count(piece => piece.contents is none)
 

@@ -64,3 +64,30 @@ test "a listed part that is a whole leftover needs no cut" {
   expect settings(plan) == ["across 600"]
   expect plan.areas() == Areas { parts: 400_000, leftovers: 0, sawdust: 1200 }
 }
+
+// Plans two strips, each with a part cut from its end.
+fn two_strips(second_width: Int) -> Plan {
+  var plan = Plan.uncut(Extent { width: 1000, height: 2000 }, 3)
+  plan.cut_at((0, 0), 900, 300)
+  plan.cut_at((0, 303), 900, second_width)
+  plan
+}
+
+test "a cut that keeps the fence setting is brought forward" {
+  var plan = two_strips(300)
+  expect settings(plan) == ["down 300", "across 900", "down 300", "across 900"]
+  plan.group_cuts(each(0, 1))
+  expect settings(plan) == ["down 300", "down 300", "across 900", "across 900"]
+}
+
+test "but not past the cuts that have to come first" {
+  var plan = two_strips(300)
+  plan.group_cuts(2)
+  expect plan.cuts == two_strips(300).cuts
+}
+
+test "nor before its piece is at hand" {
+  var plan = two_strips(200)
+  plan.group_cuts(0)
+  expect settings(plan) == ["down 300", "across 900", "down 200", "across 900"]
+}
