@@ -6,11 +6,22 @@ import ./plan { Plan }
 
 pub type Source = sheet(number: Int) | offcut(line: Int)
 
-pub type Board { pub readonly source: Source, pub readonly sheet: Sheet, pub readonly plan: Plan }
+pub type Board {
+  pub readonly source: Source,
+  pub readonly sheet: Sheet,
+  pub readonly plan: Plan,
+  drawn_cuts: Size,  // how many of the plan's cuts are for the drawn parts
+}
   claim measures(@plan.sheet, @sheet.size.width, @sheet.size.height)
 
+pub fn Board.new(source: Source, sheet: Sheet, take drawn: Plan) -> Board {
+  proved require measures(drawn.sheet, sheet.size.width, sheet.size.height)
+
+  Board { source, sheet, drawn_cuts: drawn.cuts.size, plan: drawn }
+}
+
 pub fn Board.uncut(source: Source, sheet: Sheet, blade: Length) -> Board {
-  Board { source, sheet, plan: Plan.uncut(sheet.size, blade) }
+  Board(source, sheet, Plan.uncut(sheet.size, blade))
 }
 
 // Cuts out one copy. Returns false if no leftover holds it.
@@ -19,6 +30,8 @@ pub fn Board.place(edit self, need: Frozen<Need>) -> Bool {
   @plan.cut_out(spot.leftover, spot.size, need)
   true
 }
+
+pub fn Board.group_cuts(edit self) { @plan.group_cuts(@drawn_cuts) }
 
 // A leftover's position among the plan's pieces, and the size of a part as it lies there.
 data Spot { leftover: Size, size: Extent }

@@ -26,11 +26,16 @@ pub type Quantity = Int where 1 <= it <= 999
 // A part that's listed on a `need` line.
 pub data Need { count: Quantity, label: Label, line: Int }
 
+// A board that's listed on a `have` line.
+pub data Offcut { sheet: Sheet, line: Int }
+
 pub data Job {
   sheet: Sheet,
   blade: Length,
   parts: List<Part>,
   drawing: Extent,  // the size of the whole drawing, from line to line like a box
+  needs: List<Need> = [],
+  offcuts: List<Offcut> = [],
 } where parts.size > 0
 
 // Returns the positions of the parts that match.
