@@ -23,6 +23,13 @@ pub fn Canvas.new(lines: [Str]) -> Canvas {
   canvas
 }
 
+// Returns this text as it would be read inside a box, or none if any of it would be a wall.
+pub fn as_writing(text: Str) -> Text? {
+  canvas = Canvas([text])
+  if canvas.rows[0].any(cell => cell.is_line) { return none }
+  canvas.rows[0].map(cell => cell.text).join("")
+}
+
 fn cells_of(line: Str) -> List<Cell> {
   var cells = List<Cell>()
   for grapheme in unicode.graphemes(line) {

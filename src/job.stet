@@ -38,6 +38,10 @@ pub data Job {
   offcuts: List<Offcut> = [],
 } where parts.size > 0
 
+pub fn Job.has_a_marked_part(self) -> Bool {
+  @parts.any(part => part.grain is not none) or @needs.any(need => need.label.grain is not none)
+}
+
 // Returns the positions of the parts that match.
 pub fn Job.find_parts(self, matches: pure fn(Part) -> Bool) -> List<Size> {
   claim result.is_empty() == not @parts.any(matches)

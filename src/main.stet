@@ -4,19 +4,22 @@ import system
 import ./obstacle { Obstacle }
 import ./orientation { drawing_contradicts_sheet }
 import ./planner { plan_cuts }
-import ./report { describe_plan }
+import ./report { describe_job, describe_plan }
 import ./sketch { read_sketch }
+import ./stock { place_listed }
 
 // Finds an order of edge-to-edge cuts for parts that are sketched on a sheet of plywood.
 // The sketch is a text file, or standard input, like this one:
 //
 //   sheet 2440 x 1220 <->
 //   blade 3
+//   need 4 Rail 764 x 100
 //   +--------------------+-----------------+------+
 //   | Side 900 x 560 <-> | Shelf 764 x 540 |      |
 //   +--------------------+-----------------+------+
 //
 // Sizes are whole millimeters, across x down. The arrows <-> and ^v mark the grain.
+// A need line lists copies of a part that may go anywhere, on more sheets if it takes them.
 data Options { sketch: cli.FileOrDash? }
 
 Options is cli.Cli { sketch as "SKETCH" }
@@ -83,5 +86,13 @@ fn main() -> u8 {
     return finish(:cannot_be_sawn, obstacle.explain(sketch))
   }
 
-  finish(:planned, describe_plan(plan, sketch.job.sheet))
+  if sketch.job.needs.is_empty() {
+    return finish(:planned, describe_plan(plan, sketch.job.sheet))
+  }
+
+  boards = place_listed(sketch.job, plan) catch no_room {
+    return finish(:cannot_be_sawn, no_room.explain())
+  }
+
+  finish(:planned, describe_job(boards))
 }

@@ -41,7 +41,7 @@ pub fn is_sheet_grain_in_doubt(job: Job) -> Bool {
   claim result == drawing_contradicts_sheet(job)
 
   grain = job.sheet.grain else return false
-  job.parts.any(part => part.grain is not none)
+  job.has_a_marked_part()
     and aspect(job.sheet.size).is_clearly_longest(grain.other())
     and on_screen(job.drawing).is_clearly_longest(grain)
 }
@@ -92,8 +92,10 @@ pub spec fn box_contradicts_grain(part: Part, job: Job) -> Bool {
 pub spec fn drawing_contradicts_sheet(job: Job) -> Bool {
   (width, height) = (job.sheet.size.width, job.sheet.size.height)
   (columns, rows) = (job.drawing.width, job.drawing.height)
+  is_marked = (any part in job.parts { part.grain is not none })
+    or any need in job.needs { need.label.grain is not none }
 
-  (any part in job.parts { part.grain is not none }) and match job.sheet.grain {
+  is_marked and match job.sheet.grain {
     some(:across) => is_clearly_more(height, width) and is_clearly_more(columns, 2 * rows)
     some(:down) => is_clearly_more(width, height) and is_clearly_more(2 * rows, columns)
     none => false

@@ -1,5 +1,6 @@
 // Writes a plan out for the person at the saw.
 import unicode
+import ./board { Board }
 import ./cut { Cut }
 import ./geometry { Rect, measures }
 import ./job { Sheet }
@@ -9,6 +10,48 @@ import ./printout {
   are_area_rows, are_cut_rows, are_leftover_rows, are_names_for, are_part_rows, describes,
   heading_for, is_a_finished_part, is_a_piece_name, is_cut_row, is_left_over, is_leftover_row,
   is_name_for_part, is_name_from_cut, is_part_row,
+}
+
+// Gives the plan for each board that's used, and then their totals.
+pub fn describe_job(boards: [Board]) -> Text {
+  used = boards.filter(board => board.is_used())
+  used.map(describe_board).join("") + describe_totals(used)
+}
+
+fn describe_board(board: Board) -> Text {
+  title = match board.source {
+    :sheet(number) => "Sheet {number}"
+    :offcut(line) => "Offcut on line {line}"
+  }
+
+  "== {title} ==\n\n{describe_plan(board.plan, board.sheet)}\n"
+}
+
+fn describe_totals(boards: [Board]) -> Text {
+  sheets = boards.count(board => board.source is :sheet(_))
+  offcuts = boards.count(board => board.source is :offcut(_))
+  "== Whole job ==\n\nSheets: {sheets}. Offcuts: {offcuts}.\n\n{total_table(boards)}"
+}
+
+fn total_table(boards: [Board]) -> Text {
+  // One board's area fits in an Int, but ten of the largest don't.
+  var parts = i128(0), leftovers = i128(0), sawdust = i128(0), wood = i128(0)
+  for board in boards {
+    areas = board.plan.areas()
+    parts += areas.parts
+    leftovers += areas.leftovers
+    sawdust += areas.sawdust
+    wood += board.plan.sheet.size().area()
+  }
+
+  rows: List<List<Text>> = [
+    ["Area", "sq mm"],
+    ["parts", parts.text().with_commas()],
+    ["leftovers", leftovers.text().with_commas()],
+    ["sawdust", sawdust.text().with_commas()],
+    ["wood", wood.text().with_commas()],
+  ]
+  unicode.format_table(rows, [:left, :right])
 }
 
 pub fn describe_plan(plan: Plan, sheet: Sheet) -> Text {

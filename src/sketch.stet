@@ -1,7 +1,7 @@
 // Reads a sketch. Every word outside a comment has to mean something, so that a slip in the drawing
 // can't quietly lose a part.
-import ./canvas { Canvas, Region }
-import ./job { Job, Length, Part, Sheet }
+import ./canvas { Canvas, Region, as_writing }
+import ./job { Job, Length, Need, Part, Quantity, Sheet }
 import ./label { LabelError, read_label, read_length }
 import ./orientation { drawing_contradicts_sheet, is_sheet_grain_in_doubt }
 
@@ -11,6 +11,8 @@ pub data SketchError { message: Text }
 
 const waste_words: [Str; 5] = ["waste", "scrap", "spare", "offcut", "leftover"]
 
+const unmarked_sheet = "this has a grain mark, so the sheet's line needs one too"
+
 pub fn read_sketch(text: Str) -> Sketch {
   claim if succeeds { not drawing_contradicts_sheet(result.job) }
 
@@ -19,16 +21,19 @@ pub fn read_sketch(text: Str) -> Sketch {
     every line in text.trim_prefix("\u{FEFF}").lines() { is_clear_of_bars(line) }
   }
 
-  var settings = Settings {}, drawing = List<Str>()
+  var settings = Settings {}, drawing = List<Str>(), line_numbers = List<Int>()
   for at, line in text.trim_prefix("\u{FEFF}").lines() {
-    drawing.push(settings.read_line(line, at + 1) catch e {
+    row = settings.read_line(line, at + 1) catch e {
       message: Text = match e {
         LabelError(error) => error.message
         SketchError(error) => error.message
       }
 
       fail SketchError { message: "line {at + 1}: {message}" }
-    })
+    }
+
+    drawing.push(row else continue)
+    line_numbers.push(at + 1)
   }
 
   (sheet, sheet_line) = settings.sheet
@@ -36,10 +41,18 @@ pub fn read_sketch(text: Str) -> Sketch {
   blade = settings.blade
     else fail SketchError { message: "add a line for the blade's width, such as: blade 3" }
 
+  if sheet.grain is none
+      and settings.needs.first_where(need => need.label.grain is not none) is some(marked) {
+    fail SketchError { message: "line {marked.line}: {unmarked_sheet}" }
+  }
+
   canvas = Canvas(drawing)
   var parts = List<Part>()
   for region in canvas.regions() {
-    if not is_waste(region) { parts.push(read_part(region, parts.size + 1, sheet)) }
+    if is_waste(region) { continue }
+    parts.push(read_part(region, parts.size + 1, sheet) catch e {
+      fail error_in(region, line_numbers[region.text_start.row], e.message)
+    })
   }
 
   if parts.is_empty() {
@@ -47,7 +60,7 @@ pub fn read_sketch(text: Str) -> Sketch {
   }
 
   size = canvas.size_of_lines() else panic("a box has lines around it")
-  job = Job { sheet, blade, parts, drawing: size }
+  job = Job { sheet, blade, parts, drawing: size, needs: settings.needs }
   check_sheet(job, sheet_line)
 
   Sketch { job, canvas }
@@ -75,10 +88,12 @@ fn check_sheet(job: Job, line_number: Int) {
 data Settings {
   sheet: (Sheet, Int)? = none,  // with the number of its line
   blade: Length? = none,
+  needs: List<Need> = [],
 }
 
-// Returns what the line adds to the drawing, which is nothing for a setting or a comment.
-fn Settings.read_line(edit self, line: Str, line_number: Int) -> Str {
+// Returns the line's row of the drawing, which is blank for a setting or a comment. A listing has
+// no row, since a taller drawing could change which way the drawn parts lie.
+fn Settings.read_line(edit self, line: Str, line_number: Int) -> Str? {
   claim if succeeds { is_clear_of_bars(line) }
 
   content = line.trim()
@@ -112,11 +127,34 @@ fn Settings.read_line(edit self, line: Str, line_number: Int) -> Str {
       if @blade is not none { fail SketchError { message: "a sketch has only one blade" } }
       @blade = read_length(rest else "")
     }
+    "need" => {
+      @needs.push(read_need(rest else "", line_number))
+      return none
+    }
     else => return line.trim_end()
   }
 
   ""
 }
+
+fn read_need(text: Str, line: Int) -> Need {
+  writing = as_writing(text)
+    else fail SketchError { message: "a need line can't have part of a box on it" }
+  (number, rest) = writing.trim().cut(' ')
+  count = read_quantity(number) else fail SketchError {
+    message: "give a count from 1 to 999 and then a label, such as: need 4 Shelf 764 x 300",
+  }
+
+  label = read_label(rest else "") catch :quantity {
+    fail SketchError { message: "give the count just once, straight after \"need\"" }
+  }
+
+  if label.name.is_empty() { fail SketchError { message: "a listed part needs a name" } }
+
+  Need { count, label, line }
+}
+
+fn read_quantity(text: Str) -> Quantity? { Quantity.of(try text.parse_digits(10)) }
 
 // These spaces group a number's digits. On the canvas they'd pass for the end of a name like "Side
 // 1".
@@ -140,23 +178,24 @@ fn is_waste(region: Region) -> Bool {
 fn read_part(region: Region, number: Int, sheet: Sheet) -> Part {
   box = match region.border {
     :box(rect) => rect
-    :open => fail error_in(region, "this isn't inside a closed box (a comment begins with #)")
-    :irregular => fail error_in(
-      region,
-      "its box isn't a rectangle, so look for a gap, a crooked line or a stray |",
-    )
+    :open => fail SketchError {
+      message: "this isn't inside a closed box (a comment begins with #)",
+    }
+    :irregular => fail SketchError {
+      message: "its box isn't a rectangle, so look for a gap, a crooked line or a stray |",
+    }
   }
 
-  label = read_label(region.text) catch e { fail error_in(region, e.message) }
+  label = read_label(region.text) catch e { fail SketchError { message: e.message } }
   if label.grain is not none and sheet.grain is none {
-    fail error_in(region, "this has a grain mark, so the sheet's line needs one too")
+    fail SketchError { message: unmarked_sheet }
   }
 
   name = if label.name.is_empty() { "Part {number}" } else { label.name }
   Part { name, size: label.size, grain: label.grain, box }
 }
 
-fn error_in(region: Region, problem: Str) -> SketchError {
-  at = region.text_start
-  SketchError { message: "line {at.row + 1}, column {at.column + 1}: \"{region.text}\": {problem}" }
+fn error_in(region: Region, line_number: Int, problem: Str) -> SketchError {
+  column = region.text_start.column + 1
+  SketchError { message: "line {line_number}, column {column}: \"{region.text}\": {problem}" }
 }

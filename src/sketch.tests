@@ -131,3 +131,51 @@ test "boxes that fill the drawing have the whole of it between them" (
   expect job.parts.all(part => columns * part.box.size().width == job.drawing.width)
   expect job.parts.all(part => rows * part.box.size().height == job.drawing.height)
 }
+
+fn sample_with(line: Str) -> Job { read_sketch(sample.replace("# A stool", line)).job }
+
+test "a need line has a count, and a label that's read as in a box" {
+  line = each(
+    "need 999 Top shelf 764 x 300 ^v",
+    "  Need:  999  764x300mm  Top  shelf, grain ↕",
+    "need 999 Top\u{A0}shelf\u{A0}v\u{200B} 764\u{A0}x\u{A0}300",
+  )
+  [need] = sample_with(line).needs else panic("one part is listed")
+  expect need.count == 999 and need.line == 1 and need.label.name == "Top shelf"
+  expect need.label.size == Extent { width: 764, height: 300 } and need.label.grain == :down
+}
+
+test "a mistake in a need line is reported with its line" {
+  count = each("", "0", "1000", "-1", "1.5", "two", "2x", "99999999999999999999")
+  expect error_after_changing("# A stool", "need {count} Shelf 764 x 300")
+    .starts_with("line 1: give a count from 1 to 999")
+
+  (label, message) = each(
+    ("", "there's no size, such as 600 x 400"),
+    ("764 x 300 <->", "a listed part needs a name"),
+    ("Shelf (2) 764 x 300", `give the count just once, straight after "need"`),
+    ("Shelf 764 x 300 ~~~", "mark the grain with <-> or ^v, or leave it out"),
+    ("Shelf 76 x 30 cm", "lengths are whole millimeters, from 1 to 1000000000"),
+    ("Shelf 764 x 300 | Door <-> |", "a need line can't have part of a box on it"),
+  )
+  expect error_after_changing("# A stool", "need 2 {label}") == "line 1: {message}"
+}
+
+expect read_sketch("need 1 Lid 1x1 ^v\nsheet 9x9\nblade 1\n+---+\n|1x1|\n+---+") fails SketchError {
+  message: "line 1: this has a grain mark, so the sheet's line needs one too",
+}
+
+test "a listing takes up no row of the drawing, but counts as a line" {
+  var lines = sample.lines()
+  at = each(0..=lines.size)
+  lines.insert(at, "need 1 Rail 300 x 40")
+  text = lines.join("\n")
+  expect Job { ..read_sketch(text).job, needs: [] } == read_sketch(sample).job
+
+  _ = read_sketch(text.replace("waste", "Brace")) catch e {
+    expect e.message.starts_with("line {if at < 5 { 6 } else { 5 }}, column 23: ")
+    return
+  }
+
+  panic("a box with no size was accepted")
+}

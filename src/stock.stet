@@ -7,6 +7,11 @@ import ./plan { Plan }
 // The lines that have a copy which fits nowhere, in file order.
 pub data NoRoom { needs: List<Need> }
 
+pub fn NoRoom.explain(self) -> Text {
+  list = @needs.map(need => "  {need.label.name} ({need.label.size})\n").join("")
+  "There's no room for these parts, even on a new sheet.\n{list}"
+}
+
 // Returns the boards in the order that they're tried, including any offcuts that aren't used.
 pub fn place_listed(job: Job, drawn: Plan) -> List<Board> {
   proved require measures(drawn.sheet, job.sheet.size.width, job.sheet.size.height)
