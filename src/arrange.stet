@@ -19,7 +19,7 @@ pub spec fn are_blanks_for(blanks: [Frozen<Layout>], job: Job) -> Bool {
 }
 
 pub fn arrange(job: Job, blanks: [Frozen<Layout>]) -> Frozen<Layout> {
-  proved require are_blanks_for(blanks, job)
+  proved require job.parts.size > 0, are_blanks_for(blanks, job)
   claim if succeeds {
     result.size.fits_in(job.sheet.size) and result.blade == job.blade
   }

@@ -32,11 +32,11 @@ pub data Offcut { sheet: Sheet, line: Int }
 pub data Job {
   sheet: Sheet,
   blade: Length,
-  parts: List<Part>,
-  drawing: Extent,  // the size of the whole drawing, from line to line like a box
+  parts: List<Part>,  // those that are drawn
+  drawing: Extent?,   // the size of the whole drawing, from line to line like a box
   needs: List<Need> = [],
   offcuts: List<Offcut> = [],
-} where parts.size > 0
+} where parts.size + needs.size > 0, parts.is_empty() or drawing is not none
 
 pub fn Job.has_a_marked_part(self) -> Bool {
   @parts.any(part => part.grain is not none) or @needs.any(need => need.label.grain is not none)

@@ -567,3 +567,139 @@ test "drawn parts are refused as they are with no list" with scenarios {
       == CommandResult { exit_code: 1, stdout: pinwheel_refusal }
   })
 }
+
+test "a list with no drawing takes as many sheets as it needs" with scenarios {
+  with_tool(() => {
+    answer = run_command("", input: """
+      sheet 2440 x 1220 <->
+      blade 3
+      need 5 Panel 1200 x 608 <->
+      """)
+    expect answer == CommandResult {
+      stdout: """
+        == Sheet 1 ==
+
+        Sheet 2440 x 1220, grain left to right, blade 3. Sizes are in mm, across x down.
+
+        Cut  Take   Saw       Fence  From  At the fence        Beyond the blade
+          1  sheet  crosscut   1200  left  1a (1200 x 1220)    1b (1237 x 1220)
+          2  1a     rip         608  top   Panel (1200 x 608)  2b (1200 x 609)
+          3  2b     rip         608  top   Panel (1200 x 608)  nothing: 1 mm shaved off
+          4  1b     rip         608  top   4a (1237 x 608)     4b (1237 x 609)
+          5  4a     crosscut   1200  left  Panel (1200 x 608)  5b (34 x 608), leftover
+          6  4b     crosscut   1200  left  6a (1200 x 609)     6b (34 x 609), leftover
+          7  6a     rip         608  top   Panel (1200 x 608)  nothing: 1 mm shaved off
+
+        Part   Size        Left  Top  Grain
+        Panel  1200 x 608     0    0  along 1200
+        Panel  1200 x 608     0  611  along 1200
+        Panel  1200 x 608  1203    0  along 1200
+        Panel  1200 x 608  1203  611  along 1200
+
+        Leftover  Size      Left  Top
+        6b        34 x 609  2406  611
+        5b        34 x 608  2406    0
+
+        Area           sq mm
+        parts      2,918,400
+        leftovers     41,378
+        sawdust       17,022
+        sheet      2,976,800
+
+        == Sheet 2 ==
+
+        Sheet 2440 x 1220, grain left to right, blade 3. Sizes are in mm, across x down.
+
+        Cut  Take   Saw       Fence  From  At the fence        Beyond the blade
+          1  sheet  crosscut   1200  left  1a (1200 x 1220)    1b (1237 x 1220), leftover
+          2  1a     rip         608  top   Panel (1200 x 608)  2b (1200 x 609), leftover
+
+        Part   Size        Left  Top  Grain
+        Panel  1200 x 608     0    0  along 1200
+
+        Leftover  Size         Left  Top
+        1b        1237 x 1220  1203    0
+        2b        1200 x 609      0  611
+
+        Area           sq mm
+        parts        729,600
+        leftovers  2,239,940
+        sawdust        7,260
+        sheet      2,976,800
+
+        == Whole job ==
+
+        Sheets: 2. Offcuts: 0.
+
+        Area           sq mm
+        parts      3,648,000
+        leftovers  2,281,318
+        sawdust       24,282
+        wood       5,953,600
+
+        """,
+    }
+  })
+}
+
+test "listed parts that fit nowhere are named" with scenarios {
+  with_tool(() => {
+    answer = run_command("", input: """
+      sheet 2440 x 1220 <->
+      blade 3
+      need 2 Plinth 2500 x 100
+      need 1 Shelf 764 x 300 <->
+      need 3 Top 600 x 1300 <->
+      """)
+    expect answer == CommandResult {
+      exit_code: 1,
+      stdout: """
+        There's no room for these parts, even on a new sheet.
+          Plinth (2500 x 100)
+          Top (600 x 1300)
+
+        """,
+    }
+  })
+}
+
+test "a mistake in a need line exits with 2" with scenarios {
+  with_tool(() => {
+    answer = run_command("", input: """
+      sheet 2440 x 1220 <->
+      blade 3
+      need 2 Side 720 x 560 <->
+      need Shelf 764 x 300 <->
+      """)
+    expect answer == CommandResult {
+      exit_code: 2,
+      stderr: "sawcuts: line 4: give a count from 1 to 999 and then a label, such as: "
+        + "need 4 Shelf 764 x 300\n",
+    }
+  })
+}
+
+test "with no drawing the sheet is taken as written, but an empty outline is a drawing"
+    with scenarios {
+  with_tool(() => {
+    list = "sheet 1220 x 2440 <->\nblade 3\nneed 2 Side 720 x 560 <->\n"
+    rule = "+----------+\n"
+    expect run_command("", input: list).stdout.starts_with("== Sheet 1 ==\n\nSheet 1220 x 2440, ")
+    expect run_command("", input: list + rule) == run_command("", input: list)
+    expect run_command("", input: "{list}{rule}|          |\n{rule}")
+      == sheet_refusal(1, "2440 x 1220")
+  })
+}
+
+test "the whole job's areas are exact beyond 64 bits" with scenarios {
+  with_tool(() => {
+    list = "sheet 1000000000x1000000000\nblade 1\nneed 20 Slab 999999998x1000000000"
+    expect run_command("", input: list).stdout.ends_with("""
+      parts      19,999,999,960,000,000,000
+      leftovers              20,000,000,000
+      sawdust                20,000,000,000
+      wood       20,000,000,000,000,000,000
+
+      """)
+  })
+}

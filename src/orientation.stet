@@ -41,9 +41,10 @@ pub fn is_sheet_grain_in_doubt(job: Job) -> Bool {
   claim result == drawing_contradicts_sheet(job)
 
   grain = job.sheet.grain else return false
+  drawing = job.drawing else return false
   job.has_a_marked_part()
     and aspect(job.sheet.size).is_clearly_longest(grain.other())
-    and on_screen(job.drawing).is_clearly_longest(grain)
+    and on_screen(drawing).is_clearly_longest(grain)
 }
 
 // Only an unmarked part is turned, and only if it's clearly drawn the other way round.
@@ -62,11 +63,12 @@ pub spec fn likeliest_sizes(job: Job) -> [Extent] {
 // The label is wide and the box tall, or the reverse, each by more than 5 to 4. A rough sketch has
 // no one scale, so the box has to be that shape both to the eye and as a share of the sheet.
 spec fn box_contradicts_label(part: Part, job: Job) -> Bool {
+  drawing = job.drawing else return false
   (columns, rows) = (part.box.right - part.box.left, part.box.bottom - part.box.top)
 
   // Its width and height on the sheet, each multiplied by the drawing's area.
-  width = columns * job.sheet.size.width * job.drawing.height
-  height = rows * job.sheet.size.height * job.drawing.width
+  width = columns * job.sheet.size.width * drawing.height
+  height = rows * job.sheet.size.height * drawing.width
 
   (is_clearly_more(part.size.width, part.size.height)
       and is_clearly_more(2 * rows, columns)
@@ -90,8 +92,9 @@ pub spec fn box_contradicts_grain(part: Part, job: Job) -> Bool {
 // A part is marked, and the sheet's grain is along its shorter side as it's written but along its
 // longer side as it's drawn, each by more than 5 to 4.
 pub spec fn drawing_contradicts_sheet(job: Job) -> Bool {
+  drawing = job.drawing else return false
   (width, height) = (job.sheet.size.width, job.sheet.size.height)
-  (columns, rows) = (job.drawing.width, job.drawing.height)
+  (columns, rows) = (drawing.width, drawing.height)
   is_marked = (any part in job.parts { part.grain is not none })
     or any need in job.needs { need.label.grain is not none }
 
@@ -133,10 +136,11 @@ fn Aspect.is_clearly_longest(self, axis: Axis) -> Bool {
 }
 
 fn is_drawn_turned(part: Part, job: Job, margin: Aspect) -> Bool {
+  drawing = job.drawing else panic("a box has lines around it")
   labeled = aspect(part.size)
   box = aspect(part.box.size())
   to_the_eye = on_screen(part.box.size())
-  on_the_sheet = box.times(aspect(job.sheet.size)).times(aspect(job.drawing).turned())
+  on_the_sheet = box.times(aspect(job.sheet.size)).times(aspect(drawing).turned())
   (labeled.is_wider_than(margin)
       and to_the_eye.turned().is_wider_than(margin)
       and on_the_sheet.turned().is_wider_than(margin))

@@ -67,6 +67,8 @@ pub fn plan_cuts(job: Job) -> Plan {
   claim if any part in job.parts { crosses_the_grain(part, job) } { fails :against_grain(_) }
   claim if any part in job.parts { box_contradicts_grain(part, job) } { fails }
 
+  if job.parts.is_empty() { return Plan.uncut(job.sheet.size, job.blade) }
+
   crossed = job.find_parts(part => part.grain is not none and part.grain != job.sheet.grain)
   if not crossed.is_empty() { fail Obstacle.against_grain(crossed) }
 
@@ -84,6 +86,7 @@ pub fn plan_cuts(job: Job) -> Plan {
 
 // Tries other readings of the sketch if the likeliest doesn't fit, but reports that one's obstacle.
 fn find_layout(job: Job) -> Frozen<Layout> {
+  proved require job.parts.size > 0
   claim if succeeds {
     result.size.fits_in(job.sheet.size) and result.blade == job.blade
   }

@@ -55,12 +55,11 @@ pub fn read_sketch(text: Str) -> Sketch {
     })
   }
 
-  if parts.is_empty() {
+  if parts.is_empty() and settings.needs.is_empty() {
     fail SketchError { message: "there's no box with a size in it" }
   }
 
-  size = canvas.size_of_lines() else panic("a box has lines around it")
-  job = Job { sheet, blade, parts, drawing: size, needs: settings.needs }
+  job = Job { sheet, blade, parts, drawing: canvas.size_of_lines(), needs: settings.needs }
   check_sheet(job, sheet_line)
 
   Sketch { job, canvas }

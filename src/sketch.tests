@@ -128,8 +128,8 @@ test "boxes that fill the drawing have the whole of it between them" (
   labels = "{margin}{"|1x1{" ".repeat(padding)}".repeat(columns)}|\n"
   strip = rule + labels + labels.replace("1x1", "   ").repeat(lines - 1)
   job = read_sketch("sheet 9x9\nblade 1\n{strip.repeat(rows)}{rule}").job
-  expect job.parts.all(part => columns * part.box.size().width == job.drawing.width)
-  expect job.parts.all(part => rows * part.box.size().height == job.drawing.height)
+  expect job.parts.all(part => columns * part.box.size().width == job.drawing?.width)
+  expect job.parts.all(part => rows * part.box.size().height == job.drawing?.height)
 }
 
 fn sample_with(line: Str) -> Job { read_sketch(sample.replace("# A stool", line)).job }
