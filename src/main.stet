@@ -14,12 +14,14 @@ import ./stock { place_listed }
 //   sheet 2440 x 1220 <->
 //   blade 3
 //   need 4 Rail 764 x 100
+//   have 900 x 600 ^v
 //   +--------------------+-----------------+------+
 //   | Side 900 x 560 <-> | Shelf 764 x 540 |      |
 //   +--------------------+-----------------+------+
 //
 // Sizes are whole millimeters, across x down. The arrows <-> and ^v mark the grain.
 // A need line lists copies of a part that may go anywhere, on more sheets if it takes them.
+// A have line is an offcut, which is tried before a new sheet.
 data Options { sketch: cli.FileOrDash? }
 
 Options is cli.Cli { sketch as "SKETCH" }

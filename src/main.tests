@@ -703,3 +703,169 @@ test "the whole job's areas are exact beyond 64 bits" with scenarios {
       """)
   })
 }
+
+test "offcuts come before a new sheet, if their size and grain will do" with scenarios {
+  with_tool(() => {
+    answer = run_command("", input: """
+      sheet 2440 x 1220 <->
+      blade 3
+      have 800 x 700
+      have 300 x 300 <->
+      have 650 x 800 ^v
+      need 1 Cleat 90 x 780
+      need 2 Shelf 798 x 300 <->
+      """)
+    expect answer == CommandResult {
+      stdout: """
+        == Offcut on line 3 ==
+
+        Sheet 800 x 700, blade 3. Sizes are in mm, across x down.
+
+        Cut  Take   Saw       Fence  From  At the fence      Beyond the blade
+          1  sheet  rip          90  top   1a (800 x 90)     1b (800 x 607), leftover
+          2  1a     crosscut    780  left  Cleat (780 x 90)  2b (17 x 90), leftover
+
+        Part   Size      Left  Top  Grain
+        Cleat  780 x 90     0    0  not marked, turned to fit
+
+        Leftover  Size       Left  Top
+        1b        800 x 607     0   93
+        2b        17 x 90     783    0
+
+        Area         sq mm
+        parts       70,200
+        leftovers  487,130
+        sawdust      2,670
+        sheet      560,000
+
+        == Offcut on line 5 ==
+
+        Sheet 650 x 800, grain top to bottom, blade 3. Sizes are in mm, across x down.
+
+        Cut  Take   Saw       Fence  From  At the fence       Beyond the blade
+          1  sheet  rip         300  left  1a (300 x 800)     1b (347 x 800)
+          2  1b     rip         300  left  2a (300 x 800)     2b (44 x 800), leftover
+          3  1a     crosscut    798  top   Shelf (300 x 798)  nothing: 2 mm shaved off
+          4  2a     crosscut    798  top   Shelf (300 x 798)  nothing: 2 mm shaved off
+
+        Part   Size       Left  Top  Grain
+        Shelf  300 x 798     0    0  along 798
+        Shelf  300 x 798   303    0  along 798
+
+        Leftover  Size      Left  Top
+        2b        44 x 800   606    0
+
+        Area         sq mm
+        parts      478,800
+        leftovers   35,200
+        sawdust      6,000
+        sheet      520,000
+
+        == Whole job ==
+
+        Sheets: 0. Offcuts: 2.
+
+        Area           sq mm
+        parts        549,000
+        leftovers    522,330
+        sawdust        8,670
+        wood       1,080,000
+
+        """,
+    }
+  })
+}
+
+test "the drawn sheet comes before an offcut" with scenarios {
+  with_tool(() => {
+    answer = run_command("", input: """
+      sheet 2440 x 1220 <->
+      blade 3
+      need 1 Back 600 x 400
+      need 1 Top 500 x 1300 ^v
+      have 600 x 400
+      {doors}
+      """)
+    expect answer == CommandResult {
+      stdout: """
+        == Sheet 1 ==
+
+        Sheet 2440 x 1220, grain left to right, blade 3. Sizes are in mm, across x down.
+
+        Cut  Take   Saw       Fence  From  At the fence            Beyond the blade
+          1  sheet  rip         446  top   1a (2440 x 446)         1b (2440 x 771)
+          2  1a     crosscut    716  left  Left door (716 x 446)   2b (1721 x 446)
+          3  2b     crosscut    716  left  Right door (716 x 446)  3b (1002 x 446)
+          4  1b     crosscut   1300  left  4a (1300 x 771)         4b (1137 x 771), leftover
+          5  4a     rip         500  top   Top (1300 x 500)        5b (1300 x 268), leftover
+          6  3b     crosscut    600  left  6a (600 x 446)          6b (399 x 446), leftover
+          7  6a     rip         400  top   Back (600 x 400)        7b (600 x 43), leftover
+
+        Part        Size        Left  Top  Grain
+        Left door   716 x 446      0    0  along 716
+        Right door  716 x 446    719    0  along 716
+        Top         1300 x 500     0  449  along 1300
+        Back        600 x 400   1438    0  not marked
+
+        Leftover  Size        Left  Top
+        4b        1137 x 771  1303  449
+        5b        1300 x 268     0  952
+        6b        399 x 446   2041    0
+        7b        600 x 43    1438  403
+
+        Area           sq mm
+        parts      1,528,672
+        leftovers  1,428,781
+        sawdust       19,347
+        sheet      2,976,800
+
+        == Whole job ==
+
+        Sheets: 1. Offcuts: 0.
+
+        Area           sq mm
+        parts      1,528,672
+        leftovers  1,428,781
+        sawdust       19,347
+        wood       2,976,800
+
+        """,
+    }
+  })
+}
+
+test "with no need line, a have line adds nothing" with scenarios {
+  with_tool(() => {
+    answer = run_command("", input: """
+      sheet 2440 x 1220 <->
+      blade 3
+      have 900 x 600 <->
+      {doors}
+      """)
+    expect answer == CommandResult {
+      stdout: """
+        Sheet 2440 x 1220, grain left to right, blade 3. Sizes are in mm, across x down.
+
+        Cut  Take   Saw       Fence  From  At the fence            Beyond the blade
+          1  sheet  rip         446  top   1a (2440 x 446)         1b (2440 x 771), leftover
+          2  1a     crosscut    716  left  Left door (716 x 446)   2b (1721 x 446)
+          3  2b     crosscut    716  left  Right door (716 x 446)  3b (1002 x 446), leftover
+
+        Part        Size       Left  Top  Grain
+        Left door   716 x 446     0    0  along 716
+        Right door  716 x 446   719    0  along 716
+
+        Leftover  Size        Left  Top
+        1b        2440 x 771     0  449
+        3b        1002 x 446  1438    0
+
+        Area           sq mm
+        parts        638,672
+        leftovers  2,328,132
+        sawdust        9,996
+        sheet      2,976,800
+
+        """,
+    }
+  })
+}

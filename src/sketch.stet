@@ -1,7 +1,7 @@
 // Reads a sketch. Every word outside a comment has to mean something, so that a slip in the drawing
 // can't quietly lose a part.
 import ./canvas { Canvas, Region, as_writing }
-import ./job { Job, Length, Need, Part, Quantity, Sheet }
+import ./job { Job, Length, Need, Offcut, Part, Quantity, Sheet }
 import ./label { LabelError, read_label, read_length }
 import ./orientation { drawing_contradicts_sheet, is_sheet_grain_in_doubt }
 
@@ -59,7 +59,15 @@ pub fn read_sketch(text: Str) -> Sketch {
     fail SketchError { message: "there's no box with a size in it" }
   }
 
-  job = Job { sheet, blade, parts, drawing: canvas.size_of_lines(), needs: settings.needs }
+  job = Job {
+    sheet,
+    blade,
+    parts,
+    drawing: canvas.size_of_lines(),
+    needs: settings.needs,
+    offcuts: settings.offcuts,
+  }
+
   check_sheet(job, sheet_line)
 
   Sketch { job, canvas }
@@ -88,6 +96,7 @@ data Settings {
   sheet: (Sheet, Int)? = none,  // with the number of its line
   blade: Length? = none,
   needs: List<Need> = [],
+  offcuts: List<Offcut> = [],
 }
 
 // Returns the line's row of the drawing, which is blank for a setting or a comment. A listing has
@@ -113,14 +122,7 @@ fn Settings.read_line(edit self, line: Str, line_number: Int) -> Str? {
   match keyword.lower_ascii().trim_suffix(":") {
     "sheet" => {
       if @sheet is not none { fail SketchError { message: "a sketch has only one sheet" } }
-      label = read_label(rest else "")
-      if not label.name.is_empty() {
-        fail SketchError {
-          message: "the sheet has just a size and a grain mark, not \"{label.name}\"",
-        }
-      }
-
-      @sheet = (Sheet { size: label.size, grain: label.grain }, line_number)
+      @sheet = (read_board(rest else "", "the sheet"), line_number)
     }
     "blade" | "kerf" => {
       if @blade is not none { fail SketchError { message: "a sketch has only one blade" } }
@@ -130,16 +132,41 @@ fn Settings.read_line(edit self, line: Str, line_number: Int) -> Str? {
       @needs.push(read_need(rest else "", line_number))
       return none
     }
+    "have" => {
+      @offcuts.push(read_offcut(rest else "", line_number))
+      return none
+    }
     else => return line.trim_end()
   }
 
   ""
 }
 
+fn read_board(text: Str, subject: Str) -> Sheet {
+  label = read_label(text)
+  if not label.name.is_empty() {
+    fail SketchError { message: "{subject} has just a size and a grain mark, not \"{label.name}\"" }
+  }
+
+  Sheet { size: label.size, grain: label.grain }
+}
+
+// If a listing shared its line with a box, that box would lose a line of its label.
+fn read_listing(text: Str) -> Text {
+  as_writing(text) else fail SketchError { message: "this line can't have part of a box on it" }
+}
+
+fn read_offcut(text: Str, line: Int) -> Offcut {
+  sheet = read_board(read_listing(text), "an offcut") catch LabelError.quantity {
+    fail SketchError { message: "write a line for each offcut" }
+  }
+
+  Offcut { sheet, line }
+}
+
 fn read_need(text: Str, line: Int) -> Need {
-  writing = as_writing(text)
-    else fail SketchError { message: "a need line can't have part of a box on it" }
-  (number, rest) = writing.trim().cut(' ')
+  listing = read_listing(text)
+  (number, rest) = listing.trim().cut(' ')
   count = read_quantity(number) else fail SketchError {
     message: "give a count from 1 to 999 and then a label, such as: need 4 Shelf 764 x 300",
   }

@@ -156,7 +156,7 @@ test "a mistake in a need line is reported with its line" {
     ("Shelf (2) 764 x 300", `give the count just once, straight after "need"`),
     ("Shelf 764 x 300 ~~~", "mark the grain with <-> or ^v, or leave it out"),
     ("Shelf 76 x 30 cm", "lengths are whole millimeters, from 1 to 1000000000"),
-    ("Shelf 764 x 300 | Door <-> |", "a need line can't have part of a box on it"),
+    ("Shelf 764 x 300 | Door <-> |", "this line can't have part of a box on it"),
   )
   expect error_after_changing("# A stool", "need 2 {label}") == "line 1: {message}"
 }
@@ -168,9 +168,9 @@ expect read_sketch("need 1 Lid 1x1 ^v\nsheet 9x9\nblade 1\n+---+\n|1x1|\n+---+")
 test "a listing takes up no row of the drawing, but counts as a line" {
   var lines = sample.lines()
   at = each(0..=lines.size)
-  lines.insert(at, "need 1 Rail 300 x 40")
+  lines.insert(at, each("need 1 Rail 300 x 40", "have 300 x 40"))
   text = lines.join("\n")
-  expect Job { ..read_sketch(text).job, needs: [] } == read_sketch(sample).job
+  expect Job { ..read_sketch(text).job, needs: [], offcuts: [] } == read_sketch(sample).job
 
   _ = read_sketch(text.replace("waste", "Brace")) catch e {
     expect e.message.starts_with("line {if at < 5 { 6 } else { 5 }}, column 23: ")
@@ -178,4 +178,20 @@ test "a listing takes up no row of the drawing, but counts as a line" {
   }
 
   panic("a box with no size was accepted")
+}
+
+test "an offcut is written as the sheet is" {
+  job = sample_with("Have: 1000 x 500 mm, grain <->")
+  expect job.offcuts == [Offcut { sheet: job.sheet, line: 1 }]
+}
+
+test "a mistake in a have line is reported with its line, even if nothing is listed" {
+  (offcut, message) = each(
+    ("", "there's no size, such as 600 x 400"),
+    ("0 x 600", "lengths are whole millimeters, from 1 to 1000000000"),
+    ("2 900 x 600", `an offcut has just a size and a grain mark, not "2"`),
+    ("900 x 600 (2)", "write a line for each offcut"),
+    ("900 x 600 <-> ^v", "the grain is marked both ways"),
+  )
+  expect error_after_changing("# A stool", "have {offcut}") == "line 1: {message}"
 }
