@@ -6,7 +6,7 @@ import ./report { describe_plan }
 import ./sketch { SketchError, read_sketch }
 
 // Index 0 is across, and 1 is down.
-type Pair = [Int; 2]
+pub type Pair = [Int; 2]
 
 // `from` and `to` are the corners of its box, in characters.
 data Panel { size: Pair, from: Pair, to: Pair }
@@ -97,13 +97,13 @@ fn draw(panels: [Panel], corner: Pair, grain: Grain, has_outline: Bool) -> Text 
 }
 
 // Returns the cells of the printed table that has this first heading, or nothing if there's none.
-fn table_rows(report: Str, heading: Str) -> List<List<Text>> {
+pub fn table_rows(report: Str, heading: Str) -> List<List<Text>> {
   section = report.split_text("\n\n").first_where(text => text.starts_with(heading)) else return []
   section.lines()[1..]
     .map(line => line.split_text("  ").map(cell => "{cell.trim()}").filter(cell => cell != ""))
 }
 
-fn written(size: Pair) -> Text { "{size[0]} x {size[1]}" }
+pub fn written(size: Pair) -> Text { "{size[0]} x {size[1]}" }
 
 // `corner` is where its top left corner was on the sheet.
 data Board { corner: Pair, size: Pair, is_leftover: Bool = false }

@@ -31,3 +31,20 @@ code=0
 grid 70 7000x4000 | "$PROGRAM" > refusal || code=$?
 [ "$code" = 1 ]
 grep -q 'mm across, but the sheet has 7000' refusal
+
+# Prints a list of 999 copies each of parts whose sizes vary. Takes its length and their longest side.
+list() {
+  awk -v count="$1" -v side="$2" 'BEGIN {
+    print "sheet 2440x1220\nblade 3"
+    for (line = 0; line < count; line++) {
+      seed = (seed * 75 + 74) % 65537
+      printf "have 900x600\nneed 999 Block %dx%d\n", 1 + seed % side, 1 + int(seed / 7) % side
+    }
+  }'
+}
+
+list 100 1200 | "$PROGRAM" > many_sheets
+[ "$(grep -c '^Block ' many_sheets)" = 99900 ]
+
+list 30 8 | "$PROGRAM" > crowded
+[ "$(grep -c '^Block ' crowded)" = 29970 ]
