@@ -1,12 +1,14 @@
 import cli
 import io
 import system
+import ./job { Job }
 import ./obstacle { Obstacle }
 import ./orientation { drawing_contradicts_sheet }
+import ./plan { Plan }
 import ./planner { plan_cuts }
 import ./report { describe_job, describe_plan }
 import ./sketch { read_sketch }
-import ./stock { place_listed }
+import ./stock { NoRoom, is_drawn_plan_for, place_listed }
 
 // Finds an order of edge-to-edge cuts for parts that are sketched on a sheet of plywood.
 // The sketch is a text file, or standard input, like this one:
@@ -49,14 +51,30 @@ fn finish(outcome: Outcome, output: Str) -> u8 {
   outcome.exit_code
 }
 
+// Adds any listed parts to the drawn parts' plan, and describes the result.
+fn complete_plan(job: Job, drawn: Plan) -> Text {
+  proved require is_drawn_plan_for(drawn, job)
+  claim if job.needs.is_empty() {
+    succeeds and result == describe_plan(drawn, job.sheet)
+  } else {
+    place_listed(job, drawn) called
+  }
+
+  claim every place_listed(_, _) returned boards { succeeds and result == describe_job(boards) }
+  claim every place_listed(_, _) failed no_room { fails reason and reason == no_room }
+
+  if job.needs.is_empty() { return describe_plan(drawn, job.sheet) }
+  describe_job(place_listed(job, drawn))
+}
+
 fn main() -> u8 {
   // What's planned is the sketch that was read, and what's described is that plan.
   claim before plan_cuts(job) {
     any read_sketch(_) returned sketch { job == sketch.job }
   }
 
-  claim before describe_plan(plan, sheet) {
-    any plan_cuts(job) returned planned { identical(plan, planned) and sheet == job.sheet }
+  claim before complete_plan(same_job, plan) {
+    any plan_cuts(job) returned planned { identical(plan, planned) and same_job == job }
   }
 
   // Nothing is planned for a sheet whose grain could follow either side.
@@ -64,7 +82,7 @@ fn main() -> u8 {
 
   // Unless the output is lost, it's the whole plan or the whole refusal, and the exit code says
   // which.
-  claim every describe_plan(_, _) returned text {
+  claim every complete_plan(_, _) returned text {
     result == 3 or (result == 0 and io.printed() == text.bytes)
   }
 
@@ -72,10 +90,15 @@ fn main() -> u8 {
     result == 3 or (result == 1 and io.printed() == text.bytes)
   }
 
+  claim every NoRoom.explain(_) returned text {
+    result == 3 or (result == 1 and io.printed() == text.bytes)
+  }
+
   // Once a sketch has been read, it gets a plan or else the planner's own refusal.
   claim after read_sketch(_) returned _ { plan_cuts called }
-  claim after plan_cuts(_) returned _ { describe_plan returned _ }
+  claim after plan_cuts(_) returned _ { complete_plan called }
   claim after plan_cuts(_) failed obstacle { Obstacle.explain(obstacle, _) returned _ }
+  claim after complete_plan(_, _) failed no_room { NoRoom.explain(no_room) returned _ }
 
   options = cli.read<Options>("sawcuts") catch e { return cli.report(e) }
   bytes = io.reader_or_stdin(options.sketch?.path()).read_all() catch e {
@@ -88,13 +111,9 @@ fn main() -> u8 {
     return finish(:cannot_be_sawn, obstacle.explain(sketch))
   }
 
-  if sketch.job.needs.is_empty() {
-    return finish(:planned, describe_plan(plan, sketch.job.sheet))
-  }
-
-  boards = place_listed(sketch.job, plan) catch no_room {
+  answer = complete_plan(sketch.job, plan) catch no_room {
     return finish(:cannot_be_sawn, no_room.explain())
   }
 
-  finish(:planned, describe_job(boards))
+  finish(:planned, answer)
 }

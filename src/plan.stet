@@ -55,6 +55,14 @@ pub type Plan {
     every earlier in 0..at { are_apart(cut.piece, @cuts[earlier].kerf()) }
   }
 
+  // Wood that overlaps a piece that was cut earlier came out of that piece.
+  claim every at, cut in @cuts {
+    every earlier in 0..at { is_inside_or_apart(cut.piece, @cuts[earlier].piece) }
+  }
+  claim every piece in @pieces {
+    every cut in @cuts { is_inside_or_apart(piece.rect, cut.piece) }
+  }
+
   // No cut has passed through any of the pieces.
   claim every piece in @pieces {
     every cut in @cuts { are_apart(piece.rect, cut.kerf()) }
@@ -72,6 +80,10 @@ pub type Plan {
 
 pub spec fn leaves(cut: Cut, rect: Rect) -> Bool { cut.near() == rect or cut.far() == rect }
 
+pub spec fn is_inside_or_apart(inner: Rect, outer: Rect) -> Bool {
+  is_inside(inner, outer) or are_apart(inner, outer)
+}
+
 pub spec fn has_room(piece: Piece, blade: Int) -> Bool {
   some(:drawn(layout)) = piece.contents else return true
   layout.blade == blade
@@ -86,6 +98,26 @@ pub spec fn copies_planned(plan: Plan, part: Part) -> Int {
   } else {
     0
   })
+}
+
+pub spec fn is_copy_of(piece: Piece, need: Need) -> Bool {
+  piece.contents is some(:listed(listed)) and listed.value == need
+}
+
+pub spec fn copies_listed(plan: Plan, need: Need) -> Int {
+  plan.pieces.count(piece => is_copy_of(piece, need))
+}
+
+pub spec fn is_drawn(piece: Piece) -> Bool { piece.contents is some(:drawn(_)) }
+
+// Both plans have the same drawn parts, in the same places.
+pub spec fn have_same_drawn_parts(a: Plan, b: Plan) -> Bool {
+  (every piece in a.pieces {
+    if is_drawn(piece) { b.pieces.has(piece) }
+  })
+    and every piece in b.pieces {
+      if is_drawn(piece) { a.pieces.has(piece) }
+    }
 }
 
 pub proof fn finished_parts_are_planned(plan: Plan) {
@@ -109,7 +141,11 @@ pub fn saw(sheet: Extent, layout: Frozen<Layout>) -> Plan {
 
   whole = Piece { rect: Rect.at(0, 0, sheet), contents: :drawn(layout) }
   var plan = Plan { sheet: whole.rect, blade: layout.blade, cuts: [], pieces: [whole] }
-  while plan.next_piece() is some(index) { plan.cut_piece(index) }
+  while plan.next_piece() is some(index) {
+    invariant every piece in plan.pieces { not piece.is_listed() }
+
+    plan.cut_piece(index)
+  }
 
   plan
 }
@@ -155,25 +191,22 @@ fn Plan.cut_piece(edit self, index: Size) {
   claim every part: Part { copies_planned(self, part) == copies_planned(old self, part) }
 
   step = @pieces[index].next_step() else panic("only an unfinished piece is cut")
-  _ = @divide(
-    index,
-    step.axis,
-    step.fence(),
-    :drawn(step.near),
-    step.far.map(far => Contents.drawn(far)),
-  )
+  cut = Cut { piece: @pieces[index].rect, axis: step.axis, fence: step.fence(), blade: @blade }
+  _ = @make_cut(index, cut, :drawn(step.near), step.far.map(far => Contents.drawn(far)))
 }
 
-// Makes one cut, and returns the position of the piece at the fence.
-fn Plan.divide(
+// Takes the contents of each side of the blade, and returns the position of the piece at the fence.
+fn Plan.make_cut(
   edit self,
   index: Size,
-  axis: Axis,
-  fence: Size,
-  take near: Contents? = none,
-  take far: Contents? = none,
+  cut: Cut,
+  take near: Contents?,
+  take far: Contents?,
 ) -> Size {
-  cut = Cut { piece: @pieces[index].rect, axis, fence, blade: @blade }
+  proved require index < @pieces.size and cut.piece == @pieces[index].rect and cut.blade == @blade
+  proved require has_room(Piece { rect: cut.near(), contents: near }, @blade)
+  proved require if cut.far() is some(rect) { has_room(Piece { rect, contents: far }, @blade) }
+
   proof divides_the_piece(cut)
   @cuts.push(cut)
 
@@ -194,10 +227,31 @@ fn Plan.divide(
 pub fn Plan.cut_out(edit self, leftover: Size, size: Extent, take need: Frozen<Need>) {
   proved require leftover < @pieces.size and @pieces[leftover].is_leftover()
   proved require size.fits_in(@pieces[leftover].rect.size())
+  claim @sheet == old @sheet and @blade == old @blade and @cuts.starts_with(old @cuts)
+  claim have_same_drawn_parts(self, old self)
+  claim every other: Need {
+    copies_listed(self, other) == copies_listed(old self, other) + Int(other == need.value)
+  }
+
+  // Any new piece is that copy or a smaller leftover.
+  claim every piece in @pieces {
+    (old @pieces).has(piece)
+      or (is_copy_of(piece, need.value) and measures(piece.rect, size.width, size.height))
+      or (piece.contents is none and is_inside(piece.rect, (old @pieces)[leftover].rect))
+  }
 
   var index = leftover
   while trim_axis(@pieces[index].rect.size(), size, @blade) is some(axis) {
-    index = @divide(index, axis, size.along(axis))
+    invariant index < @pieces.size and @pieces[index].contents is none
+    invariant is_inside(@pieces[index].rect, (old @pieces)[leftover].rect)
+    invariant every other: Need { copies_listed(self, other) == copies_listed(old self, other) }
+    invariant every piece in @pieces {
+      (old @pieces).has(piece)
+        or (piece.contents is none and is_inside(piece.rect, (old @pieces)[leftover].rect))
+    }
+
+    cut = Cut { piece: @pieces[index].rect, axis, fence: size.along(axis), blade: @blade }
+    index = @make_cut(index, cut, near: none, far: none)
   }
 
   // It goes last, which keeps the listed parts in the order that they were placed.
@@ -208,8 +262,16 @@ pub fn Plan.cut_out(edit self, leftover: Size, size: Extent, take need: Frozen<N
 // Reorders the cuts from `first` on, to move the fence less. Of those whose piece is at hand, the
 // next is the earliest that keeps the last setting, or else the earliest.
 pub fn Plan.group_cuts(edit self, first: Size) {
+  claim @sheet == old @sheet and @blade == old @blade and identical(@pieces, old @pieces)
+  claim @cuts.size == old @cuts.size
+  claim every at, cut in @cuts {
+    if at < first { cut == (old @cuts)[at] }
+  }
+
   var made = Set.of([@sheet])
   for at in 0..@cuts.size {
+    invariant every rect in made { is_made_before(at, rect, self) }
+
     if at >= first
         and @cuts.get(at - 1)?.fence is some(fence)
         and @cuts[at..].find_where(cut => cut.fence == fence and made.has(cut.piece))
@@ -222,7 +284,24 @@ pub fn Plan.group_cuts(edit self, first: Size) {
   }
 }
 
-fn Plan.bring_forward(edit self, from: Size, to: Size) { @cuts[to..=from].rotate_right(1) }
+spec fn is_made_before(at: Int, rect: Rect, plan: Plan) -> Bool {
+  rect == plan.sheet or any earlier, cut in plan.cuts { earlier < at and leaves(cut, rect) }
+}
+
+fn Plan.bring_forward(edit self, from: Size, to: Size) {
+  proved require to <= from < @cuts.size and is_made_before(to, @cuts[from].piece, self)
+  claim @cuts.size == old @cuts.size
+  claim every at in 0..to { @cuts[at] == (old @cuts)[at] }
+
+  // The cuts that it overtakes are all in other wood.
+  prove every at in to..from { are_apart(@cuts[at].piece, @cuts[from].piece) }
+
+  cut = @cuts.remove(from)
+  @cuts.insert(to, cut)
+  prove every at, moved in old @cuts {
+    @cuts[if at == from { to } else if to <= at < from { at + 1 } else { at }] == moved
+  }
+}
 
 pub fn Plan.leftovers(self) -> List<Rect> {
   claim result.size == @pieces.count(piece => piece.contents is none)

@@ -1,8 +1,8 @@
 // Shares the listed parts out among the boards. This is where the promises about them are stated.
-import ./board { Board }
+import ./board { Board, continues, could_come_from, has_room_for }
 import ./geometry { measures }
 import ./job { Job, Need }
-import ./plan { Plan }
+import ./plan { Plan, copies_listed, have_same_drawn_parts, is_drawn }
 
 // The lines that have a copy which fits nowhere, in file order.
 pub data NoRoom { needs: List<Need> }
@@ -14,10 +14,32 @@ pub fn NoRoom.explain(self) -> Text {
 
 // Returns the boards in the order that they're tried, including any offcuts that aren't used.
 pub fn place_listed(job: Job, drawn: Plan) -> List<Board> {
-  proved require measures(drawn.sheet, job.sheet.size.width, job.sheet.size.height)
+  proved require is_drawn_plan_for(drawn, job)
+  claim if succeeds { are_boards_for(result, job, drawn) }
+  claim if succeeds { are_filled_in_order(result) }
+
+  // There are as many of each listed part as were asked for, and no others.
+  claim if succeeds {
+    every need: Need { copies_on(result, need) == copies_wanted(job.needs, need) }
+  }
+
+  // A refusal names only listed parts that a new sheet doesn't hold.
+  claim if fails no_room {
+    no_room.needs.size > 0
+      and every need in no_room.needs { job.needs.has(need) and is_too_large(need, job) }
+  }
 
   var boards = first_boards(job, drawn), unplaced = List<Need>()
-  for need in job.needs.sorted_by(need => -need.label.size.area()) {
+  largest_first = job.needs.sorted_by(need => -need.label.size.area())
+  for at, need in largest_first {
+    invariant are_boards_for(boards, job, drawn) and are_filled_in_order(boards)
+    invariant every other in unplaced { job.needs.has(other) and is_too_large(other, job) }
+    invariant if unplaced.is_empty() {
+      every other: Need {
+        copies_on(boards, other) == copies_wanted(largest_first[..at], other)
+      }
+    }
+
     if not place_copies(Frozen.of(need), job, edit boards) { unplaced.push(need) }
   }
 
@@ -29,7 +51,11 @@ pub fn place_listed(job: Job, drawn: Plan) -> List<Board> {
 }
 
 fn first_boards(job: Job, drawn: Plan) -> List<Board> {
-  proved require measures(drawn.sheet, job.sheet.size.width, job.sheet.size.height)
+  proved require is_drawn_plan_for(drawn, job)
+  claim are_boards_for(result, job, drawn)
+  claim every board in result {
+    every need: Need { copies_listed(board.plan, need) == 0 }
+  }
 
   var boards = List<Board>()
   if not job.parts.is_empty() { boards.push(Board(:sheet(1), job.sheet, drawn)) }
@@ -38,9 +64,35 @@ fn first_boards(job: Job, drawn: Plan) -> List<Board> {
 
 // Returns false if a copy fits nowhere.
 fn place_copies(need: Frozen<Need>, job: Job, edit boards: List<Board>) -> Bool {
+  proved require are_filled_in_order(boards)
+  claim are_filled_in_order(boards)
+  claim every drawn: Plan {
+    if are_boards_for(old boards, job, drawn) { are_boards_for(boards, job, drawn) }
+  }
+
+  claim if result {
+    every other: Need {
+      copies_on(boards, other)
+        == copies_on(old boards, other) + if other == need.value { need.count } else { 0 }
+    }
+  } else {
+    is_too_large(need.value, job)
+  }
+
   // A board that has no room for one copy has none for the next, so `at` never goes back.
   var placed = 0, at = 0
   while placed < need.count {
+    invariant 0 <= at <= boards.size and placed <= need.count and are_filled_in_order(boards)
+    invariant every earlier in 0..at { not has_room_for(boards[earlier], need.label) }
+    invariant every drawn: Plan {
+      if are_boards_for(old boards, job, drawn) { are_boards_for(boards, job, drawn) }
+    }
+
+    invariant every other: Need {
+      copies_on(boards, other)
+        == copies_on(old boards, other) + if other == need.value { placed } else { 0 }
+    }
+
     if at == boards.size {
       var sheet = Board.uncut(:sheet(at - job.offcuts.size + 1), job.sheet, job.blade)
       if not sheet.place(need) { return false }
@@ -54,4 +106,63 @@ fn place_copies(need: Frozen<Need>, job: Job, edit boards: List<Board>) -> Bool 
   }
 
   true
+}
+
+pub spec fn is_drawn_plan_for(drawn: Plan, job: Job) -> Bool {
+  measures(drawn.sheet, job.sheet.size.width, job.sheet.size.height)
+    and drawn.blade == job.blade
+    and every piece in drawn.pieces { not piece.is_listed() }
+}
+
+// The boards are the sheet with the drawn parts, if any, then each offcut once, then new sheets.
+pub spec fn are_boards_for(boards: [Board], job: Job, drawn: Plan) -> Bool {
+  boards.size >= min(job.parts.size, 1) + job.offcuts.size
+    and every at, board in boards { is_board_at(at, board, job, drawn) }
+}
+
+pub spec fn is_board_at(at: Int, board: Board, job: Job, drawn: Plan) -> Bool {
+  first_offcut = min(job.parts.size, 1)
+  if board.plan.blade != job.blade { return false }
+
+  // The drawn parts lie where they do with no list, and the cuts that free them come first.
+  if at < first_offcut {
+    return board.source == :sheet(1)
+      and board.sheet == job.sheet
+      and have_same_drawn_parts(board.plan, drawn)
+      and board.drawn_cuts == drawn.cuts.size
+      and every number, cut in drawn.cuts { board.plan.cuts.get(number) == cut }
+  }
+
+  if any piece in board.plan.pieces { is_drawn(piece) } { return false }
+  match job.offcuts.get(at - first_offcut) {
+    some(offcut) => board.source == :offcut(offcut.line) and board.sheet == offcut.sheet
+    none => board.source is :sheet(number)
+      and number == at + 1 - job.offcuts.size
+      and board.sheet == job.sheet
+  }
+}
+
+// No listed part could have come from what's left of an earlier board.
+pub spec fn are_filled_in_order(boards: [Board]) -> Bool {
+  every later, board in boards {
+    every earlier in 0..later { has_no_room_for_parts_of(boards[earlier], board) }
+  }
+}
+
+pub spec fn has_no_room_for_parts_of(earlier: Board, later: Board) -> Bool {
+  every need: Need {
+    if copies_listed(later.plan, need) > 0 { not has_room_for(earlier, need.label) }
+  }
+}
+
+pub spec fn copies_on(boards: [Board], need: Need) -> Int {
+  boards.sum(board => copies_listed(board.plan, need))
+}
+
+pub spec fn copies_wanted(needs: [Need], need: Need) -> Int {
+  needs.sum(other => if other == need { other.count } else { 0 })
+}
+
+pub spec fn is_too_large(need: Need, job: Job) -> Bool {
+  not could_come_from(need.label, job.sheet.size, job.sheet.grain)
 }
