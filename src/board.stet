@@ -73,7 +73,11 @@ pub fn Board.uncut(source: Source, sheet: Sheet, blade: Length) -> Board {
   Board(source, sheet, Plan.uncut(sheet.size, blade))
 }
 
-pub fn Board.is_used(self) -> Bool { @plan.pieces.any(piece => not piece.is_leftover()) }
+pub fn Board.is_used(self) -> Bool {
+  claim result == any piece in @plan.pieces { piece.contents is not none }
+
+  @plan.pieces.any(piece => not piece.is_leftover())
+}
 
 // Cuts out one copy. Returns false if no leftover holds it.
 pub fn Board.place(edit self, need: Frozen<Need>) -> Bool {

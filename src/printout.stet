@@ -1,5 +1,6 @@
 // What the printed plan has to say, cell by cell. Only claims use these terms, and they work each
 // number out from where the wood lies on the sheet.
+import ./board { Board }
 import ./cut { Cut }
 import ./geometry { Rect, area_of }
 import ./job { Sheet }
@@ -192,4 +193,20 @@ pub spec fn are_area_rows(rows: [List<Text>], plan: Plan) -> Bool {
 
 pub spec fn is_area_row(row: [Text], heading: Str, area: Int) -> Bool {
   row is [name, number] and name == heading and number.bytes == decimal_with_commas(area)
+}
+
+pub spec fn title_for(board: Board) -> [u8] {
+  match board.source {
+    :sheet(number) => "== Sheet {number} ==\n\n".bytes
+    :offcut(line) => "== Offcut on line {line} ==\n\n".bytes
+  }
+}
+
+pub spec fn are_total_rows(rows: [List<Text>], boards: [Board]) -> Bool {
+  [heading, parts, leftovers, sawdust, wood] = rows else return false
+  heading == ["Area", "sq mm"]
+    and is_area_row(parts, "parts", boards.sum(board => area_for_parts(board.plan)))
+    and is_area_row(leftovers, "leftovers", boards.sum(board => area_left_over(board.plan)))
+    and is_area_row(sawdust, "sawdust", boards.sum(board => area_of_sawdust(board.plan)))
+    and is_area_row(wood, "wood", boards.sum(board => area_of(board.plan.sheet)))
 }

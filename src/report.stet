@@ -2,23 +2,29 @@
 import unicode
 import ./board { Board }
 import ./cut { Cut }
-import ./geometry { Rect, measures }
+import ./geometry { Rect, area_of, measures }
 import ./job { Sheet }
 import ./label { Label }
-import ./plan { Piece, Plan }
+import ./plan { Piece, Plan, area_for_parts, area_left_over, area_of_sawdust }
 import ./printout {
   are_area_rows, are_cut_rows, are_leftover_rows, are_names_for, are_part_rows, describes,
   heading_for, is_a_finished_part, is_a_piece_name, is_cut_row, is_left_over, is_leftover_row,
-  is_name_for_part, is_name_from_cut, is_part_row,
+  is_name_for_part, is_name_from_cut, is_part_row, are_total_rows, title_for,
 }
 
 // Gives the plan for each board that's used, and then their totals.
 pub fn describe_job(boards: [Board]) -> Text {
+  claim result.bytes
+    == boards.filter(board => board.is_used()).map(describe_board).join("").bytes
+      + describe_totals(boards.filter(board => board.is_used())).bytes
+
   used = boards.filter(board => board.is_used())
   used.map(describe_board).join("") + describe_totals(used)
 }
 
 fn describe_board(board: Board) -> Text {
+  claim result.bytes == title_for(board) + describe_plan(board.plan, board.sheet).bytes + "\n".bytes
+
   title = match board.source {
     :sheet(number) => "Sheet {number}"
     :offcut(line) => "Offcut on line {line}"
@@ -28,15 +34,26 @@ fn describe_board(board: Board) -> Text {
 }
 
 fn describe_totals(boards: [Board]) -> Text {
+  claim result.ends_with(total_table(boards))
+
   sheets = boards.count(board => board.source is :sheet(_))
   offcuts = boards.count(board => board.source is :offcut(_))
   "== Whole job ==\n\nSheets: {sheets}. Offcuts: {offcuts}.\n\n{total_table(boards)}"
 }
 
 fn total_table(boards: [Board]) -> Text {
+  claim any unicode.format_table(rows, _) returned text {
+    result == text and are_total_rows(rows, boards)
+  }
+
   // One board's area fits in an Int, but ten of the largest don't.
   var parts = i128(0), leftovers = i128(0), sawdust = i128(0), wood = i128(0)
-  for board in boards {
+  for at, board in boards {
+    invariant parts == boards[..at].sum(done => area_for_parts(done.plan))
+    invariant leftovers == boards[..at].sum(done => area_left_over(done.plan))
+    invariant sawdust == boards[..at].sum(done => area_of_sawdust(done.plan))
+    invariant wood == boards[..at].sum(done => area_of(done.plan.sheet))
+
     areas = board.plan.areas()
     parts += areas.parts
     leftovers += areas.leftovers
