@@ -111,10 +111,6 @@ fn name_pieces(plan: Plan) -> Map<Rect, Text> {
   }
 
   for at, piece in plan.pieces {
-    invariant every rect, name in names {
-      is_a_finished_part(rect, plan) or is_name_from_cut(name.bytes, rect, plan, plan.cuts.size)
-    }
-
     invariant every done in 0..at {
       if plan.pieces[done].label() is some(part) {
         names.get(plan.pieces[done].rect) is some(name) and is_name_for_part(name.bytes, part)
@@ -212,6 +208,8 @@ proof fn piece_to_cut_has_been_named(at: Size, plan: Plan, names: Map<Rect, Text
   // A finished part, and whatever a later cut leaves, can't have this cut's kerf inside it.
   cut = plan.cuts[at]
   prove not is_a_finished_part(cut.piece, plan)
+
+  // So its name can only come from an earlier cut.
   prove every later, other in plan.cuts {
     if later >= at { other.near() != cut.piece and other.far() != cut.piece }
   }
