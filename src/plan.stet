@@ -296,11 +296,21 @@ fn Plan.bring_forward(edit self, from: Size, to: Size) {
   // The cuts that it overtakes are all in other wood.
   prove every at in to..from { are_apart(@cuts[at].piece, @cuts[from].piece) }
 
-  cut = @cuts.remove(from)
-  @cuts.insert(to, cut)
+  move_earlier(edit @cuts, from, to)
   prove every at, moved in old @cuts {
     @cuts[if at == from { to } else if to <= at < from { at + 1 } else { at }] == moved
   }
+}
+
+// This shifts only the cuts in between. Removing and inserting would shift all the later ones too.
+fn move_earlier(edit cuts: List<Cut>, from: Size, to: Size) {
+  proved require to <= from < cuts.size
+  claim cuts.size == (old cuts).size and is_permutation(cuts, old cuts)
+  claim every at, cut in cuts {
+    cut == (old cuts)[if at == to { from } else if to < at <= from { at - 1 } else { at }]
+  }
+
+  cuts[to..=from].rotate_right(1)
 }
 
 pub fn Plan.leftovers(self) -> List<Rect> {
