@@ -71,7 +71,7 @@
 - If a part has a grain mark, the sheet needs one, even if the part is listed and a marked offcut would
   hold it. There's no default for that, or for the blade.
 - `kerf` means `blade`. `->`, `↔`, `↕` and the like are grain marks too, as is a lone `^` or `v`.
-- A length is from 1 to 1,000,000,000 mm, which keeps areas within 64 bits.
+- A length is from 1 to 1,000,000,000 mm, which keeps a board's areas within 64 bits.
 - Tabs are refused outside comments, since their width is unknown. Wide characters take two columns.
 - A drawn part with no name is called `Part N`, by its place in reading order. Names may repeat.
 - A part whose name could be a piece's, such as `2a` or `sheet`, is called `Part 2a` in the plan.

@@ -1,7 +1,8 @@
 # sawcuts
 
 Reads a rough sketch of parts on a sheet of plywood, and prints an order of edge-to-edge cuts for a
-panel saw, allowing for the blade's width and the grain.
+panel saw, allowing for the blade's width and the grain. Parts whose place doesn't matter can be
+listed instead, and are cut from what's left, from your offcuts, and from more sheets.
 
     stet build -o tmp/sawcuts
     tmp/sawcuts examples/cabinet.txt
@@ -40,6 +41,37 @@ A sketch is a text file, like this one:
   and not grain marks, and leave the part unmarked.
 - A box with a size is a part, even if it's named `offcut`.
 
+## Listed parts and offcuts
+
+A sketch may have any number of these two lines:
+
+    need 4 Shelf 764 x 300 <->
+    have 900 x 600 ^v
+
+- `need` has a count from 1 to 999, and then a label as in a box, which must have a name. `<->` puts
+  the grain along the first number, and `^v` along the second. With a `need` line, no part has to be
+  drawn.
+- `have` is one offcut, written as the sheet is. With no `need` line, it adds nothing to the answer.
+
+The drawn parts are planned first, just as they are with no list. Then listed parts are placed one
+copy at a time, largest area first, with ties in file order.
+
+1. A copy goes on the first board with room for it: the sheet with the drawn parts, then the offcuts
+   in file order, then as many new sheets as it takes.
+2. It takes the leftover of least area that holds it. Ties go to the topmost, then the leftmost.
+3. It's cut from that leftover's top left corner, in the order that leaves the larger piece.
+
+**This needn't use the fewest sheets.**
+
+A marked part is laid with its mark along the board's grain, and never comes from an offcut with no
+grain mark. An unmarked one is turned only if it doesn't fit the chosen leftover as written. If any
+copy fits nowhere, the command names each such line's part, prints no plan, and exits with 1.
+
+Each board that's used gets its own plan, under a title such as `== Sheet 1 ==` or
+`== Offcut on line 3 ==`. The listed parts' cuts follow the drawn parts', and keep the last fence
+setting whenever a piece at hand allows it. Last comes `== Whole job ==`, which counts the boards
+and sums their areas.
+
 ## Checks on the grain
 
 A size that's written the wrong way round can put the grain along the wrong side, so sizes are
@@ -47,13 +79,14 @@ checked against the drawing. Shapes are measured from line to line, and on scree
 two columns. A shape only counts as wide or tall if its sides differ by more than 5 to 4.
 
 **The sheet.** `sheet 1220 x 2440 <->` has its grain along 1220. A sheet like that, with its grain
-along its shorter side, is refused with exit code 2 if a part is marked and the whole drawing is
-longer along the sheet's arrow than across it. Write the size as across x down, or if it's right, draw
-the sheet's outline to that shape. The numbers are never swapped for you.
+along its shorter side, is refused with exit code 2 if a drawn or listed part is marked and the whole
+drawing is longer along the sheet's arrow than across it. Write the size as across x down, or if it's
+right, draw the sheet's outline to that shape. The numbers are never swapped for you.
 
-The sheet is taken as written if no part is marked, if it or the drawing is nearly square, or if its
-grain is along its longer side as written, whatever the drawing's shape. With no outline, the drawing
-is just your boxes, so a tall stack of them under `sheet 1220 x 2440 <->` gets no warning.
+The sheet is taken as written if no part is marked, if nothing is drawn, if it or the drawing is
+nearly square, or if its grain is along its longer side as written, whatever the drawing's shape.
+With no outline, the drawing is just your boxes, so a tall stack of them under
+`sheet 1220 x 2440 <->` gets no warning. An offcut is always taken as written.
 
 **A marked part** is refused, with exit code 1, if its label is wide and its box is tall on screen.
 People draw tall parts in squat boxes to save lines, so a tall label in a wide box is only refused if
@@ -61,8 +94,9 @@ the box is also wide as a share of the drawing, which stands for the sheet. Othe
 labeled, as is a part whose label or box is nearly square.
 
 **Bars.** Three or more `|` side by side, outside a comment, are refused with exit code 2. Two are the
-walls of two boxes. In a box of one line, `| | |` and the box-drawing `│││` are walls too, and leave
-the part unmarked.
+walls of two boxes. Other lines that pass for walls stay walls. In a box of one line, `| | |`, the
+box-drawing `│││`, bars with a zero-width character between them, and a `---` that touches a wall
+all leave the part unmarked, so it may be turned.
 
 ## The plan
 
@@ -132,13 +166,13 @@ same way. A box that has no room for hatching is outlined with `#`.
 
 ## What's proved
 
-Apart from the one on bars, the proofs begin with the sheet, the blade and the parts as they were read
-from the sketch. They cover the runs that finish, and don't rule out a panic.
+Apart from the one on bars, the proofs begin with the sheet, the blade, the parts and the offcuts as
+they were read from the sketch. They cover the runs that finish, and don't rule out a panic.
 
-**Every plan**
+**Every board's plan,** where the sheet may be an offcut
 - Each cut goes from edge to edge of the sheet, or of a whole piece that an earlier cut left.
 - No cut passes through a part. No two pieces overlap, and all of them are on the sheet.
-- Each part is cut out exactly once, whichever way the search finds the plan.
+- Each drawn part is cut out exactly once, whichever way the search finds the plan.
 - Each part has the size on its label, and the sheet's grain runs the way that the part is marked.
 - No marked part whose box is tall on screen is cut wide.
 - Its sketch has no `|||` outside a comment, and passes the check on the sheet that's described above.
@@ -146,10 +180,21 @@ from the sketch. They cover the runs that finish, and don't rule out a panic.
 - The two pieces from a cut are exactly the blade's width apart. A cut leaves just one piece only if
   there's no more than the blade's width of wood beyond the fence setting.
 - The areas of the parts, the leftovers and the sawdust add up to the sheet exactly. Each is the area
-  of just that wood, and the parts' is the sum of their labels' areas.
+  of just that wood, and with no list, the parts' is the sum of their labels' areas.
+
+**Listed parts**
+- You get exactly as many of each as you asked for.
+- The drawn parts lie where their own plan put them, and its cuts come first, unchanged. That `need`
+  and `have` lines don't affect that plan is only tested.
+- The boards are the sheet with the drawn parts, if any, then each offcut at most once, then new
+  sheets, all with their own size and grain and your blade.
+- No listed part could have come, with its grain right, from a leftover of an earlier board, or from
+  an earlier offcut that's left unused.
 
 **The printed plan**
-- The command prints that plan's heading and tables and nothing else, or else exits with 3.
+- The command prints that plan's heading and tables and nothing else, or else exits with 3. With a
+  list, it prints those under the title of each board that has a part, in order, and then the whole
+  job's areas, which are the sums of theirs.
 - There's a row for each cut, in order. It takes the sheet or a piece that an earlier row named, and
   never a finished part. Its edge and fence setting put the blade where the plan has it. It says
   truly whether it's a rip, what size each piece is, and whether the far one is a leftover.
@@ -157,7 +202,8 @@ from the sketch. They cover the runs that finish, and don't rule out a panic.
   Each area is under its own heading.
 
 That proof stops at the tables' cells. A library lines them up, which is only tested, as is the
-order of the parts and the leftovers, and the sentence that stands in for an empty table.
+order of the parts and the leftovers, the sentence that stands in for an empty table, and the whole
+job's title and count of boards.
 
 **Every refusal**
 - A sketch that was read gets a plan, or else the planner's refusal and exit code 1, unless output
@@ -172,6 +218,8 @@ order of the parts and the leftovers, and the sentence that stands in for an emp
   them at those sizes, in which they fit on the sheet and don't overlap.
 - A row that's too long is of different parts, each drawn after the one before. The length that's
   given is theirs and that of the cuts between them, and is more than the sheet has.
+- A part that's said to have no room is a listed one that a new sheet can't hold with its grain
+  right. That just the lines that ran out are named, once each and in order, is only tested.
 - The boxes that are highlighted are those parts'. Each gets at least one `#`, and nothing outside
   them changes.
 
@@ -187,7 +235,10 @@ plan whenever some order of cuts along its lines fits. Two tests draw random ske
 many sizes with either grain or none. They follow the printed cuts on a pretend saw, and check every
 cell of the printed tables against the wood that it leaves. Another draws good layouts with every
 edge up to two columns or a row off, and checks that they're only refused if their boxes interlock.
+For listed parts, the order of placing, the choice of leftover, when an unmarked part is turned and
+the order of cuts are only tested, on random jobs against a slow model of the rules above.
 
 Thousands of parts take under a second if simple strips fit. A tight sheet needs a full search, which
 takes about 0.1 s for a grid of 100 parts, 5 s for 400, and over a minute for 900. Boxes that are
-scattered so that none are in line are slower: 2 s for 40, and 45 s for 60.
+scattered so that none are in line are slower: 2 s for 40, and 45 s for 60. A list of 200,000
+parts takes about 0.5 s, and a million take 9 s and 900 MB. 100,000 on one sheet take 3 s.

@@ -2,7 +2,7 @@
 import ./geometry { Axis, Extent, Rect }
 import ./label { Label }
 
-// A length in millimeters. The limit keeps every area within an Int.
+// A length in millimeters. The limit keeps a board's areas within an Int.
 pub type Length = Int where 1 <= it <= 1_000_000_000
 
 pub data Sheet { size: Extent, grain: Axis? = none }
@@ -56,7 +56,7 @@ pub fn Job.find_parts(self, matches: pure fn(Part) -> Bool) -> List<Size> {
   found
 }
 
-// A part that has a grain mark is never turned, and any other may lie either way round.
+// A drawn part that has a grain mark is never turned, and any other may lie either way round.
 pub spec fn may_lie_as(part: Part, width: Int, height: Int) -> Bool {
   (width == part.size.width and height == part.size.height)
     or (part.grain is none and width == part.size.height and height == part.size.width)
