@@ -29,8 +29,8 @@
 
 ## Other rules
 - Gaps in the sketch close up: parts go to the top left, and nothing is trimmed from those two edges.
-- Parts slide but aren't rearranged, so parts that would fit if they were drawn another way can be
-  refused. A pinwheel is refused however slightly it's drawn as one, even if the sheet has room.
+- Drawn parts slide but aren't rearranged, so parts that would fit if they were drawn another way can
+  be refused. A pinwheel is refused however slightly it's drawn as one, even if the sheet has room.
 - The sketch's own lines are followed if they fit, with rips before crosscuts where they cross.
   Otherwise parts may slide past each other, along a line that's only straight at their true sizes.
 - Failing that, a line may be drawn a little off: it may cross two columns or one row at the edge of
@@ -48,8 +48,8 @@
   interlock get no such tries, which could hide a pinwheel by turning its parts.
 - If nothing fits, the refusal is for the first of those tries. So a row's length counts a part that
   was turned by its other side, though the part is listed as it's labeled.
-- Any writing that isn't a setting, a `need` or `have` line, a comment or a label in a closed rectangle
-  is an error. Waste may be marked `waste`, `scrap`, `spare`, `offcut` or `leftover`.
+- Any writing that isn't a setting, a `need` or `have` line, a comment or a label in a closed
+  rectangle is an error. Waste may be marked `waste`, `scrap`, `spare`, `offcut` or `leftover`.
 - A label with a quantity is refused: a number beside `x`, `*` or `@`, alone in brackets, before a
   word such as `off`, `no.` or `pieces`, or after `cut`, `make` or `need`, and any use of `qty`,
   `pcs` or `pair`. The number may be a word, up to `twelve`, and a dash in between makes no
@@ -67,7 +67,7 @@
   line is one sign twice or any three in a row, apart from `# * + ! ? . , ; ' "` and brackets.
 - A sheet whose drawing contradicts its size is reported after any other mistake that stops the sketch
   from being read, and before any reason that it can't be sawn.
-- If any part is marked across the sheet's grain, only that is reported, and not parts in doubt.
+- If any drawn part is marked across the sheet's grain, only that is reported, and not parts in doubt.
 - If a part has a grain mark, the sheet needs one, even if the part is listed and a marked offcut would
   hold it. There's no default for that, or for the blade.
 - `kerf` means `blade`. `->`, `↔`, `↕` and the like are grain marks too, as is a lone `^` or `v`.

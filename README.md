@@ -208,7 +208,7 @@ job's title and count of boards.
 **Every refusal**
 - A sketch that was read gets a plan, or else the planner's refusal and exit code 1, unless output
   is lost.
-- If any parts are marked across the sheet's grain, the sketch is refused for exactly those.
+- If any drawn parts are marked across the sheet's grain, the sketch is refused for exactly those.
 - A marked part is always refused if its label is wide and its box is tall on screen, or if its label
   is tall and its box is wide both on screen and as a share of the drawing. Those are exactly the
   parts whose grain is said to be in doubt. Measuring the boxes and the drawing, for this check and
