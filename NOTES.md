@@ -1,9 +1,11 @@
 # Notes
 
 ## Open questions
-- **Should a part that only an offcut can hold get that offcut first?** Parts are placed largest area
-  first, so a panel that a new sheet would hold can use up the one offcut that's long enough for a
-  plinth. The job is then refused for the plinth, as the owner's order of placing requires.
+- **May marked drawn parts come from an offcut whose grain is wrong or unmarked?** The owner's rule for
+  choosing their offcut goes by size alone, which could cut them against their grain. Rule 3 comes
+  first, so an offcut only takes a block with a marked part if its grain runs along the marks as it
+  lies. It's turned if that puts the grain right and it still holds the block, and otherwise it's
+  passed over, as is one with no grain mark.
 
 ## Rules that must always hold
 1. Every cut goes straight from edge to edge of one piece that I have at that moment.
@@ -25,7 +27,9 @@
 14. I get exactly as many of each listed part as I asked for, at the size on its label.
 15. Listing parts never changes where the drawn parts lie, or the cuts that free them.
 16. No listed part could have come, with its grain right, from a leftover of an earlier board, or from
-    an earlier offcut that's left unused.
+    an earlier offcut that's left unused. An offcut with the drawn parts is the earliest board.
+17. On an offcut, each drawn part has the same size, Left and Top as it would have on the sheet.
+18. No offcut is used twice.
 
 ## Other rules
 - Gaps in the sketch close up: parts go to the top left, and nothing is trimmed from those two edges.
@@ -79,6 +83,9 @@
   its shape. A listed label with a piece of a box's wall in it, such as `|`, is refused.
 - An empty outline is a drawing, and the sheet is checked against it. A lone straight line isn't one.
   With no drawn part, the offcuts come before any sheet, outline or not.
+- The drawn parts go on the first offcut that holds their block, as written or else turned. Its grain
+  turns with it, for listed parts too.
+- An offcut is never held back for a listed part that only it could hold.
 - If the drawn parts are refused, only that is reported, and not listed parts that have no room.
 - When a copy fits nowhere, the copies before it keep their wood while the other lines are tried.
 - A fence setting is its number, from either edge. The drawn parts' last one carries over to the listed
