@@ -217,9 +217,9 @@ test "a job's answer is the slow model's" (seed: u32, is_drawn: Bool) {
   var text = "sheet {shop.sheet}\nblade {shop.blade}\n"
   if is_drawn {
     text.add("{boxes}\n")
-    drawn = read_sketch(text).job
+    drawn = plan_cuts(read_sketch(text).job)
     var sheet = shop.new_sheet()
-    sheet.start_from(plan_cuts(drawn), describe_plan(plan_cuts(drawn), drawn.sheet))
+    sheet.start_from(drawn.plan, describe_plan(drawn.plan, drawn.sheet))
     shop.add_sheet(sheet)
   }
 
@@ -254,8 +254,8 @@ test "a job's answer is the slow model's" (seed: u32, is_drawn: Bool) {
   }
 
   job = read_sketch(text).job
-  plan = plan_cuts(job)
-  answer = describe_job(place_listed(job, plan)) catch no_room { no_room.explain() }
+  first = plan_cuts(job)
+  answer = describe_job(place_listed(job, first)) catch no_room { no_room.explain() }
   if unplaced.is_empty() { return shop.check(answer) }
 
   expect answer.lines()[1..].map(line => "{line}")

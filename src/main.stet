@@ -1,14 +1,14 @@
 import cli
 import io
 import system
+import ./board { Board }
 import ./job { Job }
 import ./obstacle { Obstacle }
 import ./orientation { drawing_contradicts_sheet }
-import ./plan { Plan }
 import ./planner { plan_cuts }
 import ./report { describe_job, describe_plan }
 import ./sketch { read_sketch }
-import ./stock { NoRoom, is_drawn_plan_for, place_listed }
+import ./stock { NoRoom, is_drawn_board_for, place_listed }
 
 // Finds an order of edge-to-edge cuts for parts that are sketched on a sheet of plywood.
 // The sketch is a text file, or standard input, like this one:
@@ -52,10 +52,10 @@ fn finish(outcome: Outcome, output: Str) -> u8 {
 }
 
 // Adds any listed parts to the drawn parts' plan, and describes the result.
-fn complete_plan(job: Job, drawn: Plan) -> Text {
-  proved require is_drawn_plan_for(drawn, job)
+fn complete_plan(job: Job, drawn: Board) -> Text {
+  proved require is_drawn_board_for(drawn, job)
   claim if job.needs.is_empty() {
-    succeeds and result == describe_plan(drawn, job.sheet)
+    succeeds and result == describe_plan(drawn.plan, drawn.sheet)
   } else {
     place_listed(job, drawn) called
   }
@@ -63,7 +63,7 @@ fn complete_plan(job: Job, drawn: Plan) -> Text {
   claim every place_listed(_, _) returned boards { succeeds and result == describe_job(boards) }
   claim every place_listed(_, _) failed no_room { fails reason and reason == no_room }
 
-  if job.needs.is_empty() { return describe_plan(drawn, job.sheet) }
+  if job.needs.is_empty() { return describe_plan(drawn.plan, drawn.sheet) }
   describe_job(place_listed(job, drawn))
 }
 
@@ -73,8 +73,8 @@ fn main() -> u8 {
     any read_sketch(_) returned sketch { job == sketch.job }
   }
 
-  claim before complete_plan(same_job, plan) {
-    any plan_cuts(job) returned planned { identical(plan, planned) and same_job == job }
+  claim before complete_plan(same_job, drawn) {
+    any plan_cuts(job) returned planned { identical(drawn, planned) and same_job == job }
   }
 
   // Nothing is planned for a sheet whose grain could follow either side.
@@ -107,11 +107,11 @@ fn main() -> u8 {
 
   text = bytes.utf8() else return stop(:bad_input, "a sketch has to be UTF-8 text")
   sketch = read_sketch(text) catch e { return stop(:bad_input, e.message) }
-  plan = plan_cuts(sketch.job) catch obstacle {
+  drawn = plan_cuts(sketch.job) catch obstacle {
     return finish(:cannot_be_sawn, obstacle.explain(sketch))
   }
 
-  answer = complete_plan(sketch.job, plan) catch no_room {
+  answer = complete_plan(sketch.job, drawn) catch no_room {
     return finish(:cannot_be_sawn, no_room.explain())
   }
 

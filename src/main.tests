@@ -439,8 +439,8 @@ test "input that can't be read exits with 2" with scenarios {
 
 // Returns none if the sketch is refused.
 fn count_parts_cut(text: Str) -> Int? {
-  plan = plan_cuts(read_sketch(text).job) catch _ { return none }
-  plan.pieces.count(piece => not piece.is_leftover())
+  board = plan_cuts(read_sketch(text).job) catch _ { return none }
+  board.plan.pieces.count(piece => not piece.is_leftover())
 }
 
 test "one wrong or missing character never hangs the program or loses a part" (

@@ -209,7 +209,7 @@ fn draw_and_saw(size: Pair, grain: Grain, edit rng: random.Rng) {
   }
 
   job = read_sketch(settings + draw(panels, corner, grain, has_outline)).job
-  report = describe_plan(plan_cuts(job), job.sheet)
+  report = describe_plan(plan_cuts(job).plan, job.sheet)
   expect report.starts_with("Sheet {written(size)}{grain.heading}, blade {blade}. ")
 
   var shop = Workshop(size, grain, blade)

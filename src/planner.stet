@@ -1,6 +1,7 @@
 // From a job to a plan of cuts. This is where the promises about the parts are stated.
 import ./arrange { arrange }
-import ./geometry { Extent, measures }
+import ./board { Board }
+import ./geometry { Extent }
 import ./job { Job, Part, labeled_area, may_lie_as }
 import ./layout { Layout, copies_in }
 import ./obstacle { Obstacle, crosses_the_grain, is_true_of }
@@ -8,28 +9,28 @@ import ./orientation {
   Reading, box_contradicts_grain, is_clearly_more, is_grain_in_doubt, likeliest_sizes,
 }
 import ./plan {
-  Plan, area_for_parts, copies_planned, finished_parts_are_planned, parts_have_their_labeled_area,
-  saw,
+  area_for_parts, copies_planned, finished_parts_are_planned, parts_have_their_labeled_area, saw,
 }
+import ./stock { is_drawn_board_for }
 
-pub fn plan_cuts(job: Job) -> Plan {
-  claim if succeeds {
-    measures(result.sheet, job.sheet.size.width, job.sheet.size.height)
-      and result.blade == job.blade
-  }
+// Returns the board that the drawn parts are cut from.
+pub fn plan_cuts(job: Job) -> Board {
+  claim if succeeds { is_drawn_board_for(result, job) }
 
   // Each part is cut out once, and every other piece is a leftover.
   claim if succeeds {
-    every part: Part { copies_planned(result, part) == job.parts.count_of(part) }
+    every part: Part {
+      copies_planned(result.plan, part) == job.parts.count_of(part)
+    }
   }
 
   claim if succeeds {
-    every piece in result.pieces { piece.is_leftover() or piece.part() is not none }
+    every piece in result.plan.pieces { piece.is_leftover() or piece.part() is not none }
   }
 
   // Each part has the size on its label.
   claim if succeeds {
-    every piece in result.pieces {
+    every piece in result.plan.pieces {
       if piece.part() is some(part) {
         may_lie_as(part, piece.rect.right - piece.rect.left, piece.rect.bottom - piece.rect.top)
       }
@@ -37,13 +38,13 @@ pub fn plan_cuts(job: Job) -> Plan {
   }
 
   // The area that's counted for the parts is the sum of their labels' areas.
-  claim if succeeds { area_for_parts(result) == job.parts.sum(labeled_area) }
+  claim if succeeds { area_for_parts(result.plan) == job.parts.sum(labeled_area) }
 
   // The sheet's grain runs along the side of each part that its mark is on.
   claim if succeeds {
-    every piece in result.pieces {
+    every piece in result.plan.pieces {
       if piece.part() is some(part) and part.grain is some(mark) {
-        job.sheet.grain is some(grain)
+        result.sheet.grain is some(grain)
           and piece.rect.end(grain) - piece.rect.start(grain) == part.size.along(mark)
       }
     }
@@ -51,7 +52,7 @@ pub fn plan_cuts(job: Job) -> Plan {
 
   // A marked part that looks tall on screen never comes off the saw wide.
   claim if succeeds {
-    every piece in result.pieces {
+    every piece in result.plan.pieces {
       if piece.part() is some(part) and part.grain is not none {
         not (is_clearly_more(2 * (part.box.bottom - part.box.top), part.box.right - part.box.left)
           and is_clearly_more(
@@ -67,7 +68,7 @@ pub fn plan_cuts(job: Job) -> Plan {
   claim if any part in job.parts { crosses_the_grain(part, job) } { fails :against_grain(_) }
   claim if any part in job.parts { box_contradicts_grain(part, job) } { fails }
 
-  if job.parts.is_empty() { return Plan.uncut(job.sheet.size, job.blade) }
+  if job.parts.is_empty() { return Board.uncut(:sheet(1), job.sheet, job.blade) }
 
   crossed = job.find_parts(part => part.grain is not none and part.grain != job.sheet.grain)
   if not crossed.is_empty() { fail Obstacle.against_grain(crossed) }
@@ -81,7 +82,7 @@ pub fn plan_cuts(job: Job) -> Plan {
   proof finished_parts_are_planned(plan)
   proof parts_have_their_labeled_area(plan, job.parts)
 
-  plan
+  Board(:sheet(1), job.sheet, plan)
 }
 
 // Tries other readings of the sketch if the likeliest doesn't fit, but reports that one's obstacle.

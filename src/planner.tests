@@ -10,8 +10,8 @@ fn marked_job(sheet_grain: Axis?, mark: Axis?) -> Job {
 
 test "a part that follows the grain, or has no mark, is cut" {
   grain = each(Axis.all)
-  expect plan_cuts(marked_job(grain, grain)).areas().parts == 450_000
-  expect plan_cuts(marked_job(grain, none)).areas().parts == 450_000
+  expect plan_cuts(marked_job(grain, grain)).plan.areas().parts == 450_000
+  expect plan_cuts(marked_job(grain, none)).plan.areas().parts == 450_000
 }
 
 test "a part that's drawn against the grain is refused" {
@@ -20,7 +20,7 @@ test "a part that's drawn against the grain is refused" {
 }
 
 fn size_cut(job: Job) -> Text {
-  plan_cuts(job).pieces
+  plan_cuts(job).plan.pieces
     .filter(piece => not piece.is_leftover())
     .map(piece => "{piece.rect.size()}")
     .join(", ")
@@ -101,7 +101,7 @@ test "with room to spare, parts stay beside and below their neighbors" (sides: [
     ["aab", "cdb"],
     sides.map(((width, height)) => (Int(width), Int(height))),
   )
-  plan = plan_cuts(job)
+  plan = plan_cuts(job).plan
   [a, b, c, d] = job.parts.filter_map(
     part => plan.pieces.first_where(piece => piece.part() == part)?.rect
   ) else panic("a part is missing")

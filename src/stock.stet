@@ -1,8 +1,7 @@
 // Shares the listed parts out among the boards. This is where the promises about them are stated.
 import ./board { Board, continues, could_come_from, has_room_for }
-import ./geometry { measures }
 import ./job { Job, Need }
-import ./plan { Plan, copies_listed, have_same_drawn_parts, is_drawn }
+import ./plan { copies_listed, have_same_drawn_parts, is_drawn }
 
 // The lines that have a copy which fits nowhere, in file order.
 pub data NoRoom { needs: List<Need> }
@@ -13,8 +12,8 @@ pub fn NoRoom.explain(self) -> Text {
 }
 
 // Returns the boards in the order that they're tried, including any offcuts that aren't used.
-pub fn place_listed(job: Job, drawn: Plan) -> List<Board> {
-  proved require is_drawn_plan_for(drawn, job)
+pub fn place_listed(job: Job, drawn: Board) -> List<Board> {
+  proved require is_drawn_board_for(drawn, job)
   claim if succeeds { are_boards_for(result, job, drawn) }
   claim if succeeds { are_filled_in_order(result) }
 
@@ -50,15 +49,15 @@ pub fn place_listed(job: Job, drawn: Plan) -> List<Board> {
   boards
 }
 
-fn first_boards(job: Job, drawn: Plan) -> List<Board> {
-  proved require is_drawn_plan_for(drawn, job)
+fn first_boards(job: Job, drawn: Board) -> List<Board> {
+  proved require is_drawn_board_for(drawn, job)
   claim are_boards_for(result, job, drawn)
   claim every board in result {
     every need: Need { copies_listed(board.plan, need) == 0 }
   }
 
   var boards = List<Board>()
-  if not job.parts.is_empty() { boards.push(Board(:sheet(1), job.sheet, drawn)) }
+  if not job.parts.is_empty() { boards.push(drawn) }
   boards + job.offcuts.map(offcut => Board.uncut(:offcut(offcut.line), offcut.sheet, job.blade))
 }
 
@@ -66,7 +65,7 @@ fn first_boards(job: Job, drawn: Plan) -> List<Board> {
 fn place_copies(need: Frozen<Need>, job: Job, edit boards: List<Board>) -> Bool {
   proved require are_filled_in_order(boards)
   claim are_filled_in_order(boards)
-  claim every drawn: Plan {
+  claim every drawn: Board {
     if are_boards_for(old boards, job, drawn) { are_boards_for(boards, job, drawn) }
   }
 
@@ -84,7 +83,7 @@ fn place_copies(need: Frozen<Need>, job: Job, edit boards: List<Board>) -> Bool 
   while placed < need.count {
     invariant 0 <= at <= boards.size and placed <= need.count and are_filled_in_order(boards)
     invariant every earlier in 0..at { not has_room_for(boards[earlier], need.label) }
-    invariant every drawn: Plan {
+    invariant every drawn: Board {
       if are_boards_for(old boards, job, drawn) { are_boards_for(boards, job, drawn) }
     }
 
@@ -108,29 +107,31 @@ fn place_copies(need: Frozen<Need>, job: Job, edit boards: List<Board>) -> Bool 
   true
 }
 
-pub spec fn is_drawn_plan_for(drawn: Plan, job: Job) -> Bool {
-  measures(drawn.sheet, job.sheet.size.width, job.sheet.size.height)
-    and drawn.blade == job.blade
-    and every piece in drawn.pieces { not piece.is_listed() }
+pub spec fn is_drawn_board_for(drawn: Board, job: Job) -> Bool {
+  drawn.source == :sheet(1)
+    and drawn.sheet == job.sheet
+    and drawn.plan.blade == job.blade
+    and drawn.drawn_cuts == drawn.plan.cuts.size
+    and every piece in drawn.plan.pieces { not piece.is_listed() }
 }
 
 // The boards are the sheet with the drawn parts, if any, then each offcut once, then new sheets.
-pub spec fn are_boards_for(boards: [Board], job: Job, drawn: Plan) -> Bool {
+pub spec fn are_boards_for(boards: [Board], job: Job, drawn: Board) -> Bool {
   boards.size >= min(job.parts.size, 1) + job.offcuts.size
     and every at, board in boards { is_board_at(at, board, job, drawn) }
 }
 
-pub spec fn is_board_at(at: Int, board: Board, job: Job, drawn: Plan) -> Bool {
+pub spec fn is_board_at(at: Int, board: Board, job: Job, drawn: Board) -> Bool {
   first_offcut = min(job.parts.size, 1)
   if board.plan.blade != job.blade { return false }
 
   // The drawn parts lie where they do with no list, and the cuts that free them come first.
   if at < first_offcut {
-    return board.source == :sheet(1)
-      and board.sheet == job.sheet
-      and have_same_drawn_parts(board.plan, drawn)
-      and board.drawn_cuts == drawn.cuts.size
-      and every number, cut in drawn.cuts { board.plan.cuts.get(number) == cut }
+    return board.source == drawn.source
+      and board.sheet == drawn.sheet
+      and have_same_drawn_parts(board.plan, drawn.plan)
+      and board.drawn_cuts == drawn.plan.cuts.size
+      and every number, cut in drawn.plan.cuts { board.plan.cuts.get(number) == cut }
   }
 
   if any piece in board.plan.pieces { is_drawn(piece) } { return false }
