@@ -6,6 +6,11 @@ import ./plan { Plan, copies_listed, have_same_drawn_parts }
 
 pub type Source = sheet(number: Int) | offcut(line: Int)
 
+// Returns the number of an offcut's `have` line.
+pub fn Source.line(self) -> Int? {
+  if self is :offcut(line) { line } else { none }
+}
+
 pub type Board {
   pub readonly source: Source,
   pub readonly sheet: Sheet,

@@ -1,9 +1,9 @@
-// Checks whole jobs against a slow model, which follows the rules for listed parts word for word.
-// It takes only the drawn parts' plan from the program.
+// Checks whole jobs against a slow model, which follows the rules for listed parts and offcuts word
+// for word. It takes only the drawn parts' plan for a sheet of a given size from the program.
 import random
-import ./geometry { Rect }
+import ./geometry { Axis, Extent, Rect }
+import ./job { Job, Sheet }
 import ./model { Pair, table_rows, written }
-import ./plan { Plan }
 import ./planner { plan_cuts }
 import ./report { describe_job, describe_plan }
 import ./sketch { SketchError, read_sketch }
@@ -46,7 +46,14 @@ fn wood_at(rect: Rect) -> Wood {
   Wood { corner: [rect.left, rect.top], size: [rect.right - rect.left, rect.bottom - rect.top] }
 }
 
-fn Bench.start_from(edit self, drawn: Plan, report: Str) {
+// Cuts the drawn parts as if this board were the job's sheet.
+fn Bench.start_from(edit self, job: Job) {
+  sheet = Sheet {
+    size: Extent { width: @blank.size[0], height: @blank.size[1] },
+    grain: @blank.grain.map(axis => Axis.all[axis]),
+  }
+
+  drawn = plan_cuts(Job { ..job, sheet }).plan
   @leftovers = drawn.leftovers().map(wood_at)
   @drawn_passes = drawn.cuts.map(cut => Pass {
     wood: wood_at(cut.piece),
@@ -56,7 +63,7 @@ fn Bench.start_from(edit self, drawn: Plan, report: Str) {
 
   @part_names =
     drawn.pieces.filter_map(piece => piece.part().map(part => (wood_at(piece.rect), part.name)))
-  @part_rows = table_rows(report, "Part")
+  @part_rows = table_rows(describe_plan(drawn, sheet), "Part")
 }
 
 fn Bench.place(edit self, order: Order) -> Bool {
@@ -169,6 +176,32 @@ fn Shop.add_sheet(edit self, take sheet: Bench) {
   @sheets += 1
 }
 
+// The benches are the offcuts, in file order. The job is the sketch with none of them.
+fn Shop.cut_drawn_parts(edit self, job: Job) {
+  var sheet = @new_sheet()
+  sheet.start_from(job)
+  block = [0, 1].map(axis => {
+    edges = sheet.part_names
+      .flat_map(((wood, _)) => [wood.corner[axis], wood.corner[axis] + wood.size[axis]])
+      .sorted()
+    edges[edges.size - 1] - edges[0]
+  })
+
+  is_marked = job.parts.any(part => part.grain is not none)
+  for at in 0..@benches.size {
+    var offcut = copy @benches[at]
+    if block[0] > offcut.blank.size[0] or block[1] > offcut.blank.size[1] { continue }
+    if is_marked and offcut.blank.grain != @sheet.grain { continue }
+
+    offcut.start_from(job)
+    _ = @benches.remove(at)
+    return @benches.insert(0, offcut)
+  }
+
+  @benches.insert(0, sheet)
+  @sheets += 1
+}
+
 fn Shop.place(edit self, order: Order) -> Bool {
   for edit bench in @benches {
     if bench.place(order) { return true }
@@ -199,35 +232,41 @@ fn random_blank(least: Int, most: Int, may_be_marked: Bool, edit rng: random.Rng
   }
 }
 
+fn arrow(grain: Int?) -> Text { grain.map(axis => ["<->", "^v"][axis]) else "" }
+
 Blank is Shown {
-  fn text(self) -> Text {
-    "{written(@size)} {@grain.map(axis => ["<->", "^v"][axis]) else ""}"
-  }
+  fn text(self) -> Text { "{written(@size)} {arrow(@grain)}" }
 }
 
-const boxes = """
-  +-------+-------+
-  | A 4x3 | B 3x2 |
-  +-------+-------+
+fn boxes(mark: Str) -> Text {
   """
+    +-------+-----------+
+    | A 4x3 | B 3x2 {mark.pad_end(3)} |
+    +-------+-----------+
+    """
+}
 
 test "a job's answer is the slow model's" (seed: u32, is_drawn: Bool) {
   var rng = random.new(seed)
   var shop = Shop { sheet: random_blank(10, 24, true, edit rng), blade: rng.between(1, 3) }
   var text = "sheet {shop.sheet}\nblade {shop.blade}\n"
+
+  // The boxes are wide, which contradicts a tall sheet whose grain is across.
+  is_contradicted =
+    is_drawn and shop.sheet.grain == 0 and 4 * shop.sheet.size[1] > 5 * shop.sheet.size[0]
   if is_drawn {
-    text.add("{boxes}\n")
-    drawn = plan_cuts(read_sketch(text).job)
-    var sheet = shop.new_sheet()
-    sheet.start_from(drawn.plan, describe_plan(drawn.plan, drawn.sheet))
-    shop.add_sheet(sheet)
+    mark = if is_contradicted or rng.chance(0.4) { none } else { shop.sheet.grain }
+    text.add("{boxes(arrow(mark))}\n")
   }
 
+  drawing = copy text
   for _ in 0..rng.below(4) {
     offcut = random_blank(1, 20, true, edit rng)
     text.add("have {offcut}\n")
     shop.benches.push(Bench("Offcut on line {text.count("\n")}", offcut, shop.blade))
   }
+
+  if is_drawn { shop.cut_drawn_parts(read_sketch(drawing).job) }
 
   var orders = List<Order>()
   for number in 0..rng.between(1, 6) {
@@ -237,11 +276,7 @@ test "a job's answer is the slow model's" (seed: u32, is_drawn: Bool) {
     orders.push(order)
   }
 
-  // The boxes are wide, which contradicts a tall sheet whose grain is across.
-  if is_drawn
-      and shop.sheet.grain == 0
-      and 4 * shop.sheet.size[1] > 5 * shop.sheet.size[0]
-      and orders.any(order => order.blank.grain is not none) {
+  if is_contradicted and orders.any(order => order.blank.grain is not none) {
     expect read_sketch(text) fails SketchError { .. }
     return
   }

@@ -23,7 +23,7 @@ import ./stock { NoRoom, is_drawn_board_for, place_listed }
 //
 // Sizes are whole millimeters, across x down. The arrows <-> and ^v mark the grain.
 // A need line lists copies of a part that may go anywhere, on more sheets if it takes them.
-// A have line is an offcut, which is tried before a new sheet.
+// A have line is an offcut, which is tried before a new sheet, for the drawn parts too.
 data Options { sketch: cli.FileOrDash? }
 
 Options is cli.Cli { sketch as "SKETCH" }
@@ -54,7 +54,7 @@ fn finish(outcome: Outcome, output: Str) -> u8 {
 // Adds any listed parts to the drawn parts' plan, and describes the result.
 fn complete_plan(job: Job, drawn: Board) -> Text {
   proved require is_drawn_board_for(drawn, job)
-  claim if job.needs.is_empty() {
+  claim if job.needs.is_empty() and drawn.source is :sheet(_) {
     succeeds and result == describe_plan(drawn.plan, drawn.sheet)
   } else {
     place_listed(job, drawn) called
@@ -63,7 +63,10 @@ fn complete_plan(job: Job, drawn: Board) -> Text {
   claim every place_listed(_, _) returned boards { succeeds and result == describe_job(boards) }
   claim every place_listed(_, _) failed no_room { fails reason and reason == no_room }
 
-  if job.needs.is_empty() { return describe_plan(drawn.plan, drawn.sheet) }
+  if job.needs.is_empty() and drawn.source is :sheet(_) {
+    return describe_plan(drawn.plan, drawn.sheet)
+  }
+
   describe_job(place_listed(job, drawn))
 }
 

@@ -834,7 +834,8 @@ test "the drawn sheet comes before an offcut" with scenarios {
   })
 }
 
-test "with no need line, a have line adds nothing" with scenarios {
+test "with no need line, an offcut that's too small for the drawn parts adds nothing"
+    with scenarios {
   with_tool(() => {
     answer = run_command("", input: """
       sheet 2440 x 1220 <->
@@ -864,6 +865,344 @@ test "with no need line, a have line adds nothing" with scenarios {
         leftovers  2,328,132
         sawdust        9,996
         sheet      2,976,800
+
+        """,
+    }
+  })
+}
+
+test "the drawn parts come from an offcut that holds them" with scenarios {
+  with_tool(() => {
+    answer = run_command("", input: """
+      sheet 2440 x 1220 <->
+      blade 3
+      have 1500 x 500 <->
+      {doors}
+      """)
+    expect answer == CommandResult {
+      stdout: """
+        == Offcut on line 3 ==
+
+        Sheet 1500 x 500, grain left to right, blade 3. Sizes are in mm, across x down.
+
+        Cut  Take   Saw       Fence  From  At the fence            Beyond the blade
+          1  sheet  rip         446  top   1a (1500 x 446)         1b (1500 x 51), leftover
+          2  1a     crosscut    716  left  Left door (716 x 446)   2b (781 x 446)
+          3  2b     crosscut    716  left  Right door (716 x 446)  3b (62 x 446), leftover
+
+        Part        Size       Left  Top  Grain
+        Left door   716 x 446     0    0  along 716
+        Right door  716 x 446   719    0  along 716
+
+        Leftover  Size       Left  Top
+        1b        1500 x 51     0  449
+        3b        62 x 446   1438    0
+
+        Area         sq mm
+        parts      638,672
+        leftovers  104,152
+        sawdust      7,176
+        sheet      750,000
+
+        == Whole job ==
+
+        Sheets: 0. Offcuts: 1.
+
+        Area         sq mm
+        parts      638,672
+        leftovers  104,152
+        sawdust      7,176
+        wood       750,000
+
+        """,
+    }
+  })
+}
+
+const back_and_base = """
+  +---------------+-----------+---------------------+
+  | Back          | Base      |                     |
+  | 700 x 400     | 500 x 350 |                     |
+  +---------------+-----------+                     |
+  |                                                 |
+  |                                                 |
+  |                                                 |
+  |                                                 |
+  |                                                 |
+  |                                                 |
+  +-------------------------------------------------+
+  """
+
+test "an offcut that's an exact fit is taken, and one that's 1 mm short isn't" with scenarios {
+  with_tool(() => {
+    answer = run_command("", input: """
+      sheet 2440 x 1220 <->
+      blade 3
+      have 1202 x 900
+      have 1203 x 400
+      {back_and_base}
+      """)
+    expect answer == CommandResult {
+      stdout: """
+        == Offcut on line 4 ==
+
+        Sheet 1203 x 400, blade 3. Sizes are in mm, across x down.
+
+        Cut  Take   Saw       Fence  From  At the fence      Beyond the blade
+          1  sheet  crosscut    700  left  Back (700 x 400)  1b (500 x 400)
+          2  1b     rip         350  top   Base (500 x 350)  2b (500 x 47), leftover
+
+        Part  Size       Left  Top  Grain
+        Back  700 x 400     0    0  not marked
+        Base  500 x 350   703    0  not marked
+
+        Leftover  Size      Left  Top
+        2b        500 x 47   703  353
+
+        Area         sq mm
+        parts      455,000
+        leftovers   23,500
+        sawdust      2,700
+        sheet      481,200
+
+        == Whole job ==
+
+        Sheets: 0. Offcuts: 1.
+
+        Area         sq mm
+        parts      455,000
+        leftovers   23,500
+        sawdust      2,700
+        wood       481,200
+
+        """,
+    }
+  })
+}
+
+test "the first offcut that holds them is taken, as written if it can be" with scenarios {
+  with_tool(() => {
+    answer = run_command("", input: """
+      sheet 2440 x 1220 <->
+      blade 3
+      have 1250 x 1400
+      have 1210 x 410
+      {back_and_base}
+      """)
+    expect answer == CommandResult {
+      stdout: """
+        == Offcut on line 3 ==
+
+        Sheet 1250 x 1400, blade 3. Sizes are in mm, across x down.
+
+        Cut  Take   Saw       Fence  From  At the fence      Beyond the blade
+          1  sheet  crosscut    400  top   1a (1250 x 400)   1b (1250 x 997), leftover
+          2  1a     rip         700  left  Back (700 x 400)  2b (547 x 400)
+          3  2b     crosscut    350  top   3a (547 x 350)    3b (547 x 47), leftover
+          4  3a     rip         500  left  Base (500 x 350)  4b (44 x 350), leftover
+
+        Part  Size       Left  Top  Grain
+        Back  700 x 400     0    0  not marked
+        Base  500 x 350   703    0  not marked
+
+        Leftover  Size        Left  Top
+        1b        1250 x 997     0  403
+        3b        547 x 47     703  353
+        4b        44 x 350    1206    0
+
+        Area           sq mm
+        parts        455,000
+        leftovers  1,287,359
+        sawdust        7,641
+        sheet      1,750,000
+
+        == Whole job ==
+
+        Sheets: 0. Offcuts: 1.
+
+        Area           sq mm
+        parts        455,000
+        leftovers  1,287,359
+        sawdust        7,641
+        wood       1,750,000
+
+        """,
+    }
+  })
+}
+
+test "their offcut is the first board for listed parts too" with scenarios {
+  with_tool(() => {
+    answer = run_command("", input: """
+      sheet 2440 x 1220 <->
+      blade 3
+      have 620 x 320
+      have 1210 x 720
+      need 4 Shelf 600 x 300
+      {back_and_base}
+      """)
+    expect answer == CommandResult {
+      stdout: """
+        == Offcut on line 4 ==
+
+        Sheet 1210 x 720, blade 3. Sizes are in mm, across x down.
+
+        Cut  Take   Saw       Fence  From  At the fence       Beyond the blade
+          1  sheet  rip         400  top   1a (1210 x 400)    1b (1210 x 317)
+          2  1a     crosscut    700  left  Back (700 x 400)   2b (507 x 400)
+          3  2b     rip         350  top   3a (507 x 350)     3b (507 x 47), leftover
+          4  3a     crosscut    500  left  Base (500 x 350)   4b (4 x 350), leftover
+          5  1b     crosscut    600  left  5a (600 x 317)     5b (607 x 317)
+          6  5a     rip         300  top   Shelf (600 x 300)  6b (600 x 14), leftover
+          7  5b     rip         300  top   7a (607 x 300)     7b (607 x 14), leftover
+          8  7a     crosscut    600  left  Shelf (600 x 300)  8b (4 x 300), leftover
+
+        Part   Size       Left  Top  Grain
+        Back   700 x 400     0    0  not marked
+        Base   500 x 350   703    0  not marked
+        Shelf  600 x 300     0  403  not marked
+        Shelf  600 x 300   603  403  not marked
+
+        Leftover  Size      Left  Top
+        3b        507 x 47   703  353
+        7b        607 x 14   603  706
+        6b        600 x 14     0  706
+        4b        4 x 350   1206    0
+        8b        4 x 300   1206  403
+
+        Area         sq mm
+        parts      815,000
+        leftovers   43,327
+        sawdust     12,873
+        sheet      871,200
+
+        == Offcut on line 3 ==
+
+        Sheet 620 x 320, blade 3. Sizes are in mm, across x down.
+
+        Cut  Take   Saw       Fence  From  At the fence       Beyond the blade
+          1  sheet  rip         300  top   1a (620 x 300)     1b (620 x 17), leftover
+          2  1a     crosscut    600  left  Shelf (600 x 300)  2b (17 x 300), leftover
+
+        Part   Size       Left  Top  Grain
+        Shelf  600 x 300     0    0  not marked
+
+        Leftover  Size      Left  Top
+        1b        620 x 17     0  303
+        2b        17 x 300   603    0
+
+        Area         sq mm
+        parts      180,000
+        leftovers   15,640
+        sawdust      2,760
+        sheet      198,400
+
+        == Sheet 1 ==
+
+        Sheet 2440 x 1220, grain left to right, blade 3. Sizes are in mm, across x down.
+
+        Cut  Take   Saw       Fence  From  At the fence       Beyond the blade
+          1  sheet  crosscut    600  left  1a (600 x 1220)    1b (1837 x 1220), leftover
+          2  1a     rip         300  top   Shelf (600 x 300)  2b (600 x 917), leftover
+
+        Part   Size       Left  Top  Grain
+        Shelf  600 x 300     0    0  not marked
+
+        Leftover  Size         Left  Top
+        1b        1837 x 1220   603    0
+        2b        600 x 917       0  303
+
+        Area           sq mm
+        parts        180,000
+        leftovers  2,791,340
+        sawdust        5,460
+        sheet      2,976,800
+
+        == Whole job ==
+
+        Sheets: 1. Offcuts: 2.
+
+        Area           sq mm
+        parts      1,175,000
+        leftovers  2,850,307
+        sawdust       21,093
+        wood       4,046,400
+
+        """,
+    }
+  })
+}
+
+test "they're never split between offcuts" with scenarios {
+  with_tool(() => {
+    answer = run_command("", input: """
+      sheet 2440 x 1220 <->
+      blade 3
+      have 710 x 410
+      have 510 x 360
+      have 1300 x 399
+      {back_and_base}
+      """)
+    expect answer == CommandResult {
+      stdout: """
+        Sheet 2440 x 1220, grain left to right, blade 3. Sizes are in mm, across x down.
+
+        Cut  Take   Saw       Fence  From  At the fence      Beyond the blade
+          1  sheet  rip         400  top   1a (2440 x 400)   1b (2440 x 817), leftover
+          2  1a     crosscut    700  left  Back (700 x 400)  2b (1737 x 400)
+          3  2b     crosscut    500  left  3a (500 x 400)    3b (1234 x 400), leftover
+          4  3a     rip         350  top   Base (500 x 350)  4b (500 x 47), leftover
+
+        Part  Size       Left  Top  Grain
+        Back  700 x 400     0    0  not marked
+        Base  500 x 350   703    0  not marked
+
+        Leftover  Size        Left  Top
+        1b        2440 x 817     0  403
+        3b        1234 x 400  1206    0
+        4b        500 x 47     703  353
+
+        Area           sq mm
+        parts        455,000
+        leftovers  2,510,580
+        sawdust       11,220
+        sheet      2,976,800
+
+        """,
+    }
+  })
+}
+
+test "they're refused if the sheet is too small, though an offcut isn't" with scenarios {
+  with_tool(() => {
+    answer = run_command("", input: """
+      sheet 2440 x 1220 <->
+      blade 3
+      have 3000 x 500
+      +---------------+---------------+-----------------+
+      | Left door     | Right door    |                 |
+      | 1300 x 446    | 1300 x 446    |                 |
+      +---------------+---------------+                 |
+      |                                                 |
+      |                                                 |
+      |                                                 |
+      +-------------------------------------------------+
+      """)
+    expect answer == CommandResult {
+      exit_code: 1,
+      stdout: """
+        With 1 cut of 3 mm, these parts need 2603 mm across, but the sheet has 2440.
+          Left door (1300 x 446)
+          Right door (1300 x 446)
+
+        +---------------+---------------+-----------------+
+        | Left door ####| Right door ###|                 |
+        | 1300 x 446 ###| 1300 x 446 ###|                 |
+        +---------------+---------------+                 |
+        |                                                 |
+        |                                                 |
+        |                                                 |
+        +-------------------------------------------------+
 
         """,
     }

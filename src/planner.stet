@@ -1,5 +1,6 @@
 // From a job to a plan of cuts. This is where the promises about the parts are stated.
 import ./arrange { arrange }
+import ./block { saw_block }
 import ./board { Board }
 import ./geometry { Extent }
 import ./job { Job, Part, labeled_area, may_lie_as }
@@ -9,7 +10,7 @@ import ./orientation {
   Reading, box_contradicts_grain, is_clearly_more, is_grain_in_doubt, likeliest_sizes,
 }
 import ./plan {
-  area_for_parts, copies_planned, finished_parts_are_planned, parts_have_their_labeled_area, saw,
+  area_for_parts, copies_planned, finished_parts_are_planned, parts_have_their_labeled_area,
 }
 import ./stock { is_drawn_board_for }
 
@@ -77,12 +78,11 @@ pub fn plan_cuts(job: Job) -> Board {
   doubtful = job.find_parts(part => is_grain_in_doubt(part, job))
   if not doubtful.is_empty() { fail Obstacle.grain_in_doubt(doubtful) }
 
-  layout = find_layout(job)
-  plan = saw(job.sheet.size, layout)
-  proof finished_parts_are_planned(plan)
-  proof parts_have_their_labeled_area(plan, job.parts)
+  board = saw_block(find_layout(job), job)
+  proof finished_parts_are_planned(board.plan)
+  proof parts_have_their_labeled_area(board.plan, job.parts)
 
-  Board(:sheet(1), job.sheet, plan)
+  board
 }
 
 // Tries other readings of the sketch if the likeliest doesn't fit, but reports that one's obstacle.

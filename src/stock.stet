@@ -58,7 +58,13 @@ fn first_boards(job: Job, drawn: Board) -> List<Board> {
 
   var boards = List<Board>()
   if not job.parts.is_empty() { boards.push(drawn) }
-  boards + job.offcuts.map(offcut => Board.uncut(:offcut(offcut.line), offcut.sheet, job.blade))
+  for offcut in job.offcuts {
+    if drawn.source.line() != offcut.line {
+      boards.push(Board.uncut(:offcut(offcut.line), offcut.sheet, job.blade))
+    }
+  }
+
+  boards
 }
 
 // Returns false if a copy fits nowhere.

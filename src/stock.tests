@@ -20,10 +20,26 @@ fn copies_on_each_board(job: Job) -> List<Int> {
 }
 
 test "the drawn sheet is filled first, then the offcuts in order, then new sheets" {
-  job = job_with([need_of(6, 390, 490)], [(100, 100), (800, 500)])
+  job = job_with([need_of(6, 390, 490)], [(100, 100), (800, 499)])
   expect copies_on_each_board(job) == [1, 0, 2, 2, 1]
   expect place_listed(job, plan_cuts(job)).map(board => board.source)
     == [:sheet(1), :offcut(1), :offcut(2), :sheet(2), :sheet(3)]
+}
+
+test "an offcut with the drawn parts is filled first and only once, and sheets count from 1" {
+  job = job_with([need_of(6, 390, 490)], [(400, 490), (1000, 500), (800, 500)])
+  expect copies_on_each_board(job) == [1, 1, 2, 2]
+  expect place_listed(job, plan_cuts(job)).map(board => board.source)
+    == [:offcut(2), :offcut(1), :offcut(3), :sheet(1)]
+}
+
+test "an offcut isn't held back for a listed part that only it could hold" {
+  plinth = need_of(1, 1100, 90)
+  expect copies_on_each_board(job_with([plinth], [(1100, 499)])) == [0, 1]
+  expect copies_on_each_board(job_with([plinth], [(1100, 500)])) fails NoRoom { .. }
+  expect copies_on_each_board(
+    job_with([plinth, need_of(1, 900, 450)], [(1100, 499)])
+  ) fails NoRoom { .. }
 }
 
 test "a smaller part goes back to an earlier board" {

@@ -1,0 +1,25 @@
+// Chooses the board for the drawn parts' block, which is the smallest rectangle around them all.
+import ./board { Board }
+import ./geometry { Axis, Extent }
+import ./job { Job, Sheet }
+import ./layout { Layout }
+import ./plan { saw }
+
+// Saws the block from the first offcut that takes it, or else from the sheet.
+pub fn saw_block(block: Frozen<Layout>, job: Job) -> Board {
+  proved require block.size.fits_in(job.sheet.size)
+
+  mark = job.parts.first_where(part => part.grain is not none)?.grain
+  for offcut in job.offcuts {
+    if takes(offcut.sheet, block.size, mark) {
+      return Board(:offcut(offcut.line), offcut.sheet, saw(offcut.sheet.size, block))
+    }
+  }
+
+  Board(:sheet(1), job.sheet, saw(job.sheet.size, block))
+}
+
+// The parts can't turn within the block, so if any is marked, the wood's grain has to run that way.
+fn takes(wood: Sheet, block: Extent, mark: Axis?) -> Bool {
+  block.fits_in(wood.size) and (mark is none or wood.grain == mark)
+}
