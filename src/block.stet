@@ -11,8 +11,10 @@ pub fn saw_block(block: Frozen<Layout>, job: Job) -> Board {
 
   mark = job.parts.first_where(part => part.grain is not none)?.grain
   for offcut in job.offcuts {
-    if takes(offcut.sheet, block.size, mark) {
-      return Board(:offcut(offcut.line), offcut.sheet, saw(offcut.sheet.size, block))
+    is_turned = not takes(offcut.sheet, block.size, mark)
+    wood = if is_turned { offcut.sheet.turned() } else { offcut.sheet }
+    if takes(wood, block.size, mark) {
+      return Board(:offcut(offcut.line, is_turned), wood, saw(wood.size, block))
     }
   }
 

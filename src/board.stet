@@ -4,11 +4,11 @@ import ./job { Length, Need, Sheet }
 import ./label { Label }
 import ./plan { Plan, copies_listed, have_same_drawn_parts }
 
-pub type Source = sheet(number: Int) | offcut(line: Int)
+pub type Source = sheet(number: Int) | offcut(line: Int, is_turned: Bool)
 
 // Returns the number of an offcut's `have` line.
 pub fn Source.line(self) -> Int? {
-  if self is :offcut(line) { line } else { none }
+  if self is :offcut(line, _) { line } else { none }
 }
 
 pub type Board {

@@ -14,6 +14,11 @@ pub fn Sheet.rip_axis(self) -> Axis {
   (@grain else longer).other()
 }
 
+// A quarter turn takes the grain with it.
+pub fn Sheet.turned(self) -> Sheet {
+  Sheet { size: @size.turned(), grain: @grain.map(axis => axis.other()) }
+}
+
 pub data Part {
   name: Text,
   size: Extent,         // as it's written on the label

@@ -42,6 +42,15 @@ fn Bench.new(title: Str, blank: Blank, blade: Int) -> Bench {
   Bench { title, blank, blade, leftovers: [Wood { corner: [0, 0], size: blank.size }] }
 }
 
+fn Bench.ways_to_lie(self) -> [Bench; 2] {
+  turned = Blank {
+    size: [@blank.size[1], @blank.size[0]],
+    grain: @blank.grain.map(axis => 1 - axis),
+  }
+
+  [self, Bench("{@title}, turned", turned, @blade)]
+}
+
 fn wood_at(rect: Rect) -> Wood {
   Wood { corner: [rect.left, rect.top], size: [rect.right - rect.left, rect.bottom - rect.top] }
 }
@@ -189,13 +198,14 @@ fn Shop.cut_drawn_parts(edit self, job: Job) {
 
   is_marked = job.parts.any(part => part.grain is not none)
   for at in 0..@benches.size {
-    var offcut = copy @benches[at]
-    if block[0] > offcut.blank.size[0] or block[1] > offcut.blank.size[1] { continue }
-    if is_marked and offcut.blank.grain != @sheet.grain { continue }
+    for way in @benches[at].ways_to_lie() {
+      if block[0] > way.blank.size[0] or block[1] > way.blank.size[1] { continue }
+      if is_marked and way.blank.grain != @sheet.grain { continue }
 
-    offcut.start_from(job)
-    _ = @benches.remove(at)
-    return @benches.insert(0, offcut)
+      _ = @benches.remove(at)
+      @benches.insert(0, way)
+      return @benches[0].start_from(job)
+    }
   }
 
   @benches.insert(0, sheet)

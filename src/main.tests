@@ -1208,3 +1208,73 @@ test "they're refused if the sheet is too small, though an offcut isn't" with sc
     }
   })
 }
+
+test "an offcut is turned if they only fit that way" with scenarios {
+  with_tool(() => {
+    answer = run_command("", input: """
+      sheet 2440 x 1220 <->
+      blade 3
+      have 450 x 1300
+      {back_and_base}
+      """)
+    expect answer == CommandResult {
+      stdout: """
+        == Offcut on line 3, turned ==
+
+        Sheet 1300 x 450, blade 3. Sizes are in mm, across x down.
+
+        Cut  Take   Saw       Fence  From  At the fence      Beyond the blade
+          1  sheet  rip         400  top   1a (1300 x 400)   1b (1300 x 47), leftover
+          2  1a     crosscut    700  left  Back (700 x 400)  2b (597 x 400)
+          3  2b     crosscut    500  left  3a (500 x 400)    3b (94 x 400), leftover
+          4  3a     rip         350  top   Base (500 x 350)  4b (500 x 47), leftover
+
+        Part  Size       Left  Top  Grain
+        Back  700 x 400     0    0  not marked
+        Base  500 x 350   703    0  not marked
+
+        Leftover  Size       Left  Top
+        1b        1300 x 47     0  403
+        3b        94 x 400   1206    0
+        4b        500 x 47    703  353
+
+        Area         sq mm
+        parts      455,000
+        leftovers  122,200
+        sawdust      7,800
+        sheet      585,000
+
+        == Whole job ==
+
+        Sheets: 0. Offcuts: 1.
+
+        Area         sq mm
+        parts      455,000
+        leftovers  122,200
+        sawdust      7,800
+        wood       585,000
+
+        """,
+    }
+  })
+}
+
+test "a turned offcut's plan gives its grain as it lies, and listed parts follow that"
+    with scenarios {
+  with_tool(() => {
+    sketch = "sheet 2440 x 1220 <->\nblade 3\nhave 1500 x 600 <->\nneed 1 Rail 90 x 500 ^v\n{doors}"
+    as_written = run_command("", input: sketch).stdout
+    expect as_written.contains("Rail        500 x 90      0  449  along 500")
+    expect run_command("", input: sketch.replace("1500 x 600 <->", "600 x 1500 ^v"))
+      == CommandResult { stdout: as_written.replace("line 3 ==", "line 3, turned ==") }
+  })
+}
+
+test "marked doors stay on the sheet if an offcut would cross their grain, or has none"
+    with scenarios {
+  with_tool(() => {
+    sketch = "sheet 2440 x 1220 <->\nblade 3\n{doors}\n"
+    offcut = each("1500 x 500 ^v", "500 x 1500 <->", "1500 x 500", "500 x 1500")
+    expect run_command("", input: "{sketch}have {offcut}") == run_command("", input: sketch)
+  })
+}

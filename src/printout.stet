@@ -198,7 +198,8 @@ pub spec fn is_area_row(row: [Text], heading: Str, area: Int) -> Bool {
 pub spec fn title_for(board: Board) -> [u8] {
   match board.source {
     :sheet(number) => "== Sheet {number} ==\n\n".bytes
-    :offcut(line) => "== Offcut on line {line} ==\n\n".bytes
+    :offcut(line, false) => "== Offcut on line {line} ==\n\n".bytes
+    :offcut(line, true) => "== Offcut on line {line}, turned ==\n\n".bytes
   }
 }
 

@@ -27,7 +27,8 @@ fn describe_board(board: Board) -> Text {
 
   title = match board.source {
     :sheet(number) => "Sheet {number}"
-    :offcut(line) => "Offcut on line {line}"
+    :offcut(line, false) => "Offcut on line {line}"
+    :offcut(line, true) => "Offcut on line {line}, turned"
   }
 
   "== {title} ==\n\n{describe_plan(board.plan, board.sheet)}\n"
@@ -37,7 +38,7 @@ fn describe_totals(boards: [Board]) -> Text {
   claim result.ends_with(total_table(boards))
 
   sheets = boards.count(board => board.source is :sheet(_))
-  offcuts = boards.count(board => board.source is :offcut(_))
+  offcuts = boards.count(board => board.source is :offcut(_, _))
   "== Whole job ==\n\nSheets: {sheets}. Offcuts: {offcuts}.\n\n{total_table(boards)}"
 }
 

@@ -60,7 +60,7 @@ fn first_boards(job: Job, drawn: Board) -> List<Board> {
   if not job.parts.is_empty() { boards.push(drawn) }
   for offcut in job.offcuts {
     if drawn.source.line() != offcut.line {
-      boards.push(Board.uncut(:offcut(offcut.line), offcut.sheet, job.blade))
+      boards.push(Board.uncut(:offcut(offcut.line, false), offcut.sheet, job.blade))
     }
   }
 
@@ -142,7 +142,7 @@ pub spec fn is_board_at(at: Int, board: Board, job: Job, drawn: Board) -> Bool {
 
   if any piece in board.plan.pieces { is_drawn(piece) } { return false }
   match job.offcuts.get(at - first_offcut) {
-    some(offcut) => board.source == :offcut(offcut.line) and board.sheet == offcut.sheet
+    some(offcut) => board.source == :offcut(offcut.line, false) and board.sheet == offcut.sheet
     none => board.source is :sheet(number)
       and number == at + 1 - job.offcuts.size
       and board.sheet == job.sheet

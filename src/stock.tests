@@ -23,14 +23,14 @@ test "the drawn sheet is filled first, then the offcuts in order, then new sheet
   job = job_with([need_of(6, 390, 490)], [(100, 100), (800, 499)])
   expect copies_on_each_board(job) == [1, 0, 2, 2, 1]
   expect place_listed(job, plan_cuts(job)).map(board => board.source)
-    == [:sheet(1), :offcut(1), :offcut(2), :sheet(2), :sheet(3)]
+    == [:sheet(1), :offcut(1, false), :offcut(2, false), :sheet(2), :sheet(3)]
 }
 
 test "an offcut with the drawn parts is filled first and only once, and sheets count from 1" {
   job = job_with([need_of(6, 390, 490)], [(400, 490), (1000, 500), (800, 500)])
   expect copies_on_each_board(job) == [1, 1, 2, 2]
   expect place_listed(job, plan_cuts(job)).map(board => board.source)
-    == [:offcut(2), :offcut(1), :offcut(3), :sheet(1)]
+    == [:offcut(2, false), :offcut(1, false), :offcut(3, false), :sheet(1)]
 }
 
 test "an offcut isn't held back for a listed part that only it could hold" {
