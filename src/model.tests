@@ -1,6 +1,9 @@
 // Checks the printed instructions from end to end. It draws sketches as text, and follows the
-// instructions on a pretend saw that shares no code with the program.
+// instructions on a pretend saw that shares no code with the program. Each is sawn from the sheet,
+// and then from an offcut.
 import random
+import ./cut { Cut }
+import ./geometry { Axis, Rect }
 import ./planner { plan_cuts }
 import ./report { describe_plan }
 import ./sketch { SketchError, read_sketch }
@@ -208,8 +211,46 @@ fn draw_and_saw(size: Pair, grain: Grain, edit rng: random.Rng) {
     expect read_sketch(settings + draw(panels, corner, grain, false)) fails SketchError { .. }
   }
 
-  job = read_sketch(settings + draw(panels, corner, grain, has_outline)).job
-  report = describe_plan(plan_cuts(job).plan, job.sheet)
+  sketch = settings + draw(panels, corner, grain, has_outline)
+  on_sheet = plan_cuts(read_sketch(sketch).job)
+  report = describe_plan(on_sheet.plan, on_sheet.sheet)
+  follow_plan(report, size, grain, blade, panels)
+
+  // The offcut is the parts' block and a margin, which is often nothing or just a shaving.
+  parts = on_sheet.plan.pieces.filter(piece => not piece.is_leftover()).map(piece => piece.rect)
+  var offcut: Pair = [0, 0]
+  for part in parts {
+    offcut = [max(offcut[0], part.right), max(offcut[1], part.bottom)]
+  }
+
+  for edit side in offcut {
+    side += rng.choice([0, 1, blade, blade + 1, 900]) else panic("there are choices")
+  }
+
+  on_offcut = plan_cuts(read_sketch("{sketch}\nhave {written(offcut)} {grain.mark}").job)
+  offcut_report = describe_plan(on_offcut.plan, on_offcut.sheet)
+  follow_plan(offcut_report, offcut, grain, blade, panels)
+  expect table_rows(offcut_report, "Part") == table_rows(report, "Part")
+  expect dividing_lines(on_offcut.plan.cuts, parts) == dividing_lines(on_sheet.plan.cuts, parts)
+}
+
+// Returns the cuts that have parts on both sides, each as where it is and the parts that it
+// divides.
+fn dividing_lines(cuts: [Cut], parts: [Rect]) -> Set<(Axis, Int, List<Rect>)> {
+  Set.of(
+    cuts
+      .filter(cut => cut.far() is some(far) and parts.any(part => far.holds(part)))
+      .map(
+        cut => (
+          cut.axis,
+          Int(cut.near().end(cut.axis)),
+          parts.filter(part => cut.piece.holds(part)),
+        )
+      )
+  )
+}
+
+fn follow_plan(report: Str, size: Pair, grain: Grain, blade: Int, panels: [Panel]) {
   expect report.starts_with("Sheet {written(size)}{grain.heading}, blade {blade}. ")
 
   var shop = Workshop(size, grain, blade)

@@ -23,6 +23,11 @@ grid() {
 grid 70 10000x4000 | "$PROGRAM" > roomy
 [ "$(grep -c '^Part [0-9]' roomy)" = 4900 ]
 
+# The same parts, from the last of many offcuts, which has to be turned.
+{ grid 70 10000x4000; yes 'have 900x600' | head -n 50000; echo 'have 4000x10000'; } | "$PROGRAM" > offcut
+[ "$(head -n 1 offcut)" = '== Offcut on line 50144, turned ==' ]
+[ "$(grep '^Part [0-9]' offcut)" = "$(grep '^Part [0-9]' roomy)" ]
+
 # Only the full search fits these.
 grid 14 1650x705 | "$PROGRAM" > tight
 [ "$(grep -c '^Part [0-9]' tight)" = 196 ]
