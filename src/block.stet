@@ -4,10 +4,16 @@ import ./geometry { Axis, Extent }
 import ./job { Job, Sheet }
 import ./layout { Layout }
 import ./plan { saw }
+import ./stock { is_drawn_board_for }
 
 // Saws the block from the first offcut that takes it, or else from the sheet.
 pub fn saw_block(block: Frozen<Layout>, job: Job) -> Board {
-  proved require block.size.fits_in(job.sheet.size)
+  proved require block.size.fits_in(job.sheet.size) and block.blade == job.blade
+  proved require job.parts.size > 0
+  proved require every part in job.parts { part.grain is none or part.grain == job.sheet.grain }
+  claim is_drawn_board_for(result, job)
+  claim identical(result.plan, saw(result.sheet.size, block))
+  claim every part in job.parts { part.grain is none or part.grain == result.sheet.grain }
 
   mark = job.parts.first_where(part => part.grain is not none)?.grain
   for offcut in job.offcuts {

@@ -1,6 +1,6 @@
 // One sheet or offcut, and where on it a listed part goes.
 import ./geometry { Axis, Extent, measures }
-import ./job { Length, Need, Sheet }
+import ./job { Length, Need, Offcut, Sheet }
 import ./label { Label }
 import ./plan { Plan, copies_listed, have_same_drawn_parts }
 
@@ -31,6 +31,22 @@ pub type Board {
       )
     }
   }
+
+// The board is this offcut, as it's written or with a quarter turn.
+pub spec fn is_offcut(board: Board, offcut: Offcut) -> Bool {
+  (lying, written) = (board.sheet, offcut.sheet)
+  :offcut(line, is_turned) = board.source else return false
+  if not is_turned { return line == offcut.line and lying == written }
+
+  line == offcut.line
+    and lying.size.width == written.size.height
+    and lying.size.height == written.size.width
+    and match written.grain {
+      some(:across) => lying.grain == :down
+      some(:down) => lying.grain == :across
+      none => lying.grain is none
+    }
+}
 
 pub spec fn lies_right(part: Label, width: Int, height: Int, grain: Axis?) -> Bool {
   (first, second) = (part.size.width, part.size.height)

@@ -1,6 +1,6 @@
 // Shares the listed parts out among the boards. This is where the promises about them are stated.
-import ./board { Board, continues, could_come_from, has_room_for }
-import ./job { Job, Need }
+import ./board { Board, continues, could_come_from, has_room_for, is_offcut }
+import ./job { Job, Need, Offcut }
 import ./plan { copies_listed, have_same_drawn_parts, is_drawn }
 
 // The lines that have a copy which fits nowhere, in file order.
@@ -16,6 +16,15 @@ pub fn place_listed(job: Job, drawn: Board) -> List<Board> {
   proved require is_drawn_board_for(drawn, job)
   claim if succeeds { are_boards_for(result, job, drawn) }
   claim if succeeds { are_filled_in_order(result) }
+
+  // No offcut is used twice. They're told apart by their lines.
+  claim if succeeds and are_on_different_lines(job.offcuts) {
+    every later, board in result {
+      every earlier in 0..later {
+        board.source is :sheet(_) or board.source.line() != result[earlier].source.line()
+      }
+    }
+  }
 
   // There are as many of each listed part as were asked for, and no others.
   claim if succeeds {
@@ -56,15 +65,13 @@ fn first_boards(job: Job, drawn: Board) -> List<Board> {
     every need: Need { copies_listed(board.plan, need) == 0 }
   }
 
-  var boards = List<Board>()
+  var boards = List<Board>(), spare = copy job.offcuts
   if not job.parts.is_empty() { boards.push(drawn) }
-  for offcut in job.offcuts {
-    if drawn.source.line() != offcut.line {
-      boards.push(Board.uncut(:offcut(offcut.line, false), offcut.sheet, job.blade))
-    }
+  if spare.find_where(offcut => drawn.source.line() == offcut.line) is some(taken) {
+    _ = spare.remove(taken)
   }
 
-  boards
+  boards + spare.map(offcut => Board.uncut(:offcut(offcut.line, false), offcut.sheet, job.blade))
 }
 
 // Returns false if a copy fits nowhere.
@@ -114,16 +121,24 @@ fn place_copies(need: Frozen<Need>, job: Job, edit boards: List<Board>) -> Bool 
 }
 
 pub spec fn is_drawn_board_for(drawn: Board, job: Job) -> Bool {
-  drawn.source == :sheet(1)
-    and drawn.sheet == job.sheet
+  ((drawn.source == :sheet(1) and drawn.sheet == job.sheet)
+      or (job.parts.size > 0 and any offcut in job.offcuts { is_offcut(drawn, offcut) }))
     and drawn.plan.blade == job.blade
     and drawn.drawn_cuts == drawn.plan.cuts.size
     and every piece in drawn.plan.pieces { not piece.is_listed() }
 }
 
-// The boards are the sheet with the drawn parts, if any, then each offcut once, then new sheets.
+// All the offcuts but the one with the drawn parts.
+pub spec fn spare_offcuts(job: Job, drawn: Board) -> [Offcut] {
+  taken =
+    job.offcuts.find_where(offcut => drawn.source.line() == offcut.line) else return job.offcuts
+  job.offcuts[..taken] + job.offcuts[taken + 1..]
+}
+
+// The boards are the one with the drawn parts, if any, then each other offcut once, then new
+// sheets.
 pub spec fn are_boards_for(boards: [Board], job: Job, drawn: Board) -> Bool {
-  boards.size >= min(job.parts.size, 1) + job.offcuts.size
+  boards.size >= min(job.parts.size, 1) + spare_offcuts(job, drawn).size
     and every at, board in boards { is_board_at(at, board, job, drawn) }
 }
 
@@ -141,11 +156,17 @@ pub spec fn is_board_at(at: Int, board: Board, job: Job, drawn: Board) -> Bool {
   }
 
   if any piece in board.plan.pieces { is_drawn(piece) } { return false }
-  match job.offcuts.get(at - first_offcut) {
+  match spare_offcuts(job, drawn).get(at - first_offcut) {
     some(offcut) => board.source == :offcut(offcut.line, false) and board.sheet == offcut.sheet
     none => board.source is :sheet(number)
       and number == at + 1 - job.offcuts.size
       and board.sheet == job.sheet
+  }
+}
+
+pub spec fn are_on_different_lines(offcuts: [Offcut]) -> Bool {
+  every later, offcut in offcuts {
+    every earlier in 0..later { offcuts[earlier].line != offcut.line }
   }
 }
 
