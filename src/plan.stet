@@ -120,6 +120,31 @@ pub spec fn have_same_drawn_parts(a: Plan, b: Plan) -> Bool {
     }
 }
 
+// The piece is one of the layout's parts, in the place that it has if the layout's corner is here.
+pub spec fn is_placed_by(piece: Piece, layout: Layout, left: Int, top: Int) -> Bool {
+  match layout.shape {
+    :single(_) => piece.contents is some(:drawn(single))
+      and single.value == layout
+      and piece.rect.left == left
+      and piece.rect.top == top
+      and measures(piece.rect, layout.size.width, layout.size.height)
+    :pair(:across, first, second) => is_placed_by(piece, first.value, left, top)
+      or is_placed_by(piece, second.value, left + first.size.width + layout.blade, top)
+    :pair(:down, first, second) => is_placed_by(piece, first.value, left, top)
+      or is_placed_by(piece, second.value, left, top + first.size.height + layout.blade)
+  }
+}
+
+// The part is this piece, or is still to be cut from it.
+spec fn comes_from(part: Piece, piece: Piece) -> Bool {
+  piece.contents is some(:drawn(layout))
+    and is_placed_by(part, layout.value, piece.rect.left, piece.rect.top)
+}
+
+spec fn will_have(plan: Plan, part: Piece) -> Bool {
+  any piece in plan.pieces { comes_from(part, piece) }
+}
+
 pub proof fn finished_parts_are_planned(plan: Plan) {
   claim every piece in plan.pieces {
     if piece.part() is some(part) { copies_planned(plan, part) > 0 }
@@ -139,15 +164,31 @@ pub fn saw(sheet: Extent, layout: Frozen<Layout>) -> Plan {
     copies_planned(result, part) == copies_in(layout.value, part)
   }
 
+  // Where the parts lie depends on the layout alone, and not on the wood around it.
+  claim every part: Piece {
+    (is_drawn(part) and result.pieces.has(part)) == is_placed_by(part, layout.value, 0, 0)
+  }
+
   whole = Piece { rect: Rect.at(0, 0, sheet), contents: :drawn(layout) }
   var plan = Plan { sheet: whole.rect, blade: layout.blade, cuts: [], pieces: [whole] }
   while plan.next_piece() is some(index) {
     invariant every piece in plan.pieces { not piece.is_listed() }
+    invariant every part: Piece {
+      will_have(plan, part) == is_placed_by(part, layout.value, 0, 0)
+    }
 
     plan.cut_piece(index)
   }
 
   plan
+}
+
+// On an offcut, each drawn part has the size and the place that it would have on the sheet.
+pub proof fn parts_lie_as_on_the_sheet(layout: Frozen<Layout>, sheet: Extent, offcut: Extent) {
+  require layout.size.fits_in(sheet), layout.size.fits_in(offcut)
+  claim if saw(offcut, layout) returns on_offcut and saw(sheet, layout) returns on_sheet {
+    have_same_drawn_parts(on_offcut, on_sheet)
+  }
 }
 
 // A cut to make, and the parts that end up on each side of the blade.
@@ -189,6 +230,7 @@ fn Plan.next_piece(self) -> Size? {
 
 fn Plan.cut_piece(edit self, index: Size) {
   claim every part: Part { copies_planned(self, part) == copies_planned(old self, part) }
+  claim every part: Piece { will_have(self, part) == will_have(old self, part) }
 
   step = @pieces[index].next_step() else panic("only an unfinished piece is cut")
   cut = Cut { piece: @pieces[index].rect, axis: step.axis, fence: step.fence(), blade: @blade }

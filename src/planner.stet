@@ -10,7 +10,7 @@ import ./orientation {
   Reading, box_contradicts_grain, is_clearly_more, is_grain_in_doubt, likeliest_sizes,
 }
 import ./plan {
-  area_for_parts, copies_planned, finished_parts_are_planned, parts_have_their_labeled_area,
+  area_for_parts, copies_planned, finished_parts_are_planned, saw, parts_have_their_labeled_area,
 }
 import ./stock { is_drawn_board_for }
 
@@ -36,6 +36,11 @@ pub fn plan_cuts(job: Job) -> Board {
         may_lie_as(part, piece.rect.right - piece.rect.left, piece.rect.bottom - piece.rect.top)
       }
     }
+  }
+
+  // Whichever board it is, it's sawn to the layout that was found for the sheet.
+  claim every find_layout(_) returned layout {
+    succeeds and identical(result.plan, saw(result.sheet.size, layout))
   }
 
   // The area that's counted for the parts is the sum of their labels' areas.
