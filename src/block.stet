@@ -1,9 +1,9 @@
 // Chooses the board for the drawn parts' block, which is the smallest rectangle around them all.
-import ./board { Board }
+import ./board { Board, Source }
 import ./geometry { Axis, Extent }
-import ./job { Job, Sheet }
+import ./job { Job, Offcut, Sheet }
 import ./layout { Layout }
-import ./plan { saw }
+import ./plan { is_block_of, saw }
 import ./stock { is_drawn_board_for }
 
 // Saws the block from the first offcut that takes it, or else from the sheet.
@@ -12,6 +12,7 @@ pub fn saw_block(block: Frozen<Layout>, job: Job) -> Board {
   proved require job.parts.size > 0
   proved require every part in job.parts { part.grain is none or part.grain == job.sheet.grain }
   claim is_drawn_board_for(result, job)
+  claim is_block_of(block.size, result.plan) and is_first_choice(result.source, block.size, job)
   claim identical(result.plan, saw(result.sheet.size, block))
   claim every part in job.parts { part.grain is none or part.grain == result.sheet.grain }
 
@@ -30,4 +31,32 @@ pub fn saw_block(block: Frozen<Layout>, job: Job) -> Board {
 // The parts can't turn within the block, so if any is marked, the wood's grain has to run that way.
 fn takes(wood: Sheet, block: Extent, mark: Axis?) -> Bool {
   block.fits_in(wood.size) and (mark is none or wood.grain == mark)
+}
+
+// It's the first offcut that can take the block, turned only if it has to be, or else the sheet.
+pub spec fn is_first_choice(source: Source, block: Extent, job: Job) -> Bool {
+  :offcut(line, is_turned) = source else return none_can_take(job.offcuts, block, job)
+  any at, offcut in job.offcuts {
+    offcut.line == line
+      and can_take(offcut, is_turned, block, job)
+      and is_turned != can_take(offcut, false, block, job)
+      and none_can_take(job.offcuts[..at], block, job)
+  }
+}
+
+pub spec fn none_can_take(offcuts: [Offcut], block: Extent, job: Job) -> Bool {
+  every offcut in offcuts {
+    not can_take(offcut, false, block, job) and not can_take(offcut, true, block, job)
+  }
+}
+
+// Lying this way round, the offcut is big enough, and its grain runs along every drawn part's mark.
+pub spec fn can_take(offcut: Offcut, is_turned: Bool, block: Extent, job: Job) -> Bool {
+  (first, second) = (offcut.sheet.size.width, offcut.sheet.size.height)
+  (width, height) = if is_turned { (second, first) } else { (first, second) }
+  block.width <= width and block.height <= height and every part in job.parts {
+    if part.grain is some(mark) {
+      offcut.sheet.grain is some(grain) and (grain != mark) == is_turned
+    }
+  }
 }

@@ -135,6 +135,64 @@ pub spec fn is_placed_by(piece: Piece, layout: Layout, left: Int, top: Int) -> B
   }
 }
 
+// A layout's size is that of the smallest rectangle around its parts. A Rect's edges go up to 2^56.
+proof fn parts_span_their_layout(layout: Frozen<Layout>, left: Size, top: Size) {
+  require left + layout.size.width <= 1 << 56, top + layout.size.height <= 1 << 56
+
+  spec right = left + layout.size.width
+  spec bottom = top + layout.size.height
+  claim every part: Piece {
+    if is_placed_by(part, layout.value, left, top) {
+      part.rect.right <= right and part.rect.bottom <= bottom
+    }
+  }
+
+  claim any part: Piece {
+    is_placed_by(part, layout.value, left, top) and part.rect.left == left and part.rect.top == top
+  }
+
+  claim any part: Piece {
+    is_placed_by(part, layout.value, left, top) and part.rect.right == right
+  }
+
+  claim any part: Piece {
+    is_placed_by(part, layout.value, left, top) and part.rect.bottom == bottom
+  }
+
+  match layout.shape {
+    :single(_) => {
+      prove is_placed_by(
+        Piece { rect: Rect { left, top, right, bottom }, contents: :drawn(layout) },
+        layout.value,
+        left,
+        top,
+      )
+    }
+    :pair(:across, first, second) => {
+      parts_span_their_layout(first, left, top)
+      parts_span_their_layout(second, left + first.size.width + layout.blade, top)
+    }
+    :pair(:down, first, second) => {
+      parts_span_their_layout(first, left, top)
+      parts_span_their_layout(second, left, top + first.size.height + layout.blade)
+    }
+  }
+}
+
+// The smallest rectangle around the drawn parts has this size, and is in the top left corner.
+pub spec fn is_block_of(block: Extent, plan: Plan) -> Bool {
+  (every piece in plan.pieces {
+    if is_drawn(piece) {
+      piece.rect.right <= block.width and piece.rect.bottom <= block.height
+    }
+  })
+    and (any piece in plan.pieces {
+      is_drawn(piece) and piece.rect.left == 0 and piece.rect.top == 0
+    })
+    and (any piece in plan.pieces { is_drawn(piece) and piece.rect.right == block.width })
+    and (any piece in plan.pieces { is_drawn(piece) and piece.rect.bottom == block.height })
+}
+
 // The part is this piece, or is still to be cut from it.
 spec fn comes_from(part: Piece, piece: Piece) -> Bool {
   piece.contents is some(:drawn(layout))
@@ -164,6 +222,8 @@ pub fn saw(sheet: Extent, layout: Frozen<Layout>) -> Plan {
     copies_planned(result, part) == copies_in(layout.value, part)
   }
 
+  claim is_block_of(layout.size, result)
+
   // Where the parts lie depends on the layout alone, and not on the wood around it.
   claim every part: Piece {
     (is_drawn(part) and result.pieces.has(part)) == is_placed_by(part, layout.value, 0, 0)
@@ -179,6 +239,8 @@ pub fn saw(sheet: Extent, layout: Frozen<Layout>) -> Plan {
 
     plan.cut_piece(index)
   }
+
+  proof parts_span_their_layout(layout, 0, 0)
 
   plan
 }

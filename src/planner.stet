@@ -1,6 +1,6 @@
 // From a job to a plan of cuts. This is where the promises about the parts are stated.
 import ./arrange { arrange }
-import ./block { saw_block }
+import ./block { is_first_choice, saw_block }
 import ./board { Board }
 import ./geometry { Extent }
 import ./job { Job, Part, labeled_area, may_lie_as }
@@ -10,7 +10,8 @@ import ./orientation {
   Reading, box_contradicts_grain, is_clearly_more, is_grain_in_doubt, likeliest_sizes,
 }
 import ./plan {
-  area_for_parts, copies_planned, finished_parts_are_planned, saw, parts_have_their_labeled_area,
+  area_for_parts, copies_planned, finished_parts_are_planned, is_block_of, saw,
+  parts_have_their_labeled_area,
 }
 import ./stock { is_drawn_board_for }
 
@@ -41,6 +42,13 @@ pub fn plan_cuts(job: Job) -> Board {
   // Whichever board it is, it's sawn to the layout that was found for the sheet.
   claim every find_layout(_) returned layout {
     succeeds and identical(result.plan, saw(result.sheet.size, layout))
+  }
+
+  // The board is the first offcut that takes the parts' block with its grain right, if any does.
+  claim if succeeds and job.parts.size > 0 {
+    any block: Extent {
+      is_block_of(block, result.plan) and is_first_choice(result.source, block, job)
+    }
   }
 
   // The area that's counted for the parts is the sum of their labels' areas.
