@@ -83,9 +83,7 @@
   its shape. A listed label with a piece of a box's wall in it, such as `|`, is refused.
 - An empty outline is a drawing, and the sheet is checked against it. A lone straight line isn't one.
   With no drawn part, the offcuts come before any sheet, outline or not.
-- The drawn parts go on the first offcut that holds their block, as written or else turned. Its grain
-  turns with it, for listed parts too.
-- An offcut is never held back for a listed part that only it could hold.
+- Listed parts on a turned offcut go by its size and grain as it lies.
 - If the drawn parts are refused, only that is reported, and not listed parts that have no room.
 - When a copy fits nowhere, the copies before it keep their wood while the other lines are tried.
 - A fence setting is its number, from either edge. The drawn parts' last one carries over to the listed

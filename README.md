@@ -1,8 +1,9 @@
 # sawcuts
 
 Reads a rough sketch of parts on a sheet of plywood, and prints an order of edge-to-edge cuts for a
-panel saw, allowing for the blade's width and the grain. Parts whose place doesn't matter can be
-listed instead, and are cut from what's left, from your offcuts, and from more sheets.
+panel saw, allowing for the blade's width and the grain. A small sketch is cut from one of your
+offcuts, if one holds it. Parts whose place doesn't matter can be listed instead, and are cut from
+what's left, from your offcuts, and from more sheets.
 
     stet build -o tmp/sawcuts
     tmp/sawcuts examples/cabinet.txt
@@ -51,17 +52,28 @@ A sketch may have any number of these two lines:
 - `need` has a count from 1 to 999, and then a label as in a box, which must have a name. `<->` puts
   the grain along the first number, and `^v` along the second. With a `need` line, no part has to be
   drawn.
-- `have` is one offcut, written as the sheet is. With no `need` line, it adds nothing to the answer.
+- `have` is one offcut, written as the sheet is.
 
-The drawn parts are planned first, just as they are with no list. Then listed parts are placed one
-copy at a time, largest area first, with ties in file order.
+The drawn parts are planned or refused on the sheet first, just as they are with neither line. Their
+block is the smallest rectangle around them all in that plan. If an offcut holds the whole block,
+even exactly, the first such offcut in the file takes the sheet's place. The parts keep their sizes
+and positions, and are taken apart along the same lines.
 
-1. A copy goes on the first board with room for it: the sheet with the drawn parts, then the offcuts
-   in file order, then as many new sheets as it takes.
+- The offcut lies as written if that holds the block, and otherwise gets a quarter turn. Its title is
+  then `== Offcut on line 3, turned ==`, and its plan gives its size and grain as it lies.
+- If any drawn part is marked, an offcut only holds the block with its grain along the marks. So one
+  may be turned for its grain alone, and one with no grain mark is passed over.
+
+Then listed parts are placed one copy at a time, largest area first, with ties in file order.
+
+1. A copy goes on the first board with room for it: the one with the drawn parts, then the other
+   offcuts in file order, then as many new sheets as it takes.
 2. It takes the leftover of least area that holds it. Ties go to the topmost, then the leftmost.
 3. It's cut from that leftover's top left corner, in the order that leaves the larger piece.
 
-**This needn't use the fewest sheets.**
+**This needn't use the fewest sheets, and an offcut is never held back** for a listed part that only
+it could hold. If the drawn parts or other listed ones take that offcut first and leave no room, the
+job is refused.
 
 A marked part is laid with its mark along the board's grain, and never comes from an offcut with no
 grain mark. An unmarked one is turned only if it doesn't fit the chosen leftover as written. If any
@@ -70,7 +82,8 @@ copy fits nowhere, the command names each such line's part, prints no plan, and 
 Each board that's used gets its own plan, under a title such as `== Sheet 1 ==` or
 `== Offcut on line 3 ==`. The listed parts' cuts follow the drawn parts', and keep the last fence
 setting whenever a piece at hand allows it. Last comes `== Whole job ==`, which counts the boards
-and sums their areas.
+and sums their areas. With no `need` line, there are only titles and totals if the drawn parts are on
+an offcut.
 
 ## Checks on the grain
 
@@ -86,7 +99,7 @@ right, draw the sheet's outline to that shape. The numbers are never swapped for
 The sheet is taken as written if no part is marked, if nothing is drawn, if it or the drawing is
 nearly square, or if its grain is along its longer side as written, whatever the drawing's shape.
 With no outline, the drawing is just your boxes, so a tall stack of them under
-`sheet 1220 x 2440 <->` gets no warning. An offcut is always taken as written.
+`sheet 1220 x 2440 <->` gets no warning. An offcut's size and grain are never checked.
 
 **A marked part** is refused, with exit code 1, if its label is wide and its box is tall on screen.
 People draw tall parts in squat boxes to save lines, so a tall label in a wide box is only refused if
@@ -182,19 +195,27 @@ they were read from the sketch. They cover the runs that finish, and don't rule 
 - The areas of the parts, the leftovers and the sawdust add up to the sheet exactly. Each is the area
   of just that wood, and with no list, the parts' is the sum of their labels' areas.
 
+**Drawn parts on an offcut**
+- They're on the first offcut that holds their block with every mark along its grain, or on the sheet
+  if there's none. The offcut is turned only if it has to be, and its grain turns with it.
+- Each has the same size, Left and Top as if the same layout were sawn from the sheet. That `need` and
+  `have` lines don't affect which layout is found is only tested, as is that the cuts between the
+  parts are along the same lines.
+- No offcut is used twice, given that each was read with a line number of its own.
+
 **Listed parts**
 - You get exactly as many of each as you asked for.
 - The drawn parts lie where their own plan put them, and its cuts come first, unchanged. That `need`
-  and `have` lines don't affect that plan is only tested.
-- The boards are the sheet with the drawn parts, if any, then each offcut at most once, then new
-  sheets, all with their own size and grain and your blade.
+  lines don't affect that plan is only tested.
+- The boards are the one with the drawn parts, if any, then each other offcut at most once, then new
+  sheets, all with their own size and grain and your blade. Sheets are numbered from 1.
 - No listed part could have come, with its grain right, from a leftover of an earlier board, or from
   an earlier offcut that's left unused.
 
 **The printed plan**
 - The command prints that plan's heading and tables and nothing else, or else exits with 3. With a
-  list, it prints those under the title of each board that has a part, in order, and then the whole
-  job's areas, which are the sums of theirs.
+  list, or drawn parts on an offcut, it prints those under the title of each board that has a part,
+  in order, and then the whole job's areas, which are the sums of theirs.
 - There's a row for each cut, in order. It takes the sheet or a piece that an earlier row named, and
   never a finished part. Its edge and fence setting put the blade where the plan has it. It says
   truly whether it's a rip, what size each piece is, and whether the far one is a leftover.
@@ -233,8 +254,9 @@ the list of names, is only tested.
 **Only tested:** reading the sketch and its labels, keeping the sketch's arrangement, and finding a
 plan whenever some order of cuts along its lines fits. Two tests draw random sketches, on sheets of
 many sizes with either grain or none. They follow the printed cuts on a pretend saw, and check every
-cell of the printed tables against the wood that it leaves. Another draws good layouts with every
-edge up to two columns or a row off, and checks that they're only refused if their boxes interlock.
+cell of the printed tables against the wood that it leaves, first on the sheet and then on an offcut.
+Another draws good layouts with every edge up to two columns or a row off, and checks that they're
+only refused if their boxes interlock.
 For listed parts, the order of placing, the choice of leftover, when an unmarked part is turned and
 the order of cuts are only tested, on random jobs against a slow model of the rules above.
 
