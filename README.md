@@ -179,43 +179,45 @@ same way. A box that has no room for hatching is outlined with `#`.
 
 ## What's proved
 
-Apart from the one on bars, the proofs begin with the sheet, the blade, the parts and the offcuts as
-they were read from the sketch. They cover the runs that finish, and don't rule out a panic.
+**Reading the sketch is only tested.** That includes finding and measuring its boxes, and reading each
+size, count and grain mark. The proofs start from what was read, so check the plan's list of parts
+against what you meant. They cover the runs that finish, and don't rule out a crash.
 
-**Every board's plan,** where the sheet may be an offcut
-- Each cut goes from edge to edge of the sheet, or of a whole piece that an earlier cut left.
-- No cut passes through a part. No two pieces overlap, and all of them are on the sheet.
+Below, a board is a sheet or an offcut, and "wide" and "tall" mean by more than 5 to 4.
+
+**Every board's plan**
+- Each cut goes from edge to edge of the board, or of a whole piece that an earlier cut left.
+- No cut passes through a part. No two pieces overlap, and all of them are on the board.
 - Each drawn part is cut out exactly once, whichever way the search finds the plan.
-- Each part has the size on its label, and the sheet's grain runs the way that the part is marked.
+- Each part has the size on its label, and the board's grain runs the way that the part is marked.
 - No marked part whose box is tall on screen is cut wide.
-- Its sketch has no `|||` outside a comment, and passes the check on the sheet that's described above.
-  The exit code and the message for a sketch that doesn't are only tested.
 - The two pieces from a cut are exactly the blade's width apart. A cut leaves just one piece only if
   there's no more than the blade's width of wood beyond the fence setting.
-- The areas of the parts, the leftovers and the sawdust add up to the sheet exactly. Each is the area
-  of just that wood, and with no list, the parts' is the sum of their labels' areas.
+- The areas of the parts, the leftovers and the sawdust add up to the board exactly, and no wood is
+  counted under the wrong heading.
 
 **Drawn parts on an offcut**
 - They're on the first offcut that holds their block with every mark along its grain, or on the sheet
   if there's none. The offcut is turned only if it has to be, and its grain turns with it.
-- Each has the same size, Left and Top as if the same layout were sawn from the sheet. That `need` and
-  `have` lines don't affect which layout is found is only tested, as is that the cuts between the
-  parts are along the same lines.
-- No offcut is used twice, given that each was read with a line number of its own.
+- Each has the same size, Left and Top as it would have on the sheet. It's only tested that the cuts
+  between them follow the same lines.
+- No offcut is used twice. Offcuts are told apart by their line numbers.
 
 **Listed parts**
 - You get exactly as many of each as you asked for.
-- The drawn parts lie where their own plan put them, and its cuts come first, unchanged. That `need`
-  lines don't affect that plan is only tested.
+- Placing them doesn't move the drawn parts, whose cuts come first, unchanged.
 - The boards are the one with the drawn parts, if any, then each other offcut at most once, then new
   sheets, all with their own size and grain and your blade. Sheets are numbered from 1.
 - No listed part could have come, with its grain right, from a leftover of an earlier board, or from
   an earlier offcut that's left unused.
 
+The drawn parts are arranged before an offcut is chosen or a listed part is placed. It's only tested
+that `need` and `have` lines make no difference to that first step.
+
 **The printed plan**
-- The command prints that plan's heading and tables and nothing else, or else exits with 3. With a
-  list, or drawn parts on an offcut, it prints those under the title of each board that has a part,
-  in order, and then the whole job's areas, which are the sums of theirs.
+- The command prints the plan's heading and tables and nothing else, or else exits with 3.
+- With a list, or drawn parts on an offcut, each board that has a part is printed under its title, in
+  order. The whole job's areas come last, and are the sums of the boards'.
 - There's a row for each cut, in order. It takes the sheet or a piece that an earlier row named, and
   never a finished part. Its edge and fence setting put the blade where the plan has it. It says
   truly whether it's a rip, what size each piece is, and whether the far one is a leftover.
@@ -227,38 +229,44 @@ order of the parts and the leftovers, the sentence that stands in for an empty t
 job's title and count of boards.
 
 **Every refusal**
-- A sketch that was read gets a plan, or else the planner's refusal and exit code 1, unless output
-  is lost.
+- A sketch gets no plan if it has `|||` outside a comment, or fails the check on the sheet under
+  "Checks on the grain". Offcuts get no such check. The exit code for these two is only tested.
+- Any other sketch that can be read gets a plan, or a refusal and exit code 1, unless output is lost.
 - If any drawn parts are marked across the sheet's grain, the sketch is refused for exactly those.
 - A marked part is always refused if its label is wide and its box is tall on screen, or if its label
   is tall and its box is wide both on screen and as a share of the drawing. Those are exactly the
-  parts whose grain is said to be in doubt. Measuring the boxes and the drawing, for this check and
-  for the sheet's, is only tested.
+  parts whose grain is said to be in doubt.
 - A group that interlocks has four or more of your parts, and no straight line through the sketch
   separates their boxes. If they only interlock "at their true sizes", the same holds of a drawing of
   them at those sizes, in which they fit on the sheet and don't overlap.
-- A row that's too long is of different parts, each drawn after the one before. The length that's
-  given is theirs and that of the cuts between them, and is more than the sheet has.
+- The parts in a row that's too long are drawn one after another, though perhaps only corner to
+  corner. With the cuts between them, they add up to the length that's given, which is more than the
+  sheet has.
 - A part that's said to have no room is a listed one that a new sheet can't hold with its grain
-  right. That just the lines that ran out are named, once each and in order, is only tested.
-- The boxes that are highlighted are those parts'. Each gets at least one `#`, and nothing outside
-  them changes.
+  right. It's only tested that just the lines that ran out are named, once each and in order.
+- The boxes that are highlighted are those of the drawn parts that the refusal is about. Each gets at
+  least one `#`, and nothing outside them changes.
 
-Those proofs don't show that the parts would fit in no other way. In particular, whether parts that
-are drawn corner to corner are in each other's way depends on the program's redrawing to scale. The
-last one stops at the grid of characters. Putting that into a refusal's text, with the wording and
-the list of names, is only tested.
+**It isn't proved that refused parts would fit no other way, or that they're the ones to change.** An
+unmarked part that's clearly drawn the other way round from its label is counted as turned, though
+it's listed as labeled. So a row that fits as labeled can be blamed when another part is at fault.
+
+These proofs cover a refusal's reason, its parts and where the `#` marks go. Writing that out, with
+the wording and the list of names, is only tested.
 
 **Checked on every run:** a refusal "at their true sizes" has at least one group to show.
 
-**Only tested:** reading the sketch and its labels, keeping the sketch's arrangement, and finding a
-plan whenever some order of cuts along its lines fits. Two tests draw random sketches, on sheets of
-many sizes with either grain or none. They follow the printed cuts on a pretend saw, and check every
-cell of the printed tables against the wood that it leaves, first on the sheet and then on an offcut.
-Another draws good layouts with every edge up to two columns or a row off, and checks that they're
-only refused if their boxes interlock.
+**Also only tested:** keeping the sketch's arrangement, and finding a plan whenever some order of cuts
+along its lines fits. Two tests draw random sketches, on sheets of many sizes with either grain or
+none. They follow the printed cuts on a pretend saw, and check every cell of the printed tables
+against the wood that it leaves, first on the sheet and then on an offcut. Another draws good layouts
+with every edge up to two columns or a row off, and checks that they're only refused if their boxes
+interlock.
+
 For listed parts, the order of placing, the choice of leftover, when an unmarked part is turned and
 the order of cuts are only tested, on random jobs against a slow model of the rules above.
+
+## Speed
 
 Thousands of parts take under a second if simple strips fit. A tight sheet needs a full search, which
 takes about 0.1 s for a grid of 100 parts, 5 s for 400, and over a minute for 900. Boxes that are
