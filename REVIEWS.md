@@ -89,3 +89,102 @@ are all 500 x 500 is cut as a grid, which a test intends, so that line says too 
   program's output as its input, a link, a folder, an empty file, a BOM, CRLF and wide characters.
 - The largest lengths, 20,000 boxes in a row or a column (0.2 s), 20,000 `need` lines (2 s), 200,000
   copies (1 s), tight rows of up to 192 parts (under 0.1 s) and a tight grid of 400 (6 s).
+
+## 2027-01-09, a second review, at bf79492
+
+This looked where the review above didn't, at the same code. Four more bugs were found, and the
+program wasn't changed. Each input follows the same two lines as above.
+
+### Bugs, worst first
+
+**1. A size of three dimensions, whose first isn't in mm, is cut as its width by its thickness.**
+
+    need 1 Top 2.4m x 600mm x 18mm
+
+- Right: exit code 2, as for `2400 x 600 x 18` and `2.4m x 600mm`. Timber merchants write sizes this
+  way. NOTES.md says that a third dimension is refused, and so is another unit, and this has both.
+  Unlike `720 by 560 x 18` above, it has no unknown word.
+- Seen: exit code 0, and a plan for a strip of 600 x 18 that's named `Top 2.4m x`. A box does the
+  same, and so do `240cm x 600 x 18`, `8ft x 600 x 18`, `48" x 600 x 18` and `720mm * 560mm x 18mm`.
+  `Side 720 <-> x 560 x 18` is cut 560 x 18, with the grain along 560.
+
+**2. A count that's written `2 No` is missed if a grain mark or a bracket follows it.**
+
+    +-------------------------+
+    | Side 2 No 720 x 560 <-> |
+    +-------------------------+
+
+- Right: exit code 2, and "a box is one part, so draw a box for each copy". That's the answer without
+  the `<->`, or with the count at the end, and NOTES.md says that a label with a quantity is refused.
+  A grain mark doesn't change how many are wanted.
+- Seen: exit code 0, and a plan for one part, named `Side 2 No`. So the maker is a side short.
+  `Side (2 No) 720 x 560` is one part too, though `(2 No.)` and `(2)` are refused. So is
+  `Side {2} 720 x 560`.
+
+**3. A `+` in a label is taken for a wall if the box is drawn with box-drawing characters.**
+
+    ┌───────────┐
+    │ Top + lip │
+    │ 720 x 560 │
+    └───────────┘
+
+- Right: a plan for `Top + lip`, as there is when the box is drawn with `+ - |`, or has a blank line
+  above the name. README.md allows either kind of box, and a label on any of its lines.
+- Seen: exit code 2, and "its box isn't a rectangle, so look for a gap, a crooked line or a stray |".
+  It has none of those. In a box of one line, `Top + lip 720 x 560` gets `"Top": there's no size`.
+  There it can also get a plan: `Door 500 x 400 + 20 x 2` is cut as two parts, where a box of
+  `+ - |` refuses it for its two sizes.
+
+**4. A part slides past its neighbor though the sketch's own lines fit.**
+
+    +----------------+---------------------------------+
+    | Side           |                                 |
+    | 1100 x 800 <-> |                                 |
+    +----------------+----------------+----------------+
+    |                | Shelf          | Door           |
+    |                | 1250 x 400 <-> | 1100 x 500 <-> |
+    +----------------+----------------+----------------+
+
+- Right: Door stays to the right of Shelf. Crosscut along the line between them, and then rip Side
+  from Shelf. That takes 2353 x 1203, which fits. NOTES.md says that the sketch's own lines are
+  followed if they fit, and that parts slide past each other only otherwise.
+- Seen: Door is at Left 1103 and Top 0, partly above Shelf, which is at Left 0 and Top 803. About
+  1,200 of the random sketches below were moved like this.
+- The plan can be sawn, and spoils nothing unless the parts were placed for the wood's figure or its
+  flaws. So the owner may prefer to change that line of NOTES.md.
+
+### More known gaps that could hurt, for the owner to decide
+
+README.md or NOTES.md names each of these, or allows it, so none is counted as a bug. Each was tried.
+
+- **Parts of different thicknesses come from one sheet, with no warning.** A measure is allowed in a
+  name, so `need 2 18 mm Side 720 x 560` and `need 1 6 mm Back 700 x 500` share Sheet 1.
+- **If the count is forgotten, a thickness stands in for it.** `need 6 mm back 700 x 500` cuts six
+  parts named `back`, and the `mm` is dropped.
+- **The order of an unmarked size can cost a sheet.** `need 3 Panel 1220 x 800` takes two sheets, and
+  `need 3 Panel 800 x 1220` takes one.
+- **A row that only meets corner to corner can hide a small mend.** With `A 1240 x 900` at the top
+  right and `B 1200 x 600` at the bottom left, the parts are said to need 1503 mm down, of 1220.
+  Taking 3 mm off A's width gives a plan, but the refusal doesn't mention the width.
+- **A comment can swallow a part.** A box that's drawn with `#` is all comment, though refusals
+  outline boxes that way. So is a `need` line that only a lone CR or U+2028 parts from a comment.
+- **A remark after `#` on a `need` line is part of the label.** `need 2 Door 400 x 700 # kitchen -> left`
+  is marked, and is cut with the grain along 400.
+
+A comment line between two rows of a box is safely refused, but the message is confusing: the label
+"isn't inside a closed box (a comment begins with #)".
+
+### What was tried, with nothing else found
+
+- About 19,000 random sketches of up to 24 boxes, with holes and pinwheels, on sheets at and just
+  under an exact fit. A separate search tried every order of cuts along their lines. None that fits
+  was refused, none that a straight cut can take apart was said to interlock in the sketch, no part
+  was lost, and nothing panicked.
+- About 2,900 of those again, in box-drawing characters and indented, with the same answers.
+- About 12,000 slips of one character or one line in the cabinet example, with a `need` and a `have`
+  line. A part came or went only where its own line was removed, doubled or made a comment.
+- About 80 more labels and `need` lines, and the 23 given cases, for their output and exit code.
+- A full disk, closed input and output, a pipe named as the file, odd file names, UTF-16, an empty
+  environment and wrong arguments.
+- Up to 120 tight boxes, as grids, as brickwork and standing apart in ragged rows, 200 nested strips,
+  and 5,000 offcuts with 8,000 listed parts. Each took about 0.1 s or less.
