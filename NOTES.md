@@ -1,12 +1,5 @@
 # Notes
 
-## Open questions
-- **May marked drawn parts come from an offcut whose grain is wrong or unmarked?** The owner's rule for
-  choosing their offcut goes by size alone, which could cut them against their grain. Rule 3 comes
-  first, so an offcut only takes a block with a marked part if its grain runs along the marks as it
-  lies. It's turned if that puts the grain right and it still holds the block, and otherwise it's
-  passed over, as is one with no grain mark.
-
 ## Rules that must always hold
 1. Every cut goes straight from edge to edge of one piece that I have at that moment.
 2. No cut passes through a part that I want.
