@@ -1335,3 +1335,36 @@ test "an offcut is turned for its grain alone, after one that can't be is passed
     }
   })
 }
+
+const settings = "sheet 2440 x 1220 <->\nblade 3\n"
+
+fn box_around(label: Str) -> Text {
+  rule = "+{"-".repeat(label.char_count() + 2)}+\n"
+  "{rule}| {label} |\n{rule}"
+}
+
+fn expect_refused_in_a_box(label: Str, reason: Str) {
+  expect run_command("", input: "{settings}{box_around(label)}")
+    == CommandResult { exit_code: 2, stderr: "sawcuts: line 4, column 3: \"{label}\": {reason}\n" }
+}
+
+fn expect_refused_in_a_list(label: Str, reason: Str) {
+  expect run_command("", input: "{settings}need 2 {label}\n")
+    == CommandResult { exit_code: 2, stderr: "sawcuts: line 3: {reason}\n" }
+}
+
+test "a size of three dimensions isn't cut as its width by its thickness" with scenarios {
+  with_tool(() => {
+    size = each(
+      "2400 x 600 x 18",
+      "2.4m x 600mm x 18mm",
+      "8ft x 600 x 18",
+      "48\" x 600 x 18",
+      "720mm * 560mm x 18mm",
+      "720 <-> x 560 x 18",
+    )
+    reason = "there should be just one size, of two numbers"
+    expect_refused_in_a_list("Top {size}", reason)
+    expect_refused_in_a_box("Top {size}", reason)
+  })
+}
