@@ -55,6 +55,8 @@
   `60 cm drawer`, is allowed, but not straight after the size, or straight before it unless it's in
   mm. `in`, `m` and the like count as units if they're alone in brackets, straight after the size, or
   all that follows it but for the grain mark.
+- A measure that's joined to the front of the size by `x` or `*` is a third dimension, in any unit,
+  and even with a grain mark in between. After a word, as in `Side X`, the sign is part of the name.
 - So is a sum, such as `700 + 20` or `800 - 36`, and a number that's plainly in two pieces: `1 050`,
   or any with a thin or no-break space in it. A dash after a smaller number, as in
   `Shelf 2 - 720 x 560`, is part of the name.

@@ -19,6 +19,7 @@ pub fn read_label(text: Str) -> Label {
   (size, before, after) = take_size(text.replace("×", "x"))
   rest = "{before} {after}"
   if has_quantity(rest) { fail LabelError.quantity }
+  if ends_in_a_dimension(without_marks(before)) { fail LabelError.two_sizes }
   if has_another_unit(before, after) { fail LabelError.bad_length }
   if after.words().first_where(word => not only_joins(word)) is some(next)
       and changes_a_length(next) {
@@ -57,6 +58,22 @@ fn name_in(text: Str) -> Text {
   words.join(" ")
 }
 
+// Returns the text as it would be written with no grain mark. Brackets stay if they hold more.
+fn without_marks(text: Str) -> Text {
+  var unmarked = text.words().map(without_mark).filter(word => not word.is_empty()).join(" ")
+  for (open, close) in brackets {
+    unmarked = unmarked.replace("{open} {close}", "").replace("{open}{close}", "")
+  }
+
+  unmarked
+}
+
+fn without_mark(word: Str) -> Text {
+  bare = word.trim_chars(punctuation)
+  if arrow(bare) is none and not bare.equals_no_case_ascii("grain") { return word }
+  word.replace(bare, "").trim_chars(separators)
+}
+
 // Reads "18", "18mm" or "18 mm".
 pub fn read_length(text: Str) -> Length {
   number =
@@ -69,6 +86,8 @@ const punctuation = ascii_set(",;:()[]")
 const shaft_and_heads = ascii_set("<->=")
 const digits = ascii_set("0123456789")
 
+const brackets: List<(Text, Text)> = [("(", ")"), ("[", "]")]
+
 const other_units: List<Text> = [
   "cm", "cms", "centimeter", "centimeters", "centimetre", "centimetres", "inch", "inches", "ft",
 ]
@@ -77,6 +96,9 @@ const other_units: List<Text> = [
 const possible_units: List<Text> = [
   "dm", "m", "meter", "meters", "metre", "metres", "in", "ins", "feet", "\"", "'", "′", "”", "’",
 ]
+
+// These only count as units in a length that's joined to the size.
+const rare_units: List<Text> = ["mtr", "mtrs", "foot", "yd", "yds", "yard", "yards"]
 
 // These can join two numbers into one length.
 const joining_signs: List<Text> = ["+", "-", "–", "—", "&", "and"]
@@ -94,15 +116,12 @@ const number_words: List<Text> = [
   "two", "three", "four", "five", "six", "seven", "eight", "nine", "ten", "eleven", "twelve",
 ]
 
-const times_signs: List<Text> = ["x", "*", "@", "✕", "✖", "⨯", "\u{445}"]  // The last is Cyrillic.
+const times_signs: List<Text> = ["x", "*", "✕", "✖", "⨯", "\u{445}"]  // The last is Cyrillic.
+const counting_signs: List<Text> = times_signs + ["@"]
 
 // Returns the size, and the text before and after it.
 fn take_size(text: Str) -> (Extent, Text, Text) {
-  var crosses = List<Size>()
-  for at, byte in text.bytes {
-    if byte is 'x' | 'X' and is_between_numbers(text[..at], text[at + 1..]) { crosses.push(at) }
-  }
-
+  crosses = crosses_in(text)
   if crosses.is_empty() { fail LabelError.no_size }
   [at] = crosses else fail LabelError.two_sizes
 
@@ -111,6 +130,8 @@ fn take_size(text: Str) -> (Extent, Text, Text) {
     (only, none) => ("", only)
   }
 
+  // A grain mark can hide a cross, as in "720 <-> x 560 x 18".
+  if not crosses_in("{without_marks(before)} {width}").is_empty() { fail LabelError.two_sizes }
   if continues_a_length(before, width.trim_chars(punctuation)) { fail LabelError.bad_length }
 
   (height, remainder) = text[at + 1..].trim_start().cut(' ')
@@ -122,6 +143,16 @@ fn take_size(text: Str) -> (Extent, Text, Text) {
   (size, before, remainder else "")
 }
 
+// Returns the position of each x that's between two numbers.
+fn crosses_in(text: Str) -> List<Size> {
+  var crosses = List<Size>()
+  for at, byte in text.bytes {
+    if byte is 'x' | 'X' and is_between_numbers(text[..at], text[at + 1..]) { crosses.push(at) }
+  }
+
+  crosses
+}
+
 fn without_unit(text: Str) -> Str {
   trimmed = text.trim_end()
   if not trimmed.last_bytes(2).equals_no_case_ascii("mm") { return trimmed }
@@ -131,6 +162,20 @@ fn without_unit(text: Str) -> Str {
 fn is_between_numbers(before: Str, after: Str) -> Bool {
   without_unit(before).bytes.last() is some('0'..='9')
     and after.trim_start().get(0) is some('0'..='9')
+}
+
+// Whether the text ends in a measure and a times sign, as in "Top 2.4m x" or "Top 8ft*".
+fn ends_in_a_dimension(text: Str) -> Bool {
+  plain = tokens_of(text).filter(token => token is not "." | "(" | ")" | "[" | "]").join(" ")
+  stem = times_signs.filter_map(sign => plain.strip_suffix(sign)).first() else return false
+  tokens = tokens_of(stem)
+  number_at = tokens.find_last_where(token => is_number(token)) else return false
+  match tokens[number_at + 1..] {
+    [] => true
+    [unit] | ["-", unit] | [unit, "′" | "'"] =>
+      unit == "mm" or may_be_a_unit(unit) or rare_units.has(unit)
+    else => false
+  }
 }
 
 // Whether these digits are only the end of a length, as in "1 050", "700 + 20" or "800 - 36". In
@@ -228,7 +273,7 @@ fn has_quantity(text: Str) -> Bool {
     if not is_number(token) and not number_words.has(token) { continue }
 
     (before, after) = (tokens.get(at - 1) else "", tokens.get(at + 1) else "")
-    if times_signs.has(before) or times_signs.has(after) { return true }
+    if counting_signs.has(before) or counting_signs.has(after) { return true }
     if counting_verbs.has(before) or counted_things.has(after) { return true }
     if is_in_brackets(at, tokens) { return true }
 
