@@ -1368,3 +1368,12 @@ test "a size of three dimensions isn't cut as its width by its thickness" with s
     expect_refused_in_a_box("Top {size}", reason)
   })
 }
+
+test "a sum isn't cut at its last term" with scenarios {
+  with_tool(() => {
+    label = "Shelf {each("800 - 36", "800 - 18 - 18", "700 + 20 - 36", "764.5 - 36")} x 560"
+    reason = "lengths are whole millimeters, from 1 to 1000000000"
+    expect_refused_in_a_list(label, reason)
+    expect_refused_in_a_box(label, reason)
+  })
+}
