@@ -58,8 +58,11 @@
 - A measure that's joined to the front of the size by `x` or `*` is a third dimension, in any unit,
   and even with a grain mark in between. After a word, as in `Side X`, the sign is part of the name.
 - So is a sum, such as `700 + 20` or `800 - 36`, and a number that's plainly in two pieces: `1 050`,
-  or any with a thin or no-break space in it. A dash after a smaller number, as in
-  `Shelf 2 - 720 x 560`, is part of the name.
+  or any with a thin or no-break space in it. A dash before the size is part of the name only if no
+  term before it is larger than the length after it, as in `Shelf 2 - 720 x 560`.
+- The terms are the numbers that signs join to that dash, and not others in the name. Each counts in
+  its own unit, so `80 cm - 36` is a sum. `1,200` and `1.200` are thousands, unless they have a unit
+  other than mm.
 - So is a label with an unknown arrow, or with the word "grain" and no arrow. Any symbol outside ASCII
   counts as an arrow, apart from currency signs and `° № ± ⌀ ™ ® © ´`. A capital `V` is a name.
 - So is a label with a line of signs and no arrow, since `~~~` or `- - -` may be meant as grain. A

@@ -97,11 +97,10 @@ const possible_units: List<Text> = [
   "dm", "m", "meter", "meters", "metre", "metres", "in", "ins", "feet", "\"", "'", "′", "”", "’",
 ]
 
-// These only count as units in a length that's joined to the size.
 const rare_units: List<Text> = ["mtr", "mtrs", "foot", "yd", "yds", "yard", "yards"]
 
 // These can join two numbers into one length.
-const joining_signs: List<Text> = ["+", "-", "–", "—", "&", "and"]
+const joining_signs: List<Text> = ["+", "-", "\u{2010}", "\u{2012}", "–", "—", "&", "and"]
 
 const quantity_words: List<Text> = ["qty", "quantity", "pcs", "pair", "pairs", "twice"]
 
@@ -131,8 +130,9 @@ fn take_size(text: Str) -> (Extent, Text, Text) {
   }
 
   // A grain mark can hide a cross, as in "720 <-> x 560 x 18".
-  if not crosses_in("{without_marks(before)} {width}").is_empty() { fail LabelError.two_sizes }
-  if continues_a_length(before, width.trim_chars(punctuation)) { fail LabelError.bad_length }
+  unmarked = without_marks(before)
+  if not crosses_in("{unmarked} {width}").is_empty() { fail LabelError.two_sizes }
+  if continues_a_length(unmarked, width.trim_chars(punctuation)) { fail LabelError.bad_length }
 
   (height, remainder) = text[at + 1..].trim_start().cut(' ')
   size = Extent {
@@ -172,8 +172,7 @@ fn ends_in_a_dimension(text: Str) -> Bool {
   number_at = tokens.find_last_where(token => is_number(token)) else return false
   match tokens[number_at + 1..] {
     [] => true
-    [unit] | ["-", unit] | [unit, "′" | "'"] =>
-      unit == "mm" or may_be_a_unit(unit) or rare_units.has(unit)
+    [unit] | ["-", unit] | [unit, "′" | "'"] => unit == "mm" or is_unit_of_a_length(unit)
     else => false
   }
 }
@@ -183,11 +182,81 @@ fn ends_in_a_dimension(text: Str) -> Bool {
 fn continues_a_length(before: Str, number: Str) -> Bool {
   match tokens_of(before).filter(token => token != "mm") {
     [.., first] if is_number(first) => number.starts_with("0")
-    [.., first, "+"] => is_number(first)
-    [.., first, sign] if is_number(first) and (joining_signs.has(sign) or sign == "/") =>
-      (first.size, first[..]) > (number.size, number)
+    [.., "+"] => not last_terms(before).is_empty()
+    [.., sign] if joins_terms(sign) => {
+      length = F64(read_length(number)) * microns_in("mm")
+      last_terms(before).any(term => term > length)
+    }
     else => false
   }
+}
+
+fn joins_terms(token: Str) -> Bool { joining_signs.has(token) or token is "/" | "\u{2044}" }
+
+// Returns the terms of the sum that the text ends with, in whole microns.
+fn last_terms(text: Str) -> List<F64> {
+  tokens = tokens_with_decimals(text).filter(token => token != "mm")
+  var terms = List<F64>()
+  for at, token in tokens {
+    (previous, next) = (tokens.get(at - 1) else "", tokens.get(at + 1) else "")
+    is_in_sum = match token {
+      "(" => joins_terms(previous)
+      ")" => terms.size > 1  // "(900mm)" is a remark, and "(900 - 18)" a sum.
+      "." => true
+      _ if starts_with_digit(token) => not starts_with_digit(previous) or next == "/"  // "23 1/2"
+      _ if is_unit_of_a_length(token) => starts_with_digit(previous)
+      else => joins_terms(token)
+    }
+
+    if not is_in_sum { terms.clear() }
+    if starts_with_digit(token) {
+      number = token.trim_suffix(".").to_float() else F64.infinity()  // It's too long for a float.
+      terms.push((number * microns_in(if previous == "/" { "mm" } else { next })).round())
+    }
+  }
+
+  terms
+}
+
+// Like tokens_of, but "764.5" and "764,5" are one token, and "1,200" and "1 050" lose their gaps.
+fn tokens_with_decimals(text: Str) -> List<Text> {
+  pieces = tokens_of(
+    text.replace(", ", " ").replace(". ", " ").replace(",", ".").replace("\u{2033}", "\"")
+  )
+  var tokens = List<Text>()
+  for at, piece in pieces {
+    last: Str = tokens.last() else ""
+    is_joined = starts_with_digit(last) and match piece {
+      "." => not last.has('.')
+      else => is_number(piece) and (last.ends_with(".") or piece.starts_with("0"))
+    }
+
+    if not is_joined {
+      tokens.push(piece)
+      continue
+    }
+
+    // "1.200" is in thousands, but "1.200 m" isn't.
+    is_grouped = piece.size >= 3 and not is_unit_of_a_length(pieces.get(at + 1) else "")
+    edit number = tokens[tokens.size - 1]
+    if is_grouped and number.ends_with(".") { _ = number.pop() }
+    number.add(piece)
+  }
+
+  tokens
+}
+
+fn starts_with_digit(token: Str) -> Bool { token.get(0) is some('0'..='9') }
+
+// A number with no unit is in millimeters.
+table microns_in(unit: Str) -> F64 {
+  "cm" or "cms" or "centimeter" or "centimeters" or "centimetre" or "centimetres" => 10_000.0
+  "in" or "ins" or "inch" or "inches" or "\"" or "”" => 25_400.0
+  "dm"                               => 100_000.0
+  "ft" or "foot" or "feet" or "'" or "′" or "’" => 304_800.0
+  "yd" or "yds" or "yard" or "yards" => 914_400.0
+  "m" or "meter" or "meters" or "metre" or "metres" or "mtr" or "mtrs" => 1_000_000.0
+  else                               => 1000.0
 }
 
 fn only_joins(word: Str) -> Bool {
@@ -206,6 +275,9 @@ fn changes_a_length(word: Str) -> Bool {
 }
 
 fn may_be_a_unit(token: Str) -> Bool { other_units.has(token) or possible_units.has(token) }
+
+// For a token after a number that's joined to the size, where it can hardly be anything else.
+fn is_unit_of_a_length(token: Str) -> Bool { may_be_a_unit(token) or rare_units.has(token) }
 
 // Takes the text on each side of the size.
 fn has_another_unit(before: Str, after: Str) -> Bool {

@@ -122,10 +122,17 @@ test "a term counts in full, however it's spaced or divided" {
   expect read_label("Shelf {sum} 36 x 560") fails :bad_length
 }
 
+test "every unit has its own size" {
+  for unit in other_units + possible_units + rare_units {
+    expect microns_in(unit) > microns_in("mm")
+  }
+}
+
 test "a number that's elsewhere in the name isn't a term" {
   name = each(
     "900 unit 2 -",
     "Unit 900, 2 -",
+    "Unit 900mm 2 -",
     "Side (900mm) -",
     "Unit 900 (1/2) -",
     "Unit 900 - feet -",
