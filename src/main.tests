@@ -1377,3 +1377,15 @@ test "a sum isn't cut at its last term" with scenarios {
     expect_refused_in_a_box(label, reason)
   })
 }
+
+test "a remark on a need line doesn't set the grain, and a box may still have a #" with scenarios {
+  with_tool(() => {
+    label = "Door 700 x 400 # kitchen -> left"
+    expect run_command("", input: "{settings}{box_around(label)}").stdout
+      .contains("Door # kitchen left  700 x 400     0    0  along 700")
+    expect_refused_in_a_list(
+      "Door 400 x 700 # kitchen -> left",
+      "a comment needs a line of its own",
+    )
+  })
+}
