@@ -161,6 +161,28 @@ test "a mistake in a need line is reported with its line" {
   expect error_after_changing("# A stool", "need 2 {label}") == "line 1: {message}"
 }
 
+type Letter = u8 where 'a' <= it <= 'z'
+
+test "whatever a remark after a listed size says, it's refused as a comment" (
+  letters: List<Letter>,
+) {
+  words = letters.map(letter => "{Char(letter)}").join("")
+  remark = each("", "{words} left", " -> left", " 2 off", " was 400 x 800", "#2", " ^v {words}")
+  label = each("Door 400 x 700 ", "Door 400×700", "#1 400 x 700 Door #2 <-> ", "# Door 400 x 700 a")
+  expect error_after_changing("# A stool", "need 2 {label}#{remark}")
+    == "line 1: a comment needs a line of its own"
+}
+
+test "a # is part of a listed name if it's before the size, or a digit follows it" {
+  (label, name) = each(
+    ("Door #2 400 x 700", "Door #2"),
+    ("400 x 700 Door #2", "Door #2"),
+    ("400 x 700 Door #２ #3b", "Door #２ #3b"),
+    ("Door # A 400 x 700", "Door # A"),
+  )
+  expect sample_with("need 2 {label}").needs.map(need => need.label.name) == [name]
+}
+
 expect read_sketch("need 1 Lid 1x1 ^v\nsheet 9x9\nblade 1\n+---+\n|1x1|\n+---+") fails SketchError {
   message: "line 1: this has a grain mark, so the sheet's line needs one too",
 }
