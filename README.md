@@ -52,6 +52,8 @@ A sketch may have any number of these two lines:
 - `need` has a count from 1 to 999, and then a label as in a box, which must have a name. `<->` puts
   the grain along the first number, and `^v` along the second. With a `need` line, no part has to be
   drawn.
+- A comment needs a line of its own. So a `need` line is refused if it has a `#` after its size,
+  unless a digit follows at once, as in `Door #2`.
 - `have` is one offcut, written as the sheet is.
 
 The drawn parts are planned or refused on the sheet first, just as they are with neither line. Their

@@ -40,6 +40,14 @@ pub fn read_label(text: Str) -> Label {
   Label { name: name.trim().trim_chars(separators), size, grain }
 }
 
+// Whether there's a # after the size, other than one that numbers the part, as in "Door #2".
+pub fn has_a_remark(text: Str) -> Bool {
+  plain = text.replace("×", "x")
+  cross = crosses_in(plain).first() else return false
+  after_hashes = plain[cross..].split('#').list()
+  after_hashes[1..].any(rest => not (rest.chars.first() is some(char) and unicode.is_digit(char)))
+}
+
 // Takes the text on one side of the size, and leaves out the words that go with the size and the
 // grain. The unit in "6 mm back" stays.
 fn name_in(text: Str) -> Text {

@@ -2,7 +2,7 @@
 // can't quietly lose a part.
 import ./canvas { Canvas, Region, as_writing }
 import ./job { Job, Length, Need, Offcut, Part, Quantity, Sheet }
-import ./label { LabelError, read_label, read_length }
+import ./label { LabelError, has_a_remark, read_label, read_length }
 import ./orientation { drawing_contradicts_sheet, is_sheet_grain_in_doubt }
 
 pub data Sketch { job: Job, canvas: Canvas }
@@ -171,7 +171,12 @@ fn read_need(text: Str, line: Int) -> Need {
     message: "give a count from 1 to 999 and then a label, such as: need 4 Shelf 764 x 300",
   }
 
-  label = read_label(rest else "") catch :quantity {
+  written = rest else ""
+  if has_a_remark(written) {
+    fail SketchError { message: "a comment needs a line of its own" }
+  }
+
+  label = read_label(written) catch :quantity {
     fail SketchError { message: "give the count just once, straight after \"need\"" }
   }
 
