@@ -1389,3 +1389,15 @@ test "a remark on a need line doesn't set the grain, and a box may still have a 
     )
   })
 }
+
+test "a count in a box doesn't end up in the name" with scenarios {
+  with_tool(() => {
+    label = each(
+      "Side 2 No 720 x 560",
+      "Side 2 No 720 x 560 <->",
+      "Side (2 No) 720 x 560",
+      "Side \{2} 720 x 560",
+    )
+    expect_refused_in_a_box(label, "a box is one part, so draw a box for each copy")
+  })
+}
