@@ -237,6 +237,62 @@ test "a count is refused in digits or words, however it's joined to the word tha
   expect read_label(each("{quantity} Side 720 x 560", "720 x 560 Side, {quantity}")) fails :quantity
 }
 
+test "a count with No is refused unless a word follows it, as is one in any brackets" {
+  quantity =
+    each("2 No", "two no", "2-No", "(2 No)", "[2 No]", "\{2 No}", "2 No (oak)", "\{2}", "[2]")
+  label = each(
+    "Side {quantity} 720 x 560",
+    "Side {quantity} 720 x 560 mm",
+    "{quantity} 720 x 560 Side",
+    "720 x 560 Side {quantity}",
+  )
+  expect read_label(label) fails :quantity
+}
+
+test "a no that's followed by a word or a number is part of the name" {
+  name = each(
+    "Door 2 no handle",
+    "Door 2 (no handle)",
+    "Door 2 no \"handle\"",
+    "Unit 2 No 3",
+    "Unit 2 No #3",
+  )
+  expect read_label("{name} 720 x 560") == Label { name, size, grain: none }
+  expect read_label("720 x 560 <-> {name}") == Label { name, size, grain: :across }
+}
+
+table Word | text: Str {
+  name     | "Side"
+  number   | "2"
+  no       | "No"
+  off      | "off"
+  cut      | "cut"
+  cross    | "x"
+  star     | "*"
+  opening  | "("
+  closing  | ")"
+}
+
+// A count that's joined to a number by an x is taken for a second size.
+fn is_refused_for_a_count(words: [Str]) -> Bool {
+  _ = read_label(words.join(" ")) catch e { return e is :quantity | :two_sizes }
+  false
+}
+
+test "a grain mark never changes whether a label has a count" (drawn: [Word; 4]) {
+  mark = each("<->", "^ v", "↕,", "grain: ->", "(v)", "[grain <->]")
+  for size_at in 0..=drawn.size {
+    var words = drawn.map(word => word.text)
+    words.insert(size_at, "720 x 560")
+    for mark_at in 0..=words.size {
+      var marked = copy words
+      marked.insert(mark_at, mark)
+      expect is_refused_for_a_count(marked) == is_refused_for_a_count(words)
+    }
+  }
+}
+
+expect read_label("Side (2 <->) 720 x 560") fails :quantity
 expect read_label("Side X2 720 x 560") fails :quantity
 expect read_label("Side 720 x 560 2-off") fails :quantity
 expect read_label("Side 720 x 560 two off") fails :quantity
