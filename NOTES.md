@@ -23,6 +23,7 @@
     an earlier offcut that's left unused. An offcut with the drawn parts is the earliest board.
 17. On an offcut, each drawn part has the same size, Left and Top as it would have on the sheet.
 18. No offcut is used twice.
+19. A grain mark never changes whether a label has a count.
 
 ## Other rules
 - Gaps in the sketch close up: parts go to the top left, and nothing is trimmed from those two edges.
@@ -50,7 +51,9 @@
 - A label with a quantity is refused: a number beside `x`, `*` or `@`, alone in brackets, before a
   word such as `off`, `no.` or `pieces`, or after `cut`, `make` or `need`, and any use of `qty`,
   `pcs` or `pair`. The number may be a word, up to `twelve`, and a dash in between makes no
-  difference.
+  difference. Braces count as brackets.
+- `2 No` is a quantity unless a word or a number follows it before the size does, as in
+  `Door 2 no handle`.
 - A label with a third dimension, a fraction or another unit is refused. A measure in the name, as in
   `60 cm drawer`, is allowed, but not straight after the size, or straight before it unless it's in
   mm. `in`, `m` and the like count as units if they're alone in brackets, straight after the size, or

@@ -18,7 +18,12 @@ pub table LabelError | message: Str {
 pub fn read_label(text: Str) -> Label {
   (size, before, after) = take_size(text.replace("×", "x"))
   rest = "{before} {after}"
-  if has_quantity(rest) { fail LabelError.quantity }
+
+  // A count may end where the size begins, as in "2 No 720 x 560 Side".
+  if has_quantity(without_marks(before)) or has_quantity(without_marks(rest)) {
+    fail LabelError.quantity
+  }
+
   if ends_in_a_dimension(without_marks(before)) { fail LabelError.two_sizes }
   if has_another_unit(before, after) { fail LabelError.bad_length }
   if after.words().first_where(word => not only_joins(word)) is some(next)
@@ -68,9 +73,13 @@ fn name_in(text: Str) -> Text {
 
 // Returns the text as it would be written with no grain mark. Brackets stay if they hold more.
 fn without_marks(text: Str) -> Text {
-  var unmarked = text.words().map(without_mark).filter(word => not word.is_empty()).join(" ")
-  for (open, close) in brackets {
-    unmarked = unmarked.replace("{open} {close}", "").replace("{open}{close}", "")
+  var unmarked = ""
+  for char in text.words().map(without_mark).join(" ").chars {
+    if brackets.any(((open, close)) => close == "{char}" and unmarked.trim_end().ends_with(open)) {
+      unmarked.truncate(unmarked.trim_end().size - 1)
+    } else {
+      unmarked.push_char(char)
+    }
   }
 
   unmarked
@@ -94,7 +103,7 @@ const punctuation = ascii_set(",;:()[]")
 const shaft_and_heads = ascii_set("<->=")
 const digits = ascii_set("0123456789")
 
-const brackets: List<(Text, Text)> = [("(", ")"), ("[", "]")]
+const brackets: List<(Text, Text)> = [("(", ")"), ("[", "]"), ("\{", "}")]
 
 const other_units: List<Text> = [
   "cm", "cms", "centimeter", "centimeters", "centimetre", "centimetres", "inch", "inches", "ft",
@@ -179,7 +188,6 @@ fn ends_in_a_dimension(text: Str) -> Bool {
   tokens = tokens_of(stem)
   number_at = tokens.find_last_where(token => is_number(token)) else return false
   match tokens[number_at + 1..] {
-    [] => true
     [unit] | ["-", unit] | [unit, "′" | "'"] => unit == "mm" or is_unit_of_a_length(unit)
     else => false
   }
@@ -310,7 +318,7 @@ fn has_another_unit(before: Str, after: Str) -> Bool {
 }
 
 fn is_in_brackets(at: Int, tokens: [Text]) -> Bool {
-  (tokens.get(at - 1) else "", tokens.get(at + 1) else "") is ("(", ")") | ("[", "]")
+  brackets.any(((open, close)) => tokens.get(at - 1) == open and tokens.get(at + 1) == close)
 }
 
 // A unit with no number of its own applies to the size, as in "Side (cm) 72 x 56". One that has a
@@ -357,8 +365,8 @@ fn has_quantity(text: Str) -> Bool {
     if counting_verbs.has(before) or counted_things.has(after) { return true }
     if is_in_brackets(at, tokens) { return true }
 
-    // "2 no." is a count, and "Shelf 2, no edging" isn't.
-    if after == "no" and (tokens.get(at + 2) else ".") == "." { return true }
+    // "2 no." and "(2 No)" are counts, and "Shelf 2, no edging" and "Unit 2 No 3" aren't.
+    if after == "no" and not begins_a_word(tokens.get(at + 2) else "") { return true }
   }
 
   // The tokens don't show what's joined to a number, as in "2xSide" and "2no Sides".
@@ -368,6 +376,11 @@ fn has_quantity(text: Str) -> Bool {
   }
 
   false
+}
+
+fn begins_a_word(token: Str) -> Bool {
+  first = token.chars.first() else return false
+  unicode.is_letter(first) or unicode.is_digit(first) or first is '#' | '"' | '\'' | '“' | '‘'
 }
 
 fn arrow(word: Str) -> Axis? {
