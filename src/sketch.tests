@@ -1,4 +1,5 @@
 import ./geometry { Extent, Rect }
+import ./label { Label }
 
 const sample = """
   # A stool
@@ -153,12 +154,21 @@ test "a mistake in a need line is reported with its line" {
   (label, message) = each(
     ("", "there's no size, such as 600 x 400"),
     ("764 x 300 <->", "a listed part needs a name"),
+    ("x 764 x 300", "a listed part needs a name"),
     ("Shelf (2) 764 x 300", `give the count just once, straight after "need"`),
     ("Shelf 764 x 300 ~~~", "mark the grain with <-> or ^v, or leave it out"),
     ("Shelf 76 x 30 cm", "lengths are whole millimeters, from 1 to 1000000000"),
     ("Shelf 764 x 300 | Door <-> |", "this line can't have part of a box on it"),
   )
   expect error_after_changing("# A stool", "need 2 {label}") == "line 1: {message}"
+}
+
+test "a need line means the same with a lone x after its count" (count: Quantity) {
+  name = each("Shelf", "X brace", "xylophone", "x-brace", "60 cm drawer", "2 Sides", "Side x")
+  sign = each("", "x ", "× ", "  x  ", "x\u{A0}")
+  written = each("{name} 600 x 300 ^v", "^v 600 × 300 {name}")
+  label = Label { name, size: Extent { width: 600, height: 300 }, grain: :down }
+  expect sample_with("need {count} {sign}{written}").needs == [Need { count, label, line: 1 }]
 }
 
 type Letter = u8 where 'a' <= it <= 'z'
