@@ -1,5 +1,9 @@
 # Notes
 
+## Open questions
+- **Should `need 2 x 3 Shelf` be refused?** A lone `x` after the count is always dropped, and a bare
+  number is part of a name. So it lists two parts named `3 Shelf`, though it may mean six.
+
 ## Rules that must always hold
 1. Every cut goes straight from edge to edge of one piece that I have at that moment.
 2. No cut passes through a part that I want.

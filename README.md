@@ -52,6 +52,8 @@ A sketch may have any number of these two lines:
 - `need` has a count from 1 to 999, and then a label as in a box, which must have a name. `<->` puts
   the grain along the first number, and `^v` along the second. With a `need` line, no part has to be
   drawn.
+- A lone `x` or `×` straight after the count is dropped, so `need 2 x Shelf` is `need 2 Shelf`. A
+  capital, as in `X brace`, is part of the name.
 - A comment needs a line of its own. So a `need` line is refused if it has a `#` after its size,
   unless a digit follows at once, as in `Door #2`.
 - `have` is one offcut, written as the sheet is.

@@ -171,7 +171,7 @@ fn read_need(text: Str, line: Int) -> Need {
     message: "give a count from 1 to 999 and then a label, such as: need 4 Shelf 764 x 300",
   }
 
-  written = rest else ""
+  written = without_times_sign(rest else "")
   if has_a_remark(written) {
     fail SketchError { message: "a comment needs a line of its own" }
   }
@@ -183,6 +183,14 @@ fn read_need(text: Str, line: Int) -> Need {
   if label.name.is_empty() { fail SketchError { message: "a listed part needs a name" } }
 
   Need { count, label, line }
+}
+
+// The x in "need 2 x Shelf" goes with the count. A capital is a name, as in "need 2 X brace".
+fn without_times_sign(text: Str) -> Str {
+  match text.trim_start().cut(' ') {
+    ("x" | "×", some(rest)) => rest
+    else => text
+  }
 }
 
 fn read_quantity(text: Str) -> Quantity? { Quantity.of(try text.parse_digits(10)) }

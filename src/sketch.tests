@@ -166,7 +166,7 @@ test "a mistake in a need line is reported with its line" {
 test "a need line means the same with a lone x after its count" (count: Quantity) {
   name = each("Shelf", "X brace", "xylophone", "x-brace", "60 cm drawer", "2 Sides", "Side x")
   sign = each("", "x ", "× ", "  x  ", "x\u{A0}")
-  written = each("{name} 600 x 300 ^v", "^v 600 × 300 {name}")
+  written = each("{name} 600 x 300 ^v", "600 × 300 ^v {name}")
   label = Label { name, size: Extent { width: 600, height: 300 }, grain: :down }
   expect sample_with("need {count} {sign}{written}").needs == [Need { count, label, line: 1 }]
 }
