@@ -1463,3 +1463,39 @@ test "an x after a listed count doesn't end up in the name" with scenarios {
     }
   })
 }
+
+test "doors that fit as they're labeled aren't blamed for a top that's too long" with scenarios {
+  with_tool(() => {
+    answer = run_command("", input: """
+      sheet 2440 x 1220 <->
+      blade 3
+      +--------------+--------------+--------------+--------------+
+      |Door 600 x 900|Door 600 x 900|Door 600 x 900|Door 600 x 900|
+      +--------------+--------------+--------------+--------------+
+      |Top 2500 x 300                                             |
+      +-----------------------------------------------------------+
+      |                                                           |
+      |                                                           |
+      |                                                           |
+      +-----------------------------------------------------------+
+      """)
+    expect answer == CommandResult {
+      exit_code: 1,
+      stdout: """
+        This part needs 2500 mm across, but the sheet has 2440.
+          Top (2500 x 300)
+
+        +--------------+--------------+--------------+--------------+
+        |Door 600 x 900|Door 600 x 900|Door 600 x 900|Door 600 x 900|
+        +--------------+--------------+--------------+--------------+
+        |Top 2500 x 300 ############################################|
+        +-----------------------------------------------------------+
+        |                                                           |
+        |                                                           |
+        |                                                           |
+        +-----------------------------------------------------------+
+
+        """,
+    }
+  })
+}
