@@ -6,8 +6,8 @@ import ./drawing {
 }
 import ./geometry { Axis, Extent }
 import ./job { Job, Part }
-import ./orientation { box_contradicts_grain, likeliest_sizes }
-import ./scale { Row, are_to_scale, is_row_in }
+import ./orientation { box_contradicts_grain, labeled_sizes, likeliest_sizes }
+import ./scale { Row, are_to_scale, is_row_in, room_for }
 import ./sketch { Sketch }
 
 pub type Obstacle =
@@ -35,6 +35,12 @@ pub spec fn is_true_of(obstacle: Obstacle, job: Job, sizes: [Extent]) -> Bool {
     :too_long(row) => is_row_in(row, sketch_of(job), sizes, job.blade)
       and row.length > job.sheet.size.along(row.axis)
   }
+}
+
+// The parts and the cuts between them overrun the sheet if each lies as its label is written.
+pub spec fn is_too_long_as_labeled(row: Row, job: Job) -> Bool {
+  row.parts.sum(part => room_for(part, labeled_sizes(job), row.axis, job.blade))
+    > job.sheet.size.along(row.axis) + job.blade
 }
 
 pub spec fn is_in_the_sketch(knot: Knot, job: Job) -> Bool {

@@ -60,6 +60,8 @@ pub spec fn likeliest_sizes(job: Job) -> [Extent] {
   job.parts.map(part => likeliest_size(part, job))
 }
 
+pub spec fn labeled_sizes(job: Job) -> [Extent] { job.parts.map(part => part.size) }
+
 // The label is wide and the box tall, or the reverse, each by more than 5 to 4. A rough sketch has
 // no one scale, so the box has to be that shape both to the eye and as a share of the sheet.
 spec fn box_contradicts_label(part: Part, job: Job) -> Bool {

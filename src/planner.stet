@@ -5,7 +5,7 @@ import ./board { Board }
 import ./geometry { Extent }
 import ./job { Job, Part, labeled_area, may_lie_as }
 import ./layout { Layout, copies_in }
-import ./obstacle { Obstacle, crosses_the_grain, is_true_of }
+import ./obstacle { Obstacle, crosses_the_grain, is_too_long_as_labeled, is_true_of }
 import ./orientation {
   Reading, box_contradicts_grain, is_clearly_more, is_grain_in_doubt, likeliest_sizes,
 }
@@ -81,6 +81,9 @@ pub fn plan_cuts(job: Job) -> Board {
   claim if fails obstacle { is_true_of(obstacle, job, likeliest_sizes(job)) }
   claim if any part in job.parts { crosses_the_grain(part, job) } { fails :against_grain(_) }
   claim if any part in job.parts { box_contradicts_grain(part, job) } { fails }
+
+  // Parts that are said to be too long are too long at the sizes on their labels.
+  claim if fails :too_long(row) { is_too_long_as_labeled(row, job) }
 
   if job.parts.is_empty() { return Board.uncut(:sheet(1), job.sheet, job.blade) }
 
