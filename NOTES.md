@@ -3,6 +3,9 @@
 ## Open questions
 - **Should `need 2 x 3 Shelf` be refused?** A lone `x` after the count is always dropped, and a bare
   number is part of a name. So it lists two parts named `3 Shelf`, though it may mean six.
+- **Does a row "fit as its labels are written" if it's then too long the other way?** It's taken to,
+  since only the direction that the refusal names is measured. So `300 x 2500` in a wide box is said
+  to need 2500 mm down, and not across.
 
 ## Rules that must always hold
 1. Every cut goes straight from edge to edge of one piece that I have at that moment.
@@ -28,6 +31,7 @@
 17. On an offcut, each drawn part has the same size, Left and Top as it would have on the sheet.
 18. No offcut is used twice.
 19. A grain mark never changes whether a label has a count.
+20. Parts that are said to be too long for the sheet are too long at the sizes on their labels.
 
 ## Other rules
 - Gaps in the sketch close up: parts go to the top left, and nothing is trimmed from those two edges.
@@ -49,7 +53,8 @@
   the way that its box does, however slightly. The list of parts says which were turned. Boxes that
   interlock get no such tries, which could hide a pinwheel by turning its parts.
 - If nothing fits, the refusal is for the first of those tries. So a row's length counts a part that
-  was turned by its other side, though the part is listed as it's labeled.
+  was turned by its other side, though the part is listed as it's labeled. But if that row isn't too
+  long as its labels are written, the refusal is for the try with every size as written.
 - Any writing that isn't a setting, a `need` or `have` line, a comment or a label in a closed
   rectangle is an error. Waste may be marked `waste`, `scrap`, `spare`, `offcut` or `leftover`.
 - A label with a quantity is refused: a number beside `x`, `*` or `@`, alone in brackets, before a

@@ -245,7 +245,7 @@ job's title and count of boards.
   them at those sizes, in which they fit on the sheet and don't overlap.
 - The parts in a row that's too long are drawn one after another, though perhaps only corner to
   corner. With the cuts between them, they add up to the length that's given, which is more than the
-  sheet has.
+  sheet has. They're also too long in that direction with each size as its label is written.
 - A part that's said to have no room is a listed one that a new sheet can't hold with its grain
   right. It's only tested that just the lines that ran out are named, once each and in order.
 - The boxes that are highlighted are those of the drawn parts that the refusal is about. Each gets at
@@ -253,7 +253,8 @@ job's title and count of boards.
 
 **It isn't proved that refused parts would fit no other way, or that they're the ones to change.** An
 unmarked part that's clearly drawn the other way round from its label is counted as turned, though
-it's listed as labeled. So a row that fits as labeled can be blamed when another part is at fault.
+it's listed as labeled. If that would blame a row that fits as labeled, the refusal takes every size
+as written instead. It's only tested that no other refusal does.
 
 These proofs cover a refusal's reason, its parts and where the `#` marks go. Writing that out, with
 the wording and the list of names, is only tested.

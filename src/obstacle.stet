@@ -37,6 +37,11 @@ pub spec fn is_true_of(obstacle: Obstacle, job: Job, sizes: [Extent]) -> Bool {
   }
 }
 
+// A refusal is for the sketch as it's likeliest to be meant, or with every size as written.
+pub spec fn is_true_refusal(obstacle: Obstacle, job: Job) -> Bool {
+  is_true_of(obstacle, job, likeliest_sizes(job)) or is_true_of(obstacle, job, labeled_sizes(job))
+}
+
 // The parts and the cuts between them overrun the sheet if each lies as its label is written.
 pub spec fn is_too_long_as_labeled(row: Row, job: Job) -> Bool {
   row.parts.sum(part => room_for(part, labeled_sizes(job), row.axis, job.blade))
@@ -67,7 +72,7 @@ pub spec fn are_some_of(parts: [Size], job: Job) -> Bool {
 
 // Says what's wrong, and shows the sketch with the parts at fault highlighted.
 pub fn Obstacle.explain(self, sketch: Sketch) -> Text {
-  proved require is_true_of(self, sketch.job, likeliest_sizes(sketch.job))
+  proved require is_true_refusal(self, sketch.job)
   claim before point_out(_, parts, shown) { @culprits().has(parts) and identical(shown, sketch) }
   claim every parts in @culprits() { point_out(positions: parts) called }
 
@@ -110,7 +115,7 @@ pub fn Obstacle.culprits(self) -> List<List<Size>> {
 
 // No straight line through the sketch separates the boxes that are highlighted as interlocking.
 pub proof fn culprits_interlock(obstacle: Obstacle, job: Job) {
-  require obstacle is :interlocked(_), is_true_of(obstacle, job, likeliest_sizes(job))
+  require obstacle is :interlocked(_), is_true_refusal(obstacle, job)
   claim if obstacle.culprits() returns groups {
     groups.size > 0 and every parts in groups {
       parts.size >= 4 and are_some_of(parts, job) and interlock(parts.map(at => sketch_of(job)[at]))

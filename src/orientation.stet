@@ -11,6 +11,7 @@ pub type Reading = clear_shapes | as_written | all_shapes
 pub fn Reading.size_of(self, part: Part, job: Job) -> Extent {
   claim may_lie_as(part, result.width, result.height)
   claim if self == :clear_shapes { result == likeliest_size(part, job) }
+  claim if self == :as_written { result == part.size }
 
   is_turned = match self {
     :clear_shapes => is_clearly_drawn_turned(part, job)

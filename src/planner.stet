@@ -5,14 +5,18 @@ import ./board { Board }
 import ./geometry { Extent }
 import ./job { Job, Part, labeled_area, may_lie_as }
 import ./layout { Layout, copies_in }
-import ./obstacle { Obstacle, crosses_the_grain, is_too_long_as_labeled, is_true_of }
+import ./obstacle {
+  Obstacle, crosses_the_grain, is_too_long_as_labeled, is_true_of, is_true_refusal,
+}
 import ./orientation {
-  Reading, box_contradicts_grain, is_clearly_more, is_grain_in_doubt, likeliest_sizes,
+  Reading, box_contradicts_grain, is_clearly_more, is_grain_in_doubt, labeled_sizes,
+  likeliest_sizes,
 }
 import ./plan {
   area_for_parts, copies_planned, finished_parts_are_planned, is_block_of, saw,
   parts_have_their_labeled_area,
 }
+import ./scale { Row }
 import ./stock { is_drawn_board_for }
 
 // Returns the board that the drawn parts are cut from.
@@ -78,7 +82,7 @@ pub fn plan_cuts(job: Job) -> Board {
   }
 
   // The reason for a refusal is true, and a part that crosses the grain is always the reason.
-  claim if fails obstacle { is_true_of(obstacle, job, likeliest_sizes(job)) }
+  claim if fails obstacle { is_true_refusal(obstacle, job) }
   claim if any part in job.parts { crosses_the_grain(part, job) } { fails :against_grain(_) }
   claim if any part in job.parts { box_contradicts_grain(part, job) } { fails }
 
@@ -101,7 +105,8 @@ pub fn plan_cuts(job: Job) -> Board {
   board
 }
 
-// Tries other readings of the sketch if the likeliest doesn't fit, but reports that one's obstacle.
+// Tries other readings of the sketch if the likeliest doesn't fit. Reports that one's obstacle,
+// unless it blames parts that are only too long because they were turned.
 fn find_layout(job: Job) -> Frozen<Layout> {
   proved require job.parts.size > 0
   claim if succeeds {
@@ -112,7 +117,8 @@ fn find_layout(job: Job) -> Frozen<Layout> {
     every part: Part { copies_in(result.value, part) == job.parts.count_of(part) }
   }
 
-  claim if fails obstacle { is_true_of(obstacle, job, likeliest_sizes(job)) }
+  claim if fails obstacle { is_true_refusal(obstacle, job) }
+  claim if fails :too_long(row) { is_too_long_as_labeled(row, job) }
 
   var tried = List<List<Extent>>(), obstacles = List<Obstacle>()
   for at, reading in Reading.all {
@@ -122,9 +128,15 @@ fn find_layout(job: Job) -> Frozen<Layout> {
       obstacles.size > 0 and is_true_of(obstacles[0], job, likeliest_sizes(job))
     }
 
+    invariant if at == 1 { tried == [likeliest_sizes(job)] and obstacles.size == 1 }
+    invariant if at > 1 and likeliest_sizes(job) != labeled_sizes(job) {
+      obstacles.size > 1 and is_true_of(obstacles[1], job, labeled_sizes(job))
+    }
+
     blanks = job.parts.map(part => Layout.single(part, reading.size_of(part, job), job.blade))
     sizes = blanks.map(blank => blank.size)
     prove if at == 0 { sizes == likeliest_sizes(job) }
+    prove if at == 1 { sizes == labeled_sizes(job) }
     if tried.has(sizes) { continue }
 
     tried.push(sizes)
@@ -137,5 +149,14 @@ fn find_layout(job: Job) -> Frozen<Layout> {
     }
   }
 
+  // Some of such a row's parts were turned, so the second try was a new one, with sizes as written.
+  if obstacles[0] is :too_long(row) and fits_as_labeled(row, job) { fail obstacles[1] }
   fail obstacles[0]
+}
+
+fn fits_as_labeled(row: Row, job: Job) -> Bool {
+  claim result == not is_too_long_as_labeled(row, job)
+
+  parts = row.parts.sum(at => job.parts[at].size.along(row.axis))
+  parts + (row.parts.size - 1) * job.blade <= job.sheet.size.along(row.axis)
 }

@@ -70,6 +70,34 @@ test "only a marked label that's wide by more than 5 to 4 is doubted for a tall 
   expect size_cut(job) == "500 x 400"
 }
 
+test "a turned row is only blamed if it's too long as labeled too, counting its cut" {
+  var job = job_of(
+    (1202, 1000),
+    ["aaaaaaaaabbbbbbbbb", "cccccccccccccccccc"],
+    [(600, 900), (600, 900), (1300, 50)],
+  )
+  job.drawing = Extent { width: 18, height: 8 }
+  expect plan_cuts(job) fails :too_long(Row { axis: :across, parts: [0, 1], length: 1803 })
+
+  job.sheet.size.width = 1203
+  expect plan_cuts(job) fails :too_long(Row { axis: :across, parts: [2], length: 1300 })
+}
+
+test "a part that's too long either way round is refused on the side that its label gives" {
+  job = job_of((2440, 1220), ["aaaaaa"], [(300, 2500)])
+  expect plan_cuts(job) fails :too_long(Row { axis: :down, parts: [0], length: 2500 })
+}
+
+fn refusal_for(reading: Reading, job: Job) -> Obstacle? {
+  blanks = job.parts.map(part => Layout.single(part, reading.size_of(part, job), job.blade))
+  _ = arrange(job, blanks) catch obstacle { return obstacle }
+  none
+}
+
+fn length_of(row: Row, reading: Reading, job: Job) -> Int {
+  row.parts.sum(at => reading.size_of(job.parts[at], job).along(row.axis) + job.blade) - job.blade
+}
+
 type Side = Int where 1 <= it <= 30
 
 test "whatever the labels say, there's a plan or a true reason" (
@@ -83,11 +111,15 @@ test "whatever the labels say, there's a plan or a true reason" (
     sides.map(((width, height)) => (Int(width), Int(height))),
   )
   _ = plan_cuts(job) catch obstacle {
+    is_misjudged = refusal_for(:clear_shapes, job) is some(:too_long(first))
+      and length_of(first, :as_written, job) <= job.sheet.size.along(first.axis)
+    reading: Reading = if is_misjudged { :as_written } else { :clear_shapes }
+    expect refusal_for(reading, job) == obstacle
+
     if obstacle is :too_long(row) {
-      lengths =
-        row.parts.map(at => Reading.clear_shapes.size_of(job.parts[at], job).along(row.axis))
-      expect row.length == lengths.sum() + 3 * (lengths.size - 1)
+      expect row.length == length_of(row, reading, job)
       expect row.length > job.sheet.size.along(row.axis)
+      expect length_of(row, :as_written, job) > job.sheet.size.along(row.axis)
     } else {
       // It takes four rectangles to interlock.
       expect obstacle.culprits().size > 0 and obstacle.culprits().all(parts => parts.size >= 4)
