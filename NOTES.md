@@ -1,46 +1,42 @@
 # Notes
 
-## Open questions
-- **Should `need 2 x 3 Shelf` be refused?** A lone `x` after the count is always dropped, and a bare
-  number is part of a name. So it lists two parts named `3 Shelf`, though it may mean six.
-- **Does a row "fit as its labels are written" if it's then too long the other way?** It's taken to,
-  since only the direction that the refusal names is measured. So `300 x 2500` in a wide box is said
-  to need 2500 mm down, and not across.
-
 ## Rules that must always hold
+A board is a sheet or an offcut, and these rules hold on every one.
+
 1. Every cut goes straight from edge to edge of one piece that I have at that moment.
 2. No cut passes through a part that I want.
 3. No part is turned against its marked grain.
 4. Every cut uses up the blade's width.
-5. The areas of the parts, the leftovers and the sawdust add up to the sheet exactly.
-6. I get every part that I drew, once, at the size on its label.
-7. I'm only told that parts interlock if no straight cut separates them.
-8. Any other reason for a refusal is true too, and the parts that are highlighted are those at fault.
-9. If I follow the printed cuts, I get the parts and the leftovers that are listed.
-10. I never get a plan if a part is marked, whether it's drawn or listed, and the sheet's grain is
-    along its shorter side as it's written but along the longer side of the drawing on screen, each
-    by more than 5 to 4.
-11. I never get a plan if a marked part's label is wide and its box is tall on screen, each by more
-    than 5 to 4.
-12. I never get a plan if three or more `|` are side by side outside a comment.
-13. Rules 1 to 5 and 9 hold on every board, whether it's a sheet or an offcut.
-14. I get exactly as many of each listed part as I asked for, at the size on its label.
-15. Listing parts never changes where the drawn parts lie, or the cuts that free them.
-16. No listed part could have come, with its grain right, from a leftover of an earlier board, or from
-    an earlier offcut that's left unused. An offcut with the drawn parts is the earliest board.
-17. On an offcut, each drawn part has the same size, Left and Top as it would have on the sheet.
-18. No offcut is used twice.
-19. A grain mark never changes whether a label has a count.
-20. Parts that are said to be too long for the sheet are too long at the sizes on their labels.
+5. The areas of the parts, the leftovers and the sawdust add up to the board exactly.
+6. If I follow the printed cuts, I get the parts and the leftovers that are listed.
+7. I get each drawn part once, and exactly as many of each listed part as I asked for, all at the
+   sizes on their labels.
+8. Each drawn part has the same size, Left and Top on an offcut as it would have on the sheet. Listing
+   parts never changes where the drawn parts lie, or the cuts that free them.
+9. No listed part could have come, with its grain right, from a leftover of an earlier board, or from
+   an earlier offcut that's left unused. An offcut with the drawn parts is the earliest board.
+10. No offcut is used twice.
+11. The reason for a refusal is true, and the parts that are highlighted are those at fault. Parts are
+    only said to interlock if no straight cut separates them, and only said to be too long for the
+    sheet if they're too long at the sizes on their labels.
+12. I never get a plan if the grain is in doubt in any of these ways:
+    - A part is marked, whether it's drawn or listed, and the sheet's grain is along its shorter side
+      as it's written but along the longer side of the drawing on screen, each by more than 5 to 4.
+    - A marked part's label is wide and its box is tall on screen, each by more than 5 to 4.
+    - Three or more `|` are side by side outside a comment.
+13. A grain mark never changes whether a label has a count.
 
 ## Other rules
 - Gaps in the sketch close up: parts go to the top left, and nothing is trimmed from those two edges.
 - Drawn parts slide but aren't rearranged, so parts that would fit if they were drawn another way can
-  be refused. A pinwheel is refused however slightly it's drawn as one, even if the sheet has room.
-- The sketch's own lines are followed if they fit, with rips before crosscuts where they cross.
-  Otherwise parts may slide past each other, along a line that's only straight at their true sizes.
-- Failing that, a line may be drawn a little off: it may cross two columns or one row at the edge of
-  a box, up to a quarter of the box. Boxes that interlock in the sketch are still refused.
+  be refused.
+- Boxes that are drawn as a pinwheel are cut if a line between them is straight at their true sizes.
+  Otherwise they're refused, however slightly they interlock, even if the sheet has room.
+- The sketch's own lines are tried first, with rips before crosscuts where they cross. A part may slide
+  past its neighbor, along a line that's only straight at their true sizes, even though the sketch's
+  own lines fit.
+- If nothing else fits, a line may be drawn a little off: it may cross two columns or one row at the
+  edge of a box, up to a quarter of the box. This never frees boxes that interlock.
 - The blade may hang over an edge, as it does to get 598 mm from 600 with a 3 mm blade. Only the wood
   that was there counts as sawdust.
 - A rip runs along the grain, or along the longer side of a sheet with no grain mark.
@@ -55,6 +51,8 @@
 - If nothing fits, the refusal is for the first of those tries. So a row's length counts a part that
   was turned by its other side, though the part is listed as it's labeled. But if that row isn't too
   long as its labels are written, the refusal is for the try with every size as written.
+- A row is measured only in the direction that its refusal names. So `300 x 2500` in a wide box fits
+  across as it's labeled, and is said to need 2500 mm down.
 - Any writing that isn't a setting, a `need` or `have` line, a comment or a label in a closed
   rectangle is an error. Waste may be marked `waste`, `scrap`, `spare`, `offcut` or `leftover`.
 - A label with a quantity is refused: a number beside `x`, `*` or `@`, alone in brackets, before a

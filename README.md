@@ -53,7 +53,7 @@ A sketch may have any number of these two lines:
   the grain along the first number, and `^v` along the second. With a `need` line, no part has to be
   drawn.
 - A lone `x` or `×` straight after the count is dropped, so `need 2 x Shelf` is `need 2 Shelf`. A
-  capital, as in `X brace`, is part of the name.
+  capital, as in `X brace`, is part of the name. `need 2 x 3 Shelf` lists two parts named `3 Shelf`.
 - A comment needs a line of its own. So a `need` line is refused if it has a `#` after its size,
   unless a digit follows at once, as in `Door #2`.
 - `have` is one offcut, written as the sheet is.
