@@ -1,6 +1,6 @@
 // One sheet or offcut, and where on it a listed part goes.
-import ./geometry { Axis, Extent, measures }
-import ./job { Length, Need, Offcut, Sheet }
+import ./geometry { Axis, Extent, Length, measures }
+import ./job { Need, Offcut, Sheet }
 import ./label { Label }
 import ./plan { Plan, copies_listed, have_same_drawn_parts }
 

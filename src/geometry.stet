@@ -1,6 +1,9 @@
 // Rectangles, measured from the top left corner. The unit is a millimeter on the sheet, and a
 // character in the sketch.
 
+// A length in millimeters. The limit keeps a board's areas within an Int.
+pub type Length = Int where 1 <= it <= 1_000_000_000
+
 pub type Axis = across | down
 
 pub fn Axis.other(self) -> Axis {

@@ -1,9 +1,6 @@
 // What a sketch asks for.
-import ./geometry { Axis, Extent, Rect }
+import ./geometry { Axis, Extent, Length, Rect }
 import ./label { Label }
-
-// A length in millimeters. The limit keeps a board's areas within an Int.
-pub type Length = Int where 1 <= it <= 1_000_000_000
 
 pub data Sheet { size: Extent, grain: Axis? = none }
 

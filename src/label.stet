@@ -1,8 +1,7 @@
 // Reads a label such as "Side 720 x 560 <->", which has a name, a size and a grain mark in any
 // order.
 import unicode
-import ./geometry { Axis, Extent }
-import ./job { Length }
+import ./geometry { Axis, Extent, Length }
 
 pub data Label { name: Text, size: Extent, grain: Axis? }
 

@@ -1,6 +1,6 @@
 // Parts packed together in a way that edge-to-edge cuts can take apart.
-import ./geometry { Axis, Extent }
-import ./job { Length, Part, may_lie_as }
+import ./geometry { Axis, Extent, Length }
+import ./job { Part, may_lie_as }
 
 // In a pair, `first` is to the left of `second` or above it. A search builds many layouts from the
 // same smaller ones, so those are shared.

@@ -1,7 +1,7 @@
 // Saws parts out of a sheet or an offcut, one cut at a time. Plan's claims hold after every cut.
 import ./cut { Cut, divides_the_piece }
-import ./geometry { Axis, Extent, Rect, are_apart, area_of, is_inside, measures }
-import ./job { Length, Need, Part, labeled_area }
+import ./geometry { Axis, Extent, Length, Rect, are_apart, area_of, is_inside, measures }
+import ./job { Need, Part, labeled_area }
 import ./label { Label }
 import ./layout { Layout, copies_in }
 

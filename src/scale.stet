@@ -2,8 +2,7 @@
 // along one axis until they meet their neighbors in the sketch, and then along the other until they
 // meet whatever is really in the way. So a line that's drawn a little off doesn't hold a part back.
 import ./drawing { Outline, have_same_parts, is_numbered_in_order, none_overlap }
-import ./geometry { Axis, Extent, Rect, measures }
-import ./job { Length }
+import ./geometry { Axis, Extent, Length, Rect, measures }
 
 // Parts that lie end to end. The length includes the cuts between them.
 pub data Row { axis: Axis, parts: List<Size>, length: Int }

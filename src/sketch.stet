@@ -1,7 +1,8 @@
 // Reads a sketch. Every word outside a comment has to mean something, so that a slip in the drawing
 // can't quietly lose a part.
 import ./canvas { Canvas, Region, as_writing }
-import ./job { Job, Length, Need, Offcut, Part, Quantity, Sheet }
+import ./geometry { Length }
+import ./job { Job, Need, Offcut, Part, Quantity, Sheet }
 import ./label { LabelError, has_a_remark, read_label, read_length }
 import ./orientation { drawing_contradicts_sheet, is_sheet_grain_in_doubt }
 
