@@ -2,6 +2,8 @@
 // order.
 import unicode
 import ./geometry { Axis, Extent, Length }
+import ./label/marks { arrow, hints_at_grain, may_have_arrow, without_marks }
+import ./label/tokens { is_in_brackets, is_number, punctuation, separators, times_signs, tokens_of }
 
 pub data Label { name: Text, size: Extent, grain: Axis? }
 
@@ -38,8 +40,9 @@ pub fn read_label(text: Str) -> Label {
 
   // If a mark that we don't know passed as a name, the part could be cut against its grain.
   name = "{name_in(before)} {name_in(after)}"
-  hints_at_grain = rest.lower_ascii().contains("grain") or has_a_line(text)
-  if may_have_arrow(name) or (hints_at_grain and grain is none) { fail LabelError.unclear_grain }
+  if may_have_arrow(name) or (grain is none and hints_at_grain(text)) {
+    fail LabelError.unclear_grain
+  }
 
   Label { name: name.trim().trim_chars(separators), size, grain }
 }
@@ -70,39 +73,12 @@ fn name_in(text: Str) -> Text {
   words.join(" ")
 }
 
-// Returns the text as it would be written with no grain mark. Brackets stay if they hold more.
-fn without_marks(text: Str) -> Text {
-  var unmarked = ""
-  for char in text.words().map(without_mark).join(" ").chars {
-    if brackets.any(((open, close)) => close == "{char}" and unmarked.trim_end().ends_with(open)) {
-      unmarked.truncate(unmarked.trim_end().size - 1)
-    } else {
-      unmarked.push_char(char)
-    }
-  }
-
-  unmarked
-}
-
-fn without_mark(word: Str) -> Text {
-  bare = word.trim_chars(punctuation)
-  if arrow(bare) is none and not bare.equals_no_case_ascii("grain") { return word }
-  word.replace(bare, "").trim_chars(separators)
-}
-
 // Reads "18", "18mm" or "18 mm".
 pub fn read_length(text: Str) -> Length {
   number =
     text.lower_ascii().trim_suffix("mm").trim().parse_digits(10) else fail LabelError.bad_length
   Length.of(number) else fail LabelError.bad_length
 }
-
-const separators = ascii_set(",;:")
-const punctuation = ascii_set(",;:()[]")
-const shaft_and_heads = ascii_set("<->=")
-const digits = ascii_set("0123456789")
-
-const brackets: List<(Text, Text)> = [("(", ")"), ("[", "]"), ("\{", "}")]
 
 const other_units: List<Text> = [
   "cm", "cms", "centimeter", "centimeters", "centimetre", "centimetres", "inch", "inches", "ft",
@@ -131,7 +107,6 @@ const number_words: List<Text> = [
   "two", "three", "four", "five", "six", "seven", "eight", "nine", "ten", "eleven", "twelve",
 ]
 
-const times_signs: List<Text> = ["x", "*", "✕", "✖", "⨯", "\u{445}"]  // The last is Cyrillic.
 const counting_signs: List<Text> = times_signs + ["@"]
 
 // Returns the size, and the text before and after it.
@@ -316,10 +291,6 @@ fn has_another_unit(before: Str, after: Str) -> Bool {
   false
 }
 
-fn is_in_brackets(at: Int, tokens: [Text]) -> Bool {
-  brackets.any(((open, close)) => tokens.get(at - 1) == open and tokens.get(at + 1) == close)
-}
-
 // A unit with no number of its own applies to the size, as in "Side (cm) 72 x 56". One that has a
 // number is part of the name, as in "60 cm drawer".
 fn has_stray_unit(text: Str) -> Bool {
@@ -331,26 +302,6 @@ fn has_stray_unit(text: Str) -> Bool {
 
   false
 }
-
-// Splits text into numbers, words and single signs, in their plain, lowercase forms. So "(×２)"
-// gives "(", "×", "2" and ")". Spaces and separators are left out.
-fn tokens_of(text: Str) -> List<Text> {
-  var tokens = List<Text>(), previous: Char = ' '
-  for char in unicode.lower(unicode.nfkc(text)).chars {
-    if (previous.is_digit() and char.is_digit())
-        or (unicode.is_letter(previous) and unicode.is_letter(char)) {
-      tokens[tokens.size - 1].push_char(char)
-    } else if char is not ' ' | ',' | ';' | ':' {
-      tokens.push("{char}")
-    }
-
-    previous = char
-  }
-
-  tokens
-}
-
-fn is_number(token: Str) -> Bool { token.trim_chars(digits).is_empty() }
 
 // A number that stands alone is part of the name, as in "Shelf 2".
 fn has_quantity(text: Str) -> Bool {
@@ -380,58 +331,4 @@ fn has_quantity(text: Str) -> Bool {
 fn begins_a_word(token: Str) -> Bool {
   first = token.chars.first() else return false
   unicode.is_letter(first) or unicode.is_digit(first) or first is '#' | '"' | '\'' | '“' | '‘'
-}
-
-fn arrow(word: Str) -> Axis? {
-  match word.trim_chars(punctuation) {
-    "^v" | "^" | "v" | "↕" | "↑" | "↓" => :down
-    "↔" | "←" | "→" => :across
-    bare if bare.trim_chars(shaft_and_heads).is_empty() and (bare.has('<') or bare.has('>')) =>
-      :across
-    else => none
-  }
-}
-
-// Grain is often drawn as a line, such as "~~~" or "- - -". That's a sign twice, or any three in a
-// row.
-fn has_a_line(text: Str) -> Bool {
-  var run = List<Char>()
-  for char in text.replace(" ", "").chars {
-    if not may_be_a_stroke(char) {
-      run.clear()
-    } else if run.has(char) or run.size == 2 {
-      return true
-    } else {
-      run.push(char)
-    }
-  }
-
-  false
-}
-
-// A highlighted sketch can be read back in, so its hatching doesn't count.
-fn may_be_a_stroke(char: Char) -> Bool {
-  unicode.is_punctuation_or_symbol(char) and not "#*+!?.,;'\"()[]".contains("{char}")
-}
-
-fn may_have_arrow(name: Str) -> Bool {
-  name.chars.any(may_point)
-    or name.contains(`\/`)
-    or name.contains(`/\`)
-    or name.words()
-      .any(word => word.size > 1 and word.trim_chars(punctuation).trim_chars("v").is_empty())
-}
-
-// Unicode has hundreds of arrows, triangles and pointing hands, scattered among its other symbols.
-// So a symbol counts as one unless it's known to be harmless.
-fn may_point(char: Char) -> Bool {
-  match char {
-    '<' | '>' | '^' => true
-    ' '..='~' | '°' | '№' | '±' | '⌀' | '™' | '®' | '©' | '´' => false
-    '«' | '»' | '‹' | '›' | '❬'..='❱' | '⟨'..='⟫' | '\u{2329}' | '\u{232A}' | '〈'..='》' => true
-    'ˆ' | 'ˇ' | '‸' | '‖' | '︽'..='﹀' => true
-    '\u{20D0}'..='\u{20EF}' => true  // These are drawn over another character.
-    else => unicode.category(char) is :math_symbol | :modifier_symbol | :other_symbol | :private_use
-      | :unassigned
-  }
 }

@@ -1,4 +1,5 @@
-const size = Extent { width: 720, height: 560 }
+// Most labels in these tests, and in those of label/, have this size.
+pub const size = Extent { width: 720, height: 560 }
 
 test "a size can be written in the usual ways" {
   text = each("720x560", "720 X 560", "720 × 560", "720mm x 560mm", "720 mm x 560 mm", "(720x560)")
@@ -16,14 +17,6 @@ test "each mm goes with its own number, wherever it is and in either case" {
   name = each("Shelf 2", "Back 6{unit} ply", "Back 6{unit}")
   expect read_label(each("{name} {written}", "{written} {name}"))
     == Label { name, size, grain: none }
-}
-
-test "an arrow marks the grain" {
-  across = each("<->", "<---->", "->", "↔", "grain: <->")
-  expect read_label("Side: 720x560, {across}") == Label { name: "Side", size, grain: :across }
-  down = each("^v", "^ v", "↕")
-  expect read_label("{down} Side - left 720x560")
-    == Label { name: "Side - left", size, grain: :down }
 }
 
 test "a length that isn't whole millimeters is never rounded or half read" {
@@ -306,56 +299,6 @@ test "a name may have a number or an x in it" {
   names = "Box2|Shelf 2|Shelf 1 of 2|2 Xylophone|Piece 2|Side #2|X brace 2|Door (left)|1a|棚 2|Side two|No. 2|Cut out|Shelf 2, no edging"
   name = each(names.split('|').list())
   expect read_label("{name} 720 x 560") == Label { name, size, grain: none }
-}
-
-test "an arrow that isn't known is refused" {
-  mark = each(`➔ ➡️ ↔️ ⇕ ⟷ ⬌ ⭥ ⤡ 🡒 👉 ▶ ▲▼ » ‹› ＜＞ ˄˅ ^V ^^ vv /\ \/ <~> >-<-x`.words().list())
-  expect read_label(each("Side 720 x 560 {mark}", "{mark} Side 720 x 560")) fails :unclear_grain
-}
-
-test "grain that's drawn as lines, or with an accent for a caret, isn't taken for a name" {
-  mark = each("~~~~", "~ ~ ~", "====", "----", "———", "~-~-~", "::::", "ˆv", "︿﹀", "‖")
-  expect read_label("Side {mark} 720 x 560") fails :unclear_grain
-}
-
-test "no arrow in Unicode's blocks of arrows passes as part of a name" {
-  blocks = [
-    ('←', '⇿'),
-    ('➘', '➯'),
-    ('➱', '➾'),
-    ('⟰', '⟿'),
-    ('⤀', '⥿'),
-    ('⬀', '⯯'),
-    ('🠀', '🣿'),
-    ('￩', '￬'),
-  ]
-  for (first, last) in blocks {
-    for char in first..=last {
-      expect read_label("Side{char} 720 x 560") fails :unclear_grain
-      label = read_label("Side 720 x 560 {char}") catch :unclear_grain { continue }
-      expect label.name == "Side" and label.grain is not none
-    }
-  }
-}
-
-test "no line of signs leaves a part unmarked, apart from ordinary punctuation" {
-  for char in '!'..='\u{D7FF}' {
-    if not unicode.is_punctuation_or_symbol(char) or "#*+!?.,;'\"()[]".contains("{char}") {
-      continue
-    }
-
-    for line in ["{char}{char}", "{char} {char} {char}"] {
-      label = read_label("Side {line} 720 x 560") catch _ { continue }
-      expect label.grain is not none
-    }
-  }
-}
-
-test "signs that aren't a line, or are beside a grain mark, are part of the name" {
-  name = each("Side - left - back", "Top +/-", "Shelf...", "Side (L)?!", "North ####", "A-B-C")
-  expect read_label("{name} 720 x 560") == Label { name, size, grain: none }
-  expect read_label("Side - 720 x 560 - left") == Label { name: "Side - - left", size, grain: none }
-  expect read_label("~~~ 720 x 560 <->") == Label { name: "~~~", size, grain: :across }
 }
 
 test "a bare number, or a word that isn't known, is part of the name" {
