@@ -4,7 +4,10 @@ import unicode
 import ./geometry { Axis, Extent, Length }
 import ./label/counts { has_quantity }
 import ./label/marks { arrow, hints_at_grain, may_have_arrow, without_marks }
-import ./label/tokens { is_in_brackets, is_number, punctuation, separators, times_signs, tokens_of }
+import ./label/tokens { is_number, punctuation, separators, times_signs, tokens_of }
+import ./label/units {
+  has_stray_unit, has_unit_beside_size, has_unit_in_brackets, is_unit, microns_in, microns_per_mm,
+}
 
 pub data Label { name: Text, size: Extent, grain: Axis? }
 
@@ -27,7 +30,11 @@ pub fn read_label(text: Str) -> Label {
   }
 
   if ends_in_a_dimension(without_marks(before)) { fail LabelError.two_sizes }
-  if has_another_unit(before, after) { fail LabelError.bad_length }
+
+  (name_before, name_after) = (name_in(before), name_in(after))
+  if has_stray_unit(before) or has_stray_unit(after) { fail LabelError.bad_length }
+  if has_unit_in_brackets(rest) { fail LabelError.bad_length }
+  if has_unit_beside_size(name_before, name_after) { fail LabelError.bad_length }
   if after.words().first_where(word => not only_joins(word)) is some(next)
       and changes_a_length(next) {
     fail LabelError.bad_length
@@ -40,7 +47,7 @@ pub fn read_label(text: Str) -> Label {
   }
 
   // If a mark that we don't know passed as a name, the part could be cut against its grain.
-  name = "{name_in(before)} {name_in(after)}"
+  name = "{name_before} {name_after}"
   if may_have_arrow(name) or (grain is none and hints_at_grain(text)) {
     fail LabelError.unclear_grain
   }
@@ -80,17 +87,6 @@ pub fn read_length(text: Str) -> Length {
     text.lower_ascii().trim_suffix("mm").trim().parse_digits(10) else fail LabelError.bad_length
   Length.of(number) else fail LabelError.bad_length
 }
-
-const other_units: List<Text> = [
-  "cm", "cms", "centimeter", "centimeters", "centimetre", "centimetres", "inch", "inches", "ft",
-]
-
-// In the middle of a name, these are ordinary words and signs.
-const possible_units: List<Text> = [
-  "dm", "m", "meter", "meters", "metre", "metres", "in", "ins", "feet", "\"", "'", "′", "”", "’",
-]
-
-const rare_units: List<Text> = ["mtr", "mtrs", "foot", "yd", "yds", "yard", "yards"]
 
 // These can join two numbers into one length.
 const joining_signs: List<Text> = ["+", "-", "\u{2010}", "\u{2012}", "–", "—", "&", "and"]
@@ -148,7 +144,7 @@ fn ends_in_a_dimension(text: Str) -> Bool {
   tokens = tokens_of(stem)
   number_at = tokens.find_last_where(token => is_number(token)) else return false
   match tokens[number_at + 1..] {
-    [unit] | ["-", unit] | [unit, "′" | "'"] => unit == "mm" or is_unit_of_a_length(unit)
+    [unit] | ["-", unit] | [unit, "′" | "'"] => unit == "mm" or is_unit(unit, :joined_to_size)
     else => false
   }
 }
@@ -160,7 +156,7 @@ fn continues_a_length(before: Str, number: Str) -> Bool {
     [.., first] if is_number(first) => number.starts_with("0")
     [.., "+"] => not last_terms(before).is_empty()
     [.., sign] if joins_terms(sign) => {
-      length = F64(read_length(number)) * microns_in("mm")
+      length = F64(read_length(number)) * microns_per_mm
       last_terms(before).any(term => term > length)
     }
     else => false
@@ -180,14 +176,15 @@ fn last_terms(text: Str) -> List<F64> {
       ")" => terms.size > 1  // "(900mm)" is a remark, and "(900 - 18)" a sum.
       "." => true
       _ if starts_with_digit(token) => not starts_with_digit(previous) or next == "/"  // "23 1/2"
-      _ if is_unit_of_a_length(token) => starts_with_digit(previous)
+      _ if is_unit(token, :joined_to_size) => starts_with_digit(previous)
       else => joins_terms(token)
     }
 
     if not is_in_sum { terms.clear() }
     if starts_with_digit(token) {
       number = token.trim_suffix(".").to_float() else F64.infinity()  // It's too long for a float.
-      terms.push((number * microns_in(if previous == "/" { "mm" } else { next })).round())
+      unit = if previous == "/" { microns_per_mm } else { microns_in(next) else microns_per_mm }
+      terms.push((number * unit).round())
     }
   }
 
@@ -213,7 +210,7 @@ fn tokens_with_decimals(text: Str) -> List<Text> {
     }
 
     // "1.200" is in thousands, but "1.200 m" isn't.
-    is_grouped = piece.size >= 3 and not is_unit_of_a_length(pieces.get(at + 1) else "")
+    is_grouped = piece.size >= 3 and not is_unit(pieces.get(at + 1) else "", :joined_to_size)
     edit number = tokens[tokens.size - 1]
     if is_grouped and number.ends_with(".") { _ = number.pop() }
     number.add(piece)
@@ -223,17 +220,6 @@ fn tokens_with_decimals(text: Str) -> List<Text> {
 }
 
 fn starts_with_digit(token: Str) -> Bool { token.get(0) is some('0'..='9') }
-
-// A number with no unit is in millimeters.
-table microns_in(unit: Str) -> F64 {
-  "cm" or "cms" or "centimeter" or "centimeters" or "centimetre" or "centimetres" => 10_000.0
-  "in" or "ins" or "inch" or "inches" or "\"" or "”" => 25_400.0
-  "dm"                               => 100_000.0
-  "ft" or "foot" or "feet" or "'" or "′" or "’" => 304_800.0
-  "yd" or "yds" or "yard" or "yards" => 914_400.0
-  "m" or "meter" or "meters" or "metre" or "metres" or "mtr" or "mtrs" => 1_000_000.0
-  else                               => 1000.0
-}
 
 fn only_joins(word: Str) -> Bool {
   tokens_of(word.trim_chars(punctuation)).all(token => token == "mm" or joining_signs.has(token))
@@ -245,46 +231,7 @@ fn changes_a_length(word: Str) -> Bool {
   tokens = tokens_of(word.trim_chars(punctuation))
     .filter(token => token != "." and not joining_signs.has(token))
   is_measure = tokens.all(
-    token => is_number(token) or may_be_a_unit(token) or token is "mm" | "/" | "\u{2044}"
+    token => is_number(token) or is_unit(token, :beside_size) or token is "mm" | "/" | "\u{2044}"
   )
   is_measure and tokens.any(token => token != "mm")
-}
-
-fn may_be_a_unit(token: Str) -> Bool { other_units.has(token) or possible_units.has(token) }
-
-// For a token after a number that's joined to the size, where it can hardly be anything else.
-fn is_unit_of_a_length(token: Str) -> Bool { may_be_a_unit(token) or rare_units.has(token) }
-
-// Takes the text on each side of the size.
-fn has_another_unit(before: Str, after: Str) -> Bool {
-  rest = "{before}, {after}"
-  if rest.split_in(separators).any(has_stray_unit) { return true }
-
-  // As in "1 m 200 x 560" and "23 x 12 <-> in".
-  if tokens_of(name_in(before)) is [.., number, unit]
-      and is_number(number)
-      and may_be_a_unit(unit) {
-    return true
-  }
-
-  if tokens_of(name_in(after)) is [unit] and may_be_a_unit(unit) { return true }
-
-  tokens = tokens_of(rest)
-  for at, token in tokens {
-    if may_be_a_unit(token) and is_in_brackets(at, tokens) { return true }
-  }
-
-  false
-}
-
-// A unit with no number of its own applies to the size, as in "Side (cm) 72 x 56". One that has a
-// number is part of the name, as in "60 cm drawer".
-fn has_stray_unit(text: Str) -> Bool {
-  var follows_number = false
-  for token in tokens_of(text) {
-    if other_units.has(token) and not follows_number { return true }
-    if token != "-" { follows_number = is_number(token) }
-  }
-
-  false
 }

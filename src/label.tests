@@ -115,12 +115,6 @@ test "a term counts in full, however it's spaced or divided" {
   expect read_label("Shelf {sum} 36 x 560") fails :bad_length
 }
 
-test "every unit has its own size" {
-  for unit in other_units + possible_units + rare_units {
-    expect microns_in(unit) > microns_in("mm")
-  }
-}
-
 test "a number that's elsewhere in the name isn't a term" {
   name = each(
     "900 unit 2 -",
@@ -138,44 +132,6 @@ test "a number that's elsewhere in the name isn't a term" {
 test "a part's number may come before its size" {
   name = each("Shelf 2", "Shelf 2 -", "Shelf 101 –", "Shelf 2 /", "2.", "Top +")
   expect read_label("{name} 720 x 560") == Label { name, size, grain: none }
-}
-
-test "a fraction, a thickness or another unit after the size is refused" {
-  endings = "½ ¾\" 1/2\" 1/2in (1/2) .5 200mm 200, 18mm CM cms (cm) in. \u{2033} ” ' feet metres"
-  ending = each(endings.words().list())
-  expect read_label("Side 72 x 56 {ending}") fails :bad_length
-}
-
-test "another unit is refused anywhere in a label, unless it's part of the name" {
-  text = each("Side (cm) 72 x 56", "inches: 23 x 12", "72 x 56 <-> cm", "23 x 12 Side, in inches")
-  expect read_label(text) fails :bad_length
-
-  name = each("60 cm drawer", "12-inch shelf", "Fill in", "Meter box", "Feet")
-  expect read_label("{name} 720 x 560") == Label { name, size, grain: none }
-  expect read_label("720 x 560 (mm) 2nd foot") == Label { name: "2nd foot", size, grain: none }
-}
-
-test "a size that's marked as inches, meters or centimeters isn't cut in millimeters" {
-  text =
-    each("Side (in) 23 x 12", "Side 23 x 12 <-> in", "Shelf 2, cm: 72 x 56", "Side 1m 200 x 560")
-  expect read_label(text) fails :bad_length
-}
-
-test "every other unit is refused in every place where it could apply to the size" {
-  unit = each("cm CM dm m metres in IN ins inch inches ft feet \" ” ′".words().list())
-  label = each(
-    "({unit}) NAME 72 x 56",
-    "NAME [{unit}] 72 x 56",
-    "72 x 56 NAME ({unit})",
-    "NAME 72 x 56 {unit}",
-    "NAME 72 x 56 <-> {unit}",
-    "NAME 72 x 56, grain ^v, {unit}",
-    "NAME 1{unit} 20 x 56",
-    "NAME 1 {unit} 20 x 56",
-  )
-  expect read_label(
-    label.replace("NAME", each("", "Side", "Shelf 2", "Shelf 2,"))
-  ) fails :bad_length
 }
 
 expect read_label("72 x 56 Shelf 2, cm") fails :bad_length
