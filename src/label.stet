@@ -4,10 +4,9 @@ import unicode
 import ./geometry { Axis, Extent, Length }
 import ./label/counts { has_quantity }
 import ./label/marks { arrow, hints_at_grain, may_have_arrow, without_marks }
+import ./label/sums { continues_the_height, runs_into_the_width }
 import ./label/tokens { is_number, punctuation, separators, times_signs, tokens_of }
-import ./label/units {
-  has_stray_unit, has_unit_beside_size, has_unit_in_brackets, is_unit, microns_in, microns_per_mm,
-}
+import ./label/units { has_stray_unit, has_unit_beside_size, has_unit_in_brackets, is_unit }
 
 pub data Label { name: Text, size: Extent, grain: Axis? }
 
@@ -35,10 +34,7 @@ pub fn read_label(text: Str) -> Label {
   if has_stray_unit(before) or has_stray_unit(after) { fail LabelError.bad_length }
   if has_unit_in_brackets(rest) { fail LabelError.bad_length }
   if has_unit_beside_size(name_before, name_after) { fail LabelError.bad_length }
-  if after.words().first_where(word => not only_joins(word)) is some(next)
-      and changes_a_length(next) {
-    fail LabelError.bad_length
-  }
+  if continues_the_height(after) { fail LabelError.bad_length }
 
   var grain: Axis? = none
   for axis in rest.words().filter_map(arrow) {
@@ -88,9 +84,6 @@ pub fn read_length(text: Str) -> Length {
   Length.of(number) else fail LabelError.bad_length
 }
 
-// These can join two numbers into one length.
-const joining_signs: List<Text> = ["+", "-", "\u{2010}", "\u{2012}", "–", "—", "&", "and"]
-
 // Returns the size, and the text before and after it.
 fn take_size(text: Str) -> (Extent, Text, Text) {
   crosses = crosses_in(text)
@@ -105,12 +98,15 @@ fn take_size(text: Str) -> (Extent, Text, Text) {
   // A grain mark can hide a cross, as in "720 <-> x 560 x 18".
   unmarked = without_marks(before)
   if not crosses_in("{unmarked} {width}").is_empty() { fail LabelError.two_sizes }
-  if continues_a_length(unmarked, width.trim_chars(punctuation)) { fail LabelError.bad_length }
 
   (height, remainder) = text[at + 1..].trim_start().cut(' ')
   size = Extent {
     width: read_length(width.trim_chars(punctuation)),
     height: read_length(height.trim_chars(punctuation)),
+  }
+
+  if runs_into_the_width(unmarked, width.trim_chars(punctuation), size.width) {
+    fail LabelError.bad_length
   }
 
   (size, before, remainder else "")
@@ -147,91 +143,4 @@ fn ends_in_a_dimension(text: Str) -> Bool {
     [unit] | ["-", unit] | [unit, "′" | "'"] => unit == "mm" or is_unit(unit, :joined_to_size)
     else => false
   }
-}
-
-// Whether these digits are only the end of a length, as in "1 050", "700 + 20" or "800 - 36". In
-// "Shelf 2 - 720" the dash can't be a minus, since nothing would be left.
-fn continues_a_length(before: Str, number: Str) -> Bool {
-  match tokens_of(before).filter(token => token != "mm") {
-    [.., first] if is_number(first) => number.starts_with("0")
-    [.., "+"] => not last_terms(before).is_empty()
-    [.., sign] if joins_terms(sign) => {
-      length = F64(read_length(number)) * microns_per_mm
-      last_terms(before).any(term => term > length)
-    }
-    else => false
-  }
-}
-
-fn joins_terms(token: Str) -> Bool { joining_signs.has(token) or token is "/" | "\u{2044}" }
-
-// Returns the terms of the sum that the text ends with, in whole microns.
-fn last_terms(text: Str) -> List<F64> {
-  tokens = tokens_with_decimals(text).filter(token => token != "mm")
-  var terms = List<F64>()
-  for at, token in tokens {
-    (previous, next) = (tokens.get(at - 1) else "", tokens.get(at + 1) else "")
-    is_in_sum = match token {
-      "(" => joins_terms(previous)
-      ")" => terms.size > 1  // "(900mm)" is a remark, and "(900 - 18)" a sum.
-      "." => true
-      _ if starts_with_digit(token) => not starts_with_digit(previous) or next == "/"  // "23 1/2"
-      _ if is_unit(token, :joined_to_size) => starts_with_digit(previous)
-      else => joins_terms(token)
-    }
-
-    if not is_in_sum { terms.clear() }
-    if starts_with_digit(token) {
-      number = token.trim_suffix(".").to_float() else F64.infinity()  // It's too long for a float.
-      unit = if previous == "/" { microns_per_mm } else { microns_in(next) else microns_per_mm }
-      terms.push((number * unit).round())
-    }
-  }
-
-  terms
-}
-
-// Like tokens_of, but "764.5" and "764,5" are one token, and "1,200" and "1 050" lose their gaps.
-fn tokens_with_decimals(text: Str) -> List<Text> {
-  pieces = tokens_of(
-    text.replace(", ", " ").replace(". ", " ").replace(",", ".").replace("\u{2033}", "\"")
-  )
-  var tokens = List<Text>()
-  for at, piece in pieces {
-    last: Str = tokens.last() else ""
-    is_joined = starts_with_digit(last) and match piece {
-      "." => not last.has('.')
-      else => is_number(piece) and (last.ends_with(".") or piece.starts_with("0"))
-    }
-
-    if not is_joined {
-      tokens.push(piece)
-      continue
-    }
-
-    // "1.200" is in thousands, but "1.200 m" isn't.
-    is_grouped = piece.size >= 3 and not is_unit(pieces.get(at + 1) else "", :joined_to_size)
-    edit number = tokens[tokens.size - 1]
-    if is_grouped and number.ends_with(".") { _ = number.pop() }
-    number.add(piece)
-  }
-
-  tokens
-}
-
-fn starts_with_digit(token: Str) -> Bool { token.get(0) is some('0'..='9') }
-
-fn only_joins(word: Str) -> Bool {
-  tokens_of(word.trim_chars(punctuation)).all(token => token == "mm" or joining_signs.has(token))
-}
-
-// Whether this word makes the number before it mean something else, as in "56 cm", "23 1/2",
-// "560 +20" or "1 200mm".
-fn changes_a_length(word: Str) -> Bool {
-  tokens = tokens_of(word.trim_chars(punctuation))
-    .filter(token => token != "." and not joining_signs.has(token))
-  is_measure = tokens.all(
-    token => is_number(token) or is_unit(token, :beside_size) or token is "mm" | "/" | "\u{2044}"
-  )
-  is_measure and tokens.any(token => token != "mm")
 }
