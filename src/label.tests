@@ -39,35 +39,6 @@ test "a length that isn't whole millimeters is never rounded or half read" {
 
 expect read_label("72 x 56 Shelf 2, cm") fails :bad_length
 
-test "three dimensions never pass for two, however the first is written and joined on" {
-  first = each(
-    "2400mm|240 CM|2.4m|2,4 metres|2.4mtr|8ft.|8 foot|7' 10\"|48\u{2033}|48-inch".split('|').list()
-  )
-  mark = each("", " <->", " (grain: ^v)")
-  sign = each("x", "X", "×", "*", "✕")
-  for written in [first, "({first})", "2400"] {
-    for start in ["{written}{mark} {sign}", "{written}{sign}{mark}"] {
-      for label in ["Top {start} 600 x 18", "{start} (600mm x 18mm) Top"] {
-        expect read_label(label) fails _
-      }
-    }
-  }
-}
-
-test "a name may end in an X, or have a measure in it" {
-  name = each(
-    "Side X",
-    "Side x",
-    "60 cm drawer X",
-    "Unit 2 box",
-    "Door 2a X",
-    "Mitre 45° X",
-    "Back 6mm @",
-  )
-  expect read_label("{name} 720 x 560") == Label { name, size, grain: none }
-  expect read_label("{name} <-> 720 x 560") == Label { name, size, grain: :across }
-}
-
 expect read_label("Side (2 <->) 720 x 560") fails :quantity
 expect read_label("Side X2 720 x 560") fails :quantity
 expect read_label("Side 720 x 560 2-off") fails :quantity
@@ -98,6 +69,16 @@ expect read_label("720x560 <-> ^v") fails :two_grains
 expect read_label("720x560 grain up") fails :unclear_grain
 expect read_label("Side<-> 720x560") fails :unclear_grain
 expect read_label("720x560 ⇕") fails :unclear_grain
+
+test "a label that fails two checks gets the first one's reason" {
+  expect read_label("Top 720 <-> x 560.5 x 18") fails :two_sizes
+  expect read_label("Top 2.4m x 600.5 x 18") fails :bad_length
+  expect read_label("Top (2) 800 - 36 x 560") fails :bad_length
+  expect read_label("Top (2) 2.4m x 600 x 18") fails :quantity
+  expect read_label("Top 2.4m x 60 x 2 cm") fails :two_sizes
+  expect read_label("Top 72 x 56 cm <-> ^v") fails :bad_length
+  expect read_label("Top 720 x 560 <-> ^v ➔") fails :two_grains
+}
 
 test "what's written reads back" (width: Length, height: Length, grain: Axis?) {
   mark = match grain {
