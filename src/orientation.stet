@@ -22,6 +22,13 @@ pub fn Reading.size_of(self, part: Part, job: Job) -> Extent {
   if is_turned and part.grain is none { part.size.turned() } else { part.size }
 }
 
+pub fn Reading.sizes(self, job: Job) -> List<Extent> {
+  claim if self == :clear_shapes { result == likeliest_sizes(job) }
+  claim if self == :as_written { result == labeled_sizes(job) }
+
+  job.parts.map(part => @size_of(part, job))
+}
+
 fn is_clearly_drawn_turned(part: Part, job: Job) -> Bool {
   claim result == box_contradicts_label(part, job)
 

@@ -8,13 +8,10 @@ import ./layout { Layout, copies_in }
 import ./obstacle {
   Obstacle, crosses_the_grain, is_too_long_as_labeled, is_true_of, is_true_refusal,
 }
-import ./orientation {
-  Reading, box_contradicts_grain, is_clearly_more, is_grain_in_doubt, labeled_sizes,
-  likeliest_sizes,
-}
+import ./orientation { Reading, box_contradicts_grain, is_clearly_more, is_grain_in_doubt }
 import ./plan {
-  area_for_parts, copies_planned, finished_parts_are_planned, is_block_of, saw,
-  parts_have_their_labeled_area,
+  area_for_parts, copies_planned, finished_parts_are_planned, is_block_of,
+  parts_have_their_labeled_area, saw,
 }
 import ./scale { Row }
 import ./stock { is_drawn_board_for }
@@ -105,8 +102,7 @@ pub fn plan_cuts(job: Job) -> Board {
   board
 }
 
-// Tries other readings of the sketch if the likeliest doesn't fit. Reports that one's obstacle,
-// unless it blames parts that are only too long because they were turned.
+// Returns the layout for the likeliest reading of the sketch that fits.
 fn find_layout(job: Job) -> Frozen<Layout> {
   proved require job.parts.size > 0
   claim if succeeds {
@@ -120,40 +116,40 @@ fn find_layout(job: Job) -> Frozen<Layout> {
   claim if fails obstacle { is_true_refusal(obstacle, job) }
   claim if fails :too_long(row) { is_too_long_as_labeled(row, job) }
 
-  var tried = List<List<Extent>>(), obstacles = List<Obstacle>()
-  for at, reading in Reading.all {
-    invariant if at == 0 {
-      tried.is_empty() and obstacles.is_empty()
-    } else {
-      obstacles.size > 0 and is_true_of(obstacles[0], job, likeliest_sizes(job))
-    }
+  // Readings often agree, so a refusal is kept under the parts' sizes, and those are only tried
+  // once.
+  var refusals = Map<List<Extent>, Obstacle>()
+  for reading in Reading.all {
+    invariant every sizes, obstacle in refusals { is_true_of(obstacle, job, sizes) }
 
-    invariant if at == 1 { tried == [likeliest_sizes(job)] and obstacles.size == 1 }
-    invariant if at > 1 and likeliest_sizes(job) != labeled_sizes(job) {
-      obstacles.size > 1 and is_true_of(obstacles[1], job, labeled_sizes(job))
-    }
+    sizes = reading.sizes(job)
+    if refusals.has(sizes) { continue }
 
     blanks = job.parts.map(part => Layout.single(part, reading.size_of(part, job), job.blade))
-    sizes = blanks.map(blank => blank.size)
-    prove if at == 0 { sizes == likeliest_sizes(job) }
-    prove if at == 1 { sizes == labeled_sizes(job) }
-    if tried.has(sizes) { continue }
-
-    tried.push(sizes)
+    prove blanks.map(blank => blank.size) == sizes
     return arrange(job, blanks) catch obstacle {
-      obstacles.push(obstacle)
-
       // Turning its parts could hide a pinwheel that was really meant.
-      if obstacles[0] is :interlocked(_) { break }
+      if reading is :clear_shapes and obstacle is :interlocked(_) { fail obstacle }
+
+      refusals[sizes] = obstacle
       continue
     }
   }
 
-  // Some of such a row's parts were turned, so the second try was a new one, with sizes as written.
-  if obstacles[0] is :too_long(row) and fits_as_labeled(row, job) { fail obstacles[1] }
-  fail obstacles[0]
+  // The likeliest reading is reported, unless it blames parts that are only too long once turned.
+  likeliest = refusal_of(:clear_shapes, refusals, job)
+  if likeliest is :too_long(row) and fits_as_labeled(row, job) {
+    fail refusal_of(:as_written, refusals, job)
+  }
+
+  fail likeliest
 }
 
+fn refusal_of(reading: Reading, refusals: Map<List<Extent>, Obstacle>, job: Job) -> Obstacle {
+  refusals.get(reading.sizes(job)) else panic("every reading's sizes have been tried")
+}
+
+// Only the row's own direction is measured.
 fn fits_as_labeled(row: Row, job: Job) -> Bool {
   claim result == not is_too_long_as_labeled(row, job)
 
