@@ -5,7 +5,7 @@ fn outcome(sheet: (Int, Int), rows: [Str], sizes: [(Int, Int)]) -> Text {
   job = job_of(sheet, rows, sizes)
   layout = arrange(
     job,
-    job.parts.map(part => Layout.single(part, part.size, job.blade)),
+    job.parts.map(part => Layout.single(part, part.label.size, job.blade)),
   ) catch obstacle {
     kind: Text = match obstacle {
       :against_grain(_) | :grain_in_doubt(_) => panic("arrange doesn't look at the grain")

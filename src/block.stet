@@ -10,13 +10,18 @@ import ./stock { is_drawn_board_for }
 pub fn saw_block(block: Frozen<Layout>, job: Job) -> Board {
   proved require block.size.fits_in(job.sheet.size) and block.blade == job.blade
   proved require job.parts.size > 0
-  proved require every part in job.parts { part.grain is none or part.grain == job.sheet.grain }
+  proved require every part in job.parts {
+    part.label.grain is none or part.label.grain == job.sheet.grain
+  }
+
   claim is_drawn_board_for(result, job)
   claim is_block_of(block.size, result.plan) and is_first_choice(result.source, block.size, job)
   claim identical(result.plan, saw(result.sheet.size, block))
-  claim every part in job.parts { part.grain is none or part.grain == result.sheet.grain }
+  claim every part in job.parts {
+    part.label.grain is none or part.label.grain == result.sheet.grain
+  }
 
-  mark = job.parts.first_where(part => part.grain is not none)?.grain
+  mark = job.parts.first_where(part => part.label.grain is not none)?.label.grain
   for offcut in job.offcuts {
     is_turned = not takes(offcut.sheet, block.size, mark)
     wood = if is_turned { offcut.sheet.turned() } else { offcut.sheet }
@@ -55,7 +60,7 @@ pub spec fn can_take(offcut: Offcut, is_turned: Bool, block: Extent, job: Job) -
   (first, second) = (offcut.sheet.size.width, offcut.sheet.size.height)
   (width, height) = if is_turned { (second, first) } else { (first, second) }
   block.width <= width and block.height <= height and every part in job.parts {
-    if part.grain is some(mark) {
+    if part.label.grain is some(mark) {
       offcut.sheet.grain is some(grain) and (grain != mark) == is_turned
     }
   }

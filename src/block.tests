@@ -8,7 +8,7 @@ import ./samples { job_of }
 fn source_for(mark: Axis?, offcuts: [(Int, Int, Axis?)]) -> Source {
   var job = job_of((2000, 1000), ["aaaabbb"], [(400, 200), (300, 150)])
   job.sheet.grain = mark else :across
-  job.parts[1].grain = mark
+  job.parts[1].label.grain = mark
   for at, (width, height, grain) in offcuts {
     sheet = Sheet { size: Extent { width, height }, grain }
     job.offcuts.push(Offcut { sheet, line: at + 1 })

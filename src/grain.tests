@@ -96,5 +96,5 @@ test "no line of signs in a box leaves its part unmarked, apart from ordinary pu
     return
   }
 
-  expect sketch.job.parts.all(part => part.grain is not none)
+  expect sketch.job.parts.all(part => part.label.grain is not none)
 }

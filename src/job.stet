@@ -16,12 +16,8 @@ pub fn Sheet.turned(self) -> Sheet {
   Sheet { size: @size.turned(), grain: @grain.map(axis => axis.other()) }
 }
 
-pub data Part {
-  name: Text,
-  size: Extent,         // as it's written on the label
-  grain: Axis? = none,  // `:across` is along the label's first number, and `:down` its second
-  box: Rect,            // where it's drawn in the sketch
-}
+// A part that's drawn. `box` is where it is in the sketch.
+pub data Part { label: Label, box: Rect }
 
 pub type Quantity = Int where 1 <= it <= 999
 
@@ -41,7 +37,8 @@ pub data Job {
 } where parts.size + needs.size > 0, parts.is_empty() or drawing is not none
 
 pub fn Job.has_a_marked_part(self) -> Bool {
-  @parts.any(part => part.grain is not none) or @needs.any(need => need.label.grain is not none)
+  @parts.any(part => part.label.grain is not none)
+    or @needs.any(need => need.label.grain is not none)
 }
 
 // Returns the positions of the parts that match.
@@ -60,8 +57,9 @@ pub fn Job.find_parts(self, matches: pure fn(Part) -> Bool) -> List<Size> {
 
 // A drawn part that has a grain mark is never turned, and any other may lie either way round.
 pub spec fn may_lie_as(part: Part, width: Int, height: Int) -> Bool {
-  (width == part.size.width and height == part.size.height)
-    or (part.grain is none and width == part.size.height and height == part.size.width)
+  size = part.label.size
+  (width == size.width and height == size.height)
+    or (part.label.grain is none and width == size.height and height == size.width)
 }
 
-pub spec fn labeled_area(part: Part) -> Int { part.size.width * part.size.height }
+pub spec fn labeled_area(part: Part) -> Int { part.label.size.width * part.label.size.height }

@@ -9,7 +9,11 @@ import ./label/sums { continues_the_height, runs_into_the_width }
 import ./label/tokens { punctuation, separators }
 import ./label/units { has_stray_unit, has_unit_beside_size, has_unit_in_brackets }
 
-pub data Label { name: Text, size: Extent, grain: Axis? }
+pub data Label {
+  name: Text,
+  size: Extent,         // as it's written
+  grain: Axis? = none,  // `:across` is along the size's first number, and `:down` its second
+}
 
 pub table LabelError | message: Str {
   no_size            | "there's no size, such as 600 x 400"

@@ -70,8 +70,9 @@ fn Bench.start_from(edit self, job: Job) {
     fence: cut.fence,
   })
 
-  @part_names =
-    drawn.pieces.filter_map(piece => piece.part().map(part => (wood_at(piece.rect), part.name)))
+  @part_names = drawn.pieces.filter_map(
+    piece => piece.part().map(part => (wood_at(piece.rect), part.label.name))
+  )
   @part_rows = table_rows(describe_plan(drawn, sheet), "Part")
 }
 
@@ -196,7 +197,7 @@ fn Shop.cut_drawn_parts(edit self, job: Job) {
     edges[edges.size - 1] - edges[0]
   })
 
-  is_marked = job.parts.any(part => part.grain is not none)
+  is_marked = job.parts.any(part => part.label.grain is not none)
   for at in 0..@benches.size {
     for way in @benches[at].ways_to_lie() {
       if block[0] > way.blank.size[0] or block[1] > way.blank.size[1] { continue }

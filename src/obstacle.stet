@@ -18,7 +18,7 @@ pub type Obstacle =
   | too_long(Row)
 
 pub spec fn crosses_the_grain(part: Part, job: Job) -> Bool {
-  part.grain is some(mark) and job.sheet.grain != mark
+  part.label.grain is some(mark) and job.sheet.grain != mark
 }
 
 // Whether a refusal is true of this job, if its parts lie at these sizes.
@@ -170,6 +170,6 @@ fn point_out(problem: Str, positions: [Size], sketch: Sketch) -> Text {
   }
 
   parts = positions.map(at => sketch.job.parts[at])
-  list = parts.map(part => "  {part.name} ({part.size})\n").join("")
+  list = parts.map(part => "  {part.label.name} ({part.label.size})\n").join("")
   "{problem}\n{list}\n{sketch.canvas.highlighted(parts.map(part => part.box))}"
 }

@@ -11,7 +11,7 @@ pub type Reading = clear_shapes | as_written | all_shapes
 pub fn Reading.size_of(self, part: Part, job: Job) -> Extent {
   claim may_lie_as(part, result.width, result.height)
   claim if self == :clear_shapes { result == likeliest_size(part, job) }
-  claim if self == :as_written { result == part.size }
+  claim if self == :as_written { result == part.label.size }
 
   is_turned = match self {
     :clear_shapes => is_clearly_drawn_turned(part, job)
@@ -19,7 +19,7 @@ pub fn Reading.size_of(self, part: Part, job: Job) -> Extent {
     :all_shapes => is_drawn_turned(part, job, slightly)
   }
 
-  if is_turned and part.grain is none { part.size.turned() } else { part.size }
+  if is_turned and part.label.grain is none { part.label.size.turned() } else { part.label.size }
 }
 
 pub fn Reading.sizes(self, job: Job) -> List<Extent> {
@@ -40,9 +40,9 @@ fn is_clearly_drawn_turned(part: Part, job: Job) -> Bool {
 pub fn is_grain_in_doubt(part: Part, job: Job) -> Bool {
   claim result == box_contradicts_grain(part, job)
 
-  is_wide_in_a_tall_box = aspect(part.size).is_clearly_longest(:across)
+  is_wide_in_a_tall_box = aspect(part.label.size).is_clearly_longest(:across)
     and on_screen(part.box.size()).is_clearly_longest(:down)
-  part.grain is not none and (is_wide_in_a_tall_box or is_clearly_drawn_turned(part, job))
+  part.label.grain is not none and (is_wide_in_a_tall_box or is_clearly_drawn_turned(part, job))
 }
 
 pub fn is_sheet_grain_in_doubt(job: Job) -> Bool {
@@ -57,10 +57,10 @@ pub fn is_sheet_grain_in_doubt(job: Job) -> Bool {
 
 // Only an unmarked part is turned, and only if it's clearly drawn the other way round.
 pub spec fn likeliest_size(part: Part, job: Job) -> Extent {
-  if part.grain is none and box_contradicts_label(part, job) {
-    part.size.turned()
+  if part.label.grain is none and box_contradicts_label(part, job) {
+    part.label.size.turned()
   } else {
-    part.size
+    part.label.size
   }
 }
 
@@ -68,7 +68,7 @@ pub spec fn likeliest_sizes(job: Job) -> [Extent] {
   job.parts.map(part => likeliest_size(part, job))
 }
 
-pub spec fn labeled_sizes(job: Job) -> [Extent] { job.parts.map(part => part.size) }
+pub spec fn labeled_sizes(job: Job) -> [Extent] { job.parts.map(part => part.label.size) }
 
 // The label is wide and the box tall, or the reverse, each by more than 5 to 4. A rough sketch has
 // no one scale, so the box has to be that shape both to the eye and as a share of the sheet.
@@ -80,10 +80,10 @@ spec fn box_contradicts_label(part: Part, job: Job) -> Bool {
   width = columns * job.sheet.size.width * drawing.height
   height = rows * job.sheet.size.height * drawing.width
 
-  (is_clearly_more(part.size.width, part.size.height)
+  (is_clearly_more(part.label.size.width, part.label.size.height)
       and is_clearly_more(2 * rows, columns)
       and is_clearly_more(height, width))
-    or (is_clearly_more(part.size.height, part.size.width)
+    or (is_clearly_more(part.label.size.height, part.label.size.width)
       and is_clearly_more(columns, 2 * rows)
       and is_clearly_more(width, height))
 }
@@ -93,9 +93,9 @@ spec fn box_contradicts_label(part: Part, job: Job) -> Bool {
 pub spec fn box_contradicts_grain(part: Part, job: Job) -> Bool {
   (columns, rows) = (part.box.right - part.box.left, part.box.bottom - part.box.top)
 
-  part.grain is not none
+  part.label.grain is not none
     and (box_contradicts_label(part, job)
-      or (is_clearly_more(part.size.width, part.size.height)
+      or (is_clearly_more(part.label.size.width, part.label.size.height)
         and is_clearly_more(2 * rows, columns)))
 }
 
@@ -105,7 +105,7 @@ pub spec fn drawing_contradicts_sheet(job: Job) -> Bool {
   drawing = job.drawing else return false
   (width, height) = (job.sheet.size.width, job.sheet.size.height)
   (columns, rows) = (drawing.width, drawing.height)
-  is_marked = (any part in job.parts { part.grain is not none })
+  is_marked = (any part in job.parts { part.label.grain is not none })
     or any need in job.needs { need.label.grain is not none }
 
   is_marked and match job.sheet.grain {
@@ -147,7 +147,7 @@ fn Aspect.is_clearly_longest(self, axis: Axis) -> Bool {
 
 fn is_drawn_turned(part: Part, job: Job, margin: Aspect) -> Bool {
   drawing = job.drawing else panic("a box has lines around it")
-  labeled = aspect(part.size)
+  labeled = aspect(part.label.size)
   box = aspect(part.box.size())
   to_the_eye = on_screen(part.box.size())
   on_the_sheet = box.times(aspect(job.sheet.size)).times(aspect(drawing).turned())

@@ -22,16 +22,11 @@ pub fn Piece.part(self) -> Part? {
 pub fn Piece.label(self) -> Label? {
   claim match @contents {
     some(:listed(need)) => result == need.label
-    _ if @part() is some(part) => result is some(label)
-      and label.name == part.name
-      and label.size == part.size
-      and label.grain == part.grain
+    _ if @part() is some(part) => result == part.label
     else => result is none
   }
 
-  if @contents is some(:listed(need)) { return need.label }
-  part = try @part()
-  Label { name: part.name, size: part.size, grain: part.grain }
+  if @contents is some(:listed(need)) { need.label } else { @part()?.label }
 }
 
 pub fn Piece.is_listed(self) -> Bool { @contents is some(:listed(_)) }

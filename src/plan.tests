@@ -2,7 +2,7 @@ import ./samples { need_of }
 
 fn panel(width: Length, height: Length) -> Frozen<Layout> {
   size = Extent { width, height }
-  Layout.single(Part { name: "Panel", size, box: Rect.at(0, 0, size) }, size, 3)
+  Layout.single(Part { label: Label { name: "Panel", size }, box: Rect.at(0, 0, size) }, size, 3)
 }
 
 fn settings(plan: Plan) -> List<Text> { plan.cuts.map(cut => "{cut.axis.name} {cut.fence}") }

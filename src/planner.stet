@@ -58,9 +58,9 @@ pub fn plan_cuts(job: Job) -> Board {
   // The sheet's grain runs along the side of each part that its mark is on.
   claim if succeeds {
     every piece in result.plan.pieces {
-      if piece.part() is some(part) and part.grain is some(mark) {
+      if piece.part() is some(part) and part.label.grain is some(mark) {
         result.sheet.grain is some(grain)
-          and piece.rect.end(grain) - piece.rect.start(grain) == part.size.along(mark)
+          and piece.rect.end(grain) - piece.rect.start(grain) == part.label.size.along(mark)
       }
     }
   }
@@ -68,7 +68,7 @@ pub fn plan_cuts(job: Job) -> Board {
   // A marked part that looks tall on screen never comes off the saw wide.
   claim if succeeds {
     every piece in result.plan.pieces {
-      if piece.part() is some(part) and part.grain is not none {
+      if piece.part() is some(part) and part.label.grain is not none {
         not (is_clearly_more(2 * (part.box.bottom - part.box.top), part.box.right - part.box.left)
           and is_clearly_more(
             piece.rect.right - piece.rect.left,
@@ -88,7 +88,8 @@ pub fn plan_cuts(job: Job) -> Board {
 
   if job.parts.is_empty() { return Board.uncut(:sheet(1), job.sheet, job.blade) }
 
-  crossed = job.find_parts(part => part.grain is not none and part.grain != job.sheet.grain)
+  crossed =
+    job.find_parts(part => part.label.grain is not none and part.label.grain != job.sheet.grain)
   if not crossed.is_empty() { fail Obstacle.against_grain(crossed) }
 
   // A wrong guess at which way these lie would spoil them.
@@ -153,6 +154,6 @@ fn refusal_of(reading: Reading, refusals: Map<List<Extent>, Obstacle>, job: Job)
 fn fits_as_labeled(row: Row, job: Job) -> Bool {
   claim result == not is_too_long_as_labeled(row, job)
 
-  parts = row.parts.sum(at => job.parts[at].size.along(row.axis))
+  parts = row.parts.sum(at => job.parts[at].label.size.along(row.axis))
   parts + (row.parts.size - 1) * job.blade <= job.sheet.size.along(row.axis)
 }

@@ -4,7 +4,7 @@ import ./samples { job_of }
 fn marked_job(sheet_grain: Axis?, mark: Axis?) -> Job {
   var job = job_of((2000, 1000), ["aaabbbb"], [(600, 400), (700, 300)])
   job.sheet.grain = sheet_grain
-  job.parts[1].grain = mark
+  job.parts[1].label.grain = mark
   job
 }
 
@@ -39,10 +39,10 @@ test "a slight difference in shape only turns a part that wouldn't fit" {
 test "a marked part is never turned, even if it would fit no other way" {
   var job = job_of((2000, 999), ["aaaaaa"], [(900, 1000)])
   job.sheet.grain = :across
-  job.parts[0].grain = :across
+  job.parts[0].label.grain = :across
   expect plan_cuts(job) fails :too_long(_)
 
-  job.parts[0].size = Extent { width: 300, height: 900 }
+  job.parts[0].label.size = Extent { width: 300, height: 900 }
   expect plan_cuts(job) fails :grain_in_doubt([0])
 }
 
@@ -51,7 +51,7 @@ test "a box that's exactly 5 to 4 on the sheet isn't clearly the other way round
   rows = List.filled_by(6, row => (if row < 3 { "aaaaaaaaaa" } else { "" }).pad_end(32, '.'))
   var job = job_of((2440, 1220), rows.map(row => row[..]), [(300, 900)])
   job.sheet.grain = :across
-  job.parts[0].grain = :across
+  job.parts[0].label.grain = :across
   expect size_cut(job) == "300 x 900"
 
   job.sheet.size.width += 1
@@ -63,10 +63,10 @@ test "only a marked label that's wide by more than 5 to 4 is doubted for a tall 
   job.sheet.grain = :across
   expect size_cut(job) == "501 x 400"
 
-  job.parts[0].grain = :across
+  job.parts[0].label.grain = :across
   expect plan_cuts(job) fails :grain_in_doubt([0])
 
-  job.parts[0].size.width = 500
+  job.parts[0].label.size.width = 500
   expect size_cut(job) == "500 x 400"
 }
 

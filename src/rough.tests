@@ -3,6 +3,7 @@ import random
 import ./arrange { arrange }
 import ./geometry { Axis, Extent, Rect }
 import ./job { Job, Part, Sheet }
+import ./label { Label }
 import ./layout { Layout }
 
 const blade = 3
@@ -71,10 +72,17 @@ test "a layout that can be sawn is only refused if its boxes interlock" (seed: u
   var rng = random.new(seed)
   for _ in 0..20 {
     panels = draw_roughly(saw_at_random(Rect.at(0, 0, sheet_size), 4, edit rng), edit rng)
-    parts = panels.map(panel => Part { name: "Panel", size: panel.place.size(), box: panel.box })
+    parts = panels.map(panel => Part {
+      label: Label { name: "Panel", size: panel.place.size() },
+      box: panel.box,
+    })
+
     drawing = box_for(Rect.at(0, 0, sheet_size)).size()
     job = Job { sheet: Sheet { size: sheet_size }, blade, parts, drawing }
-    _ = arrange(job, parts.map(part => Layout.single(part, part.size, blade))) catch obstacle {
+    _ = arrange(
+      job,
+      parts.map(part => Layout.single(part, part.label.size, blade)),
+    ) catch obstacle {
       expect obstacle is :interlocked(_)
       continue
     }

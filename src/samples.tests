@@ -26,7 +26,10 @@ pub fn outlines_of(rows: [Str]) -> List<Outline> {
 pub fn job_of(sheet: (Int, Int), rows: [Str], sizes: [(Int, Int)]) -> Job {
   parts = outlines_of(rows).map(outline => {
     (width, height) = sizes[outline.part]
-    Part { name: "Part {outline.part}", size: Extent { width, height }, box: outline.rect }
+    Part {
+      label: Label { name: "Part {outline.part}", size: Extent { width, height } },
+      box: outline.rect,
+    }
   })
 
   Job {

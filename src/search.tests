@@ -31,7 +31,7 @@ type Side = Int where 1 <= it <= 40
 test "the search finds a layout exactly when some order of cuts fits" (sides: [(Side, Side); 9]) {
   rows: [Str; 3] = each(["abc", "def", "ghi"], ["abcd", "efcg", "hhii"])
   sizes = sides.map(((width, height)) => (Int(width), Int(height)))
-  blanks = job_of((1, 1), rows, sizes).parts.map(part => Layout.single(part, part.size, 3))
+  blanks = job_of((1, 1), rows, sizes).parts.map(part => Layout.single(part, part.label.size, 3))
   sketched = outlines_of(rows)
   possible = sizes_by_brute_force(sketched.map(outline => (outline.rect, sizes[outline.part])))
   tightest = possible.filter(

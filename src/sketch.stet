@@ -3,7 +3,7 @@
 import ./canvas { Canvas, Region, as_writing }
 import ./geometry { Length }
 import ./job { Job, Need, Offcut, Part, Quantity, Sheet }
-import ./label { LabelError, has_a_remark, read_label, read_length }
+import ./label { Label, LabelError, has_a_remark, read_label, read_length }
 import ./orientation { drawing_contradicts_sheet, is_sheet_grain_in_doubt }
 
 pub data Sketch { job: Job, canvas: Canvas }
@@ -232,7 +232,7 @@ fn read_part(region: Region, number: Int, sheet: Sheet) -> Part {
   }
 
   name = if label.name.is_empty() { "Part {number}" } else { label.name }
-  Part { name, size: label.size, grain: label.grain, box }
+  Part { label: Label { ..label, name }, box }
 }
 
 fn error_in(region: Region, line_number: Int, problem: Str) -> SketchError {

@@ -1,5 +1,4 @@
 import ./geometry { Extent, Rect }
-import ./label { Label }
 
 const sample = """
   # A stool
@@ -19,14 +18,11 @@ test "a sketch has a sheet, a blade and parts" {
     drawing: Extent { width: 31, height: 4 },
     parts: [
       Part {
-        name: "Seat",
-        size: Extent { width: 400, height: 400 },
-        grain: :across,
+        label: Label { name: "Seat", size: Extent { width: 400, height: 400 }, grain: :across },
         box: Rect { left: 0, top: 3, right: 10, bottom: 7 },
       },
       Part {
-        name: "Part 2",
-        size: Extent { width: 200, height: 400 },
+        label: Label { name: "Part 2", size: Extent { width: 200, height: 400 } },
         box: Rect { left: 10, top: 3, right: 20, bottom: 6 },
       },
     ],
