@@ -1,7 +1,7 @@
 // Chooses the board for the drawn parts' block, which is the smallest rectangle around them all.
 import ./board { Board, Source }
 import ./geometry { Axis, Extent }
-import ./job { Job, Offcut, Sheet }
+import ./job { Job, Offcut, Plywood }
 import ./layout { Layout }
 import ./plan { is_block_of, saw }
 import ./stock { is_drawn_board_for }
@@ -16,15 +16,15 @@ pub fn saw_block(block: Frozen<Layout>, job: Job) -> Board {
 
   claim is_drawn_board_for(result, job)
   claim is_block_of(block.size, result.plan) and is_first_choice(result.source, block.size, job)
-  claim identical(result.plan, saw(result.sheet.size, block))
+  claim identical(result.plan, saw(result.wood.size, block))
   claim every part in job.parts {
-    part.label.grain is none or part.label.grain == result.sheet.grain
+    part.label.grain is none or part.label.grain == result.wood.grain
   }
 
   mark = job.parts.first_where(part => part.label.grain is not none)?.label.grain
   for offcut in job.offcuts {
-    is_turned = not takes(offcut.sheet, block.size, mark)
-    wood = if is_turned { offcut.sheet.turned() } else { offcut.sheet }
+    is_turned = not takes(offcut.wood, block.size, mark)
+    wood = if is_turned { offcut.wood.turned() } else { offcut.wood }
     if takes(wood, block.size, mark) {
       return Board(:offcut(offcut.line, is_turned), wood, saw(wood.size, block))
     }
@@ -34,7 +34,7 @@ pub fn saw_block(block: Frozen<Layout>, job: Job) -> Board {
 }
 
 // The parts can't turn within the block, so if any is marked, the wood's grain has to run that way.
-fn takes(wood: Sheet, block: Extent, mark: Axis?) -> Bool {
+fn takes(wood: Plywood, block: Extent, mark: Axis?) -> Bool {
   block.fits_in(wood.size) and (mark is none or wood.grain == mark)
 }
 
@@ -57,11 +57,11 @@ pub spec fn none_can_take(offcuts: [Offcut], block: Extent, job: Job) -> Bool {
 
 // Lying this way round, the offcut is big enough, and its grain runs along every drawn part's mark.
 pub spec fn can_take(offcut: Offcut, is_turned: Bool, block: Extent, job: Job) -> Bool {
-  (first, second) = (offcut.sheet.size.width, offcut.sheet.size.height)
+  (first, second) = (offcut.wood.size.width, offcut.wood.size.height)
   (width, height) = if is_turned { (second, first) } else { (first, second) }
   block.width <= width and block.height <= height and every part in job.parts {
     if part.label.grain is some(mark) {
-      offcut.sheet.grain is some(grain) and (grain != mark) == is_turned
+      offcut.wood.grain is some(grain) and (grain != mark) == is_turned
     }
   }
 }

@@ -10,8 +10,8 @@ fn source_for(mark: Axis?, offcuts: [(Int, Int, Axis?)]) -> Source {
   job.sheet.grain = mark else :across
   job.parts[1].label.grain = mark
   for at, (width, height, grain) in offcuts {
-    sheet = Sheet { size: Extent { width, height }, grain }
-    job.offcuts.push(Offcut { sheet, line: at + 1 })
+    wood = Plywood { size: Extent { width, height }, grain }
+    job.offcuts.push(Offcut { wood, line: at + 1 })
   }
 
   plan_cuts(job).source

@@ -1,6 +1,7 @@
-// One sheet or offcut, and where on it a listed part goes.
+// A board, and where on it a listed part goes. A board is a sheet or an offcut. In the code, a
+// sheet is always a whole new one, though the printed plan calls any uncut board "sheet".
 import ./geometry { Axis, Extent, Length, measures }
-import ./job { Need, Offcut, Sheet }
+import ./job { Need, Offcut, Plywood }
 import ./label { Label }
 import ./plan { Plan, copies_listed, have_same_drawn_parts }
 
@@ -13,11 +14,11 @@ pub fn Source.line(self) -> Int? {
 
 pub type Board {
   pub readonly source: Source,
-  pub readonly sheet: Sheet,
+  pub readonly wood: Plywood,
   pub readonly plan: Plan,
   pub readonly drawn_cuts: Size,  // how many of the plan's cuts are for the drawn parts
 }
-  claim measures(@plan.sheet, @sheet.size.width, @sheet.size.height)
+  claim measures(@plan.whole, @wood.size.width, @wood.size.height)
   claim @drawn_cuts <= @plan.cuts.size
   // Each listed part has the size on its label, and the board's grain runs the way that it's
   // marked.
@@ -27,14 +28,14 @@ pub type Board {
         need.label,
         piece.rect.right - piece.rect.left,
         piece.rect.bottom - piece.rect.top,
-        @sheet.grain,
+        @wood.grain,
       )
     }
   }
 
 // The board is this offcut, as it's written or with a quarter turn.
 pub spec fn is_offcut(board: Board, offcut: Offcut) -> Bool {
-  (lying, written) = (board.sheet, offcut.sheet)
+  (lying, written) = (board.wood, offcut.wood)
   :offcut(line, is_turned) = board.source else return false
   if not is_turned { return line == offcut.line and lying == written }
 
@@ -69,29 +70,29 @@ pub spec fn could_come_from(part: Label, wood: Extent, grain: Axis?) -> Bool {
 
 pub spec fn has_room_for(board: Board, part: Label) -> Bool {
   any piece in board.plan.pieces {
-    piece.contents is none and could_come_from(part, piece.rect.size(), board.sheet.grain)
+    piece.contents is none and could_come_from(part, piece.rect.size(), board.wood.grain)
   }
 }
 
 // It's the same board, with the same drawn parts and the same cuts to free them.
 pub spec fn continues(later: Board, earlier: Board) -> Bool {
   later.source == earlier.source
-    and later.sheet == earlier.sheet
+    and later.wood == earlier.wood
     and later.plan.blade == earlier.plan.blade
     and later.drawn_cuts == earlier.drawn_cuts
     and have_same_drawn_parts(later.plan, earlier.plan)
     and every at in 0..earlier.drawn_cuts { later.plan.cuts.get(at) == earlier.plan.cuts.get(at) }
 }
 
-pub fn Board.new(source: Source, sheet: Sheet, take drawn: Plan) -> Board {
-  proved require measures(drawn.sheet, sheet.size.width, sheet.size.height)
+pub fn Board.new(source: Source, wood: Plywood, take drawn: Plan) -> Board {
+  proved require measures(drawn.whole, wood.size.width, wood.size.height)
   proved require every piece in drawn.pieces { not piece.is_listed() }
 
-  Board { source, sheet, drawn_cuts: drawn.cuts.size, plan: drawn }
+  Board { source, wood, drawn_cuts: drawn.cuts.size, plan: drawn }
 }
 
-pub fn Board.uncut(source: Source, sheet: Sheet, blade: Length) -> Board {
-  Board(source, sheet, Plan.uncut(sheet.size, blade))
+pub fn Board.uncut(source: Source, wood: Plywood, blade: Length) -> Board {
+  Board(source, wood, Plan.uncut(wood.size, blade))
 }
 
 pub fn Board.is_used(self) -> Bool {
@@ -131,7 +132,7 @@ spec fn is_spot_for(spot: Spot, part: Label, board: Board) -> Bool {
   piece = board.plan.pieces.get(spot.leftover) else return false
   piece.contents is none
     and spot.size.fits_in(piece.rect.size())
-    and lies_right(part, spot.size.width, spot.size.height, board.sheet.grain)
+    and lies_right(part, spot.size.width, spot.size.height, board.wood.grain)
 }
 
 // Chooses the leftover of least area that holds the part, then the topmost, then the leftmost.
@@ -143,7 +144,7 @@ fn Board.best_spot(self, part: Label) -> Spot? {
   for at, piece in @plan.pieces {
     invariant every spot in spots { is_spot_for(spot, part, self) }
 
-    if piece.is_leftover() and size_as_laid(part, piece.rect.size(), @sheet.grain) is some(size) {
+    if piece.is_leftover() and size_as_laid(part, piece.rect.size(), @wood.grain) is some(size) {
       spots.push(Spot { leftover: at, size })
     }
   }

@@ -1,7 +1,7 @@
 import ./samples { need_of }
 
 fn board_of(width: Int, height: Int, grain: Axis? = none) -> Board {
-  Board.uncut(:sheet(1), Sheet { size: Extent { width, height }, grain }, 3)
+  Board.uncut(:sheet(1), Plywood { size: Extent { width, height }, grain }, 3)
 }
 
 // Places a part, and says how it lies.

@@ -1,4 +1,4 @@
-// Rectangles, measured from the top left corner. The unit is a millimeter on the sheet, and a
+// Rectangles, measured from the top left corner. The unit is a millimeter on the wood, and a
 // character in the sketch.
 
 // A length in millimeters. The limit keeps a board's areas within an Int.

@@ -2,18 +2,19 @@
 import ./geometry { Axis, Extent, Length, Rect }
 import ./label { Label }
 
-pub data Sheet { size: Extent, grain: Axis? = none }
+// The size and grain of a sheet or an offcut.
+pub data Plywood { size: Extent, grain: Axis? = none }
 
 // Returns the axis on which the fence is set for a rip. That's a cut along the grain, or along the
-// longer side of a sheet that has none.
-pub fn Sheet.rip_axis(self) -> Axis {
+// longer side of a board that has none.
+pub fn Plywood.rip_axis(self) -> Axis {
   longer: Axis = if @size.width >= @size.height { :across } else { :down }
   (@grain else longer).other()
 }
 
 // A quarter turn takes the grain with it.
-pub fn Sheet.turned(self) -> Sheet {
-  Sheet { size: @size.turned(), grain: @grain.map(axis => axis.other()) }
+pub fn Plywood.turned(self) -> Plywood {
+  Plywood { size: @size.turned(), grain: @grain.map(axis => axis.other()) }
 }
 
 // A part that's drawn. `box` is where it is in the sketch.
@@ -25,10 +26,10 @@ pub type Quantity = Int where 1 <= it <= 999
 pub data Need { count: Quantity, label: Label, line: Int }
 
 // A board that's listed on a `have` line.
-pub data Offcut { sheet: Sheet, line: Int }
+pub data Offcut { wood: Plywood, line: Int }
 
 pub data Job {
-  sheet: Sheet,
+  sheet: Plywood,  // a whole new one
   blade: Length,
   parts: List<Part>,  // those that are drawn
   drawing: Extent?,   // the size of the whole drawing, from line to line like a box

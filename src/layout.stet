@@ -20,7 +20,7 @@ pub type Layout {
         == max(first.size.along(axis.other()), second.size.along(axis.other()))
   }
 
-// `size` is the part's size as it lies on the sheet.
+// `size` is the part's size as it lies on the board.
 pub fn Layout.single(take part: Part, size: Extent, blade: Length) -> Frozen<Layout> {
   proved require may_lie_as(part, size.width, size.height)
 

@@ -2,7 +2,7 @@
 // for word. It takes only the drawn parts' plan for a sheet of a given size from the program.
 import random
 import ./geometry { Axis, Extent, Rect }
-import ./job { Job, Sheet }
+import ./job { Job, Plywood }
 import ./model { Pair, table_rows, written }
 import ./planner { plan_cuts }
 import ./report { describe_job, describe_plan }
@@ -57,7 +57,7 @@ fn wood_at(rect: Rect) -> Wood {
 
 // Cuts the drawn parts as if this board were the job's sheet.
 fn Bench.start_from(edit self, job: Job) {
-  sheet = Sheet {
+  sheet = Plywood {
     size: Extent { width: @blank.size[0], height: @blank.size[1] },
     grain: @blank.grain.map(axis => Axis.all[axis]),
   }

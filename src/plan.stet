@@ -34,17 +34,17 @@ pub fn Piece.is_listed(self) -> Bool { @contents is some(:listed(_)) }
 pub fn Piece.is_leftover(self) -> Bool { @contents is none }
 
 pub type Plan {
-  pub readonly sheet: Rect,
+  pub readonly whole: Rect,  // the board before any cut
   pub readonly blade: Length,
   pub readonly cuts: List<Cut>,      // in the order that they're made
   pub readonly pieces: List<Piece>,  // all the wood that there is after those cuts
 }
-  // The pieces and the sawdust add up to the sheet.
+  // The pieces and the sawdust add up to the board.
   claim @pieces.sum(piece => area_of(piece.rect)) + @cuts.sum(cut => area_of(cut.kerf()))
-    == area_of(@sheet)
-  // Each cut is made in the sheet or in a piece that an earlier cut left, while it's still whole.
+    == area_of(@whole)
+  // Each cut is made in the board or in a piece that an earlier cut left, while it's still whole.
   claim every at, cut in @cuts {
-    cut.piece == @sheet or any earlier in 0..at { leaves(@cuts[earlier], cut.piece) }
+    cut.piece == @whole or any earlier in 0..at { leaves(@cuts[earlier], cut.piece) }
   }
   claim every at, cut in @cuts {
     every earlier in 0..at { are_apart(cut.piece, @cuts[earlier].kerf()) }
@@ -62,13 +62,13 @@ pub type Plan {
   claim every piece in @pieces {
     every cut in @cuts { are_apart(piece.rect, cut.kerf()) }
   }
-  // No wood is used twice, or comes from outside the sheet.
+  // No wood is used twice, or comes from outside the board.
   claim every i, a in @pieces {
     every j, b in @pieces { i == j or are_apart(a.rect, b.rect) }
   }
-  claim every piece in @pieces { is_inside(piece.rect, @sheet) }
+  claim every piece in @pieces { is_inside(piece.rect, @whole) }
   claim every piece in @pieces {
-    piece.rect == @sheet or any at in 0..@cuts.size { leaves(@cuts[at], piece.rect) }
+    piece.rect == @whole or any at in 0..@cuts.size { leaves(@cuts[at], piece.rect) }
   }
   claim every cut in @cuts { cut.blade == @blade }
   claim every piece in @pieces { has_room(piece, @blade) }
@@ -204,14 +204,14 @@ pub proof fn finished_parts_are_planned(plan: Plan) {
   }
 }
 
-pub fn Plan.uncut(sheet: Extent, blade: Length) -> Plan {
-  rect = Rect.at(0, 0, sheet)
-  Plan { sheet: rect, blade, cuts: [], pieces: [Piece { rect, contents: none }] }
+pub fn Plan.uncut(wood: Extent, blade: Length) -> Plan {
+  rect = Rect.at(0, 0, wood)
+  Plan { whole: rect, blade, cuts: [], pieces: [Piece { rect, contents: none }] }
 }
 
-pub fn saw(sheet: Extent, layout: Frozen<Layout>) -> Plan {
-  proved require layout.size.fits_in(sheet)
-  claim measures(result.sheet, sheet.width, sheet.height) and result.blade == layout.blade
+pub fn saw(wood: Extent, layout: Frozen<Layout>) -> Plan {
+  proved require layout.size.fits_in(wood)
+  claim measures(result.whole, wood.width, wood.height) and result.blade == layout.blade
   claim every piece in result.pieces { piece.is_leftover() or piece.part() is not none }
   claim every part: Part {
     copies_planned(result, part) == copies_in(layout.value, part)
@@ -224,8 +224,8 @@ pub fn saw(sheet: Extent, layout: Frozen<Layout>) -> Plan {
     (is_drawn(part) and result.pieces.has(part)) == is_placed_by(part, layout.value, 0, 0)
   }
 
-  whole = Piece { rect: Rect.at(0, 0, sheet), contents: :drawn(layout) }
-  var plan = Plan { sheet: whole.rect, blade: layout.blade, cuts: [], pieces: [whole] }
+  whole = Piece { rect: Rect.at(0, 0, wood), contents: :drawn(layout) }
+  var plan = Plan { whole: whole.rect, blade: layout.blade, cuts: [], pieces: [whole] }
   while plan.next_piece() is some(index) {
     invariant every piece in plan.pieces { not piece.is_listed() }
     invariant every part: Piece {
@@ -309,7 +309,7 @@ fn Plan.make_cut(
   proof divides_the_piece(cut)
   @cuts.push(cut)
 
-  // The far piece keeps its place in line, so a sheet is all in strips before any strip is cut up.
+  // The far piece keeps its place in line, so a board is all in strips before any strip is cut up.
   at_fence = Piece { rect: cut.near(), contents: near }
   if cut.far() is some(rect) {
     @pieces[index] = Piece { rect, contents: far }
@@ -326,7 +326,7 @@ fn Plan.make_cut(
 pub fn Plan.cut_out(edit self, leftover: Size, size: Extent, take need: Frozen<Need>) {
   proved require leftover < @pieces.size and @pieces[leftover].is_leftover()
   proved require size.fits_in(@pieces[leftover].rect.size())
-  claim @sheet == old @sheet and @blade == old @blade and @cuts.starts_with(old @cuts)
+  claim @whole == old @whole and @blade == old @blade and @cuts.starts_with(old @cuts)
   claim have_same_drawn_parts(self, old self)
   claim every other: Need {
     copies_listed(self, other) == copies_listed(old self, other) + Int(other == need.value)
@@ -361,13 +361,13 @@ pub fn Plan.cut_out(edit self, leftover: Size, size: Extent, take need: Frozen<N
 // Reorders the cuts from `first` on, to move the fence less. Of those whose piece is at hand, the
 // next is the earliest that keeps the last setting, or else the earliest.
 pub fn Plan.group_cuts(edit self, first: Size) {
-  claim @sheet == old @sheet and @blade == old @blade and identical(@pieces, old @pieces)
+  claim @whole == old @whole and @blade == old @blade and identical(@pieces, old @pieces)
   claim @cuts.size == old @cuts.size
   claim every at, cut in @cuts {
     if at < first { cut == (old @cuts)[at] }
   }
 
-  var made = Set.of([@sheet])
+  var made = Set.of([@whole])
   for at in 0..@cuts.size {
     invariant every rect in made { is_made_before(at, rect, self) }
 
@@ -384,7 +384,7 @@ pub fn Plan.group_cuts(edit self, first: Size) {
 }
 
 spec fn is_made_before(at: Int, rect: Rect, plan: Plan) -> Bool {
-  rect == plan.sheet or any earlier, cut in plan.cuts { earlier < at and leaves(cut, rect) }
+  rect == plan.whole or any earlier, cut in plan.cuts { earlier < at and leaves(cut, rect) }
 }
 
 fn Plan.bring_forward(edit self, from: Size, to: Size) {
@@ -467,7 +467,7 @@ proof fn area_of_finished(pieces: [Piece]) {
 pub data Areas { parts: Int, leftovers: Int, sawdust: Int }
 
 pub fn Plan.areas(self) -> Areas {
-  claim result.parts + result.leftovers + result.sawdust == area_of(@sheet)
+  claim result.parts + result.leftovers + result.sawdust == area_of(@whole)
   claim result.parts == area_for_parts(self)
   claim result.leftovers == area_left_over(self)
   claim result.sawdust == area_of_sawdust(self)

@@ -23,9 +23,9 @@ test "two parts that fill the sheet need one cut" {
 }
 
 test "waste is trimmed in the order that leaves the larger piece" {
-  sheet = Extent { width: 2000, height: 1000 }
-  expect leftovers(saw(sheet, panel(200, 900))) == ["1797 x 1000", "200 x 97"]
-  expect leftovers(saw(sheet, panel(1900, 200))) == ["2000 x 797", "97 x 200"]
+  wood = Extent { width: 2000, height: 1000 }
+  expect leftovers(saw(wood, panel(200, 900))) == ["1797 x 1000", "200 x 97"]
+  expect leftovers(saw(wood, panel(1900, 200))) == ["2000 x 797", "97 x 200"]
 }
 
 test "a shaving that's thinner than the blade is all sawdust" {
@@ -50,9 +50,9 @@ fn Plan.cut_at(edit self, corner: (Int, Int), width: Int, height: Int) {
 type Side = Int where 1 <= it <= 20
 
 test "a listed part is trimmed as a drawn one is" (width: Side, height: Side) {
-  sheet = Extent { width: 20, height: 20 }
-  drawn = saw(sheet, panel(width, height))
-  var listed = Plan.uncut(sheet, 3)
+  wood = Extent { width: 20, height: 20 }
+  drawn = saw(wood, panel(width, height))
+  var listed = Plan.uncut(wood, 3)
   listed.cut_at((0, 0), width, height)
   expect listed.cuts == drawn.cuts and listed.leftovers() == drawn.leftovers()
   expect listed.areas() == drawn.areas()

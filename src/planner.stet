@@ -42,7 +42,7 @@ pub fn plan_cuts(job: Job) -> Board {
 
   // Whichever board it is, it's sawn to the layout that was found for the sheet.
   claim every find_layout(_) returned layout {
-    succeeds and identical(result.plan, saw(result.sheet.size, layout))
+    succeeds and identical(result.plan, saw(result.wood.size, layout))
   }
 
   // The board is the first offcut that takes the parts' block with its grain right, if any does.
@@ -55,11 +55,11 @@ pub fn plan_cuts(job: Job) -> Board {
   // The area that's counted for the parts is the sum of their labels' areas.
   claim if succeeds { area_for_parts(result.plan) == job.parts.sum(labeled_area) }
 
-  // The sheet's grain runs along the side of each part that its mark is on.
+  // The board's grain runs along the side of each part that its mark is on.
   claim if succeeds {
     every piece in result.plan.pieces {
       if piece.part() is some(part) and part.label.grain is some(mark) {
-        result.sheet.grain is some(grain)
+        result.wood.grain is some(grain)
           and piece.rect.end(grain) - piece.rect.start(grain) == part.label.size.along(mark)
       }
     }

@@ -1,9 +1,9 @@
 // What the printed plan has to say, cell by cell. Only claims use these terms, and they work each
-// number out from where the wood lies on the sheet.
+// number out from where the wood lies on the board.
 import ./board { Board }
 import ./cut { Cut }
 import ./geometry { Rect, area_of }
-import ./job { Sheet }
+import ./job { Plywood }
 import ./label { Label }
 import ./plan { Piece, Plan, area_for_parts, area_left_over, area_of_sawdust }
 
@@ -11,15 +11,15 @@ pub spec fn size_text(rect: Rect) -> [u8] {
   "{rect.right - rect.left} x {rect.bottom - rect.top}".bytes
 }
 
-pub spec fn heading_for(plan: Plan, sheet: Sheet) -> [u8] {
-  grain = match sheet.grain {
+pub spec fn heading_for(plan: Plan, wood: Plywood) -> [u8] {
+  grain = match wood.grain {
     some(:across) => ", grain left to right"
     some(:down) => ", grain top to bottom"
     none => ""
   }
 
   "Sheet ".bytes
-    + size_text(plan.sheet)
+    + size_text(plan.whole)
     + "{grain}, blade {plan.blade}. Sizes are in mm, across x down.\n".bytes
 }
 
@@ -35,9 +35,9 @@ pub spec fn is_name_for_part(name: [u8], part: Label) -> Bool {
   (name == part.name.bytes or name == "Part {part.name}".bytes) and not is_a_piece_name(name)
 }
 
-// The name says that this piece is the sheet, or which of the first `count` cuts left it.
+// The name says that this piece is the whole board, or which of the first `count` cuts left it.
 pub spec fn is_name_from_cut(name: [u8], rect: Rect, plan: Plan, count: Int) -> Bool {
-  (rect == plan.sheet and name == "sheet".bytes) or any at, cut in plan.cuts {
+  (rect == plan.whole and name == "sheet".bytes) or any at, cut in plan.cuts {
     at < count
       and ((cut.near() == rect and name == "{at + 1}a".bytes)
         or (cut.far() == rect and name == "{at + 1}b".bytes))
@@ -73,19 +73,19 @@ pub spec fn describes(cell: [u8], rect: Rect, names: Map<Rect, Text>, remark: [u
 pub spec fn are_cut_rows(
   rows: [List<Text>],
   plan: Plan,
-  sheet: Sheet,
+  wood: Plywood,
   names: Map<Rect, Text>,
 ) -> Bool {
   rows.size == plan.cuts.size + 1
     and rows[0] == ["Cut", "Take", "Saw", "Fence", "From", "At the fence", "Beyond the blade"]
-    and every at in 0..plan.cuts.size { is_cut_row(rows[at + 1], at, plan, sheet, names) }
+    and every at in 0..plan.cuts.size { is_cut_row(rows[at + 1], at, plan, wood, names) }
 }
 
 pub spec fn is_cut_row(
   row: [Text],
   at: Int,
   plan: Plan,
-  sheet: Sheet,
+  wood: Plywood,
   names: Map<Rect, Text>,
 ) -> Bool {
   cut = plan.cuts.get(at) else return false
@@ -93,7 +93,7 @@ pub spec fn is_cut_row(
   number == "{at + 1}"
     and names.get(cut.piece) == piece
     and is_name_from_cut(piece.bytes, cut.piece, plan, at)
-    and kind == (if is_a_rip(cut, sheet) { "rip" } else { "crosscut" })
+    and kind == (if is_a_rip(cut, wood) { "rip" } else { "crosscut" })
     and sets_the_fence(fence.bytes, edge.bytes, cut.piece, cut.kerf())
     and describes(at_fence.bytes, cut.near(), names, [])
     and match cut.far() {
@@ -125,11 +125,11 @@ pub spec fn sets_the_fence(fence: [u8], edge: [u8], piece: Rect, kerf: Rect) -> 
   }
 }
 
-pub spec fn is_a_rip(cut: Cut, sheet: Sheet) -> Bool {
+pub spec fn is_a_rip(cut: Cut, wood: Plywood) -> Bool {
   runs_left_to_right = cut.axis == :down
-  match sheet.grain {
+  match wood.grain {
     some(grain) => runs_left_to_right == (grain == :across)
-    none => runs_left_to_right == (sheet.size.width >= sheet.size.height)
+    none => runs_left_to_right == (wood.size.width >= wood.size.height)
   }
 }
 
@@ -183,12 +183,12 @@ pub spec fn is_leftover_row(row: [Text], rect: Rect, names: Map<Rect, Text>) -> 
 }
 
 pub spec fn are_area_rows(rows: [List<Text>], plan: Plan) -> Bool {
-  [heading, parts, leftovers, sawdust, sheet] = rows else return false
+  [heading, parts, leftovers, sawdust, whole] = rows else return false
   heading == ["Area", "sq mm"]
     and is_area_row(parts, "parts", area_for_parts(plan))
     and is_area_row(leftovers, "leftovers", area_left_over(plan))
     and is_area_row(sawdust, "sawdust", area_of_sawdust(plan))
-    and is_area_row(sheet, "sheet", area_of(plan.sheet))
+    and is_area_row(whole, "sheet", area_of(plan.whole))
 }
 
 pub spec fn is_area_row(row: [Text], heading: Str, area: Int) -> Bool {
@@ -209,5 +209,5 @@ pub spec fn are_total_rows(rows: [List<Text>], boards: [Board]) -> Bool {
     and is_area_row(parts, "parts", boards.sum(board => area_for_parts(board.plan)))
     and is_area_row(leftovers, "leftovers", boards.sum(board => area_left_over(board.plan)))
     and is_area_row(sawdust, "sawdust", boards.sum(board => area_of_sawdust(board.plan)))
-    and is_area_row(wood, "wood", boards.sum(board => area_of(board.plan.sheet)))
+    and is_area_row(wood, "wood", boards.sum(board => area_of(board.plan.whole)))
 }

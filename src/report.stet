@@ -3,13 +3,13 @@ import unicode
 import ./board { Board }
 import ./cut { Cut }
 import ./geometry { Rect, area_of, measures }
-import ./job { Sheet }
+import ./job { Plywood }
 import ./label { Label }
 import ./plan { Piece, Plan, area_for_parts, area_left_over, area_of_sawdust }
 import ./printout {
-  are_area_rows, are_cut_rows, are_leftover_rows, are_names_for, are_part_rows, describes,
-  heading_for, is_a_finished_part, is_a_piece_name, is_cut_row, is_left_over, is_leftover_row,
-  is_name_for_part, is_name_from_cut, is_part_row, are_total_rows, title_for,
+  are_area_rows, are_cut_rows, are_leftover_rows, are_names_for, are_part_rows, are_total_rows,
+  describes, heading_for, is_a_finished_part, is_a_piece_name, is_cut_row, is_left_over,
+  is_leftover_row, is_name_for_part, is_name_from_cut, is_part_row, title_for,
 }
 
 // Gives the plan for each board that's used, and then their totals.
@@ -23,7 +23,7 @@ pub fn describe_job(boards: [Board]) -> Text {
 }
 
 fn describe_board(board: Board) -> Text {
-  claim result.bytes == title_for(board) + describe_plan(board.plan, board.sheet).bytes + "\n".bytes
+  claim result.bytes == title_for(board) + describe_plan(board.plan, board.wood).bytes + "\n".bytes
 
   title = match board.source {
     :sheet(number) => "Sheet {number}"
@@ -31,7 +31,7 @@ fn describe_board(board: Board) -> Text {
     :offcut(line, true) => "Offcut on line {line}, turned"
   }
 
-  "== {title} ==\n\n{describe_plan(board.plan, board.sheet)}\n"
+  "== {title} ==\n\n{describe_plan(board.plan, board.wood)}\n"
 }
 
 fn describe_totals(boards: [Board]) -> Text {
@@ -53,13 +53,13 @@ fn total_table(boards: [Board]) -> Text {
     invariant parts == boards[..at].sum(done => area_for_parts(done.plan))
     invariant leftovers == boards[..at].sum(done => area_left_over(done.plan))
     invariant sawdust == boards[..at].sum(done => area_of_sawdust(done.plan))
-    invariant wood == boards[..at].sum(done => area_of(done.plan.sheet))
+    invariant wood == boards[..at].sum(done => area_of(done.plan.whole))
 
     areas = board.plan.areas()
     parts += areas.parts
     leftovers += areas.leftovers
     sawdust += areas.sawdust
-    wood += board.plan.sheet.size().area()
+    wood += board.plan.whole.size().area()
   }
 
   rows: List<List<Text>> = [
@@ -72,16 +72,16 @@ fn total_table(boards: [Board]) -> Text {
   unicode.format_table(rows, [:left, :right])
 }
 
-pub fn describe_plan(plan: Plan, sheet: Sheet) -> Text {
-  proved require measures(plan.sheet, sheet.size.width, sheet.size.height)
+pub fn describe_plan(plan: Plan, wood: Plywood) -> Text {
+  proved require measures(plan.whole, wood.size.width, wood.size.height)
   claim result.bytes
-    == heading_for(plan, sheet)
-      + "\n{cut_table(plan, sheet, name_pieces(plan))}".bytes
+    == heading_for(plan, wood)
+      + "\n{cut_table(plan, wood, name_pieces(plan))}".bytes
       + "\n{part_table(plan)}".bytes
       + "\n{leftover_table(plan, name_pieces(plan))}".bytes
       + "\n{area_table(plan)}".bytes
 
-  grain = match sheet.grain {
+  grain = match wood.grain {
     some(:across) => ", grain left to right"
     some(:down) => ", grain top to bottom"
     none => ""
@@ -89,8 +89,8 @@ pub fn describe_plan(plan: Plan, sheet: Sheet) -> Text {
 
   names = name_pieces(plan)
   sections: List<Text> = [
-    "Sheet {sheet.size}{grain}, blade {plan.blade}. Sizes are in mm, across x down.\n",
-    cut_table(plan, sheet, names),
+    "Sheet {wood.size}{grain}, blade {plan.blade}. Sizes are in mm, across x down.\n",
+    cut_table(plan, wood, names),
     part_table(plan),
     leftover_table(plan, names),
     area_table(plan),
@@ -103,7 +103,7 @@ fn name_pieces(plan: Plan) -> Map<Rect, Text> {
   claim are_names_for(result, plan)
 
   var names = Map<Rect, Text>()
-  names[plan.sheet] = "sheet"
+  names[plan.whole] = "sheet"
   for at, cut in plan.cuts {
     invariant every rect, name in names { is_name_from_cut(name.bytes, rect, plan, plan.cuts.size) }
 
@@ -141,13 +141,13 @@ fn looks_like_a_piece(name: Str) -> Bool {
 }
 
 fn name_of(rect: Rect, names: Map<Rect, Text>) -> Text {
-  names.get(rect) else panic("every piece is the sheet or comes from a cut")
+  names.get(rect) else panic("every piece is the whole board or comes from a cut")
 }
 
-fn cut_table(plan: Plan, sheet: Sheet, names: Map<Rect, Text>) -> Text {
+fn cut_table(plan: Plan, wood: Plywood, names: Map<Rect, Text>) -> Text {
   proved require are_names_for(names, plan)
   claim plan.cuts.is_empty() or any unicode.format_table(rows, _) returned text {
-    result == text and are_cut_rows(rows, plan, sheet, names)
+    result == text and are_cut_rows(rows, plan, wood, names)
   }
 
   if plan.cuts.is_empty() { return "No cuts are needed.\n" }
@@ -159,9 +159,9 @@ fn cut_table(plan: Plan, sheet: Sheet, names: Map<Rect, Text>) -> Text {
   for at in 0..plan.cuts.size {
     invariant rows.size == at + 1
       and rows[0] == ["Cut", "Take", "Saw", "Fence", "From", "At the fence", "Beyond the blade"]
-    invariant every done in 0..at { is_cut_row(rows[done + 1], done, plan, sheet, names) }
+    invariant every done in 0..at { is_cut_row(rows[done + 1], done, plan, wood, names) }
 
-    rows.push(cut_row(at, plan, sheet, names, leftovers))
+    rows.push(cut_row(at, plan, wood, names, leftovers))
   }
 
   unicode.format_table(rows, [:right, :left, :left, :right])
@@ -170,13 +170,13 @@ fn cut_table(plan: Plan, sheet: Sheet, names: Map<Rect, Text>) -> Text {
 fn cut_row(
   at: Size,
   plan: Plan,
-  sheet: Sheet,
+  wood: Plywood,
   names: Map<Rect, Text>,
   leftovers: Set<Rect>,
 ) -> List<Text> {
   proved require are_names_for(names, plan)
   proved require every rect: Rect { leftovers.has(rect) == is_left_over(rect, plan) }
-  claim is_cut_row(result, at, plan, sheet, names)
+  claim is_cut_row(result, at, plan, wood, names)
 
   cut = plan.cuts[at]
   piece = name_of(cut.piece, names)
@@ -191,7 +191,7 @@ fn cut_row(
   [
     "{at + 1}",
     piece,
-    if cut.axis == sheet.rip_axis() { "rip" } else { "crosscut" },
+    if cut.axis == wood.rip_axis() { "rip" } else { "crosscut" },
     "{cut.fence}",
     if cut.axis == :across { "left" } else { "top" },
     describe_piece(cut.near(), names),
@@ -308,7 +308,7 @@ fn area_table(plan: Plan) -> Text {
     ["parts", areas.parts.with_commas()],
     ["leftovers", areas.leftovers.with_commas()],
     ["sawdust", areas.sawdust.with_commas()],
-    ["sheet", plan.sheet.size().area().with_commas()],
+    ["sheet", plan.whole.size().area().with_commas()],
   ]
   unicode.format_table(rows, [:left, :right])
 }

@@ -2,7 +2,7 @@
 import random
 import ./arrange { arrange }
 import ./geometry { Axis, Extent, Rect }
-import ./job { Job, Part, Sheet }
+import ./job { Job, Part, Plywood }
 import ./label { Label }
 import ./layout { Layout }
 
@@ -78,7 +78,7 @@ test "a layout that can be sawn is only refused if its boxes interlock" (seed: u
     })
 
     drawing = box_for(Rect.at(0, 0, sheet_size)).size()
-    job = Job { sheet: Sheet { size: sheet_size }, blade, parts, drawing }
+    job = Job { sheet: Plywood { size: sheet_size }, blade, parts, drawing }
     _ = arrange(
       job,
       parts.map(part => Layout.single(part, part.label.size, blade)),

@@ -1,7 +1,7 @@
 // A short way for tests to draw parts: "a" fills the first part's box, "b" the second's, and so on.
 import ./drawing { Outline }
 import ./geometry { Axis, Extent, Rect }
-import ./job { Job, Need, Part, Quantity, Sheet }
+import ./job { Job, Need, Part, Plywood, Quantity }
 import ./label { Label }
 
 pub const pinwheel: [Str; 3] = ["aab", "d.b", "dcc"]
@@ -33,7 +33,7 @@ pub fn job_of(sheet: (Int, Int), rows: [Str], sizes: [(Int, Int)]) -> Job {
   })
 
   Job {
-    sheet: Sheet { size: Extent { width: sheet.0, height: sheet.1 } },
+    sheet: Plywood { size: Extent { width: sheet.0, height: sheet.1 } },
     blade: 3,
     parts,
     drawing: Extent { width: rows[0].size, height: rows.size },

@@ -2,7 +2,7 @@
 // can't quietly lose a part.
 import ./canvas { Canvas, Region, as_writing }
 import ./geometry { Length }
-import ./job { Job, Need, Offcut, Part, Quantity, Sheet }
+import ./job { Job, Need, Offcut, Part, Plywood, Quantity }
 import ./label { Label, LabelError, has_a_remark, read_label, read_length }
 import ./orientation { drawing_contradicts_sheet, is_sheet_grain_in_doubt }
 
@@ -94,7 +94,7 @@ fn check_sheet(job: Job, line_number: Int) {
 }
 
 data Settings {
-  sheet: (Sheet, Int)? = none,  // with the number of its line
+  sheet: (Plywood, Int)? = none,  // with the number of its line
   blade: Length? = none,
   needs: List<Need> = [],
   offcuts: List<Offcut> = [],
@@ -123,7 +123,7 @@ fn Settings.read_line(edit self, line: Str, line_number: Int) -> Str? {
   match keyword.lower_ascii().trim_suffix(":") {
     "sheet" => {
       if @sheet is not none { fail SketchError { message: "a sketch has only one sheet" } }
-      @sheet = (read_board(rest else "", "the sheet"), line_number)
+      @sheet = (read_plywood(rest else "", "the sheet"), line_number)
     }
     "blade" | "kerf" => {
       if @blade is not none { fail SketchError { message: "a sketch has only one blade" } }
@@ -143,13 +143,13 @@ fn Settings.read_line(edit self, line: Str, line_number: Int) -> Str? {
   ""
 }
 
-fn read_board(text: Str, subject: Str) -> Sheet {
+fn read_plywood(text: Str, subject: Str) -> Plywood {
   label = read_label(text)
   if not label.name.is_empty() {
     fail SketchError { message: "{subject} has just a size and a grain mark, not \"{label.name}\"" }
   }
 
-  Sheet { size: label.size, grain: label.grain }
+  Plywood { size: label.size, grain: label.grain }
 }
 
 // If a listing shared its line with a box, that box would lose a line of its label.
@@ -158,11 +158,11 @@ fn read_listing(text: Str) -> Text {
 }
 
 fn read_offcut(text: Str, line: Int) -> Offcut {
-  sheet = read_board(read_listing(text), "an offcut") catch LabelError.quantity {
+  wood = read_plywood(read_listing(text), "an offcut") catch LabelError.quantity {
     fail SketchError { message: "write a line for each offcut" }
   }
 
-  Offcut { sheet, line }
+  Offcut { wood, line }
 }
 
 fn read_need(text: Str, line: Int) -> Need {
@@ -215,7 +215,7 @@ fn is_waste(region: Region) -> Bool {
   region.text.words().all(word => waste_words.has(word.lower_ascii()))
 }
 
-fn read_part(region: Region, number: Int, sheet: Sheet) -> Part {
+fn read_part(region: Region, number: Int, sheet: Plywood) -> Part {
   box = match region.border {
     :box(rect) => rect
     :open => fail SketchError {

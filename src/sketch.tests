@@ -13,7 +13,7 @@ const sample = """
 
 test "a sketch has a sheet, a blade and parts" {
   expect read_sketch(each(sample, "\u{FEFF}" + sample.replace("\n", "\r\n"))).job == Job {
-    sheet: Sheet { size: Extent { width: 1000, height: 500 }, grain: :across },
+    sheet: Plywood { size: Extent { width: 1000, height: 500 }, grain: :across },
     blade: 3,
     drawing: Extent { width: 31, height: 4 },
     parts: [
@@ -210,7 +210,7 @@ test "a listing takes up no row of the drawing, but counts as a line" {
 
 test "an offcut is written as the sheet is" {
   job = sample_with("Have: 1000 x 500 mm, grain <->")
-  expect job.offcuts == [Offcut { sheet: job.sheet, line: 1 }]
+  expect job.offcuts == [Offcut { wood: job.sheet, line: 1 }]
 }
 
 test "a mistake in a have line is reported with its line, even if nothing is listed" {

@@ -71,7 +71,7 @@ fn first_boards(job: Job, drawn: Board) -> List<Board> {
     _ = spare.remove(taken)
   }
 
-  boards + spare.map(offcut => Board.uncut(:offcut(offcut.line, false), offcut.sheet, job.blade))
+  boards + spare.map(offcut => Board.uncut(:offcut(offcut.line, false), offcut.wood, job.blade))
 }
 
 // Returns false if a copy fits nowhere.
@@ -121,7 +121,7 @@ fn place_copies(need: Frozen<Need>, job: Job, edit boards: List<Board>) -> Bool 
 }
 
 pub spec fn is_drawn_board_for(drawn: Board, job: Job) -> Bool {
-  ((drawn.source == :sheet(1) and drawn.sheet == job.sheet)
+  ((drawn.source == :sheet(1) and drawn.wood == job.sheet)
       or (job.parts.size > 0 and any offcut in job.offcuts { is_offcut(drawn, offcut) }))
     and drawn.plan.blade == job.blade
     and drawn.drawn_cuts == drawn.plan.cuts.size
@@ -149,7 +149,7 @@ pub spec fn is_board_at(at: Int, board: Board, job: Job, drawn: Board) -> Bool {
   // The drawn parts lie where they do with no list, and the cuts that free them come first.
   if at < first_offcut {
     return board.source == drawn.source
-      and board.sheet == drawn.sheet
+      and board.wood == drawn.wood
       and have_same_drawn_parts(board.plan, drawn.plan)
       and board.drawn_cuts == drawn.plan.cuts.size
       and every number, cut in drawn.plan.cuts { board.plan.cuts.get(number) == cut }
@@ -157,10 +157,10 @@ pub spec fn is_board_at(at: Int, board: Board, job: Job, drawn: Board) -> Bool {
 
   if any piece in board.plan.pieces { is_drawn(piece) } { return false }
   match spare_offcuts(job, drawn).get(at - first_offcut) {
-    some(offcut) => board.source == :offcut(offcut.line, false) and board.sheet == offcut.sheet
+    some(offcut) => board.source == :offcut(offcut.line, false) and board.wood == offcut.wood
     none => board.source is :sheet(number)
       and number == at + 1 - job.offcuts.size
-      and board.sheet == job.sheet
+      and board.wood == job.sheet
   }
 }
 

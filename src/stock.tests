@@ -1,5 +1,5 @@
 import ./geometry { Extent }
-import ./job { Offcut, Sheet }
+import ./job { Offcut, Plywood }
 import ./planner { plan_cuts }
 import ./samples { job_of, need_of }
 
@@ -8,7 +8,7 @@ fn job_with(needs: [Need], offcuts: [(Int, Int)]) -> Job {
   var job = job_of((1000, 500), ["aa"], [(600, 500)])
   job.needs.extend(needs)
   for at, (width, height) in offcuts {
-    job.offcuts.push(Offcut { sheet: Sheet { size: Extent { width, height } }, line: at + 1 })
+    job.offcuts.push(Offcut { wood: Plywood { size: Extent { width, height } }, line: at + 1 })
   }
 
   job
