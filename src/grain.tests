@@ -32,7 +32,7 @@ fn Shape.drawn(self, contents: [Text]) -> List<Text> {
 fn plan_for(sheet: Extent, grain: Axis, drawing: [Text]) -> Text? {
   text = "sheet {sheet} {arrow_along(grain)}\nblade 3\n{drawing.join("\n")}"
   job = read_sketch(text).job catch _ { return none }
-  describe_plan(plan_cuts(job).plan, job.sheet) catch _ { none }
+  describe_plan(plan_cuts(job)) catch _ { none }
 }
 
 test "a plan is for the sheet that's drawn, in whichever order its size is written" (

@@ -62,7 +62,8 @@ fn Bench.start_from(edit self, job: Job) {
     grain: @blank.grain.map(axis => Axis.all[axis]),
   }
 
-  drawn = plan_cuts(Job { ..job, sheet }).plan
+  board = plan_cuts(Job { ..job, sheet })
+  drawn = board.plan
   @leftovers = drawn.leftovers().map(wood_at)
   @drawn_passes = drawn.cuts.map(cut => Pass {
     wood: wood_at(cut.piece),
@@ -73,7 +74,7 @@ fn Bench.start_from(edit self, job: Job) {
   @part_names = drawn.pieces.filter_map(
     piece => piece.part().map(part => (wood_at(piece.rect), part.label.name))
   )
-  @part_rows = table_rows(describe_plan(drawn, sheet), "Part")
+  @part_rows = table_rows(describe_plan(board), "Part")
 }
 
 fn Bench.place(edit self, order: Order) -> Bool {

@@ -55,7 +55,7 @@ fn finish(outcome: Outcome, output: Str) -> u8 {
 fn complete_plan(job: Job, drawn: Board) -> Text {
   proved require is_drawn_board_for(drawn, job)
   claim if job.needs.is_empty() and drawn.source is :sheet(_) {
-    succeeds and result == describe_plan(drawn.plan, drawn.wood)
+    succeeds and result == describe_plan(drawn)
   } else {
     place_listed(job, drawn) called
   }
@@ -63,9 +63,7 @@ fn complete_plan(job: Job, drawn: Board) -> Text {
   claim every place_listed(_, _) returned boards { succeeds and result == describe_job(boards) }
   claim every place_listed(_, _) failed no_room { fails reason and reason == no_room }
 
-  if job.needs.is_empty() and drawn.source is :sheet(_) {
-    return describe_plan(drawn.plan, drawn.wood)
-  }
+  if job.needs.is_empty() and drawn.source is :sheet(_) { return describe_plan(drawn) }
 
   describe_job(place_listed(job, drawn))
 }

@@ -213,7 +213,7 @@ fn draw_and_saw(size: Pair, grain: Grain, edit rng: random.Rng) {
 
   sketch = settings + draw(panels, corner, grain, has_outline)
   on_sheet = plan_cuts(read_sketch(sketch).job)
-  report = describe_plan(on_sheet.plan, on_sheet.wood)
+  report = describe_plan(on_sheet)
   follow_plan(report, size, grain, blade, panels)
 
   // The offcut is the parts' block and a margin, which is often nothing or just a shaving.
@@ -228,7 +228,7 @@ fn draw_and_saw(size: Pair, grain: Grain, edit rng: random.Rng) {
   }
 
   on_offcut = plan_cuts(read_sketch("{sketch}\nhave {written(offcut)} {grain.mark}").job)
-  offcut_report = describe_plan(on_offcut.plan, on_offcut.wood)
+  offcut_report = describe_plan(on_offcut)
   follow_plan(offcut_report, offcut, grain, blade, panels)
   expect table_rows(offcut_report, "Part") == table_rows(report, "Part")
   expect dividing_lines(on_offcut.plan.cuts, parts) == dividing_lines(on_sheet.plan.cuts, parts)

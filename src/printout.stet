@@ -11,16 +11,16 @@ pub spec fn size_text(rect: Rect) -> [u8] {
   "{rect.right - rect.left} x {rect.bottom - rect.top}".bytes
 }
 
-pub spec fn heading_for(plan: Plan, wood: Plywood) -> [u8] {
-  grain = match wood.grain {
+pub spec fn heading_for(board: Board) -> [u8] {
+  grain = match board.wood.grain {
     some(:across) => ", grain left to right"
     some(:down) => ", grain top to bottom"
     none => ""
   }
 
   "Sheet ".bytes
-    + size_text(plan.whole)
-    + "{grain}, blade {plan.blade}. Sizes are in mm, across x down.\n".bytes
+    + size_text(board.plan.whole)
+    + "{grain}, blade {board.plan.blade}. Sizes are in mm, across x down.\n".bytes
 }
 
 // Such as "sheet" or "12b".

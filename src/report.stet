@@ -2,7 +2,7 @@
 import unicode
 import ./board { Board }
 import ./cut { Cut }
-import ./geometry { Rect, area_of, measures }
+import ./geometry { Rect, area_of }
 import ./job { Plywood }
 import ./label { Label }
 import ./plan { Piece, Plan, area_for_parts, area_left_over, area_of_sawdust }
@@ -23,7 +23,7 @@ pub fn describe_job(boards: [Board]) -> Text {
 }
 
 fn describe_board(board: Board) -> Text {
-  claim result.bytes == title_for(board) + describe_plan(board.plan, board.wood).bytes + "\n".bytes
+  claim result.bytes == title_for(board) + describe_plan(board).bytes + "\n".bytes
 
   title = match board.source {
     :sheet(number) => "Sheet {number}"
@@ -31,7 +31,7 @@ fn describe_board(board: Board) -> Text {
     :offcut(line, true) => "Offcut on line {line}, turned"
   }
 
-  "== {title} ==\n\n{describe_plan(board.plan, board.wood)}\n"
+  "== {title} ==\n\n{describe_plan(board)}\n"
 }
 
 fn describe_totals(boards: [Board]) -> Text {
@@ -72,16 +72,16 @@ fn total_table(boards: [Board]) -> Text {
   unicode.format_table(rows, [:left, :right])
 }
 
-pub fn describe_plan(plan: Plan, wood: Plywood) -> Text {
-  proved require measures(plan.whole, wood.size.width, wood.size.height)
+pub fn describe_plan(board: Board) -> Text {
   claim result.bytes
-    == heading_for(plan, wood)
-      + "\n{cut_table(plan, wood, name_pieces(plan))}".bytes
-      + "\n{part_table(plan)}".bytes
-      + "\n{leftover_table(plan, name_pieces(plan))}".bytes
-      + "\n{area_table(plan)}".bytes
+    == heading_for(board)
+      + "\n{cut_table(board.plan, board.wood, name_pieces(board.plan))}".bytes
+      + "\n{part_table(board.plan)}".bytes
+      + "\n{leftover_table(board.plan, name_pieces(board.plan))}".bytes
+      + "\n{area_table(board.plan)}".bytes
 
-  grain = match wood.grain {
+  plan = board.plan
+  grain = match board.wood.grain {
     some(:across) => ", grain left to right"
     some(:down) => ", grain top to bottom"
     none => ""
@@ -89,8 +89,8 @@ pub fn describe_plan(plan: Plan, wood: Plywood) -> Text {
 
   names = name_pieces(plan)
   sections: List<Text> = [
-    "Sheet {wood.size}{grain}, blade {plan.blade}. Sizes are in mm, across x down.\n",
-    cut_table(plan, wood, names),
+    "Sheet {board.wood.size}{grain}, blade {plan.blade}. Sizes are in mm, across x down.\n",
+    cut_table(plan, board.wood, names),
     part_table(plan),
     leftover_table(plan, names),
     area_table(plan),
