@@ -1,7 +1,7 @@
 // Saws parts out of a sheet or an offcut, one cut at a time. Plan's claims hold after every cut.
 import ./cut { Cut, divides_the_piece }
 import ./geometry { Axis, Extent, Length, Rect, are_apart, area_of, is_inside, measures }
-import ./job { Need, Part, labeled_area }
+import ./job { Need, Part }
 import ./label { Label }
 import ./layout { Layout, copies_in }
 
@@ -416,65 +416,4 @@ pub fn Plan.leftovers(self) -> List<Rect> {
   claim result.size == @pieces.count(piece => piece.contents is none)
 
   @pieces.filter(piece => piece.is_leftover()).map(piece => piece.rect)
-}
-
-pub spec fn area_for_parts(plan: Plan) -> Int {
-  plan.pieces.sum(piece => if piece.contents is none { 0 } else { area_of(piece.rect) })
-}
-
-pub spec fn area_left_over(plan: Plan) -> Int {
-  plan.pieces.sum(piece => if piece.contents is none { area_of(piece.rect) } else { 0 })
-}
-
-pub spec fn area_of_sawdust(plan: Plan) -> Int { plan.cuts.sum(cut => area_of(cut.kerf())) }
-
-// Once the sawing is done, the wood that isn't left over has just the area of the labels.
-pub proof fn parts_have_their_labeled_area(plan: Plan, wanted: [Part]) {
-  require every piece in plan.pieces { piece.is_leftover() or piece.part() is not none }
-  require every part: Part { copies_planned(plan, part) == wanted.count_of(part) }
-  claim area_for_parts(plan) == wanted.sum(labeled_area)
-
-  finished = plan.pieces.filter_map(piece => piece.part())
-  prove every part: Part { finished.count_of(part) == copies_planned(plan, part) } by {
-    copies_of_finished(plan.pieces, part)
-  }
-
-  prove is_permutation(finished, wanted)
-  area_of_finished(plan.pieces)
-}
-
-proof fn copies_of_finished(pieces: [Piece], part: Part) {
-  require every piece in pieces { piece.is_leftover() or piece.part() is not none }
-  claim pieces.filter_map(piece => piece.part()).count_of(part)
-    == pieces.sum(piece => if piece.contents is some(:drawn(layout)) {
-      copies_in(layout.value, part)
-    } else {
-      0
-    })
-
-  if pieces.size > 0 { copies_of_finished(pieces[..pieces.size - 1], part) }
-}
-
-proof fn area_of_finished(pieces: [Piece]) {
-  require every piece in pieces { piece.is_leftover() or piece.part() is not none }
-  claim pieces.filter_map(piece => piece.part()).sum(labeled_area)
-    == pieces.sum(piece => if piece.contents is none { 0 } else { area_of(piece.rect) })
-
-  if pieces.last() is some(last) { area_of_finished(pieces[..pieces.size - 1]) }
-}
-
-// In square millimeters.
-pub data Areas { parts: Int, leftovers: Int, sawdust: Int }
-
-pub fn Plan.areas(self) -> Areas {
-  claim result.parts + result.leftovers + result.sawdust == area_of(@whole)
-  claim result.parts == area_for_parts(self)
-  claim result.leftovers == area_left_over(self)
-  claim result.sawdust == area_of_sawdust(self)
-
-  Areas {
-    parts: @pieces.sum(piece => if piece.is_leftover() { 0 } else { piece.rect.size().area() }),
-    leftovers: @pieces.sum(piece => if piece.is_leftover() { piece.rect.size().area() } else { 0 }),
-    sawdust: @cuts.sum(cut => cut.kerf().size().area()),
-  }
 }

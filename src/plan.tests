@@ -1,3 +1,4 @@
+import ./areas { Areas, areas_in }
 import ./samples { need_of }
 
 fn panel(width: Length, height: Length) -> Frozen<Layout> {
@@ -12,14 +13,14 @@ fn leftovers(plan: Plan) -> List<Text> { plan.leftovers().map(rect => "{rect.siz
 test "a part that is the whole sheet needs no cut" {
   plan = saw(Extent { width: 600, height: 400 }, panel(600, 400))
   expect plan.cuts.is_empty()
-  expect plan.areas() == Areas { parts: 240_000, leftovers: 0, sawdust: 0 }
+  expect areas_in(plan) == Areas { parts: 240_000, leftovers: 0, sawdust: 0 }
 }
 
 test "two parts that fill the sheet need one cut" {
   plan =
     saw(Extent { width: 1003, height: 400 }, Layout.pair(:across, panel(600, 400), panel(400, 400)))
   expect settings(plan) == ["across 600"]
-  expect plan.areas() == Areas { parts: 400_000, leftovers: 0, sawdust: 1200 }
+  expect areas_in(plan) == Areas { parts: 400_000, leftovers: 0, sawdust: 1200 }
 }
 
 test "waste is trimmed in the order that leaves the larger piece" {
@@ -31,7 +32,7 @@ test "waste is trimmed in the order that leaves the larger piece" {
 test "a shaving that's thinner than the blade is all sawdust" {
   plan = saw(Extent { width: 600, height: 400 }, panel(598, 400))
   expect settings(plan) == ["across 598"]
-  expect plan.areas() == Areas { parts: 239_200, leftovers: 0, sawdust: 800 }
+  expect areas_in(plan) == Areas { parts: 239_200, leftovers: 0, sawdust: 800 }
 }
 
 test "cuts with the same fence setting are made together" {
@@ -55,14 +56,14 @@ test "a listed part is trimmed as a drawn one is" (width: Side, height: Side) {
   var listed = Plan.uncut(wood, 3)
   listed.cut_at((0, 0), width, height)
   expect listed.cuts == drawn.cuts and listed.leftovers() == drawn.leftovers()
-  expect listed.areas() == drawn.areas()
+  expect areas_in(listed) == areas_in(drawn)
 }
 
 test "a listed part that is a whole leftover needs no cut" {
   var plan = saw(Extent { width: 1003, height: 400 }, panel(600, 400))
   plan.cut_at((603, 0), 400, 400)
   expect settings(plan) == ["across 600"]
-  expect plan.areas() == Areas { parts: 400_000, leftovers: 0, sawdust: 1200 }
+  expect areas_in(plan) == Areas { parts: 400_000, leftovers: 0, sawdust: 1200 }
 }
 
 // Plans two strips, each with a part cut from its end.

@@ -1,4 +1,5 @@
 // From a job to a plan of cuts. This is where the promises about the parts are stated.
+import ./areas { area_for_parts, parts_have_their_labeled_area }
 import ./arrange { arrange }
 import ./block { is_first_choice, saw_block }
 import ./board { Board }
@@ -9,10 +10,7 @@ import ./obstacle {
   Obstacle, crosses_the_grain, is_too_long_as_labeled, is_true_of, is_true_refusal,
 }
 import ./orientation { Reading, box_contradicts_grain, is_clearly_more, is_grain_in_doubt }
-import ./plan {
-  area_for_parts, copies_planned, finished_parts_are_planned, is_block_of,
-  parts_have_their_labeled_area, saw,
-}
+import ./plan { copies_planned, finished_parts_are_planned, is_block_of, saw }
 import ./scale { Row }
 import ./stock { is_drawn_board_for }
 

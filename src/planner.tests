@@ -1,3 +1,4 @@
+import ./areas { areas_in }
 import ./geometry { Axis }
 import ./samples { job_of }
 
@@ -10,8 +11,8 @@ fn marked_job(sheet_grain: Axis?, mark: Axis?) -> Job {
 
 test "a part that follows the grain, or has no mark, is cut" {
   grain = each(Axis.all)
-  expect plan_cuts(marked_job(grain, grain)).plan.areas().parts == 450_000
-  expect plan_cuts(marked_job(grain, none)).plan.areas().parts == 450_000
+  expect areas_in(plan_cuts(marked_job(grain, grain)).plan).parts == 450_000
+  expect areas_in(plan_cuts(marked_job(grain, none)).plan).parts == 450_000
 }
 
 test "a part that's drawn against the grain is refused" {

@@ -1,11 +1,12 @@
 // What the printed plan has to say, cell by cell. Only claims use these terms, and they work each
 // number out from where the wood lies on the board.
+import ./areas { area_for_parts, area_left_over, area_of_sawdust }
 import ./board { Board }
 import ./cut { Cut }
 import ./geometry { Rect, area_of }
 import ./job { Plywood }
 import ./label { Label }
-import ./plan { Piece, Plan, area_for_parts, area_left_over, area_of_sawdust }
+import ./plan { Piece, Plan }
 
 pub spec fn size_text(rect: Rect) -> [u8] {
   "{rect.right - rect.left} x {rect.bottom - rect.top}".bytes

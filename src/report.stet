@@ -1,11 +1,12 @@
 // Writes a plan out for the person at the saw.
 import unicode
+import ./areas { area_for_parts, area_left_over, area_of_sawdust, areas_in }
 import ./board { Board }
 import ./cut { Cut }
 import ./geometry { Rect, area_of }
 import ./job { Plywood }
 import ./label { Label }
-import ./plan { Piece, Plan, area_for_parts, area_left_over, area_of_sawdust }
+import ./plan { Piece, Plan }
 import ./printout {
   are_area_rows, are_cut_rows, are_leftover_rows, are_names_for, are_part_rows, are_total_rows,
   describes, heading_for, is_a_finished_part, is_a_piece_name, is_cut_row, is_left_over,
@@ -55,7 +56,7 @@ fn total_table(boards: [Board]) -> Text {
     invariant sawdust == boards[..at].sum(done => area_of_sawdust(done.plan))
     invariant wood == boards[..at].sum(done => area_of(done.plan.whole))
 
-    areas = board.plan.areas()
+    areas = areas_in(board.plan)
     parts += areas.parts
     leftovers += areas.leftovers
     sawdust += areas.sawdust
@@ -302,7 +303,7 @@ fn area_table(plan: Plan) -> Text {
     result == text and are_area_rows(rows, plan)
   }
 
-  areas = plan.areas()
+  areas = areas_in(plan)
   rows: List<List<Text>> = [
     ["Area", "sq mm"],
     ["parts", areas.parts.with_commas()],
