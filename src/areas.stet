@@ -2,7 +2,8 @@
 import ./geometry { area_of }
 import ./job { Part, labeled_area }
 import ./layout { copies_in }
-import ./plan { Piece, Plan, copies_planned }
+import ./plan { Piece, Plan }
+import ./sawing { copies_planned }
 
 // In square millimeters.
 pub data Areas { parts: Int, leftovers: Int, sawdust: Int }

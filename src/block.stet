@@ -3,7 +3,7 @@ import ./board { Board, Source }
 import ./geometry { Axis, Extent }
 import ./job { Job, Offcut, Plywood }
 import ./layout { Layout }
-import ./plan { is_block_of, saw }
+import ./sawing { is_block_of, saw }
 import ./stock { is_drawn_board_for }
 
 // Saws the block from the first offcut that takes it, or else from the sheet.

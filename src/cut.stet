@@ -1,5 +1,5 @@
 // One pass of the saw through one piece.
-import ./geometry { Axis, Rect, are_apart, area_of, is_inside }
+import ./geometry { Axis, Extent, Length, Rect, are_apart, area_of, is_inside }
 
 // `fence` is the distance from the fence to the near side of the blade, measured along `axis`. So
 // for `:across` the piece's left edge is against the fence, and for `:down` its top edge is.
@@ -24,6 +24,17 @@ pub fn Cut.far(self) -> Rect? {
 fn Cut.blade_start(self) -> Int { @piece.start(@axis) + @fence }
 
 fn Cut.blade_end(self) -> Int { @blade_start() + @blade }
+
+// Returns which way to trim `room` first, so as to leave the larger leftover.
+pub fn trim_axis(room: Extent, wanted: Extent, blade: Length) -> Axis? {
+  if room == wanted { return none }
+  if room.width == wanted.width { return :down }
+  if room.height == wanted.height { return :across }
+
+  area_beside = (room.width - wanted.width - blade) * room.height
+  area_below = (room.height - wanted.height - blade) * room.width
+  if area_beside > area_below { :across } else { :down }
+}
 
 pub proof fn goes_from_edge_to_edge(cut: Cut) {
   claim match cut.axis {

@@ -1,9 +1,9 @@
 // Saws parts out of a sheet or an offcut, one cut at a time. Plan's claims hold after every cut.
-import ./cut { Cut, divides_the_piece }
-import ./geometry { Axis, Extent, Length, Rect, are_apart, area_of, is_inside, measures }
+import ./cut { Cut, divides_the_piece, trim_axis }
+import ./geometry { Extent, Length, Rect, are_apart, area_of, is_inside, measures }
 import ./job { Need, Part }
 import ./label { Label }
-import ./layout { Layout, copies_in }
+import ./layout { Layout }
 
 pub type Contents =
   | drawn(Frozen<Layout>)
@@ -86,15 +86,6 @@ pub spec fn has_room(piece: Piece, blade: Int) -> Bool {
     and layout.size.height <= piece.rect.bottom - piece.rect.top
 }
 
-// Counts the times that a part is in the plan, whether or not it has been cut free yet.
-pub spec fn copies_planned(plan: Plan, part: Part) -> Int {
-  plan.pieces.sum(piece => if piece.contents is some(:drawn(layout)) {
-    copies_in(layout.value, part)
-  } else {
-    0
-  })
-}
-
 pub spec fn is_copy_of(piece: Piece, need: Need) -> Bool {
   piece.contents is some(:listed(listed)) and listed.value == need
 }
@@ -115,187 +106,17 @@ pub spec fn have_same_drawn_parts(a: Plan, b: Plan) -> Bool {
     }
 }
 
-// The piece is one of the layout's parts, in the place that it has if the layout's corner is here.
-pub spec fn is_placed_by(piece: Piece, layout: Layout, left: Int, top: Int) -> Bool {
-  match layout.shape {
-    :single(_) => piece.contents is some(:drawn(single))
-      and single.value == layout
-      and piece.rect.left == left
-      and piece.rect.top == top
-      and measures(piece.rect, layout.size.width, layout.size.height)
-    :pair(:across, first, second) => is_placed_by(piece, first.value, left, top)
-      or is_placed_by(piece, second.value, left + first.size.width + layout.blade, top)
-    :pair(:down, first, second) => is_placed_by(piece, first.value, left, top)
-      or is_placed_by(piece, second.value, left, top + first.size.height + layout.blade)
-  }
-}
-
-// A layout's size is that of the smallest rectangle around its parts. A Rect's edges go up to 2^56.
-proof fn parts_span_their_layout(layout: Frozen<Layout>, left: Size, top: Size) {
-  require left + layout.size.width <= 1 << 56, top + layout.size.height <= 1 << 56
-
-  spec right = left + layout.size.width
-  spec bottom = top + layout.size.height
-  claim every part: Piece {
-    if is_placed_by(part, layout.value, left, top) {
-      part.rect.right <= right and part.rect.bottom <= bottom
-    }
+pub fn Plan.uncut(wood: Extent, blade: Length, take contents: Contents? = none) -> Plan {
+  proved require if contents is some(:drawn(layout)) {
+    layout.blade == blade and layout.size.fits_in(wood)
   }
 
-  claim any part: Piece {
-    is_placed_by(part, layout.value, left, top) and part.rect.left == left and part.rect.top == top
-  }
-
-  claim any part: Piece {
-    is_placed_by(part, layout.value, left, top) and part.rect.right == right
-  }
-
-  claim any part: Piece {
-    is_placed_by(part, layout.value, left, top) and part.rect.bottom == bottom
-  }
-
-  match layout.shape {
-    :single(_) => {
-      prove is_placed_by(
-        Piece { rect: Rect { left, top, right, bottom }, contents: :drawn(layout) },
-        layout.value,
-        left,
-        top,
-      )
-    }
-    :pair(:across, first, second) => {
-      parts_span_their_layout(first, left, top)
-      parts_span_their_layout(second, left + first.size.width + layout.blade, top)
-    }
-    :pair(:down, first, second) => {
-      parts_span_their_layout(first, left, top)
-      parts_span_their_layout(second, left, top + first.size.height + layout.blade)
-    }
-  }
-}
-
-// The smallest rectangle around the drawn parts has this size, and is in the top left corner.
-pub spec fn is_block_of(block: Extent, plan: Plan) -> Bool {
-  (every piece in plan.pieces {
-    if is_drawn(piece) {
-      piece.rect.right <= block.width and piece.rect.bottom <= block.height
-    }
-  })
-    and (any piece in plan.pieces {
-      is_drawn(piece) and piece.rect.left == 0 and piece.rect.top == 0
-    })
-    and (any piece in plan.pieces { is_drawn(piece) and piece.rect.right == block.width })
-    and (any piece in plan.pieces { is_drawn(piece) and piece.rect.bottom == block.height })
-}
-
-// The part is this piece, or is still to be cut from it.
-spec fn comes_from(part: Piece, piece: Piece) -> Bool {
-  piece.contents is some(:drawn(layout))
-    and is_placed_by(part, layout.value, piece.rect.left, piece.rect.top)
-}
-
-spec fn will_have(plan: Plan, part: Piece) -> Bool {
-  any piece in plan.pieces { comes_from(part, piece) }
-}
-
-pub proof fn finished_parts_are_planned(plan: Plan) {
-  claim every piece in plan.pieces {
-    if piece.part() is some(part) { copies_planned(plan, part) > 0 }
-  }
-}
-
-pub fn Plan.uncut(wood: Extent, blade: Length) -> Plan {
   rect = Rect.at(0, 0, wood)
-  Plan { whole: rect, blade, cuts: [], pieces: [Piece { rect, contents: none }] }
-}
-
-pub fn saw(wood: Extent, layout: Frozen<Layout>) -> Plan {
-  proved require layout.size.fits_in(wood)
-  claim measures(result.whole, wood.width, wood.height) and result.blade == layout.blade
-  claim every piece in result.pieces { piece.is_leftover() or piece.part() is not none }
-  claim every part: Part {
-    copies_planned(result, part) == copies_in(layout.value, part)
-  }
-
-  claim is_block_of(layout.size, result)
-
-  // Where the parts lie depends on the layout alone, and not on the wood around it.
-  claim every part: Piece {
-    (is_drawn(part) and result.pieces.has(part)) == is_placed_by(part, layout.value, 0, 0)
-  }
-
-  whole = Piece { rect: Rect.at(0, 0, wood), contents: :drawn(layout) }
-  var plan = Plan { whole: whole.rect, blade: layout.blade, cuts: [], pieces: [whole] }
-  while plan.next_piece() is some(index) {
-    invariant every piece in plan.pieces { not piece.is_listed() }
-    invariant every part: Piece {
-      will_have(plan, part) == is_placed_by(part, layout.value, 0, 0)
-    }
-
-    plan.cut_piece(index)
-  }
-
-  proof parts_span_their_layout(layout, 0, 0)
-
-  plan
-}
-
-// On an offcut, each drawn part has the size and the place that it would have on the sheet.
-pub proof fn parts_lie_as_on_the_sheet(layout: Frozen<Layout>, sheet: Extent, offcut: Extent) {
-  require layout.size.fits_in(sheet), layout.size.fits_in(offcut)
-  claim if saw(offcut, layout) returns on_offcut and saw(sheet, layout) returns on_sheet {
-    have_same_drawn_parts(on_offcut, on_sheet)
-  }
-}
-
-// A cut to make, and the parts that end up on each side of the blade.
-data Step { axis: Axis, near: Frozen<Layout>, far: Frozen<Layout>? }
-
-fn Step.fence(self) -> Int { @near.size.along(@axis) }
-
-// Returns none for a finished part or a leftover.
-fn Piece.next_step(self) -> Step? {
-  some(:drawn(layout)) = @contents else return none
-  room = @rect.size()
-
-  // Waste beside a row of parts comes off first, in one piece. Waste at its end can wait.
-  if layout.shape is :pair(axis, first, second)
-      and layout.size.along(axis.other()) == room.along(axis.other()) {
-    return Step { axis, near: first, far: second }
-  }
-
-  Step { axis: try trim_axis(room, layout.size, layout.blade), near: layout, far: none }
-}
-
-// Returns which way to trim `room` first, so as to leave the larger leftover.
-fn trim_axis(room: Extent, wanted: Extent, blade: Length) -> Axis? {
-  if room == wanted { return none }
-  if room.width == wanted.width { return :down }
-  if room.height == wanted.height { return :across }
-
-  area_beside = (room.width - wanted.width - blade) * room.height
-  area_below = (room.height - wanted.height - blade) * room.width
-  if area_beside > area_below { :across } else { :down }
-}
-
-// Chooses a piece that can be cut without moving the fence, or else the first unfinished one.
-fn Plan.next_piece(self) -> Size? {
-  fence = @cuts.last()?.fence
-  @pieces.find_where(piece => piece.next_step() is some(step) and step.fence() == fence)
-    else @pieces.find_where(piece => piece.next_step() is not none)
-}
-
-fn Plan.cut_piece(edit self, index: Size) {
-  claim every part: Part { copies_planned(self, part) == copies_planned(old self, part) }
-  claim every part: Piece { will_have(self, part) == will_have(old self, part) }
-
-  step = @pieces[index].next_step() else panic("only an unfinished piece is cut")
-  cut = Cut { piece: @pieces[index].rect, axis: step.axis, fence: step.fence(), blade: @blade }
-  _ = @make_cut(index, cut, :drawn(step.near), step.far.map(far => Contents.drawn(far)))
+  Plan { whole: rect, blade, cuts: [], pieces: [Piece { rect, contents }] }
 }
 
 // Takes the contents of each side of the blade, and returns the position of the piece at the fence.
-fn Plan.make_cut(
+pub fn Plan.make_cut(
   edit self,
   index: Size,
   cut: Cut,

@@ -10,7 +10,7 @@ import ./obstacle {
   Obstacle, crosses_the_grain, is_too_long_as_labeled, is_true_of, is_true_refusal,
 }
 import ./orientation { Reading, box_contradicts_grain, is_clearly_more, is_grain_in_doubt }
-import ./plan { copies_planned, finished_parts_are_planned, is_block_of, saw }
+import ./sawing { copies_planned, finished_parts_are_planned, is_block_of, saw }
 import ./scale { Row }
 import ./stock { is_drawn_board_for }
 
