@@ -3,7 +3,8 @@
 import ./geometry { Axis, Extent, Length, measures }
 import ./job { Need, Offcut, Plywood }
 import ./label { Label }
-import ./plan { Plan, copies_listed, have_same_drawn_parts }
+import ./listed { copies_listed, cut_out }
+import ./plan { Plan, have_same_drawn_parts }
 
 pub type Source = sheet(number: Int) | offcut(line: Int, is_turned: Bool)
 
@@ -115,7 +116,7 @@ pub fn Board.place(edit self, need: Frozen<Need>) -> Bool {
   }
 
   spot = @best_spot(need.label) else return false
-  @plan.cut_out(spot.leftover, spot.size, need)
+  cut_out(edit @plan, spot.leftover, spot.size, need)
   true
 }
 

@@ -1,6 +1,6 @@
 // Saws parts out of a sheet or an offcut, one cut at a time. Plan's claims hold after every cut.
-import ./cut { Cut, divides_the_piece, trim_axis }
-import ./geometry { Extent, Length, Rect, are_apart, area_of, is_inside, measures }
+import ./cut { Cut, divides_the_piece }
+import ./geometry { Extent, Length, Rect, are_apart, area_of, is_inside }
 import ./job { Need, Part }
 import ./label { Label }
 import ./layout { Layout }
@@ -86,14 +86,6 @@ pub spec fn has_room(piece: Piece, blade: Int) -> Bool {
     and layout.size.height <= piece.rect.bottom - piece.rect.top
 }
 
-pub spec fn is_copy_of(piece: Piece, need: Need) -> Bool {
-  piece.contents is some(:listed(listed)) and listed.value == need
-}
-
-pub spec fn copies_listed(plan: Plan, need: Need) -> Int {
-  plan.pieces.count(piece => is_copy_of(piece, need))
-}
-
 pub spec fn is_drawn(piece: Piece) -> Bool { piece.contents is some(:drawn(_)) }
 
 // Both plans have the same drawn parts, in the same places.
@@ -142,41 +134,12 @@ pub fn Plan.make_cut(
   }
 }
 
-// Cuts a copy of a listed part from the top left corner of a leftover. `size` is its size as it
-// lies.
-pub fn Plan.cut_out(edit self, leftover: Size, size: Extent, take need: Frozen<Need>) {
+// Makes a leftover a copy of a listed part. It goes last, which keeps those in the order placed.
+pub fn Plan.mark_listed(edit self, leftover: Size, take need: Frozen<Need>) {
   proved require leftover < @pieces.size and @pieces[leftover].is_leftover()
-  proved require size.fits_in(@pieces[leftover].rect.size())
-  claim @whole == old @whole and @blade == old @blade and @cuts.starts_with(old @cuts)
-  claim have_same_drawn_parts(self, old self)
-  claim every other: Need {
-    copies_listed(self, other) == copies_listed(old self, other) + Int(other == need.value)
-  }
 
-  // Any new piece is that copy or a smaller leftover.
-  claim every piece in @pieces {
-    (old @pieces).has(piece)
-      or (is_copy_of(piece, need.value) and measures(piece.rect, size.width, size.height))
-      or (piece.contents is none and is_inside(piece.rect, (old @pieces)[leftover].rect))
-  }
-
-  var index = leftover
-  while trim_axis(@pieces[index].rect.size(), size, @blade) is some(axis) {
-    invariant index < @pieces.size and @pieces[index].contents is none
-    invariant is_inside(@pieces[index].rect, (old @pieces)[leftover].rect)
-    invariant every other: Need { copies_listed(self, other) == copies_listed(old self, other) }
-    invariant every piece in @pieces {
-      (old @pieces).has(piece)
-        or (piece.contents is none and is_inside(piece.rect, (old @pieces)[leftover].rect))
-    }
-
-    cut = Cut { piece: @pieces[index].rect, axis, fence: size.along(axis), blade: @blade }
-    index = @make_cut(index, cut, near: none, far: none)
-  }
-
-  // It goes last, which keeps the listed parts in the order that they were placed.
-  trimmed = @pieces.remove(index)
-  @pieces.push(Piece { rect: trimmed.rect, contents: :listed(need) })
+  piece = @pieces.remove(leftover)
+  @pieces.push(Piece { rect: piece.rect, contents: :listed(need) })
 }
 
 // Reorders the cuts from `first` on, to move the fence less. Of those whose piece is at hand, the

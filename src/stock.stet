@@ -1,7 +1,8 @@
 // Shares the listed parts out among the boards. This is where the promises about them are stated.
 import ./board { Board, continues, could_come_from, has_room_for, is_offcut }
 import ./job { Job, Need, Offcut }
-import ./plan { copies_listed, have_same_drawn_parts, is_drawn }
+import ./listed { copies_listed }
+import ./plan { have_same_drawn_parts, is_drawn }
 
 // The lines that have a copy which fits nowhere, in file order.
 pub data NoRoom { needs: List<Need> }
