@@ -1,5 +1,6 @@
 // A board, and where on it a listed part goes. A board is a sheet or an offcut. In the code, a
 // sheet is always a whole new one, though the printed plan calls any uncut board "sheet".
+import ./cut_order { group_cuts }
 import ./geometry { Axis, Extent, Length, measures }
 import ./job { Need, Offcut, Plywood }
 import ./label { Label }
@@ -123,7 +124,7 @@ pub fn Board.place(edit self, need: Frozen<Need>) -> Bool {
 pub fn Board.group_cuts(edit self) {
   claim continues(self, old self) and identical(@plan.pieces, (old @plan).pieces)
 
-  @plan.group_cuts(@drawn_cuts)
+  group_cuts(edit @plan, @drawn_cuts)
 }
 
 // A leftover's position among the plan's pieces, and the size of a part as it lies there.

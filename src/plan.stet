@@ -1,4 +1,5 @@
-// Saws parts out of a sheet or an offcut, one cut at a time. Plan's claims hold after every cut.
+// The cuts in one board, and the pieces that they leave. Other modules choose the cuts, but can
+// only change a plan by the methods here, each of which keeps Plan's claims true.
 import ./cut { Cut, divides_the_piece }
 import ./geometry { Extent, Length, Rect, are_apart, area_of, is_inside }
 import ./job { Need, Part }
@@ -142,36 +143,11 @@ pub fn Plan.mark_listed(edit self, leftover: Size, take need: Frozen<Need>) {
   @pieces.push(Piece { rect: piece.rect, contents: :listed(need) })
 }
 
-// Reorders the cuts from `first` on, to move the fence less. Of those whose piece is at hand, the
-// next is the earliest that keeps the last setting, or else the earliest.
-pub fn Plan.group_cuts(edit self, first: Size) {
-  claim @whole == old @whole and @blade == old @blade and identical(@pieces, old @pieces)
-  claim @cuts.size == old @cuts.size
-  claim every at, cut in @cuts {
-    if at < first { cut == (old @cuts)[at] }
-  }
-
-  var made = Set.of([@whole])
-  for at in 0..@cuts.size {
-    invariant every rect in made { is_made_before(at, rect, self) }
-
-    if at >= first
-        and @cuts.get(at - 1)?.fence is some(fence)
-        and @cuts[at..].find_where(cut => cut.fence == fence and made.has(cut.piece))
-          is some(skipped) {
-      @bring_forward(at + skipped, at)
-    }
-
-    made.add(@cuts[at].near())
-    if @cuts[at].far() is some(far) { made.add(far) }
-  }
-}
-
-spec fn is_made_before(at: Int, rect: Rect, plan: Plan) -> Bool {
+pub spec fn is_made_before(at: Int, rect: Rect, plan: Plan) -> Bool {
   rect == plan.whole or any earlier, cut in plan.cuts { earlier < at and leaves(cut, rect) }
 }
 
-fn Plan.bring_forward(edit self, from: Size, to: Size) {
+pub fn Plan.bring_forward(edit self, from: Size, to: Size) {
   proved require to <= from < @cuts.size and is_made_before(to, @cuts[from].piece, self)
   claim @cuts.size == old @cuts.size
   claim every at in 0..to { @cuts[at] == (old @cuts)[at] }

@@ -1,3 +1,4 @@
+import ./geometry { Extent }
 import ./listed { cut_at }
 import ./sawing { settings }
 
@@ -12,18 +13,18 @@ fn two_strips(second_width: Int) -> Plan {
 test "a cut that keeps the fence setting is brought forward" {
   var plan = two_strips(300)
   expect settings(plan) == ["down 300", "across 900", "down 300", "across 900"]
-  plan.group_cuts(each(0, 1))
+  group_cuts(edit plan, each(0, 1))
   expect settings(plan) == ["down 300", "down 300", "across 900", "across 900"]
 }
 
-test "but not past the cuts that have to come first" {
+test "a cut isn't brought forward past the cuts that have to come first" {
   var plan = two_strips(300)
-  plan.group_cuts(2)
+  group_cuts(edit plan, 2)
   expect plan.cuts == two_strips(300).cuts
 }
 
-test "nor before its piece is at hand" {
+test "a cut isn't brought forward before its piece is at hand" {
   var plan = two_strips(200)
-  plan.group_cuts(0)
+  group_cuts(edit plan, 0)
   expect settings(plan) == ["down 300", "across 900", "down 200", "across 900"]
 }
