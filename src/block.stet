@@ -4,7 +4,6 @@ import ./geometry { Axis, Extent }
 import ./job { Job, Offcut, Plywood }
 import ./layout { Layout }
 import ./sawing { is_block_of, saw }
-import ./stock { is_drawn_board_for }
 
 // Saws the block from the first offcut that takes it, or else from the sheet.
 pub fn saw_block(block: Frozen<Layout>, job: Job) -> Board {
@@ -36,6 +35,31 @@ pub fn saw_block(block: Frozen<Layout>, job: Job) -> Board {
 // The parts can't turn within the block, so if any is marked, the wood's grain has to run that way.
 fn takes(wood: Plywood, block: Extent, mark: Axis?) -> Bool {
   block.fits_in(wood.size) and (mark is none or wood.grain == mark)
+}
+
+// It's the first sheet or one of the job's offcuts, and no listed part has been cut from it yet.
+pub spec fn is_drawn_board_for(drawn: Board, job: Job) -> Bool {
+  ((drawn.source == :sheet(1) and drawn.wood == job.sheet)
+      or (job.parts.size > 0 and any offcut in job.offcuts { is_offcut(drawn, offcut) }))
+    and drawn.plan.blade == job.blade
+    and drawn.drawn_cuts == drawn.plan.cuts.size
+    and every piece in drawn.plan.pieces { not piece.is_listed() }
+}
+
+// The board is this offcut, as it's written or with a quarter turn.
+pub spec fn is_offcut(board: Board, offcut: Offcut) -> Bool {
+  (lying, written) = (board.wood, offcut.wood)
+  :offcut(line, is_turned) = board.source else return false
+  if not is_turned { return line == offcut.line and lying == written }
+
+  line == offcut.line
+    and lying.size.width == written.size.height
+    and lying.size.height == written.size.width
+    and match written.grain {
+      some(:across) => lying.grain == :down
+      some(:down) => lying.grain == :across
+      none => lying.grain is none
+    }
 }
 
 // It's the first offcut that can take the block, turned only if it has to be, or else the sheet.

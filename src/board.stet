@@ -2,7 +2,7 @@
 // sheet is always a whole new one, though the printed plan calls any uncut board "sheet".
 import ./cut_order { group_cuts }
 import ./geometry { Axis, Extent, Length, measures }
-import ./job { Need, Offcut, Plywood }
+import ./job { Need, Plywood }
 import ./label { Label }
 import ./listed { copies_listed, cut_out }
 import ./plan { Plan, have_same_drawn_parts }
@@ -34,22 +34,6 @@ pub type Board {
       )
     }
   }
-
-// The board is this offcut, as it's written or with a quarter turn.
-pub spec fn is_offcut(board: Board, offcut: Offcut) -> Bool {
-  (lying, written) = (board.wood, offcut.wood)
-  :offcut(line, is_turned) = board.source else return false
-  if not is_turned { return line == offcut.line and lying == written }
-
-  line == offcut.line
-    and lying.size.width == written.size.height
-    and lying.size.height == written.size.width
-    and match written.grain {
-      some(:across) => lying.grain == :down
-      some(:down) => lying.grain == :across
-      none => lying.grain is none
-    }
-}
 
 pub spec fn lies_right(part: Label, width: Int, height: Int, grain: Axis?) -> Bool {
   (first, second) = (part.size.width, part.size.height)

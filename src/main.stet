@@ -1,6 +1,7 @@
 import cli
 import io
 import system
+import ./block { is_drawn_board_for }
 import ./board { Board }
 import ./job { Job }
 import ./obstacle { Obstacle }
@@ -8,7 +9,7 @@ import ./orientation { drawing_contradicts_sheet }
 import ./planner { plan_cuts }
 import ./report { describe_job, describe_plan }
 import ./sketch { read_sketch }
-import ./stock { NoRoom, is_drawn_board_for, place_listed }
+import ./stock { NoRoom, place_listed }
 
 // Finds an order of edge-to-edge cuts for parts that are sketched on a sheet of plywood.
 // The sketch is a text file, or standard input, like this one:

@@ -1,7 +1,7 @@
 // From a job to a plan of cuts. This is where the promises about the parts are stated.
 import ./areas { area_for_parts, parts_have_their_labeled_area }
 import ./arrange { arrange }
-import ./block { is_first_choice, saw_block }
+import ./block { is_drawn_board_for, is_first_choice, saw_block }
 import ./board { Board }
 import ./geometry { Extent }
 import ./job { Job, Part, labeled_area, may_lie_as }
@@ -12,7 +12,6 @@ import ./obstacle {
 import ./orientation { Reading, box_contradicts_grain, is_clearly_more, is_grain_in_doubt }
 import ./sawing { copies_planned, finished_parts_are_planned, is_block_of, saw }
 import ./scale { Row }
-import ./stock { is_drawn_board_for }
 
 // Returns the board that the drawn parts are cut from.
 pub fn plan_cuts(job: Job) -> Board {

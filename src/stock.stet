@@ -1,5 +1,6 @@
 // Shares the listed parts out among the boards. This is where the promises about them are stated.
-import ./board { Board, continues, could_come_from, has_room_for, is_offcut }
+import ./block { is_drawn_board_for }
+import ./board { Board, could_come_from, has_room_for }
 import ./job { Job, Need, Offcut }
 import ./listed { copies_listed }
 import ./plan { have_same_drawn_parts, is_drawn }
@@ -107,7 +108,9 @@ fn place_copies(need: Frozen<Need>, job: Job, edit boards: List<Board>) -> Bool 
     }
 
     if at == boards.size {
-      var sheet = Board.uncut(:sheet(at - job.offcuts.size + 1), job.sheet, job.blade)
+      // Each offcut is among the boards exactly once, used or not, so all the others are sheets.
+      sheets_so_far = boards.size - job.offcuts.size
+      var sheet = Board.uncut(:sheet(sheets_so_far + 1), job.sheet, job.blade)
       if not sheet.place(need) { return false }
       boards.push(sheet)
       placed += 1
@@ -119,14 +122,6 @@ fn place_copies(need: Frozen<Need>, job: Job, edit boards: List<Board>) -> Bool 
   }
 
   true
-}
-
-pub spec fn is_drawn_board_for(drawn: Board, job: Job) -> Bool {
-  ((drawn.source == :sheet(1) and drawn.wood == job.sheet)
-      or (job.parts.size > 0 and any offcut in job.offcuts { is_offcut(drawn, offcut) }))
-    and drawn.plan.blade == job.blade
-    and drawn.drawn_cuts == drawn.plan.cuts.size
-    and every piece in drawn.plan.pieces { not piece.is_listed() }
 }
 
 // All the offcuts but the one with the drawn parts.
