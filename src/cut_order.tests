@@ -1,6 +1,6 @@
 import ./geometry { Extent }
 import ./listed { cut_at }
-import ./sawing { settings }
+import ./sawing { fences }
 
 // Plans two strips, each with a part cut from its end.
 fn two_strips(second_width: Int) -> Plan {
@@ -12,9 +12,9 @@ fn two_strips(second_width: Int) -> Plan {
 
 test "a cut that keeps the fence setting is brought forward" {
   var plan = two_strips(300)
-  expect settings(plan) == ["down 300", "across 900", "down 300", "across 900"]
+  expect fences(plan) == ["down 300", "across 900", "down 300", "across 900"]
   group_cuts(edit plan, each(0, 1))
-  expect settings(plan) == ["down 300", "down 300", "across 900", "across 900"]
+  expect fences(plan) == ["down 300", "down 300", "across 900", "across 900"]
 }
 
 test "a cut isn't brought forward past the cuts that have to come first" {
@@ -26,5 +26,5 @@ test "a cut isn't brought forward past the cuts that have to come first" {
 test "a cut isn't brought forward before its piece is at hand" {
   var plan = two_strips(200)
   group_cuts(edit plan, 0)
-  expect settings(plan) == ["down 300", "across 900", "down 200", "across 900"]
+  expect fences(plan) == ["down 300", "across 900", "down 200", "across 900"]
 }

@@ -3,6 +3,7 @@
 import ./geometry { Axis, Extent }
 import ./planner { plan_cuts }
 import ./report { describe_plan }
+import ./samples { arrow_along, box_around, settings }
 import ./sketch { read_sketch }
 
 const mm_per_column = 20
@@ -15,10 +16,6 @@ data Shape { columns: Columns, rows: Rows }
 
 fn Shape.true_size(self) -> Extent {
   Extent { width: @columns * mm_per_column, height: @rows * mm_per_row }
-}
-
-fn arrow_along(axis: Axis) -> Str {
-  if axis == :across { "<->" } else { "^v" }
 }
 
 // Draws a box with these lines at its top left.
@@ -88,13 +85,6 @@ test "no line of signs in a box leaves its part unmarked, apart from ordinary pu
   signs = `$%&-/:<=>@\^_|~`
   line = "{each(signs.char_list())}".repeat(each(3, 4, 7))
   label = each("{line} Door 720 x 560", "Door {line} 720 x 560", "Door 720 x 560 {line}")
-  rule = "+{"-".repeat(label.size + 2)}+\n"
-  blanks = "| {" ".repeat(label.size)} |\n".repeat(each(0, 1))
-  sketch = read_sketch(
-    "sheet 2440 x 1220 <->\nblade 3\n{rule}| {label} |\n{blanks}{rule}"
-  ) catch _ {
-    return
-  }
-
+  sketch = read_sketch(settings + box_around(" {label} ", each(0, 1))) catch _ { return }
   expect sketch.job.parts.all(part => part.label.grain is not none)
 }

@@ -1,3 +1,5 @@
+import ./samples { arrow_along }
+
 // Most labels in these tests, and in those of label/, have this size.
 pub const size = Extent { width: 720, height: 560 }
 
@@ -81,13 +83,7 @@ test "a label that fails two checks gets the first one's reason" {
 }
 
 test "what's written reads back" (width: Length, height: Length, grain: Axis?) {
-  mark = match grain {
-    some(:across) => "<->"
-    some(:down) => "^v"
-    none => ""
-  }
-
-  expect read_label("Shelf 1 {width} x {height} {mark}")
+  expect read_label("Shelf 1 {width} x {height} {arrow_along(grain)}")
     == Label { name: "Shelf 1", size: Extent { width, height }, grain }
 }
 

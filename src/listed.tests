@@ -1,6 +1,6 @@
 import ./areas { Areas, areas_in }
 import ./samples { need_of }
-import ./sawing { panel, saw, settings }
+import ./sawing { fences, panel, saw }
 
 // Cuts a listed part from the leftover whose top left corner is here.
 pub fn cut_at(edit plan: Plan, corner: (Int, Int), width: Int, height: Int) {
@@ -24,6 +24,6 @@ test "a listed part is trimmed as a drawn one is" (width: Side, height: Side) {
 test "a listed part that is a whole leftover needs no cut" {
   var plan = saw(Extent { width: 1003, height: 400 }, panel(600, 400))
   cut_at(edit plan, (603, 0), 400, 400)
-  expect settings(plan) == ["across 600"]
+  expect fences(plan) == ["across 600"]
   expect areas_in(plan) == Areas { parts: 400_000, leftovers: 0, sawdust: 1200 }
 }

@@ -1,6 +1,7 @@
 // These tests run the real main on a simulated machine.
 import tasks
 import server/scenarios { CommandResult, run_command, start_command, write_file }
+import ./samples { box_around, settings }
 
 const cabinet: Str = embed "../examples/cabinet.txt"
 const cabinet_plan: Str = embed "../test/cabinet.out"
@@ -10,6 +11,8 @@ const pinwheel_refusal: Str = embed "../test/pinwheel.out"
 fn with_tool(scene: fn()) {
   scenarios.run(main, autostart: false, files: [("cabinet.txt", cabinet)], scene)
 }
+
+fn answer_to(sketch: Str) -> CommandResult { run_command("", input: sketch) }
 
 test "a sketch comes from a file or from standard input" with scenarios {
   with_tool(() => {
@@ -22,19 +25,18 @@ test "a sketch comes from a file or from standard input" with scenarios {
 
 test "a part that fills the sheet, or nearly" with scenarios {
   with_tool(() => {
-    box = "blade 3\n+-------+\n|600x400|\n+-------+\n"
-    expect run_command("", input: "sheet 600x400\n{box}").stdout.contains("No cuts are needed.")
-    shaved = run_command("", input: "sheet 602x400\n{box}").stdout
+    box = "blade 3\n{box_around("600x400")}"
+    expect answer_to("sheet 600x400\n{box}").stdout.contains("No cuts are needed.")
+    shaved = answer_to("sheet 602x400\n{box}").stdout
     expect shaved.contains("nothing: 2 mm shaved off") and shaved.contains("Nothing is left over.")
   })
 }
 
 test "parts that interlock or cross the grain are highlighted" with scenarios {
   with_tool(() => {
-    expect run_command("", input: pinwheel)
-      == CommandResult { exit_code: 1, stdout: pinwheel_refusal }
+    expect answer_to(pinwheel) == CommandResult { exit_code: 1, stdout: pinwheel_refusal }
 
-    crossed = run_command("", input: cabinet.replace("180 <->", "180 ^v "))
+    crossed = answer_to(cabinet.replace("180 <->", "180 ^v "))
     expect crossed.exit_code == 1
     expect crossed.stdout.contains("turn around.\n  Drawer front (760 x 180)\n\n")
     expect crossed.stdout.contains("| Shelf            | Drawer front ###| Back       |")
@@ -43,7 +45,7 @@ test "parts that interlock or cross the grain are highlighted" with scenarios {
 
 test "parts that only fit if they interlock are highlighted, and no others" with scenarios {
   with_tool(() => {
-    refusal = run_command("", input: """
+    refusal = answer_to("""
       sheet 1206 x 1003
       blade 3
       +---------+---------+----------+
@@ -74,7 +76,7 @@ test "parts that only fit if they interlock are highlighted, and no others" with
 
 test "a line that's drawn a little off is cut, if nothing else fits" with scenarios {
   with_tool(() => {
-    plan = run_command("", input: """
+    plan = answer_to("""
       sheet 2440 x 1220
       blade 3
       +-----------------+-----------------+
@@ -95,7 +97,7 @@ test "a line that's drawn a little off is cut, if nothing else fits" with scenar
 
 test "a row that's too long is named, with what it needs" with scenarios {
   with_tool(() => {
-    refusal = run_command("", input: cabinet.replace("2440", "2245"))
+    refusal = answer_to(cabinet.replace("2440", "2245"))
     expect refusal.exit_code == 1
     expect refusal.stdout.starts_with("""
       With 2 cuts of 3 mm, these parts need 2246 mm across, but the sheet has 2245.
@@ -109,7 +111,7 @@ test "a row that's too long is named, with what it needs" with scenarios {
 test "a part is never printed under the name of a piece that's to be cut" with scenarios {
   with_tool(() => {
     name = each("3a", "3B", "10b", "sheet", "Sheet")
-    plan = run_command("", input: cabinet.replace("Shelf", name.pad_end(5))).stdout
+    plan = answer_to(cabinet.replace("Shelf", name.pad_end(5))).stdout
     expect plan.contains("764  left  Part {name} (764 x 540)")
     expect plan.contains("\n" + "Part {name}".pad_end(14) + "764 x 540")
   })
@@ -117,11 +119,11 @@ test "a part is never printed under the name of a piece that's to be cut" with s
 
 test "a size that's written the other way round" with scenarios {
   with_tool(() => {
-    rail = run_command("", input: cabinet.replace("760 x 100", "100 x 760"))
+    rail = answer_to(cabinet.replace("760 x 100", "100 x 760"))
     expect rail.stdout
       == cabinet_plan.replace("746  not marked", "746  not marked, turned to match its box")
 
-    front = run_command("", input: cabinet.replace("760 x 180", "180 x 760"))
+    front = answer_to(cabinet.replace("760 x 180", "180 x 760"))
     expect front.exit_code == 1
     expect front.stdout.contains("closer to scale.\n  Drawer front (180 x 760)\n\n")
   })
@@ -130,9 +132,7 @@ test "a size that's written the other way round" with scenarios {
 test "a marked part that's drawn 4 to 3 the other way round is refused in a small sketch too"
     with scenarios {
   with_tool(() => {
-    refusal = run_command("", input: """
-      sheet 2440 x 1220 <->
-      blade 3
+    sketch = settings + """
       +--------+--------------+
       |Door    |              |
       |900x600 |              |
@@ -140,7 +140,8 @@ test "a marked part that's drawn 4 to 3 the other way round is refused in a smal
       |        |              |
       |        |              |
       +--------+--------------+
-      """)
+      """
+    refusal = answer_to(sketch)
     expect refusal.exit_code == 1
     expect refusal.stdout.contains("closer to scale.\n  Door (900 x 600)\n\n")
   })
@@ -148,9 +149,7 @@ test "a marked part that's drawn 4 to 3 the other way round is refused in a smal
 
 test "a tall box with a wide, marked label is refused with no outline too" with scenarios {
   with_tool(() => {
-    sketch = """
-      sheet 2440 x 1220 <->
-      blade 3
+    sketch = settings + """
       +-----------+
       | Door      |
       | 900 x 300 |
@@ -167,16 +166,14 @@ test "a tall box with a wide, marked label is refused with no outline too" with 
       | 900 x 300 |
       | <-> ######|
       """
-    expect run_command("", input: sketch + "\n|           |".repeat(8) + bottom)
+    expect answer_to(sketch + "\n|           |".repeat(8) + bottom)
       == CommandResult { exit_code: 1, stdout: refusal + "\n|###########|".repeat(8) + bottom }
   })
 }
 
 test "it's listed with the other marked parts that are drawn the other way round" with scenarios {
   with_tool(() => {
-    refusal = run_command("", input: """
-      sheet 2440 x 1220 <->
-      blade 3
+    sketch = settings + """
       +-------+-------+
       |Door   |Back   |
       |900x300|900x300|
@@ -187,7 +184,8 @@ test "it's listed with the other marked parts that are drawn the other way round
       +-------+-------+
       |Rail 90x700 <->|
       +---------------+
-      """)
+      """
+    refusal = answer_to(sketch)
     expect refusal.exit_code == 1
     expect refusal.stdout.contains("closer to scale.\n  Door (900 x 300)\n  Rail (90 x 700)\n\n")
   })
@@ -195,9 +193,7 @@ test "it's listed with the other marked parts that are drawn the other way round
 
 test "a box that's exactly 5 to 4 on screen isn't clearly tall" with scenarios {
   with_tool(() => {
-    sketch = """
-      sheet 2440 x 1220 <->
-      blade 3
+    sketch = settings + """
       +---------------+
       | Door          |
       | 900 x 300     |
@@ -225,9 +221,8 @@ test "a box that's exactly 5 to 4 on screen isn't clearly tall" with scenarios {
 
       """
     (blank, bottom) = ("\n|               |", "\n+---------------+\n")
-    expect run_command("", input: sketch + blank.repeat(6) + bottom)
-      == CommandResult { stdout: plan }
-    expect run_command("", input: sketch + blank.repeat(7) + bottom).exit_code == 1
+    expect answer_to(sketch + blank.repeat(6) + bottom) == CommandResult { stdout: plan }
+    expect answer_to(sketch + blank.repeat(7) + bottom).exit_code == 1
   })
 }
 
@@ -263,9 +258,8 @@ fn sheet_refusal(line: Int, swapped: Str) -> CommandResult {
 
 test "a sheet whose size would put its grain along the wrong side is refused" with scenarios {
   with_tool(() => {
-    expect run_command("", input: "sheet 1220 x 2440 <->\n{wide_outline}")
-      == sheet_refusal(1, "2440 x 1220")
-    expect run_command("", input: "# A side\n{wide_outline}\n\nsheet 1220 x 2440 <->")
+    expect answer_to("sheet 1220 x 2440 <->\n{wide_outline}") == sheet_refusal(1, "2440 x 1220")
+    expect answer_to("# A side\n{wide_outline}\n\nsheet 1220 x 2440 <->")
       == sheet_refusal(17, "2440 x 1220")
 
     tall = """
@@ -281,14 +275,14 @@ test "a sheet whose size would put its grain along the wrong side is refused" wi
       |           |           |
       +-----------+           |
       """
-    expect run_command("", input: tall + tall_outline_end(15)) == sheet_refusal(1, "1220 x 2440")
+    expect answer_to(tall + tall_outline_end(15)) == sheet_refusal(1, "1220 x 2440")
   })
 }
 
 test "that refusal comes before any of the planner's" with scenarios {
   with_tool(() => {
     (from, to) = each(("<->", "^v "), ("720 x 560 ", "2000 x 560"), ("720 x 560", "300 x 900"))
-    expect run_command("", input: "sheet 1220 x 2440 <->\n{wide_outline.replace(from, to)}")
+    expect answer_to("sheet 1220 x 2440 <->\n{wide_outline.replace(from, to)}")
       == sheet_refusal(1, "2440 x 1220")
   })
 }
@@ -317,7 +311,7 @@ test "a sheet is taken as written if no part is marked, or if it's drawn to that
       sheet      2,976,800
 
       """
-    expect run_command("", input: "sheet 1220 x 2440 <->\n{wide_outline.replace("<->", "   ")}")
+    expect answer_to("sheet 1220 x 2440 <->\n{wide_outline.replace("<->", "   ")}")
       == CommandResult { stdout: plan.replace("along 720", "not marked") }
 
     tall = """
@@ -330,7 +324,7 @@ test "a sheet is taken as written if no part is marked, or if it's drawn to that
       |              |        |
       +--------------+        |
       """
-    expect run_command("", input: tall + tall_outline_end(18)) == CommandResult { stdout: plan }
+    expect answer_to(tall + tall_outline_end(18)) == CommandResult { stdout: plan }
   })
 }
 
@@ -342,24 +336,21 @@ test "a label with a quantity or an unknown arrow is never cut as one unmarked p
       ("2 x Side 720 x 560", "a box is one part, so draw a box for each copy"),
       ("Side 720 x 560 ➔", "mark the grain with <-> or ^v, or leave it out"),
     )
-    line = "+{"-".repeat(label.char_count())}+"
-    expect run_command("", input: "sheet 2440 x 1220 ^v\nblade 3\n{line}\n|{label}|\n{line}\n")
-      == CommandResult {
-        exit_code: 2,
-        stderr: "sawcuts: line 4, column 2: \"{label}\": {reason}\n",
-      }
+    expect answer_to("sheet 2440 x 1220 ^v\nblade 3\n{box_around(label)}") == CommandResult {
+      exit_code: 2,
+      stderr: "sawcuts: line 4, column 2: \"{label}\": {reason}\n",
+    }
   })
 }
 
 test "grain that's drawn as ||| in a box of one line isn't taken for walls" with scenarios {
   with_tool(() => {
-    refusal = run_command("", input: """
-      sheet 2440 x 1220 <->
-      blade 3
+    sketch = settings + """
       +--------------------------+
       | Door 720 x 560 |||       |
       +--------------------------+
-      """)
+      """
+    refusal = answer_to(sketch)
     expect refusal == CommandResult {
       exit_code: 2,
       stderr: "sawcuts: line 4: ||| could be walls or grain. Grain is marked with ^v or <->\n",
@@ -369,15 +360,14 @@ test "grain that's drawn as ||| in a box of one line isn't taken for walls" with
 
 test "two | side by side are walls, and a comment may have more" with scenarios {
   with_tool(() => {
-    plan = run_command("", input: """
-      sheet 2440 x 1220 <->
-      blade 3
+    sketch = settings + """
       # ||| is only a comment here
       +---------------++-----------+
       | 2 Sides       || offcut    |
       | 720 x 560 <-> || 700 x 560 |
       +---------------++-----------+
-      """)
+      """
+    plan = answer_to(sketch)
     expect plan == CommandResult {
       stdout: """
         Sheet 2440 x 1220, grain left to right, blade 3. Sizes are in mm, across x down.
@@ -415,12 +405,12 @@ test "boxes whose corners overlap in the sketch are each cut once, or are too lo
       +------+500x100|
              +-------+
       """
-    plan = run_command("", input: "sheet 1103 x 100\n{boxes}").stdout
+    plan = answer_to("sheet 1103 x 100\n{boxes}").stdout
     expect plan.contains(
       "1  sheet  crosscut    600  left  Part 1 (600 x 100)  Part 2 (500 x 100)\n\n"
     )
 
-    refusal = run_command("", input: "sheet 1103 x 99\n{boxes}").stdout
+    refusal = answer_to("sheet 1103 x 99\n{boxes}").stdout
     expect refusal.starts_with("This part needs 100 mm down, but the sheet has 99.\n")
   })
 }
@@ -429,7 +419,7 @@ test "input that can't be read exits with 2" with scenarios {
   with_tool(() => {
     expect run_command("x")
       == CommandResult { exit_code: 2, stderr: "sawcuts: \"x\": no such file or folder\n" }
-    expect run_command("", input: cabinet + "blade 4")
+    expect answer_to(cabinet + "blade 4")
       == CommandResult { exit_code: 2, stderr: "sawcuts: line 14: a sketch has only one blade\n" }
     write_file("photo.jpg", [0xff, 0xd8])
     expect run_command("photo.jpg")
@@ -467,8 +457,8 @@ test "a reader that goes away ends the tool with 141" with scenarios {
 
 test "the largest lengths give exact areas" with scenarios {
   with_tool(() => {
-    box = "+-----------+\n|999999999x1|\n+-----------+\n"
-    plan = run_command("", input: "sheet 1000000000x1000000000\nblade 1000000000\n{box}")
+    box = box_around("999999999x1")
+    plan = answer_to("sheet 1000000000x1000000000\nblade 1000000000\n{box}")
     expect plan.stdout.ends_with("""
       parts                    999,999,999
       leftovers                          0
@@ -492,13 +482,12 @@ const doors = """
 
 test "listed parts come from what the drawn ones leave" with scenarios {
   with_tool(() => {
-    answer = run_command("", input: """
-      sheet 2440 x 1220 <->
-      blade 3
+    sketch = settings + """
       need 1 Rail 864 x 100
       need 2 Shelf 864 x 300 <->
       {doors}
-      """)
+      """
+    answer = answer_to(sketch)
     expect answer == CommandResult {
       stdout: """
         == Sheet 1 ==
@@ -555,26 +544,25 @@ test "a listed part's mark counts in the check on the sheet" with scenarios {
   with_tool(() => {
     sketch =
       "sheet 1220 x 2440 <->\nblade 3\nneed 2 Side 720 x 560 <->\n{doors.replace("<->", "   ")}"
-    expect run_command("", input: sketch) == sheet_refusal(1, "2440 x 1220")
-    expect run_command("", input: sketch.replace("560 <->", "560"))
-      == run_command("", input: sketch.replace("need", "# need"))
+    expect answer_to(sketch) == sheet_refusal(1, "2440 x 1220")
+    expect answer_to(sketch.replace("560 <->", "560"))
+      == answer_to(sketch.replace("need", "# need"))
   })
 }
 
 test "drawn parts are refused as they are with no list" with scenarios {
   with_tool(() => {
-    expect run_command("", input: pinwheel + "need 1 Plinth 2500 x 100")
+    expect answer_to(pinwheel + "need 1 Plinth 2500 x 100")
       == CommandResult { exit_code: 1, stdout: pinwheel_refusal }
   })
 }
 
 test "a list with no drawing takes as many sheets as it needs" with scenarios {
   with_tool(() => {
-    answer = run_command("", input: """
-      sheet 2440 x 1220 <->
-      blade 3
+    sketch = settings + """
       need 5 Panel 1200 x 608 <->
-      """)
+      """
+    answer = answer_to(sketch)
     expect answer == CommandResult {
       stdout: """
         == Sheet 1 ==
@@ -644,13 +632,12 @@ test "a list with no drawing takes as many sheets as it needs" with scenarios {
 
 test "listed parts that fit nowhere are named" with scenarios {
   with_tool(() => {
-    answer = run_command("", input: """
-      sheet 2440 x 1220 <->
-      blade 3
+    sketch = settings + """
       need 2 Plinth 2500 x 100
       need 1 Shelf 764 x 300 <->
       need 3 Top 600 x 1300 <->
-      """)
+      """
+    answer = answer_to(sketch)
     expect answer == CommandResult {
       exit_code: 1,
       stdout: """
@@ -665,12 +652,11 @@ test "listed parts that fit nowhere are named" with scenarios {
 
 test "a mistake in a need line exits with 2" with scenarios {
   with_tool(() => {
-    answer = run_command("", input: """
-      sheet 2440 x 1220 <->
-      blade 3
+    sketch = settings + """
       need 2 Side 720 x 560 <->
       need Shelf 764 x 300 <->
-      """)
+      """
+    answer = answer_to(sketch)
     expect answer == CommandResult {
       exit_code: 2,
       stderr: "sawcuts: line 4: give a count from 1 to 999 and then a label, such as: "
@@ -684,17 +670,16 @@ test "with no drawing the sheet is taken as written, but an empty outline is a d
   with_tool(() => {
     list = "sheet 1220 x 2440 <->\nblade 3\nneed 2 Side 720 x 560 <->\n"
     rule = "+----------+\n"
-    expect run_command("", input: list).stdout.starts_with("== Sheet 1 ==\n\nSheet 1220 x 2440, ")
-    expect run_command("", input: list + rule) == run_command("", input: list)
-    expect run_command("", input: "{list}{rule}|          |\n{rule}")
-      == sheet_refusal(1, "2440 x 1220")
+    expect answer_to(list).stdout.starts_with("== Sheet 1 ==\n\nSheet 1220 x 2440, ")
+    expect answer_to(list + rule) == answer_to(list)
+    expect answer_to("{list}{rule}|          |\n{rule}") == sheet_refusal(1, "2440 x 1220")
   })
 }
 
 test "the whole job's areas are exact beyond 64 bits" with scenarios {
   with_tool(() => {
     list = "sheet 1000000000x1000000000\nblade 1\nneed 20 Slab 999999998x1000000000"
-    expect run_command("", input: list).stdout.ends_with("""
+    expect answer_to(list).stdout.ends_with("""
       parts      19,999,999,960,000,000,000
       leftovers              20,000,000,000
       sawdust                20,000,000,000
@@ -706,15 +691,14 @@ test "the whole job's areas are exact beyond 64 bits" with scenarios {
 
 test "offcuts come before a new sheet, if their size and grain will do" with scenarios {
   with_tool(() => {
-    answer = run_command("", input: """
-      sheet 2440 x 1220 <->
-      blade 3
+    sketch = settings + """
       have 800 x 700
       have 300 x 300 <->
       have 650 x 800 ^v
       need 1 Cleat 90 x 780
       need 2 Shelf 798 x 300 <->
-      """)
+      """
+    answer = answer_to(sketch)
     expect answer == CommandResult {
       stdout: """
         == Offcut on line 3 ==
@@ -778,14 +762,13 @@ test "offcuts come before a new sheet, if their size and grain will do" with sce
 
 test "the drawn sheet comes before an offcut" with scenarios {
   with_tool(() => {
-    answer = run_command("", input: """
-      sheet 2440 x 1220 <->
-      blade 3
+    sketch = settings + """
       need 1 Back 600 x 400
       need 1 Top 500 x 1300 ^v
       have 600 x 400
       {doors}
-      """)
+      """
+    answer = answer_to(sketch)
     expect answer == CommandResult {
       stdout: """
         == Sheet 1 ==
@@ -837,12 +820,11 @@ test "the drawn sheet comes before an offcut" with scenarios {
 test "with no need line, an offcut that's too small for the drawn parts adds nothing"
     with scenarios {
   with_tool(() => {
-    answer = run_command("", input: """
-      sheet 2440 x 1220 <->
-      blade 3
+    sketch = settings + """
       have 900 x 600 <->
       {doors}
-      """)
+      """
+    answer = answer_to(sketch)
     expect answer == CommandResult {
       stdout: """
         Sheet 2440 x 1220, grain left to right, blade 3. Sizes are in mm, across x down.
@@ -873,12 +855,11 @@ test "with no need line, an offcut that's too small for the drawn parts adds not
 
 test "the drawn parts come from an offcut that holds them" with scenarios {
   with_tool(() => {
-    answer = run_command("", input: """
-      sheet 2440 x 1220 <->
-      blade 3
+    sketch = settings + """
       have 1500 x 500 <->
       {doors}
-      """)
+      """
+    answer = answer_to(sketch)
     expect answer == CommandResult {
       stdout: """
         == Offcut on line 3 ==
@@ -935,13 +916,12 @@ const back_and_base = """
 
 test "an offcut that's an exact fit is taken, and one that's 1 mm short isn't" with scenarios {
   with_tool(() => {
-    answer = run_command("", input: """
-      sheet 2440 x 1220 <->
-      blade 3
+    sketch = settings + """
       have 1202 x 900
       have 1203 x 400
       {back_and_base}
-      """)
+      """
+    answer = answer_to(sketch)
     expect answer == CommandResult {
       stdout: """
         == Offcut on line 4 ==
@@ -982,13 +962,12 @@ test "an offcut that's an exact fit is taken, and one that's 1 mm short isn't" w
 
 test "the first offcut that holds them is taken, as written if it can be" with scenarios {
   with_tool(() => {
-    answer = run_command("", input: """
-      sheet 2440 x 1220 <->
-      blade 3
+    sketch = settings + """
       have 1250 x 1400
       have 1210 x 410
       {back_and_base}
-      """)
+      """
+    answer = answer_to(sketch)
     expect answer == CommandResult {
       stdout: """
         == Offcut on line 3 ==
@@ -1033,14 +1012,13 @@ test "the first offcut that holds them is taken, as written if it can be" with s
 
 test "their offcut is the first board for listed parts too" with scenarios {
   with_tool(() => {
-    answer = run_command("", input: """
-      sheet 2440 x 1220 <->
-      blade 3
+    sketch = settings + """
       have 620 x 320
       have 1210 x 720
       need 4 Shelf 600 x 300
       {back_and_base}
-      """)
+      """
+    answer = answer_to(sketch)
     expect answer == CommandResult {
       stdout: """
         == Offcut on line 4 ==
@@ -1135,14 +1113,13 @@ test "their offcut is the first board for listed parts too" with scenarios {
 
 test "they're never split between offcuts" with scenarios {
   with_tool(() => {
-    answer = run_command("", input: """
-      sheet 2440 x 1220 <->
-      blade 3
+    sketch = settings + """
       have 710 x 410
       have 510 x 360
       have 1300 x 399
       {back_and_base}
-      """)
+      """
+    answer = answer_to(sketch)
     expect answer == CommandResult {
       stdout: """
         Sheet 2440 x 1220, grain left to right, blade 3. Sizes are in mm, across x down.
@@ -1175,9 +1152,7 @@ test "they're never split between offcuts" with scenarios {
 
 test "they're refused if the sheet is too small, though an offcut isn't" with scenarios {
   with_tool(() => {
-    answer = run_command("", input: """
-      sheet 2440 x 1220 <->
-      blade 3
+    sketch = settings + """
       have 3000 x 500
       +---------------+---------------+-----------------+
       | Left door     | Right door    |                 |
@@ -1187,7 +1162,8 @@ test "they're refused if the sheet is too small, though an offcut isn't" with sc
       |                                                 |
       |                                                 |
       +-------------------------------------------------+
-      """)
+      """
+    answer = answer_to(sketch)
     expect answer == CommandResult {
       exit_code: 1,
       stdout: """
@@ -1211,12 +1187,11 @@ test "they're refused if the sheet is too small, though an offcut isn't" with sc
 
 test "an offcut is turned if they only fit that way" with scenarios {
   with_tool(() => {
-    answer = run_command("", input: """
-      sheet 2440 x 1220 <->
-      blade 3
+    sketch = settings + """
       have 450 x 1300
       {back_and_base}
-      """)
+      """
+    answer = answer_to(sketch)
     expect answer == CommandResult {
       stdout: """
         == Offcut on line 3, turned ==
@@ -1262,10 +1237,10 @@ test "an offcut is turned if they only fit that way" with scenarios {
 test "a turned offcut's plan gives its grain as it lies, and listed parts follow that"
     with scenarios {
   with_tool(() => {
-    sketch = "sheet 2440 x 1220 <->\nblade 3\nhave 1500 x 600 <->\nneed 1 Rail 90 x 500 ^v\n{doors}"
-    as_written = run_command("", input: sketch).stdout
+    sketch = "{settings}have 1500 x 600 <->\nneed 1 Rail 90 x 500 ^v\n{doors}"
+    as_written = answer_to(sketch).stdout
     expect as_written.contains("Rail        500 x 90      0  449  along 500")
-    expect run_command("", input: sketch.replace("1500 x 600 <->", "600 x 1500 ^v"))
+    expect answer_to(sketch.replace("1500 x 600 <->", "600 x 1500 ^v"))
       == CommandResult { stdout: as_written.replace("line 3 ==", "line 3, turned ==") }
   })
 }
@@ -1273,18 +1248,16 @@ test "a turned offcut's plan gives its grain as it lies, and listed parts follow
 test "marked doors stay on the sheet if an offcut would cross their grain, or has none"
     with scenarios {
   with_tool(() => {
-    sketch = "sheet 2440 x 1220 <->\nblade 3\n{doors}\n"
+    sketch = "{settings}{doors}\n"
     offcut = each("1500 x 500 ^v", "500 x 1500 <->", "1500 x 500", "500 x 1500")
-    expect run_command("", input: "{sketch}have {offcut}") == run_command("", input: sketch)
+    expect answer_to("{sketch}have {offcut}") == answer_to(sketch)
   })
 }
 
 test "an offcut is turned for its grain alone, after one that can't be is passed over"
     with scenarios {
   with_tool(() => {
-    answer = run_command("", input: """
-      sheet 2440 x 1220 <->
-      blade 3
+    sketch = settings + """
       have 1500 x 500 ^v
       have 1500 x 1500 ^v
       +---------------+---------------+-----------------+
@@ -1295,7 +1268,8 @@ test "an offcut is turned for its grain alone, after one that can't be is passed
       |                                                 |
       |                                                 |
       +-------------------------------------------------+
-      """)
+      """
+    answer = answer_to(sketch)
     expect answer == CommandResult {
       stdout: """
         == Offcut on line 4, turned ==
@@ -1336,20 +1310,13 @@ test "an offcut is turned for its grain alone, after one that can't be is passed
   })
 }
 
-const settings = "sheet 2440 x 1220 <->\nblade 3\n"
-
-fn box_around(label: Str) -> Text {
-  rule = "+{"-".repeat(label.char_count() + 2)}+\n"
-  "{rule}| {label} |\n{rule}"
-}
-
 fn expect_refused_in_a_box(label: Str, reason: Str) {
-  expect run_command("", input: "{settings}{box_around(label)}")
+  expect answer_to("{settings}{box_around(" {label} ")}")
     == CommandResult { exit_code: 2, stderr: "sawcuts: line 4, column 3: \"{label}\": {reason}\n" }
 }
 
 fn expect_refused_in_a_list(label: Str, reason: Str) {
-  expect run_command("", input: "{settings}need 2 {label}\n")
+  expect answer_to("{settings}need 2 {label}\n")
     == CommandResult { exit_code: 2, stderr: "sawcuts: line 3: {reason}\n" }
 }
 
@@ -1381,7 +1348,7 @@ test "a sum isn't cut at its last term" with scenarios {
 test "a remark on a need line doesn't set the grain, and a box may still have a #" with scenarios {
   with_tool(() => {
     label = "Door 700 x 400 # kitchen -> left"
-    expect run_command("", input: "{settings}{box_around(label)}").stdout
+    expect answer_to("{settings}{box_around(" {label} ")}").stdout
       .contains("Door # kitchen left  700 x 400     0    0  along 700")
     expect_refused_in_a_list(
       "Door 400 x 700 # kitchen -> left",
@@ -1404,14 +1371,13 @@ test "a count in a box doesn't end up in the name" with scenarios {
 
 test "an x after a listed count doesn't end up in the name" with scenarios {
   with_tool(() => {
-    answer = run_command("", input: """
-      sheet 2440 x 1220 <->
-      blade 3
+    sketch = settings + """
       need 2 x Shelf 600 x 300
       need 1 X brace 640 x 80
       need 1 Shelf 2 - 720 x 560 <->
       need 1 Door #2 400 x 700
-      """)
+      """
+    answer = answer_to(sketch)
     expect answer == CommandResult {
       stdout: """
         == Sheet 1 ==
@@ -1466,9 +1432,7 @@ test "an x after a listed count doesn't end up in the name" with scenarios {
 
 test "doors that fit as they're labeled aren't blamed for a top that's too long" with scenarios {
   with_tool(() => {
-    answer = run_command("", input: """
-      sheet 2440 x 1220 <->
-      blade 3
+    sketch = settings + """
       +--------------+--------------+--------------+--------------+
       |Door 600 x 900|Door 600 x 900|Door 600 x 900|Door 600 x 900|
       +--------------+--------------+--------------+--------------+
@@ -1478,7 +1442,8 @@ test "doors that fit as they're labeled aren't blamed for a top that's too long"
       |                                                           |
       |                                                           |
       +-----------------------------------------------------------+
-      """)
+      """
+    answer = answer_to(sketch)
     expect answer == CommandResult {
       exit_code: 1,
       stdout: """

@@ -1,11 +1,29 @@
-// A short way for tests to draw parts: "a" fills the first part's box, "b" the second's, and so on.
+// Short ways for tests to write sketches and jobs.
 import ./drawing { Outline }
 import ./geometry { Axis, Extent, Rect }
 import ./job { Job, Need, Part, Plywood, Quantity }
 import ./label { Label }
 
+pub const settings = "sheet 2440 x 1220 <->\nblade 3\n"
+
+pub fn arrow_along(grain: Axis?) -> Str {
+  match grain {
+    some(:across) => "<->"
+    some(:down) => "^v"
+    none => ""
+  }
+}
+
+// The walls touch the text, so give it spaces for a margin.
+pub fn box_around(text: Str, blank_lines: Size = 0) -> Text {
+  rule = "+{"-".repeat(text.char_count())}+\n"
+  blank = "|{" ".repeat(text.char_count())}|\n"
+  "{rule}|{text}|\n{blank.repeat(blank_lines)}{rule}"
+}
+
 pub const pinwheel: [Str; 3] = ["aab", "d.b", "dcc"]
 
+// In the rows, "a" fills the first part's box, "b" the second's, and so on.
 pub fn outlines_of(rows: [Str]) -> List<Outline> {
   var outlines = List<Outline>()
   for letter in "abcdefghijklmnopqrstuvwxyz".bytes {

@@ -7,7 +7,7 @@ pub fn panel(width: Length, height: Length) -> Frozen<Layout> {
   Layout.single(Part { label: Label { name: "Panel", size }, box: Rect.at(0, 0, size) }, size, 3)
 }
 
-pub fn settings(plan: Plan) -> List<Text> { plan.cuts.map(cut => "{cut.axis.name} {cut.fence}") }
+pub fn fences(plan: Plan) -> List<Text> { plan.cuts.map(cut => "{cut.axis.name} {cut.fence}") }
 
 fn leftovers(plan: Plan) -> List<Text> { plan.leftovers().map(rect => "{rect.size()}") }
 
@@ -20,7 +20,7 @@ test "a part that is the whole sheet needs no cut" {
 test "two parts that fill the sheet need one cut" {
   plan =
     saw(Extent { width: 1003, height: 400 }, Layout.pair(:across, panel(600, 400), panel(400, 400)))
-  expect settings(plan) == ["across 600"]
+  expect fences(plan) == ["across 600"]
   expect areas_in(plan) == Areas { parts: 400_000, leftovers: 0, sawdust: 1200 }
 }
 
@@ -32,12 +32,12 @@ test "waste is trimmed in the order that leaves the larger piece" {
 
 test "a shaving that's thinner than the blade is all sawdust" {
   plan = saw(Extent { width: 600, height: 400 }, panel(598, 400))
-  expect settings(plan) == ["across 598"]
+  expect fences(plan) == ["across 598"]
   expect areas_in(plan) == Areas { parts: 239_200, leftovers: 0, sawdust: 800 }
 }
 
 test "cuts with the same fence setting are made together" {
   row = Layout.pair(:across, panel(500, 300), panel(200, 300))
   plan = saw(Extent { width: 750, height: 603 }, Layout.pair(:down, row, row))
-  expect settings(plan) == ["across 703", "down 300", "across 500", "across 500"]
+  expect fences(plan) == ["across 703", "down 300", "across 500", "across 500"]
 }
