@@ -1,18 +1,41 @@
 // These tests run the real main on a simulated machine.
 import tasks
 import server/scenarios { CommandResult, run_command, start_command, write_file }
+import ./model { table_rows }
 import ./samples { box_around, settings }
 
 const cabinet: Str = embed "../examples/cabinet.txt"
 const cabinet_plan: Str = embed "../test/cabinet.out"
 const pinwheel: Str = embed "../examples/pinwheel.txt"
 const pinwheel_refusal: Str = embed "../test/pinwheel.out"
+const saved_plans = embed "../test/plans/"
 
 fn with_tool(scene: fn()) {
   scenarios.run(main, autostart: false, files: [("cabinet.txt", cabinet)], scene)
 }
 
 fn answer_to(sketch: Str) -> CommandResult { run_command("", input: sketch) }
+
+fn saved_plan(file: Str) -> Text {
+  (_, bytes) =
+    saved_plans.first_where(((name, _)) => name == file) else panic("test/plans has no {file}")
+  bytes.utf8_lossy()
+}
+
+// Returns the title of each board in a whole job.
+fn boards_in(answer: CommandResult) -> List<Text> {
+  answer.stdout.lines()
+    .filter(line => line.starts_with("== ") and line != "== Whole job ==")
+    .map(line => "{line.trim_chars("=").trim()}")
+}
+
+// Returns each part that's cut from any board, as in "Side (720 x 560)".
+fn parts_in(answer: CommandResult) -> List<Text> {
+  answer.stdout.split_text("\n\n")
+    .list()
+    .flat_map(section => table_rows(section, "Part"))
+    .map(row => "{row[0]} ({row[1]})")
+}
 
 test "a sketch comes from a file or from standard input" with scenarios {
   with_tool(() => {
@@ -199,27 +222,7 @@ test "a box that's exactly 5 to 4 on screen isn't clearly tall" with scenarios {
       | 900 x 300     |
       | <->           |
       """
-    plan = """
-      Sheet 2440 x 1220, grain left to right, blade 3. Sizes are in mm, across x down.
-
-      Cut  Take   Saw       Fence  From  At the fence      Beyond the blade
-        1  sheet  rip         300  top   1a (2440 x 300)   1b (2440 x 917), leftover
-        2  1a     crosscut    900  left  Door (900 x 300)  2b (1537 x 300), leftover
-
-      Part  Size       Left  Top  Grain
-      Door  900 x 300     0    0  along 900
-
-      Leftover  Size        Left  Top
-      1b        2440 x 917     0  303
-      2b        1537 x 300   903    0
-
-      Area           sq mm
-      parts        270,000
-      leftovers  2,698,580
-      sawdust        8,220
-      sheet      2,976,800
-
-      """
+    plan = saved_plan("one_door.out")
     (blank, bottom) = ("\n|               |", "\n+---------------+\n")
     expect answer_to(sketch + blank.repeat(6) + bottom) == CommandResult { stdout: plan }
     expect answer_to(sketch + blank.repeat(7) + bottom).exit_code == 1
@@ -290,27 +293,7 @@ test "that refusal comes before any of the planner's" with scenarios {
 test "a sheet is taken as written if no part is marked, or if it's drawn to that shape"
     with scenarios {
   with_tool(() => {
-    plan = """
-      Sheet 1220 x 2440, grain left to right, blade 3. Sizes are in mm, across x down.
-
-      Cut  Take   Saw       Fence  From  At the fence      Beyond the blade
-        1  sheet  rip         560  top   1a (1220 x 560)   1b (1220 x 1877), leftover
-        2  1a     crosscut    720  left  Side (720 x 560)  2b (497 x 560), leftover
-
-      Part  Size       Left  Top  Grain
-      Side  720 x 560     0    0  along 720
-
-      Leftover  Size         Left  Top
-      1b        1220 x 1877     0  563
-      2b        497 x 560     723    0
-
-      Area           sq mm
-      parts        403,200
-      leftovers  2,568,260
-      sawdust        5,340
-      sheet      2,976,800
-
-      """
+    plan = saved_plan("tall_sheet.out")
     expect answer_to("sheet 1220 x 2440 <->\n{wide_outline.replace("<->", "   ")}")
       == CommandResult { stdout: plan.replace("along 720", "not marked") }
 
@@ -367,32 +350,9 @@ test "two | side by side are walls, and a comment may have more" with scenarios 
       | 720 x 560 <-> || 700 x 560 |
       +---------------++-----------+
       """
-    plan = answer_to(sketch)
-    expect plan == CommandResult {
-      stdout: """
-        Sheet 2440 x 1220, grain left to right, blade 3. Sizes are in mm, across x down.
-
-        Cut  Take   Saw       Fence  From  At the fence         Beyond the blade
-          1  sheet  rip         560  top   1a (2440 x 560)      1b (2440 x 657), leftover
-          2  1a     crosscut    720  left  2 Sides (720 x 560)  2b (1717 x 560)
-          3  2b     crosscut    700  left  offcut (700 x 560)   3b (1014 x 560), leftover
-
-        Part     Size       Left  Top  Grain
-        2 Sides  720 x 560     0    0  along 720
-        offcut   700 x 560   723    0  not marked
-
-        Leftover  Size        Left  Top
-        1b        2440 x 657     0  563
-        3b        1014 x 560  1426    0
-
-        Area           sq mm
-        parts        795,200
-        leftovers  2,170,920
-        sawdust       10,680
-        sheet      2,976,800
-
-        """,
-    }
+    answer = answer_to(sketch)
+    expect parts_in(answer) == ["2 Sides (720 x 560)", "offcut (700 x 560)"]
+    expect answer == CommandResult { stdout: saved_plan("double_wall.out") }
   })
 }
 
@@ -488,55 +448,8 @@ test "listed parts come from what the drawn ones leave" with scenarios {
       {doors}
       """
     answer = answer_to(sketch)
-    expect answer == CommandResult {
-      stdout: """
-        == Sheet 1 ==
-
-        Sheet 2440 x 1220, grain left to right, blade 3. Sizes are in mm, across x down.
-
-        Cut  Take   Saw       Fence  From  At the fence            Beyond the blade
-          1  sheet  rip         446  top   1a (2440 x 446)         1b (2440 x 771)
-          2  1a     crosscut    716  left  Left door (716 x 446)   2b (1721 x 446)
-          3  2b     crosscut    716  left  Right door (716 x 446)  3b (1002 x 446)
-          4  3b     rip         300  top   4a (1002 x 300)         4b (1002 x 143)
-          5  4a     crosscut    864  left  Shelf (864 x 300)       5b (135 x 300), leftover
-          6  1b     crosscut    864  left  6a (864 x 771)          6b (1573 x 771), leftover
-          7  6a     rip         300  top   Shelf (864 x 300)       7b (864 x 468), leftover
-          8  4b     rip         100  top   8a (1002 x 100)         8b (1002 x 40), leftover
-          9  8a     crosscut    864  left  Rail (864 x 100)        9b (135 x 100), leftover
-
-        Part        Size       Left  Top  Grain
-        Left door   716 x 446     0    0  along 716
-        Right door  716 x 446   719    0  along 716
-        Shelf       864 x 300  1438    0  along 864
-        Shelf       864 x 300     0  449  along 864
-        Rail        864 x 100  1438  303  not marked
-
-        Leftover  Size        Left  Top
-        6b        1573 x 771   867  449
-        7b        864 x 468      0  752
-        5b        135 x 300   2305    0
-        8b        1002 x 40   1438  406
-        9b        135 x 100   2305  303
-
-        Area           sq mm
-        parts      1,243,472
-        leftovers  1,711,215
-        sawdust       22,113
-        sheet      2,976,800
-
-        == Whole job ==
-
-        Sheets: 1. Offcuts: 0.
-
-        Area           sq mm
-        parts      1,243,472
-        leftovers  1,711,215
-        sawdust       22,113
-        wood       2,976,800
-
-        """,
-    }
+    expect boards_in(answer) == ["Sheet 1"]
+    expect answer == CommandResult { stdout: saved_plan("listed_after_drawn.out") }
   })
 }
 
@@ -563,70 +476,8 @@ test "a list with no drawing takes as many sheets as it needs" with scenarios {
       need 5 Panel 1200 x 608 <->
       """
     answer = answer_to(sketch)
-    expect answer == CommandResult {
-      stdout: """
-        == Sheet 1 ==
-
-        Sheet 2440 x 1220, grain left to right, blade 3. Sizes are in mm, across x down.
-
-        Cut  Take   Saw       Fence  From  At the fence        Beyond the blade
-          1  sheet  crosscut   1200  left  1a (1200 x 1220)    1b (1237 x 1220)
-          2  1a     rip         608  top   Panel (1200 x 608)  2b (1200 x 609)
-          3  2b     rip         608  top   Panel (1200 x 608)  nothing: 1 mm shaved off
-          4  1b     rip         608  top   4a (1237 x 608)     4b (1237 x 609)
-          5  4a     crosscut   1200  left  Panel (1200 x 608)  5b (34 x 608), leftover
-          6  4b     crosscut   1200  left  6a (1200 x 609)     6b (34 x 609), leftover
-          7  6a     rip         608  top   Panel (1200 x 608)  nothing: 1 mm shaved off
-
-        Part   Size        Left  Top  Grain
-        Panel  1200 x 608     0    0  along 1200
-        Panel  1200 x 608     0  611  along 1200
-        Panel  1200 x 608  1203    0  along 1200
-        Panel  1200 x 608  1203  611  along 1200
-
-        Leftover  Size      Left  Top
-        6b        34 x 609  2406  611
-        5b        34 x 608  2406    0
-
-        Area           sq mm
-        parts      2,918,400
-        leftovers     41,378
-        sawdust       17,022
-        sheet      2,976,800
-
-        == Sheet 2 ==
-
-        Sheet 2440 x 1220, grain left to right, blade 3. Sizes are in mm, across x down.
-
-        Cut  Take   Saw       Fence  From  At the fence        Beyond the blade
-          1  sheet  crosscut   1200  left  1a (1200 x 1220)    1b (1237 x 1220), leftover
-          2  1a     rip         608  top   Panel (1200 x 608)  2b (1200 x 609), leftover
-
-        Part   Size        Left  Top  Grain
-        Panel  1200 x 608     0    0  along 1200
-
-        Leftover  Size         Left  Top
-        1b        1237 x 1220  1203    0
-        2b        1200 x 609      0  611
-
-        Area           sq mm
-        parts        729,600
-        leftovers  2,239,940
-        sawdust        7,260
-        sheet      2,976,800
-
-        == Whole job ==
-
-        Sheets: 2. Offcuts: 0.
-
-        Area           sq mm
-        parts      3,648,000
-        leftovers  2,281,318
-        sawdust       24,282
-        wood       5,953,600
-
-        """,
-    }
+    expect boards_in(answer) == ["Sheet 1", "Sheet 2"]
+    expect answer == CommandResult { stdout: saved_plan("two_sheets.out") }
   })
 }
 
@@ -699,64 +550,8 @@ test "offcuts come before a new sheet, if their size and grain will do" with sce
       need 2 Shelf 798 x 300 <->
       """
     answer = answer_to(sketch)
-    expect answer == CommandResult {
-      stdout: """
-        == Offcut on line 3 ==
-
-        Sheet 800 x 700, blade 3. Sizes are in mm, across x down.
-
-        Cut  Take   Saw       Fence  From  At the fence      Beyond the blade
-          1  sheet  rip          90  top   1a (800 x 90)     1b (800 x 607), leftover
-          2  1a     crosscut    780  left  Cleat (780 x 90)  2b (17 x 90), leftover
-
-        Part   Size      Left  Top  Grain
-        Cleat  780 x 90     0    0  not marked, turned to fit
-
-        Leftover  Size       Left  Top
-        1b        800 x 607     0   93
-        2b        17 x 90     783    0
-
-        Area         sq mm
-        parts       70,200
-        leftovers  487,130
-        sawdust      2,670
-        sheet      560,000
-
-        == Offcut on line 5 ==
-
-        Sheet 650 x 800, grain top to bottom, blade 3. Sizes are in mm, across x down.
-
-        Cut  Take   Saw       Fence  From  At the fence       Beyond the blade
-          1  sheet  rip         300  left  1a (300 x 800)     1b (347 x 800)
-          2  1b     rip         300  left  2a (300 x 800)     2b (44 x 800), leftover
-          3  1a     crosscut    798  top   Shelf (300 x 798)  nothing: 2 mm shaved off
-          4  2a     crosscut    798  top   Shelf (300 x 798)  nothing: 2 mm shaved off
-
-        Part   Size       Left  Top  Grain
-        Shelf  300 x 798     0    0  along 798
-        Shelf  300 x 798   303    0  along 798
-
-        Leftover  Size      Left  Top
-        2b        44 x 800   606    0
-
-        Area         sq mm
-        parts      478,800
-        leftovers   35,200
-        sawdust      6,000
-        sheet      520,000
-
-        == Whole job ==
-
-        Sheets: 0. Offcuts: 2.
-
-        Area           sq mm
-        parts        549,000
-        leftovers    522,330
-        sawdust        8,670
-        wood       1,080,000
-
-        """,
-    }
+    expect boards_in(answer) == ["Offcut on line 3", "Offcut on line 5"]
+    expect answer == CommandResult { stdout: saved_plan("listed_on_offcuts.out") }
   })
 }
 
@@ -769,51 +564,8 @@ test "the drawn sheet comes before an offcut" with scenarios {
       {doors}
       """
     answer = answer_to(sketch)
-    expect answer == CommandResult {
-      stdout: """
-        == Sheet 1 ==
-
-        Sheet 2440 x 1220, grain left to right, blade 3. Sizes are in mm, across x down.
-
-        Cut  Take   Saw       Fence  From  At the fence            Beyond the blade
-          1  sheet  rip         446  top   1a (2440 x 446)         1b (2440 x 771)
-          2  1a     crosscut    716  left  Left door (716 x 446)   2b (1721 x 446)
-          3  2b     crosscut    716  left  Right door (716 x 446)  3b (1002 x 446)
-          4  1b     crosscut   1300  left  4a (1300 x 771)         4b (1137 x 771), leftover
-          5  4a     rip         500  top   Top (1300 x 500)        5b (1300 x 268), leftover
-          6  3b     crosscut    600  left  6a (600 x 446)          6b (399 x 446), leftover
-          7  6a     rip         400  top   Back (600 x 400)        7b (600 x 43), leftover
-
-        Part        Size        Left  Top  Grain
-        Left door   716 x 446      0    0  along 716
-        Right door  716 x 446    719    0  along 716
-        Top         1300 x 500     0  449  along 1300
-        Back        600 x 400   1438    0  not marked
-
-        Leftover  Size        Left  Top
-        4b        1137 x 771  1303  449
-        5b        1300 x 268     0  952
-        6b        399 x 446   2041    0
-        7b        600 x 43    1438  403
-
-        Area           sq mm
-        parts      1,528,672
-        leftovers  1,428,781
-        sawdust       19,347
-        sheet      2,976,800
-
-        == Whole job ==
-
-        Sheets: 1. Offcuts: 0.
-
-        Area           sq mm
-        parts      1,528,672
-        leftovers  1,428,781
-        sawdust       19,347
-        wood       2,976,800
-
-        """,
-    }
+    expect boards_in(answer) == ["Sheet 1"]
+    expect answer == CommandResult { stdout: saved_plan("drawn_sheet_first.out") }
   })
 }
 
@@ -825,31 +577,8 @@ test "with no need line, an offcut that's too small for the drawn parts adds not
       {doors}
       """
     answer = answer_to(sketch)
-    expect answer == CommandResult {
-      stdout: """
-        Sheet 2440 x 1220, grain left to right, blade 3. Sizes are in mm, across x down.
-
-        Cut  Take   Saw       Fence  From  At the fence            Beyond the blade
-          1  sheet  rip         446  top   1a (2440 x 446)         1b (2440 x 771), leftover
-          2  1a     crosscut    716  left  Left door (716 x 446)   2b (1721 x 446)
-          3  2b     crosscut    716  left  Right door (716 x 446)  3b (1002 x 446), leftover
-
-        Part        Size       Left  Top  Grain
-        Left door   716 x 446     0    0  along 716
-        Right door  716 x 446   719    0  along 716
-
-        Leftover  Size        Left  Top
-        1b        2440 x 771     0  449
-        3b        1002 x 446  1438    0
-
-        Area           sq mm
-        parts        638,672
-        leftovers  2,328,132
-        sawdust        9,996
-        sheet      2,976,800
-
-        """,
-    }
+    expect answer.stdout.starts_with("Sheet 2440 x 1220, ")
+    expect answer == CommandResult { stdout: saved_plan("offcut_too_small.out") }
   })
 }
 
@@ -860,43 +589,8 @@ test "the drawn parts come from an offcut that holds them" with scenarios {
       {doors}
       """
     answer = answer_to(sketch)
-    expect answer == CommandResult {
-      stdout: """
-        == Offcut on line 3 ==
-
-        Sheet 1500 x 500, grain left to right, blade 3. Sizes are in mm, across x down.
-
-        Cut  Take   Saw       Fence  From  At the fence            Beyond the blade
-          1  sheet  rip         446  top   1a (1500 x 446)         1b (1500 x 51), leftover
-          2  1a     crosscut    716  left  Left door (716 x 446)   2b (781 x 446)
-          3  2b     crosscut    716  left  Right door (716 x 446)  3b (62 x 446), leftover
-
-        Part        Size       Left  Top  Grain
-        Left door   716 x 446     0    0  along 716
-        Right door  716 x 446   719    0  along 716
-
-        Leftover  Size       Left  Top
-        1b        1500 x 51     0  449
-        3b        62 x 446   1438    0
-
-        Area         sq mm
-        parts      638,672
-        leftovers  104,152
-        sawdust      7,176
-        sheet      750,000
-
-        == Whole job ==
-
-        Sheets: 0. Offcuts: 1.
-
-        Area         sq mm
-        parts      638,672
-        leftovers  104,152
-        sawdust      7,176
-        wood       750,000
-
-        """,
-    }
+    expect boards_in(answer) == ["Offcut on line 3"]
+    expect answer == CommandResult { stdout: saved_plan("drawn_on_offcut.out") }
   })
 }
 
@@ -922,41 +616,8 @@ test "an offcut that's an exact fit is taken, and one that's 1 mm short isn't" w
       {back_and_base}
       """
     answer = answer_to(sketch)
-    expect answer == CommandResult {
-      stdout: """
-        == Offcut on line 4 ==
-
-        Sheet 1203 x 400, blade 3. Sizes are in mm, across x down.
-
-        Cut  Take   Saw       Fence  From  At the fence      Beyond the blade
-          1  sheet  crosscut    700  left  Back (700 x 400)  1b (500 x 400)
-          2  1b     rip         350  top   Base (500 x 350)  2b (500 x 47), leftover
-
-        Part  Size       Left  Top  Grain
-        Back  700 x 400     0    0  not marked
-        Base  500 x 350   703    0  not marked
-
-        Leftover  Size      Left  Top
-        2b        500 x 47   703  353
-
-        Area         sq mm
-        parts      455,000
-        leftovers   23,500
-        sawdust      2,700
-        sheet      481,200
-
-        == Whole job ==
-
-        Sheets: 0. Offcuts: 1.
-
-        Area         sq mm
-        parts      455,000
-        leftovers   23,500
-        sawdust      2,700
-        wood       481,200
-
-        """,
-    }
+    expect boards_in(answer) == ["Offcut on line 4"]
+    expect answer == CommandResult { stdout: saved_plan("exact_offcut.out") }
   })
 }
 
@@ -968,45 +629,8 @@ test "the first offcut that holds them is taken, as written if it can be" with s
       {back_and_base}
       """
     answer = answer_to(sketch)
-    expect answer == CommandResult {
-      stdout: """
-        == Offcut on line 3 ==
-
-        Sheet 1250 x 1400, blade 3. Sizes are in mm, across x down.
-
-        Cut  Take   Saw       Fence  From  At the fence      Beyond the blade
-          1  sheet  crosscut    400  top   1a (1250 x 400)   1b (1250 x 997), leftover
-          2  1a     rip         700  left  Back (700 x 400)  2b (547 x 400)
-          3  2b     crosscut    350  top   3a (547 x 350)    3b (547 x 47), leftover
-          4  3a     rip         500  left  Base (500 x 350)  4b (44 x 350), leftover
-
-        Part  Size       Left  Top  Grain
-        Back  700 x 400     0    0  not marked
-        Base  500 x 350   703    0  not marked
-
-        Leftover  Size        Left  Top
-        1b        1250 x 997     0  403
-        3b        547 x 47     703  353
-        4b        44 x 350    1206    0
-
-        Area           sq mm
-        parts        455,000
-        leftovers  1,287,359
-        sawdust        7,641
-        sheet      1,750,000
-
-        == Whole job ==
-
-        Sheets: 0. Offcuts: 1.
-
-        Area           sq mm
-        parts        455,000
-        leftovers  1,287,359
-        sawdust        7,641
-        wood       1,750,000
-
-        """,
-    }
+    expect boards_in(answer) == ["Offcut on line 3"]
+    expect answer == CommandResult { stdout: saved_plan("first_offcut.out") }
   })
 }
 
@@ -1019,95 +643,8 @@ test "their offcut is the first board for listed parts too" with scenarios {
       {back_and_base}
       """
     answer = answer_to(sketch)
-    expect answer == CommandResult {
-      stdout: """
-        == Offcut on line 4 ==
-
-        Sheet 1210 x 720, blade 3. Sizes are in mm, across x down.
-
-        Cut  Take   Saw       Fence  From  At the fence       Beyond the blade
-          1  sheet  rip         400  top   1a (1210 x 400)    1b (1210 x 317)
-          2  1a     crosscut    700  left  Back (700 x 400)   2b (507 x 400)
-          3  2b     rip         350  top   3a (507 x 350)     3b (507 x 47), leftover
-          4  3a     crosscut    500  left  Base (500 x 350)   4b (4 x 350), leftover
-          5  1b     crosscut    600  left  5a (600 x 317)     5b (607 x 317)
-          6  5a     rip         300  top   Shelf (600 x 300)  6b (600 x 14), leftover
-          7  5b     rip         300  top   7a (607 x 300)     7b (607 x 14), leftover
-          8  7a     crosscut    600  left  Shelf (600 x 300)  8b (4 x 300), leftover
-
-        Part   Size       Left  Top  Grain
-        Back   700 x 400     0    0  not marked
-        Base   500 x 350   703    0  not marked
-        Shelf  600 x 300     0  403  not marked
-        Shelf  600 x 300   603  403  not marked
-
-        Leftover  Size      Left  Top
-        3b        507 x 47   703  353
-        7b        607 x 14   603  706
-        6b        600 x 14     0  706
-        4b        4 x 350   1206    0
-        8b        4 x 300   1206  403
-
-        Area         sq mm
-        parts      815,000
-        leftovers   43,327
-        sawdust     12,873
-        sheet      871,200
-
-        == Offcut on line 3 ==
-
-        Sheet 620 x 320, blade 3. Sizes are in mm, across x down.
-
-        Cut  Take   Saw       Fence  From  At the fence       Beyond the blade
-          1  sheet  rip         300  top   1a (620 x 300)     1b (620 x 17), leftover
-          2  1a     crosscut    600  left  Shelf (600 x 300)  2b (17 x 300), leftover
-
-        Part   Size       Left  Top  Grain
-        Shelf  600 x 300     0    0  not marked
-
-        Leftover  Size      Left  Top
-        1b        620 x 17     0  303
-        2b        17 x 300   603    0
-
-        Area         sq mm
-        parts      180,000
-        leftovers   15,640
-        sawdust      2,760
-        sheet      198,400
-
-        == Sheet 1 ==
-
-        Sheet 2440 x 1220, grain left to right, blade 3. Sizes are in mm, across x down.
-
-        Cut  Take   Saw       Fence  From  At the fence       Beyond the blade
-          1  sheet  crosscut    600  left  1a (600 x 1220)    1b (1837 x 1220), leftover
-          2  1a     rip         300  top   Shelf (600 x 300)  2b (600 x 917), leftover
-
-        Part   Size       Left  Top  Grain
-        Shelf  600 x 300     0    0  not marked
-
-        Leftover  Size         Left  Top
-        1b        1837 x 1220   603    0
-        2b        600 x 917       0  303
-
-        Area           sq mm
-        parts        180,000
-        leftovers  2,791,340
-        sawdust        5,460
-        sheet      2,976,800
-
-        == Whole job ==
-
-        Sheets: 1. Offcuts: 2.
-
-        Area           sq mm
-        parts      1,175,000
-        leftovers  2,850,307
-        sawdust       21,093
-        wood       4,046,400
-
-        """,
-    }
+    expect boards_in(answer) == ["Offcut on line 4", "Offcut on line 3", "Sheet 1"]
+    expect answer == CommandResult { stdout: saved_plan("drawn_offcut_first.out") }
   })
 }
 
@@ -1120,33 +657,8 @@ test "they're never split between offcuts" with scenarios {
       {back_and_base}
       """
     answer = answer_to(sketch)
-    expect answer == CommandResult {
-      stdout: """
-        Sheet 2440 x 1220, grain left to right, blade 3. Sizes are in mm, across x down.
-
-        Cut  Take   Saw       Fence  From  At the fence      Beyond the blade
-          1  sheet  rip         400  top   1a (2440 x 400)   1b (2440 x 817), leftover
-          2  1a     crosscut    700  left  Back (700 x 400)  2b (1737 x 400)
-          3  2b     crosscut    500  left  3a (500 x 400)    3b (1234 x 400), leftover
-          4  3a     rip         350  top   Base (500 x 350)  4b (500 x 47), leftover
-
-        Part  Size       Left  Top  Grain
-        Back  700 x 400     0    0  not marked
-        Base  500 x 350   703    0  not marked
-
-        Leftover  Size        Left  Top
-        1b        2440 x 817     0  403
-        3b        1234 x 400  1206    0
-        4b        500 x 47     703  353
-
-        Area           sq mm
-        parts        455,000
-        leftovers  2,510,580
-        sawdust       11,220
-        sheet      2,976,800
-
-        """,
-    }
+    expect answer.stdout.starts_with("Sheet 2440 x 1220, ")
+    expect answer == CommandResult { stdout: saved_plan("never_split.out") }
   })
 }
 
@@ -1192,45 +704,8 @@ test "an offcut is turned if they only fit that way" with scenarios {
       {back_and_base}
       """
     answer = answer_to(sketch)
-    expect answer == CommandResult {
-      stdout: """
-        == Offcut on line 3, turned ==
-
-        Sheet 1300 x 450, blade 3. Sizes are in mm, across x down.
-
-        Cut  Take   Saw       Fence  From  At the fence      Beyond the blade
-          1  sheet  rip         400  top   1a (1300 x 400)   1b (1300 x 47), leftover
-          2  1a     crosscut    700  left  Back (700 x 400)  2b (597 x 400)
-          3  2b     crosscut    500  left  3a (500 x 400)    3b (94 x 400), leftover
-          4  3a     rip         350  top   Base (500 x 350)  4b (500 x 47), leftover
-
-        Part  Size       Left  Top  Grain
-        Back  700 x 400     0    0  not marked
-        Base  500 x 350   703    0  not marked
-
-        Leftover  Size       Left  Top
-        1b        1300 x 47     0  403
-        3b        94 x 400   1206    0
-        4b        500 x 47    703  353
-
-        Area         sq mm
-        parts      455,000
-        leftovers  122,200
-        sawdust      7,800
-        sheet      585,000
-
-        == Whole job ==
-
-        Sheets: 0. Offcuts: 1.
-
-        Area         sq mm
-        parts      455,000
-        leftovers  122,200
-        sawdust      7,800
-        wood       585,000
-
-        """,
-    }
+    expect boards_in(answer) == ["Offcut on line 3, turned"]
+    expect answer == CommandResult { stdout: saved_plan("turned_to_fit.out") }
   })
 }
 
@@ -1270,43 +745,8 @@ test "an offcut is turned for its grain alone, after one that can't be is passed
       +-------------------------------------------------+
       """
     answer = answer_to(sketch)
-    expect answer == CommandResult {
-      stdout: """
-        == Offcut on line 4, turned ==
-
-        Sheet 1500 x 1500, grain left to right, blade 3. Sizes are in mm, across x down.
-
-        Cut  Take   Saw       Fence  From  At the fence            Beyond the blade
-          1  sheet  rip         400  top   1a (1500 x 400)         1b (1500 x 1097), leftover
-          2  1a     crosscut    700  left  Left door (700 x 400)   2b (797 x 400)
-          3  2b     crosscut    700  left  Right door (700 x 400)  3b (94 x 400), leftover
-
-        Part        Size       Left  Top  Grain
-        Left door   700 x 400     0    0  along 700
-        Right door  700 x 400   703    0  along 700
-
-        Leftover  Size         Left  Top
-        1b        1500 x 1097     0  403
-        3b        94 x 400     1406    0
-
-        Area           sq mm
-        parts        560,000
-        leftovers  1,683,100
-        sawdust        6,900
-        sheet      2,250,000
-
-        == Whole job ==
-
-        Sheets: 0. Offcuts: 1.
-
-        Area           sq mm
-        parts        560,000
-        leftovers  1,683,100
-        sawdust        6,900
-        wood       2,250,000
-
-        """,
-    }
+    expect boards_in(answer) == ["Offcut on line 4, turned"]
+    expect answer == CommandResult { stdout: saved_plan("turned_for_grain.out") }
   })
 }
 
@@ -1378,55 +818,8 @@ test "an x after a listed count doesn't end up in the name" with scenarios {
       need 1 Door #2 400 x 700
       """
     answer = answer_to(sketch)
-    expect answer == CommandResult {
-      stdout: """
-        == Sheet 1 ==
-
-        Sheet 2440 x 1220, grain left to right, blade 3. Sizes are in mm, across x down.
-
-        Cut  Take   Saw       Fence  From  At the fence           Beyond the blade
-          1  sheet  crosscut    720  left  1a (720 x 1220)        1b (1717 x 1220)
-          2  1a     rip         560  top   Shelf 2 - (720 x 560)  2b (720 x 657)
-          3  2b     rip         400  top   3a (720 x 400)         3b (720 x 254)
-          4  3a     crosscut    700  left  Door #2 (700 x 400)    4b (17 x 400), leftover
-          5  1b     rip         300  top   5a (1717 x 300)        5b (1717 x 917), leftover
-          6  5a     crosscut    600  left  Shelf (600 x 300)      6b (1114 x 300)
-          7  6b     crosscut    600  left  Shelf (600 x 300)      7b (511 x 300), leftover
-          8  3b     rip          80  top   8a (720 x 80)          8b (720 x 171), leftover
-          9  8a     crosscut    640  left  X brace (640 x 80)     9b (77 x 80), leftover
-
-        Part       Size       Left  Top  Grain
-        Shelf 2 -  720 x 560     0    0  along 720
-        Door #2    700 x 400     0  563  not marked, turned to fit
-        Shelf      600 x 300   723    0  not marked
-        Shelf      600 x 300  1326    0  not marked
-        X brace    640 x 80      0  966  not marked
-
-        Leftover  Size        Left   Top
-        5b        1717 x 917   723   303
-        7b        511 x 300   1929     0
-        8b        720 x 171      0  1049
-        4b        17 x 400     703   563
-        9b        77 x 80      643   966
-
-        Area           sq mm
-        parts      1,094,400
-        leftovers  1,863,869
-        sawdust       18,531
-        sheet      2,976,800
-
-        == Whole job ==
-
-        Sheets: 1. Offcuts: 0.
-
-        Area           sq mm
-        parts      1,094,400
-        leftovers  1,863,869
-        sawdust       18,531
-        wood       2,976,800
-
-        """,
-    }
+    expect parts_in(answer).count(part => part == "Shelf (600 x 300)") == 2
+    expect answer == CommandResult { stdout: saved_plan("x_after_count.out") }
   })
 }
 
