@@ -6,6 +6,17 @@ import ./label { Label }
 
 pub const settings = "sheet 2440 x 1220 <->\nblade 3\n"
 
+pub const doors = """
+  +---------------+---------------+-----------------+
+  | Left door     | Right door    |                 |
+  | 716 x 446 <-> | 716 x 446 <-> |                 |
+  +---------------+---------------+                 |
+  |                                                 |
+  |                                                 |
+  |                                                 |
+  +-------------------------------------------------+
+  """
+
 pub fn arrow_along(grain: Axis?) -> Str {
   match grain {
     some(:across) => "<->"
