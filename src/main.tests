@@ -30,7 +30,7 @@ pub fn boards_in(answer: CommandResult) -> List<Text> {
 }
 
 // Returns each part that's cut from any board, as in "Side (720 x 560)".
-fn parts_in(answer: CommandResult) -> List<Text> {
+pub fn parts_in(answer: CommandResult) -> List<Text> {
   answer.stdout.split_text("\n\n")
     .list()
     .flat_map(section => table_rows(section, "Part"))
@@ -311,21 +311,6 @@ test "a sheet is taken as written if no part is marked, or if it's drawn to that
   })
 }
 
-test "a label with a quantity or an unknown arrow is never cut as one unmarked part"
-    with scenarios {
-  with_tool(() => {
-    (label, reason) = each(
-      ("Side X2 720 x 560", "a box is one part, so draw a box for each copy"),
-      ("2 x Side 720 x 560", "a box is one part, so draw a box for each copy"),
-      ("Side 720 x 560 ➔", "mark the grain with <-> or ^v, or leave it out"),
-    )
-    expect answer_to("sheet 2440 x 1220 ^v\nblade 3\n{box_around(label)}") == CommandResult {
-      exit_code: 2,
-      stderr: "sawcuts: line 4, column 2: \"{label}\": {reason}\n",
-    }
-  })
-}
-
 test "grain that's drawn as ||| in a box of one line isn't taken for walls" with scenarios {
   with_tool(() => {
     sketch = settings + """
@@ -429,19 +414,6 @@ test "the largest lengths give exact areas" with scenarios {
   })
 }
 
-test "listed parts come from what the drawn ones leave" with scenarios {
-  with_tool(() => {
-    sketch = settings + """
-      need 1 Rail 864 x 100
-      need 2 Shelf 864 x 300 <->
-      {doors}
-      """
-    answer = answer_to(sketch)
-    expect boards_in(answer) == ["Sheet 1"]
-    expect answer == CommandResult { stdout: saved_plan("listed_after_drawn.out") }
-  })
-}
-
 test "a listed part's mark counts in the check on the sheet" with scenarios {
   with_tool(() => {
     sketch =
@@ -459,52 +431,6 @@ test "drawn parts are refused as they are with no list" with scenarios {
   })
 }
 
-test "a list with no drawing takes as many sheets as it needs" with scenarios {
-  with_tool(() => {
-    sketch = settings + """
-      need 5 Panel 1200 x 608 <->
-      """
-    answer = answer_to(sketch)
-    expect boards_in(answer) == ["Sheet 1", "Sheet 2"]
-    expect answer == CommandResult { stdout: saved_plan("two_sheets.out") }
-  })
-}
-
-test "listed parts that fit nowhere are named" with scenarios {
-  with_tool(() => {
-    sketch = settings + """
-      need 2 Plinth 2500 x 100
-      need 1 Shelf 764 x 300 <->
-      need 3 Top 600 x 1300 <->
-      """
-    answer = answer_to(sketch)
-    expect answer == CommandResult {
-      exit_code: 1,
-      stdout: """
-        There's no room for these parts, even on a new sheet.
-          Plinth (2500 x 100)
-          Top (600 x 1300)
-
-        """,
-    }
-  })
-}
-
-test "a mistake in a need line exits with 2" with scenarios {
-  with_tool(() => {
-    sketch = settings + """
-      need 2 Side 720 x 560 <->
-      need Shelf 764 x 300 <->
-      """
-    answer = answer_to(sketch)
-    expect answer == CommandResult {
-      exit_code: 2,
-      stderr: "sawcuts: line 4: give a count from 1 to 999 and then a label, such as: "
-        + "need 4 Shelf 764 x 300\n",
-    }
-  })
-}
-
 test "with no drawing the sheet is taken as written, but an empty outline is a drawing"
     with scenarios {
   with_tool(() => {
@@ -513,121 +439,6 @@ test "with no drawing the sheet is taken as written, but an empty outline is a d
     expect answer_to(list).stdout.starts_with("== Sheet 1 ==\n\nSheet 1220 x 2440, ")
     expect answer_to(list + rule) == answer_to(list)
     expect answer_to("{list}{rule}|          |\n{rule}") == sheet_refusal(1, "2440 x 1220")
-  })
-}
-
-test "the whole job's areas are exact beyond 64 bits" with scenarios {
-  with_tool(() => {
-    list = "sheet 1000000000x1000000000\nblade 1\nneed 20 Slab 999999998x1000000000"
-    expect answer_to(list).stdout.ends_with("""
-      parts      19,999,999,960,000,000,000
-      leftovers              20,000,000,000
-      sawdust                20,000,000,000
-      wood       20,000,000,000,000,000,000
-
-      """)
-  })
-}
-
-test "offcuts come before a new sheet, if their size and grain will do" with scenarios {
-  with_tool(() => {
-    sketch = settings + """
-      have 800 x 700
-      have 300 x 300 <->
-      have 650 x 800 ^v
-      need 1 Cleat 90 x 780
-      need 2 Shelf 798 x 300 <->
-      """
-    answer = answer_to(sketch)
-    expect boards_in(answer) == ["Offcut on line 3", "Offcut on line 5"]
-    expect answer == CommandResult { stdout: saved_plan("listed_on_offcuts.out") }
-  })
-}
-
-test "the drawn sheet comes before an offcut" with scenarios {
-  with_tool(() => {
-    sketch = settings + """
-      need 1 Back 600 x 400
-      need 1 Top 500 x 1300 ^v
-      have 600 x 400
-      {doors}
-      """
-    answer = answer_to(sketch)
-    expect boards_in(answer) == ["Sheet 1"]
-    expect answer == CommandResult { stdout: saved_plan("drawn_sheet_first.out") }
-  })
-}
-
-fn expect_refused_in_a_box(label: Str, reason: Str) {
-  expect answer_to("{settings}{box_around(" {label} ")}")
-    == CommandResult { exit_code: 2, stderr: "sawcuts: line 4, column 3: \"{label}\": {reason}\n" }
-}
-
-fn expect_refused_in_a_list(label: Str, reason: Str) {
-  expect answer_to("{settings}need 2 {label}\n")
-    == CommandResult { exit_code: 2, stderr: "sawcuts: line 3: {reason}\n" }
-}
-
-test "a size of three dimensions isn't cut as its width by its thickness" with scenarios {
-  with_tool(() => {
-    size = each(
-      "2400 x 600 x 18",
-      "2.4m x 600mm x 18mm",
-      "8ft x 600 x 18",
-      "48\" x 600 x 18",
-      "720mm * 560mm x 18mm",
-      "720 <-> x 560 x 18",
-    )
-    reason = "there should be just one size, of two numbers"
-    expect_refused_in_a_list("Top {size}", reason)
-    expect_refused_in_a_box("Top {size}", reason)
-  })
-}
-
-test "a sum isn't cut at its last term" with scenarios {
-  with_tool(() => {
-    label = "Shelf {each("800 - 36", "800 - 18 - 18", "700 + 20 - 36", "764.5 - 36")} x 560"
-    reason = "lengths are whole millimeters, from 1 to 1000000000"
-    expect_refused_in_a_list(label, reason)
-    expect_refused_in_a_box(label, reason)
-  })
-}
-
-test "a remark on a need line doesn't set the grain, and a box may still have a #" with scenarios {
-  with_tool(() => {
-    label = "Door 700 x 400 # kitchen -> left"
-    expect answer_to("{settings}{box_around(" {label} ")}").stdout
-      .contains("Door # kitchen left  700 x 400     0    0  along 700")
-    expect_refused_in_a_list(
-      "Door 400 x 700 # kitchen -> left",
-      "a comment needs a line of its own",
-    )
-  })
-}
-
-test "a count in a box doesn't end up in the name" with scenarios {
-  with_tool(() => {
-    label = each(
-      "Side 2 No 720 x 560",
-      "Side 2 No 720 x 560 <->",
-      "Side (2 No) 720 x 560",
-      "Side \{2} 720 x 560",
-    )
-    expect_refused_in_a_box(label, "a box is one part, so draw a box for each copy")
-  })
-}
-
-test "an x after a listed count doesn't end up in the name" with scenarios {
-  with_tool(() => {
-    sketch = settings + """
-      need 2 x Shelf 600 x 300
-      need 1 X brace 640 x 80
-      need 1 Shelf 2 - 720 x 560 <->
-      need 1 Door #2 400 x 700
-      """
-    answer = answer_to(sketch)
-    expect parts_in(answer).count(part => part == "Shelf (600 x 300)") == 2
-    expect answer == CommandResult { stdout: saved_plan("x_after_count.out") }
   })
 }
 
