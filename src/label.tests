@@ -10,12 +10,15 @@ test "a size can be written in the usual ways" {
   expect read_label(text) == Label { name: "", size, grain: none }
 }
 
-expect read_label("6 mm back 720 x 560") == Label { name: "6 mm back", size, grain: none }
-expect read_label("Side 720MM x 560MM") == Label { name: "Side", size, grain: none }
+test "a label has exactly one size" {
+  expect read_label("Side") fails :no_size
+  text = each("Side 720x560 Top 800x560", "720 x 560 x 18", "Side 720 x 560 X2")
+  expect read_label(text) fails :two_sizes
+}
 
 test "each mm goes with its own number, wherever it is and in either case" {
   unit = each("", "mm", " mm", "MM", " MM", " Mm")
-  written = "720{unit} x 560{each("", "mm", " mm", " MM", " (mm)")}"
+  written = "720{unit} x 560{each("", "mm", " mm", "MM", " MM", " (mm)")}"
   name = each("Shelf 2", "Back 6{unit} ply", "Back 6{unit}")
   expect read_label(each("{name} {written}", "{written} {name}"))
     == Label { name, size, grain: none }
@@ -39,18 +42,6 @@ test "a length that isn't whole millimeters is never rounded or half read" {
   expect read_label(text) fails :bad_length
 }
 
-expect read_label("72 x 56 Shelf 2, cm") fails :bad_length
-
-expect read_label("Side (2 <->) 720 x 560") fails :quantity
-expect read_label("Side X2 720 x 560") fails :quantity
-expect read_label("Side 720 x 560 2-off") fails :quantity
-expect read_label("Side 720 x 560 two off") fails :quantity
-expect read_label("2no Sides 720 x 560") fails :quantity
-expect read_label("Side 720 x 560 cut 2") fails :quantity
-expect read_label("2xSide 720 x 560") fails :quantity
-expect read_label("Side 720 x 560 (2)") fails :quantity
-expect read_label("Side 720 x 560 X2") fails :two_sizes
-
 test "a bare number, or a word that isn't known, is part of the name" {
   name = each("2 Sides", "V", "Side vertical")
   expect read_label("{name} 720 x 560") == Label { name, size, grain: none }
@@ -58,19 +49,14 @@ test "a bare number, or a word that isn't known, is part of the name" {
     == Label { name: "Side 1", size: Extent { width: 200, height: 560 }, grain: none }
 }
 
+test "a name may begin with a thickness" {
+  expect read_label("6 mm back 720 x 560") == Label { name: "6 mm back", size, grain: none }
+}
+
 test "a name may be in any language, and have ordinary signs in it" {
   name = each("Côté – gauche", "Tür №2", "Mitre 45°", "L/R side & top", "Ann’s", "V groove", "पट्टा")
   expect read_label("{name} 720 x 560") == Label { name, size, grain: none }
 }
-
-expect read_label("Side") fails :no_size
-expect read_label("720 x 560 x 18") fails :two_sizes
-expect read_label("Side 720x560 Top 800x560") fails :two_sizes
-expect read_label("Shelf (x2) 720x560") fails :quantity
-expect read_label("720x560 <-> ^v") fails :two_grains
-expect read_label("720x560 grain up") fails :unclear_grain
-expect read_label("Side<-> 720x560") fails :unclear_grain
-expect read_label("720x560 ⇕") fails :unclear_grain
 
 test "a label that fails two checks gets the first one's reason" {
   expect read_label("Top 720 <-> x 560.5 x 18") fails :two_sizes

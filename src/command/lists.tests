@@ -18,10 +18,7 @@ test "listed parts come from what the drawn ones leave" with scenarios {
 
 test "a list with no drawing takes as many sheets as it needs" with scenarios {
   with_tool(() => {
-    sketch = settings + """
-      need 5 Panel 1200 x 608 <->
-      """
-    answer = answer_to(sketch)
+    answer = answer_to("{settings}need 5 Panel 1200 x 608 <->")
     expect boards_in(answer) == ["Sheet 1", "Sheet 2"]
     expect answer == CommandResult { stdout: saved_plan("two_sheets.out") }
   })

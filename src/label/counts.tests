@@ -21,6 +21,14 @@ test "a count is refused in digits or words, however it's joined to the word tha
   expect read_label(each("{quantity} Side 720 x 560", "720 x 560 Side, {quantity}")) fails :quantity
 }
 
+test "a count straight after the size isn't taken for more of a length" {
+  expect read_label("Side 720 x 560 {each("2-off", "two off", "cut 2", "(2)")}") fails :quantity
+}
+
+test "a count is refused if it runs into the word after it" {
+  expect read_label("{each("2no Sides", "2xSide")} 720 x 560") fails :quantity
+}
+
 test "a count with No is refused unless a word follows it, as is one in any brackets" {
   quantity =
     each("2 No", "two no", "2-No", "(2 No)", "[2 No]", "\{2 No}", "2 No (oak)", "\{2}", "[2]")
@@ -80,4 +88,8 @@ test "a grain mark never changes whether a label has a count" (drawn: [Word; 4])
       expect is_refused_for_a_count(marked) == is_refused_for_a_count(words)
     }
   }
+}
+
+test "a count may share its brackets with a grain mark, and is still refused" {
+  expect read_label("Side (2 <->) 720 x 560") fails :quantity
 }

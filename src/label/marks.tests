@@ -8,6 +8,12 @@ test "an arrow marks the grain" {
     == Label { name: "Side - left", size, grain: :down }
 }
 
+test "the grain can't be marked both ways" { expect read_label("720x560 <-> ^v") fails :two_grains }
+
+test "grain is refused if it's given in words, or by an arrow that touches the name" {
+  expect read_label(each("720x560 grain up", "Side<-> 720x560")) fails :unclear_grain
+}
+
 test "an arrow that isn't known is refused" {
   mark = each(`➔ ➡️ ↔️ ⇕ ⟷ ⬌ ⭥ ⤡ 🡒 👉 ▶ ▲▼ » ‹› ＜＞ ˄˅ ^V ^^ vv /\ \/ <~> >-<-x`.words().list())
   expect read_label(each("Side 720 x 560 {mark}", "{mark} Side 720 x 560")) fails :unclear_grain

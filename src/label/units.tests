@@ -27,6 +27,10 @@ test "another unit is refused anywhere in a label, unless it's part of the name"
   expect read_label("720 x 560 (mm) 2nd foot") == Label { name: "2nd foot", size, grain: none }
 }
 
+test "a comma parts a unit from the number before it" {
+  expect read_label("72 x 56 Shelf 2, cm") fails :bad_length
+}
+
 test "a size that's marked as inches, meters or centimeters isn't cut in millimeters" {
   text =
     each("Side (in) 23 x 12", "Side 23 x 12 <-> in", "Shelf 2, cm: 72 x 56", "Side 1m 200 x 560")
