@@ -114,3 +114,30 @@ test "an x after a listed count doesn't end up in the name" with scenarios {
     expect answer == CommandResult { stdout: saved_plan("x_after_count.out") }
   })
 }
+
+test "a listed name may have numbers, measures and a no in it" with scenarios {
+  with_tool(() => {
+    sketch = settings + """
+      need 2 x 3 Shelf 600 x 300
+      need 1 Back 6mm - 720 x 560
+      need 1 60 cm drawer 564 x 140 <->
+      need 1 Door 2 no handle 700 x 400 <->
+      """
+    answer = answer_to(sketch)
+    expect parts_in(answer).count(part => part == "3 Shelf (600 x 300)") == 2
+    expect answer == CommandResult { stdout: saved_plan("numbers_in_names.out") }
+  })
+}
+
+test "a measure before a dash is a sum if it's larger than the width" with scenarios {
+  with_tool(() => {
+    sketch = settings + """
+      need 1 Back 6mm - 720 x 560
+      need 1 Drawer 60 cm - 560 x 400
+      """
+    expect answer_to(sketch) == CommandResult {
+      exit_code: 2,
+      stderr: "sawcuts: line 4: lengths are whole millimeters, from 1 to 1000000000\n",
+    }
+  })
+}

@@ -1,7 +1,7 @@
 // Plans for drawn parts on one sheet.
-import server/scenarios
-import ../main { answer_to, cabinet, with_tool }
-import ../samples { box_around }
+import server/scenarios { CommandResult }
+import ../main { answer_to, cabinet, parts_in, saved_plan, with_tool }
+import ../samples { box_around, settings }
 
 test "a part that fills the sheet, or nearly" with scenarios {
   with_tool(() => {
@@ -72,5 +72,59 @@ test "the largest lengths give exact areas" with scenarios {
       sheet      1,000,000,000,000,000,000
 
       """)
+  })
+}
+
+test "a sketch may have box-drawing characters, a kerf, scrap and a part with no name"
+    with scenarios {
+  with_tool(() => {
+    sketch = """
+      sheet 1200 x 600 <->
+      kerf 4
+      ┌───────────────────┬──────────────┬───────┐
+      │ 2a 300 x 700      │ 400 × 300 ↔  │ scrap │
+      ├───────────────────┴──────────────┘       │
+      │                                          │
+      │                                          │
+      │                                          │
+      └──────────────────────────────────────────┘
+      """
+    answer = answer_to(sketch)
+    expect parts_in(answer) == ["Part 2a (700 x 300)", "Part 2 (400 x 300)"]
+    expect answer == CommandResult { stdout: saved_plan("box_drawing.out") }
+  })
+}
+
+test "doors that are too long as they're drawn are cut as they're labeled" with scenarios {
+  with_tool(() => {
+    sketch = settings + """
+      +--------------+--------------+--------------+--------------+
+      |Door 600 x 900|Door 600 x 900|Door 600 x 900|Door 600 x 900|
+      +--------------+--------------+--------------+--------------+
+      |Top 2400 x 250                                             |
+      +-----------------------------------------------------------+
+      |                                                           |
+      |                                                           |
+      |                                                           |
+      +-----------------------------------------------------------+
+      """
+    answer = answer_to(sketch)
+    expect parts_in(answer).count(part => part == "Door (600 x 900)") == 4
+    expect answer == CommandResult { stdout: saved_plan("doors_as_labeled.out") }
+  })
+}
+
+test "a nearly square part is turned to match its box, if nothing else fits" with scenarios {
+  with_tool(() => {
+    sketch = """
+      sheet 1000 x 900
+      blade 3
+      +----------------+
+      | Lid 900 x 1000 |
+      +----------------+
+      """
+    answer = answer_to(sketch)
+    expect parts_in(answer) == ["Lid (1000 x 900)"]
+    expect answer == CommandResult { stdout: saved_plan("turned_lid.out") }
   })
 }

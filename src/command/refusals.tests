@@ -102,3 +102,89 @@ test "drawn parts are refused as they are with no list" with scenarios {
       == CommandResult { exit_code: 1, stdout: pinwheel_refusal }
   })
 }
+
+test "a part beside a pinwheel isn't blamed with it" with scenarios {
+  with_tool(() => {
+    sketch = settings + """
+      +-----------------+-----------+----------+
+      | A 700x400       | B         | Lid      |
+      +-----------+-----+ 400x700   | 900x1100 |
+      | C         |     |           |          |
+      | 400x700   +-----+-----------+          |
+      |           | D 700x400       |          |
+      +-----------+-----------------+----------+
+      """
+    expect answer_to(sketch) == CommandResult {
+      exit_code: 1,
+      stdout: """
+        These parts interlock, so no straight cut can separate them. Move one of them.
+          A (700 x 400)
+          B (400 x 700)
+          C (400 x 700)
+          D (700 x 400)
+
+        +-----------------+-----------+----------+
+        | A 700x400 ######| B ########| Lid      |
+        +-----------+-----+ 400x700 ##| 900x1100 |
+        | C ########|     |###########|          |
+        | 400x700 ##+-----+-----------+          |
+        |###########| D 700x400 ######|          |
+        +-----------+-----------------+----------+
+
+        """,
+    }
+  })
+}
+
+test "a part that follows the grain isn't blamed with one that crosses it" with scenarios {
+  with_tool(() => {
+    sketch = settings + """
+      +---------------------+----------------------+
+      | Side 720 x 560 <->  | Door 700 x 400 ^v    |
+      +---------------------+----------------------+
+      """
+    expect answer_to(sketch) == CommandResult {
+      exit_code: 1,
+      stdout: """
+        These parts are drawn against the sheet's grain. Redraw them a quarter turn around.
+          Door (700 x 400)
+
+        +---------------------+----------------------+
+        | Side 720 x 560 <->  | Door 700 x 400 ^v ###|
+        +---------------------+----------------------+
+
+        """,
+    }
+  })
+}
+
+test "a grid that only fits as a pinwheel is refused" with scenarios {
+  with_tool(() => {
+    sketch = """
+      sheet 803 x 803
+      blade 3
+      +-------------+-------------+
+      | A 500x300   | B 300x500   |
+      +-------------+-------------+
+      | C 300x500   | D 500x300   |
+      +-------------+-------------+
+      """
+    expect answer_to(sketch) == CommandResult {
+      exit_code: 1,
+      stdout: """
+        At their true sizes, these parts interlock, and no other fit was found. Move one of them.
+          A (500 x 300)
+          B (300 x 500)
+          C (300 x 500)
+          D (500 x 300)
+
+        +-------------+-------------+
+        | A 500x300 ##| B 300x500 ##|
+        +-------------+-------------+
+        | C 300x500 ##| D 500x300 ##|
+        +-------------+-------------+
+
+        """,
+    }
+  })
+}
