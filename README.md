@@ -1,19 +1,14 @@
 # sawcuts
 
-Reads a rough sketch of parts on a sheet of plywood, and prints an order of edge-to-edge cuts for a
-panel saw, allowing for the blade's width and the grain. A small sketch is cut from one of your
-offcuts, if one holds it. Parts whose place doesn't matter can be listed instead, and are cut from
-what's left, from your offcuts, and from more sheets.
+sawcuts is a command for furniture makers who cut plywood on a panel saw, where every cut has to go all
+the way across the piece. You sketch in a text file roughly how your parts lie on a sheet. It prints
+the cuts in order, with each fence setting and the pieces that are left over, allowing for the blade's
+width and the grain. If it finds no way to cut the sketch, it shows you the parts at fault.
 
-    stet build -o tmp/sawcuts
-    tmp/sawcuts examples/cabinet.txt
+## A first plan
 
-With no file, it reads standard input. It exits with 0 for a plan, 1 if the sketch can't be sawn,
-2 if it can't be read, and 3 if output was lost.
-
-## The sketch
-
-A sketch is a text file, like this one:
+The file examples/cabinet.txt is this sketch. It gives the sheet's size and the blade's width, and has
+a box for each part. All lengths are whole millimeters, and `<->` shows which way the grain runs.
 
     sheet 2440 x 1220 <->
     blade 3
@@ -29,96 +24,12 @@ A sketch is a text file, like this one:
     |                  | Rail 760 x 100  |            |        |
     +------------------+-----------------+------------+--------+
 
-- `sheet` gives the sheet's size and grain, and `blade` the width of a cut. All lengths are whole
-  millimeters. A line that begins with `#` is a comment.
-- Each box is one part. Draw it with `+ - |` or with box-drawing characters, roughly to scale. Boxes
-  may share lines or stand apart. Empty space is waste. Draw the sheet's outline too, so that the
-  boxes' shapes can be checked against their labels.
-- A label has a size, across x down, and may have a name and a grain mark, on any lines of its box.
-- `<->` marks grain that runs from left to right, and `^v` from top to bottom. A marked part is never
-  turned. An unmarked one may be, if its box is drawn the other way round from its size.
-- A bare number is part of the name. So `2 Sides` is one part, and `Side 1 200 x 560` is 200 wide.
-- Names aren't quoted, so any word that isn't known is part of the name. `V` and `vertical` are names
-  and not grain marks, and leave the part unmarked.
-- A box with a size is a part, even if it's named `offcut`.
+With Stet installed, run these commands in this folder to build the program and plan the cabinet:
 
-## Listed parts and offcuts
+    stet build -o tmp/sawcuts
+    tmp/sawcuts examples/cabinet.txt
 
-A sketch may have any number of these two lines:
-
-    need 4 Shelf 764 x 300 <->
-    have 900 x 600 ^v
-
-- `need` has a count from 1 to 999, and then a label as in a box, which must have a name. `<->` puts
-  the grain along the first number, and `^v` along the second. With a `need` line, no part has to be
-  drawn.
-- A lone `x` or `×` straight after the count is dropped, so `need 2 x Shelf` is `need 2 Shelf`. A
-  capital, as in `X brace`, is part of the name. `need 2 x 3 Shelf` lists two parts named `3 Shelf`.
-- A comment needs a line of its own. So a `need` line is refused if it has a `#` after its size,
-  unless a digit follows at once, as in `Door #2`.
-- `have` is one offcut, written as the sheet is.
-
-The drawn parts are planned or refused on the sheet first, just as they are with neither line. Their
-block is the smallest rectangle around them all in that plan. If an offcut holds the whole block,
-even exactly, the first such offcut in the file takes the sheet's place. The parts keep their sizes
-and positions, and are taken apart along the same lines.
-
-- The offcut lies as written if that holds the block, and otherwise gets a quarter turn. Its title is
-  then `== Offcut on line 3, turned ==`, and its plan gives its size and grain as it lies.
-- If any drawn part is marked, an offcut only holds the block with its grain along the marks. So one
-  may be turned for its grain alone, and one with no grain mark is passed over.
-
-Then listed parts are placed one copy at a time, largest area first, with ties in file order.
-
-1. A copy goes on the first board with room for it: the one with the drawn parts, then the other
-   offcuts in file order, then as many new sheets as it takes.
-2. It takes the leftover of least area that holds it. Ties go to the topmost, then the leftmost.
-3. It's cut from that leftover's top left corner, in the order that leaves the larger piece.
-
-**This needn't use the fewest sheets, and an offcut is never held back** for a listed part that only
-it could hold. If the drawn parts or other listed ones take that offcut first and leave no room, the
-job is refused.
-
-A marked part is laid with its mark along the board's grain, and never comes from an offcut with no
-grain mark. An unmarked one is turned only if it doesn't fit the chosen leftover as written. If any
-copy fits nowhere, the command names each such line's part, prints no plan, and exits with 1.
-
-Each board that's used gets its own plan, under a title such as `== Sheet 1 ==` or
-`== Offcut on line 3 ==`. The listed parts' cuts follow the drawn parts', and keep the last fence
-setting whenever a piece at hand allows it. Last comes `== Whole job ==`, which counts the boards
-and sums their areas. With no `need` line, there are only titles and totals if the drawn parts are on
-an offcut.
-
-## Checks on the grain
-
-A size that's written the wrong way round can put the grain along the wrong side, so sizes are
-checked against the drawing. Shapes are measured from line to line, and on screen a row is as tall as
-two columns. A shape only counts as wide or tall if its sides differ by more than 5 to 4.
-
-**The sheet.** `sheet 1220 x 2440 <->` has its grain along 1220. A sheet like that, with its grain
-along its shorter side, is refused with exit code 2 if a drawn or listed part is marked and the whole
-drawing is longer along the sheet's arrow than across it. Write the size as across x down, or if it's
-right, draw the sheet's outline to that shape. The numbers are never swapped for you.
-
-The sheet is taken as written if no part is marked, if nothing is drawn, if it or the drawing is
-nearly square, or if its grain is along its longer side as written, whatever the drawing's shape.
-With no outline, the drawing is just your boxes, so a tall stack of them under
-`sheet 1220 x 2440 <->` gets no warning. An offcut's size and grain are never checked.
-
-**A marked part** is refused, with exit code 1, if its label is wide and its box is tall on screen.
-People draw tall parts in squat boxes to save lines, so a tall label in a wide box is only refused if
-the box is also wide as a share of the drawing, which stands for the sheet. Otherwise it's cut as
-labeled, as is a part whose label or box is nearly square.
-
-**Bars.** Three or more `|` side by side, outside a comment, are refused with exit code 2. Two are the
-walls of two boxes. Other lines that pass for walls stay walls. In a box of one line, `| | |`, the
-box-drawing `│││`, bars with a zero-width character between them, and a `---` that touches a wall
-all leave the part unmarked, so it may be turned.
-
-## The plan
-
-For each cut, take the piece, put the edge that's named under From against the fence, and set the
-fence that far from the near side of the blade. Keep track of each piece's top left corner.
+The second command prints this plan:
 
     Sheet 2440 x 1220, grain left to right, blade 3. Sizes are in mm, across x down.
 
@@ -155,12 +66,21 @@ fence that far from the near side of the blade. Keep track of each piece's top l
     sawdust       30,147
     sheet      2,976,800
 
-A part that comes from beyond the blade, as Top does, is only as exact as the blade's width. If
-yours isn't a whole number, round it up, so that such a part comes out large and can be trimmed.
+For each cut, take the piece that's named under Take, put the edge that's named under From against the
+fence, and set the fence that far from the near side of the blade. Cut 1 makes the pieces 1a and 1b,
+cut 2 makes 2a and 2b, and so on. Keep track of each piece's top left corner. Left and Top say where
+that corner was on the sheet.
 
-## When it can't be sawn
+**Before you saw, check the plan's list of parts against what you meant.** Some labels can be misread,
+as [Limits](#limits) explains.
 
-`tmp/sawcuts examples/pinwheel.txt` prints:
+With no file, the command reads standard input. It exits with 0 for a plan, 1 if the sketch can't be
+sawn, 2 if it can't be read, and 3 if output was lost.
+
+## When a sketch can't be sawn
+
+Four of the parts in examples/pinwheel.txt lock one another in, so
+`tmp/sawcuts examples/pinwheel.txt` prints this in place of a plan:
 
     These parts interlock, so no straight cut can separate them. Move one of them.
       North (700 x 400)
@@ -181,7 +101,138 @@ yours isn't a whole number, round it up, so that such a part comes out large and
 Parts that are drawn against the grain, and a row that's too long for the sheet, are shown in the
 same way. A box that has no room for hatching is outlined with `#`.
 
-## What's proved
+## Writing a sketch
+
+- `sheet` gives the sheet's size and grain, and `blade` the width of a cut. A line that begins with `#`
+  is a comment.
+- Each box is one part. Draw it with `+ - |` or with box-drawing characters, roughly to scale. Boxes
+  may share lines or stand apart. Empty space is waste. Draw the sheet's outline too, so that the
+  boxes' shapes can be checked against their labels.
+- A label has a size, across x down, and may have a name and a grain mark, on any lines of its box.
+- `<->` marks grain that runs from left to right, and `^v` from top to bottom. A marked part is never
+  turned. An unmarked one may be, if its box is drawn the other way round from its size.
+
+## Listed parts and offcuts
+
+Parts whose place doesn't matter can be listed instead of drawn, and you can list offcuts that you'd
+like to use up. A sketch may have any number of these two lines:
+
+    need 4 Shelf 764 x 300 <->
+    have 900 x 600 ^v
+
+- `need` has a count from 1 to 999, and then a label as in a box, which must have a name. `<->` puts
+  the grain along the first number, and `^v` along the second. With a `need` line, no part has to be
+  drawn.
+- A lone `x` or `×` straight after the count is dropped, so `need 2 x Shelf` is `need 2 Shelf`. A
+  capital, as in `X brace`, is part of the name. `need 2 x 3 Shelf` lists two parts named `3 Shelf`.
+- A comment needs a line of its own. So a `need` line is refused if it has a `#` after its size,
+  unless a digit follows at once, as in `Door #2`.
+- `have` is one offcut, written as the sheet is.
+
+### Where the drawn parts go
+
+The drawn parts are planned or refused on the sheet first, just as they are with neither line. Their
+block is the smallest rectangle around them all in that plan. If an offcut holds the whole block,
+even exactly, the first such offcut in the file takes the sheet's place. The parts keep their sizes
+and positions, and are taken apart along the same lines.
+
+- The offcut lies as written if that holds the block, and otherwise gets a quarter turn. Its title is
+  then `== Offcut on line 3, turned ==`, and its plan gives its size and grain as it lies.
+- If any drawn part is marked, an offcut only holds the block with its grain along the marks. So one
+  may be turned for its grain alone, and one with no grain mark is passed over.
+
+### Where the listed parts go
+
+The listed parts are placed next, one copy at a time, largest area first, with ties in file order.
+
+1. A copy goes on the first board with room for it: the one with the drawn parts, then the other
+   offcuts in file order, then as many new sheets as it takes.
+2. It takes the leftover of least area that holds it. Ties go to the topmost, then the leftmost.
+3. It's cut from that leftover's top left corner, in the order that leaves the larger piece.
+
+A marked part is laid with its mark along the board's grain, and never comes from an offcut with no
+grain mark. An unmarked one is turned only if it doesn't fit the chosen leftover as written. If any
+copy fits nowhere, the command names each such line's part, prints no plan, and exits with 1.
+
+Each board that's used gets its own plan, under a title such as `== Sheet 1 ==` or
+`== Offcut on line 3 ==`. The listed parts' cuts follow the drawn parts', and keep the last fence
+setting whenever a piece at hand allows it. Last comes `== Whole job ==`, which counts the boards
+and sums their areas. With no `need` line, there are only titles and totals if the drawn parts are on
+an offcut.
+
+## Checks on the grain
+
+A size that's written the wrong way round can put the grain along the wrong side, so sizes are
+checked against the drawing. Shapes are measured from line to line, and on screen a row is as tall as
+two columns. A shape only counts as wide or tall if its sides differ by more than 5 to 4.
+
+**The sheet.** `sheet 1220 x 2440 <->` has its grain along 1220. A sheet like that, with its grain
+along its shorter side, is refused with exit code 2 if a drawn or listed part is marked and the whole
+drawing is longer along the sheet's arrow than across it. Write the size as across x down, or if it's
+right, draw the sheet's outline to that shape. The numbers are never swapped for you.
+
+The sheet is taken as written if no part is marked, if nothing is drawn, if it or the drawing is
+nearly square, or if its grain is along its longer side as written, whatever the drawing's shape.
+
+**A marked part** is refused, with exit code 1, if its label is wide and its box is tall on screen.
+People draw tall parts in squat boxes to save lines, so a tall label in a wide box is only refused if
+the box is also wide as a share of the drawing, which stands for the sheet. Otherwise it's cut as
+labeled, as is a part whose label or box is nearly square.
+
+**Bars.** Three or more `|` side by side, outside a comment, are refused with exit code 2. Two are the
+walls of two boxes.
+
+## Limits
+
+**Some labels are misread with no warning.** Names aren't quoted, so a bare number, or any word that
+isn't known, is part of the name.
+
+- `2 Sides` is one part, and `Side 1 200 x 560` is 200 wide.
+- `Shelf (in.) 30 x 12` and `30 x 12 <-> in.` are cut in millimeters.
+- `800 minus 36 x 560` is cut 36 wide, `400 + 400 - 500 x 560` is cut 500 wide, and `720 by 560 x 18`
+  is cut 560 x 18.
+- Thickness is only part of a name, so `18 mm Side` and `6 mm Back` share a sheet.
+  `need 6 mm back 700 x 500` cuts six.
+- A box with a size is a part, even if it's named `offcut`.
+
+**Some harmless labels are refused.** `Side 720 x 560 in oak` is taken to have another unit, and
+`Cabinet 900 - 720 x 560` and `Drawer 60 cm - 560 x 400` are taken for sums.
+
+**Some drawings are misread.** In a box of box-drawing characters, a `+` on a label's first or last
+line is taken for a wall. A box that's drawn with `#` is all comment, so its part isn't cut.
+
+**Not every mistake in the grain is caught.**
+
+- `V` and `vertical` are names and not grain marks. They leave the part unmarked, so it may be turned.
+- Lines that pass for walls do the same. In a box of one line, those are `| | |`, the box-drawing
+  `│││`, bars with a zero-width character between them, and a `---` that touches a wall.
+- With no outline, the drawing is just your boxes, so a tall stack of them under
+  `sheet 1220 x 2440 <->` gets no warning.
+- An offcut's size and grain are never checked.
+
+**A plan needn't use the fewest sheets.**
+
+- The order of an unmarked size can cost a sheet. On sheets of 2440 x 1220, three listed parts of
+  `1220 x 800` take two, and three of `800 x 1220` take one.
+- An offcut is never held back for a listed part that only it could hold. If the drawn parts or other
+  listed ones take that offcut first and leave no room, the job is refused.
+
+**A part from beyond the blade is only as exact as the blade's width.** The cabinet's Top is one. If
+your blade's width isn't a whole number, round it up, so that such a part comes out large and can be
+trimmed.
+
+**A large, tight sketch is slow.** Thousands of parts take under a second if simple strips fit. A
+tight sheet needs a full search, which takes about 0.1 s for a grid of 100 parts, 5 s for 400, and
+over a minute for 900. Boxes that are scattered so that none are in line are slower: 2 s for 40, and
+45 s for 60. A list of 200,000 parts takes about 0.5 s, and a million take 9 s and 900 MB. 100,000
+on one sheet take 3 s.
+
+## What's proved, and what's only tested
+
+The compiler proves that the program keeps these promises for any sketch, as it was read. No cut passes
+through a part, no part is turned against its marked grain, and every cut uses up the blade's width.
+The areas of the parts, the leftovers and the sawdust add up to the sheet exactly. The lists below
+give all that's proved.
 
 **Reading the sketch is only tested.** That includes finding and measuring its boxes, and reading each
 size, count and grain mark. The proofs start from what was read, so check the plan's list of parts
@@ -271,9 +322,11 @@ interlock.
 For listed parts, the order of placing, the choice of leftover, when an unmarked part is turned and
 the order of cuts are only tested, on random jobs against a slow model of the rules above.
 
-## Speed
+## Changing the program
 
-Thousands of parts take under a second if simple strips fit. A tight sheet needs a full search, which
-takes about 0.1 s for a grid of 100 parts, 5 s for 400, and over a minute for 900. Boxes that are
-scattered so that none are in line are slower: 2 s for 40, and 45 s for 60. A list of 200,000
-parts takes about 0.5 s, and a million take 9 s and 900 MB. 100,000 on one sheet take 3 s.
+src/main.stet runs four steps. sketch.stet reads the job, planner.stet plans the drawn parts,
+stock.stet places the listed ones, and report.stet writes the plan. A module's tests are beside it.
+Those in src/command/ run the whole command, and compare its plans with the files in test/plans/.
+NOTES.md has the rules that must always hold, and the finer ones that this page leaves out.
+
+A change has to pass `stet prove --thorough` and `stet test --thorough --scripts`.
